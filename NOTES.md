@@ -1,0 +1,23 @@
+# Notes
+
+## Open questions about the spec
+- **What is lateness measured against?** The spec doesn't say. Here it's the store's clock, which is
+  the time of the newest accepted click, so that old clicks can be replayed. A click that's dated in
+  the future is accepted, but doesn't move that clock, since one wrong date would otherwise make
+  every honest click late.
+- **Which campaign began a visit whose first clicks tie?** Here it's the one whose name sorts first,
+  so that the order of arrival never matters.
+- **Is the same click twice one click or two?** Clicks have no ids, so here it's two.
+
+## Rules that must always hold
+1. Applying the feed's additions and retractions gives exactly the visits that I'd get by sorting
+   all the accepted clicks, whatever order and batches they came in.
+2. The feed only retracts a visit that it has added and that has really changed, and an entry that
+   I've read is never rewritten.
+3. A visit is finalized only when no acceptable click could still touch it, so it never changes.
+4. Every click is either in one visit or counted as too late, and a click that comes within the
+   lateness limit is never turned away.
+5. A raw click is compacted away when its visit is finalized, and never before.
+6. A command that changes the store happens completely or not at all, even if the power fails or
+   another command is running, and once it reports success the change is kept.
+7. A damaged file is reported, and never read as other visits.
