@@ -1,0 +1,33 @@
+// The spec, worked out in the slow and obvious way. It calls nothing of the program's.
+import ./grouping { Click, Visit }
+
+// Tests give times as minutes from 2026-01-01T00:00:00Z.
+pub fn minute(count: Int) -> Moment { Moment.from_seconds(1_767_225_600) + 1m * count }
+
+pub fn click(at: Int, campaign: Str = "direct") -> Click { Click { time: minute(at), campaign } }
+
+pub fn visit(start: Int, end: Int, clicks: Int, campaign: Str = "direct") -> Visit {
+  Visit { start: minute(start), end: minute(end), clicks, campaign }
+}
+
+// Generated clicks have few times and campaigns, so that they often tie and touch.
+pub type Minute = Int where 0 <= it <= 40
+pub type Minutes = Int where 0 <= it <= 8
+pub type Campaign = ads | email | search
+pub data Drawn { at: Minute, campaign: Campaign }
+
+pub fn Drawn.click(self) -> Click { click(@at, @campaign.name) }
+
+// Sorts all of a visitor's clicks, and cuts the list at each long pause.
+pub fn visits_by_sorting(clicks: [Click], gap: Duration) -> List<Visit> {
+  sorted = clicks.sorted_by(it => (it.time, it.campaign[..]))
+  var visits = List<Visit>(), first = 0
+  for i, last in sorted {
+    if i + 1 < sorted.size and sorted[i + 1].time <= last.time + gap { continue }
+    Click { time: start, campaign } = sorted[first]
+    visits.push(Visit { start, end: last.time, clicks: i + 1 - first, campaign })
+    first = i + 1
+  }
+
+  visits
+}
