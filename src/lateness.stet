@@ -1,0 +1,69 @@
+// Decides which clicks are too late, and so which visits can't change any more.
+import ./grouping { Gap, Visit }
+
+// How far behind the store's clock a click may be.
+pub type Lateness = Duration where it >= 0s, "can't be negative"
+
+// `clock` is the store's idea of the present, and is none until something has set it.
+pub type Timing {
+  pub readonly gap: Gap,
+  pub readonly lateness: Lateness,
+  pub readonly clock: Moment?,
+}
+  // The limits are fixed, and the clock never goes back.
+  claim every method { follows(self, old self) }
+
+pub spec fn follows(later: Timing, earlier: Timing) -> Bool {
+  later.gap == earlier.gap
+    and later.lateness == earlier.lateness
+    and if earlier.clock is some(was) { later.clock is some(now) and was <= now }
+}
+
+// A click at this time would fall in the visit, or extend it.
+pub spec fn touches(time: Moment, visit: Visit, gap: Duration) -> Bool {
+  visit.start - time <= gap and time - visit.end <= gap
+}
+
+pub fn Timing.new(gap: Gap, lateness: Lateness) -> Timing { Timing { gap, lateness, clock: none } }
+
+pub fn Timing.is_too_late(self, time: Moment) -> Bool {
+  @clock is some(clock) and clock - time > @lateness
+}
+
+// Returns whether a click is accepted. `now` is the real time, and a click that's dated after it
+// doesn't move the clock, or one wrong date would make every honest click late.
+pub fn Timing.admit(edit self, time: Moment, now: Moment) -> Bool {
+  claim result == not (old self).is_too_late(time)
+  claim @clock == if result and time <= now { max(old @clock else time, time) } else { old @clock }
+
+  // Whatever clicks came before, one that's really within the limit isn't turned away.
+  claim if (old self).is_behind(now) { @is_behind(now) and (result or now - time > @lateness) }
+
+  if @is_too_late(time) { return false }
+  if time <= now { @advance_to(time) }
+  true
+}
+
+pub spec fn Timing.is_behind(self, now: Moment) -> Bool {
+  if @clock is some(clock) { clock <= now }
+}
+
+pub fn Timing.advance_to(edit self, time: Moment) { @clock = max(@clock else time, time) }
+
+pub fn Timing.is_final(self, visit: Visit) -> Bool {
+  // No click that's accepted, now or at any later time, touches a final visit.
+  claim if result {
+    every later: Timing {
+      every time: Moment {
+        if follows(later, self) and not later.is_too_late(time) { not touches(time, visit, @gap) }
+      }
+    }
+  }
+
+  // Any other visit could still be touched, by a click at the end of its gap.
+  claim if not result {
+    not @is_too_late(visit.end + @gap) and touches(visit.end + @gap, visit, @gap)
+  }
+
+  @is_too_late(visit.end + @gap)
+}

@@ -1,0 +1,35 @@
+import ./model { minute, visit }
+
+const now = minute(1000)
+
+// The gap is 30 minutes, and the lateness limit is 60.
+fn timing_at(clock: Int) -> Timing {
+  var timing = Timing(30m, 60m)
+  timing.advance_to(minute(clock))
+  timing
+}
+
+test "the first click is accepted, however old it is" {
+  var timing = Timing(30m, 60m)
+  expect timing.admit(Moment.epoch(), now)
+  expect timing.clock == Moment.epoch()
+}
+
+test "a click right at the limit is accepted, and one just past it isn't" {
+  var timing = timing_at(100)
+  expect timing.admit(minute(40), now)
+  expect not timing.admit(minute(40) - 1us, now)
+  expect timing.clock == minute(100)
+}
+
+test "a click from the future is accepted, and makes no other click late" {
+  var timing = timing_at(100)
+  expect timing.admit(minute(50_000_000), now)
+  expect timing.admit(minute(40), now)
+}
+
+test "a visit stays open while a click at the limit could reach it" {
+  expect not timing_at(100).is_final(visit(0, 10, 2))
+  expect timing_at(101).is_final(visit(0, 10, 2))
+  expect not Timing(0s, 0s).is_final(visit(0, 10, 2))
+}
