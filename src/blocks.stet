@@ -1,0 +1,76 @@
+// Every file in a store is a row of blocks, each laid out as
+//
+//     size (8 bytes) | payload | checksum (4 bytes) | size (8 bytes)
+//
+// The second size lets a reader walk backward from the end. The checksum starts from the block's
+// position, so a block that's in the wrong place doesn't pass.
+import bytes { Bytes }
+import crc
+import io
+
+const header_size = 8
+const trailer_size = 12
+
+pub data Damaged { file: Text }
+
+pub Damaged is Shown {
+  fn text(self) -> LogLine { "{@file} is damaged" }
+}
+
+pub data Block { start: Size, end: Size, payload: List<u8> }
+
+// Only the first `size` bytes of the file count. A crash may have left more.
+pub type BlockFile { file: io.File, pub readonly size: Size }
+
+// Returns the bytes of a block that will begin at `start`.
+pub fn framed(payload: [u8], start: Size) -> List<u8> {
+  var frame = List<u8>()
+  frame.put_le64(u64(payload.size))
+  frame.extend(payload)
+  frame.put_le32(crc.crc32c(u32.wrap(start), frame))
+  frame.put_le64(u64(payload.size))
+  frame
+}
+
+pub fn BlockFile.new(take file: io.File, size: Size) -> BlockFile {
+  if file.size() < size { fail Damaged { file: file.name } }
+  BlockFile { file, size }
+}
+
+pub fn BlockFile.damaged(self) -> Damaged { Damaged { file: @file.name } }
+
+pub fn BlockFile.append(edit self, payload: [u8]) {
+  frame = framed(payload, @size)
+  @file.write_at(@size, frame)
+  @size += frame.size
+}
+
+pub fn BlockFile.sync(self) { @file.sync() }
+
+pub fn BlockFile.block_at(self, start: Size) -> Block {
+  size = @payload_size_at(start, room: @size - start)
+  frame = @file.read_exact(start, header_size + size + trailer_size) else fail @damaged()
+  payload = frame[header_size..header_size + size]
+  if frame != framed(payload, start) { fail @damaged() }
+  Block { start, end: start + frame.size, payload }
+}
+
+pub fn BlockFile.block_before(self, end: Size) -> Block {
+  size = @payload_size_at(end - header_size, room: end)
+  block = @block_at(end - trailer_size - size - header_size)
+  if block.end != end { fail @damaged() }
+  block
+}
+
+// Reads one of a block's two sizes, and checks that such a block fits in `room` bytes.
+fn BlockFile.payload_size_at(self, at: Int, room: Int) -> Size {
+  most = room - header_size - trailer_size
+  if most < 0 { fail @damaged() }
+  size = @file.read_exact(at, header_size)?.le64(0) else fail @damaged()
+  if size > u64(most) { fail @damaged() }
+  Size(size)
+}
+
+pub fn BlockFile.decode<T: Bytes<bytes.Anywhere> + Owned>(self, encoded: [u8]) -> T {
+  bytes.try_decode<T>(encoded) else fail @damaged()
+}
