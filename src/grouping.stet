@@ -1,4 +1,5 @@
 // Groups one visitor's clicks into visits.
+import bytes { Bytes }
 
 pub data Click { time: Moment, campaign: Text }
 
@@ -6,6 +7,9 @@ pub data Click { time: Moment, campaign: Text }
 // clicks, and `campaign` is the first one's.
 pub data Visit { start: Moment, end: Moment, clicks: Int, campaign: Text }
   where start <= end and clicks >= 1
+
+pub Click is Bytes
+pub Visit is Bytes
 
 // The longest pause that a visit can have in it.
 pub type Gap = Duration where it >= 0s, "can't be negative"
