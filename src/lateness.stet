@@ -1,4 +1,5 @@
 // Decides which clicks are too late, and so which visits can't change any more.
+import bytes { Bytes }
 import ./grouping { Gap, Visit }
 
 // How far behind the store's clock a click may be.
@@ -12,6 +13,8 @@ pub type Timing {
 }
   // The limits are fixed, and the clock never goes back.
   claim every method { follows(self, old self) }
+
+pub Timing is Bytes
 
 pub spec fn follows(later: Timing, earlier: Timing) -> Bool {
   later.gap == earlier.gap

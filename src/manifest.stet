@@ -1,0 +1,51 @@
+// The manifest says what's in a store. It's the only file that's ever replaced, and replacing it is
+// what commits a change.
+import bytes { Bytes }
+import file_trees
+import io
+import ./blocks { BlockFile }
+import ./feed
+import ./lateness { Timing }
+
+pub data Counts {
+  accepted: Int = 0,
+  late: Int = 0,
+  raw_clicks: Int = 0,
+  open_visits: Int = 0,
+  final_visits: Int = 0,
+}
+
+pub data Manifest { timing: Timing, counts: Counts = Counts {}, feed_end: feed.End = feed.End {} }
+
+pub Manifest is Bytes { is_saved = true }
+
+pub type WrongFolder = no_store | not_empty
+
+pub fn create(folder: Path, timing: Timing) {
+  io.make_folders(folder)
+  _lock = io.lock("{folder}/")
+  if not io.list_names(folder).all(name => file_trees.is_unfinished(name)) {
+    fail WrongFolder.not_empty
+  }
+
+  save(folder, Manifest { timing })
+}
+
+pub fn load(folder: Path) -> Manifest {
+  opened = io.open("{folder}/manifest") catch io.Error { reason: :missing, .. } {
+    fail WrongFolder.no_store
+  }
+
+  size = opened.size()
+  file = BlockFile(opened, size)
+  manifest = file.decode<Manifest>(file.block_at(0).payload)
+
+  // Whoever saved it may not have synced it yet. Nothing may be built on it, or shown to a reader
+  // of the feed, while a power cut could still take it back.
+  io.sync(folder)
+  manifest
+}
+
+pub fn save(folder: Path, manifest: Manifest) {
+  io.save("{folder}/manifest", blocks.framed(bytes.encode(manifest), 0))
+}
