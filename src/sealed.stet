@@ -113,3 +113,41 @@ pub fn Reader.rows_of<Row: Bytes<bytes.Anywhere> + Owned>(edit self, visitor: St
 
   []
 }
+
+// Several sealed files that are read side by side, from the oldest to the newest.
+pub type Stack { readers: List<Reader> }
+
+pub fn Stack.new(folder: Path, seals: [Seal]) -> Stack {
+  Stack { readers: seals.map(seal => Reader(folder, seal)) }
+}
+
+// Returns the first visitor, in any of the files, whose rows haven't been read.
+pub fn Stack.next_visitor(edit self) -> Text? {
+  var first: Text? = none
+  for edit reader in @readers { first = first_of(first, reader.next_visitor()) }
+  first
+}
+
+pub fn first_of(take a: Text?, take b: Text?) -> Text? {
+  if a is some(one) and b is some(other) and other < one { b } else { a else b }
+}
+
+pub fn Stack.all_rows_of<Row: Bytes<bytes.Anywhere> + Owned>(edit self, visitor: Str) -> List<Row> {
+  var rows = List<Row>()
+  for edit reader in @readers { rows.append(reader.rows_of<Row>(visitor)) }
+  rows
+}
+
+// Returns a visitor's rows in the newest file that has any.
+pub fn Stack.newest_rows_of<Row: Bytes<bytes.Anywhere> + Owned>(
+  edit self,
+  visitor: Str,
+) -> List<Row> {
+  var newest = List<Row>()
+  for edit reader in @readers {
+    rows = reader.rows_of<Row>(visitor)
+    if not rows.is_empty() { newest = rows }
+  }
+
+  newest
+}

@@ -1,0 +1,59 @@
+// A run is a pair of sealed files. For each of its visitors, one has some raw clicks in order of
+// time, and the other has all the visits that were open when it was sealed. So a visitor's clicks
+// are spread over the runs, and their open visits are those in the newest run that has them.
+import ./grouping { Click, Visit }
+import ./sealed { Seal, Stack }
+
+pub data Run { clicks: Seal, visits: Seal }
+
+pub type Writer { clicks: sealed.Writer, visits: sealed.Writer }
+
+pub fn Writer.new(folder: Path, number: Int) -> Writer {
+  Writer {
+    clicks: sealed.Writer(folder, "{number.zero_pad(6)}.clicks"),
+    visits: sealed.Writer(folder, "{number.zero_pad(6)}.visits"),
+  }
+}
+
+// Visitors have to be added in order.
+pub fn Writer.add(edit self, visitor: Str, clicks: [Click], visits: [Visit]) {
+  require grouping.is_in_order(clicks), clicks.is_empty() == visits.is_empty()
+
+  @clicks.add(visitor, clicks)
+  @visits.add(visitor, visits)
+}
+
+// Returns none if the run is empty.
+pub fn Writer.seal(take self) -> Run? {
+  if @visits.is_empty() { return none }
+  Writer { clicks, visits } = take self
+  Run { clicks: clicks.seal(), visits: visits.seal() }
+}
+
+// Reads the open visits of some runs, without touching their clicks.
+pub type OpenVisits { stack: Stack }
+
+pub fn OpenVisits.new(folder: Path, runs: [Run]) -> OpenVisits {
+  OpenVisits { stack: Stack(folder, runs.map(run => run.visits)) }
+}
+
+pub fn OpenVisits.next_visitor(edit self) -> Text? { @stack.next_visitor() }
+
+pub fn OpenVisits.of(edit self, visitor: Str) -> List<Visit> {
+  @stack.newest_rows_of<Visit>(visitor)
+}
+
+pub type RawClicks { stack: Stack }
+
+pub fn RawClicks.new(folder: Path, runs: [Run]) -> RawClicks {
+  RawClicks { stack: Stack(folder, runs.map(run => run.clicks)) }
+}
+
+pub fn RawClicks.next_visitor(edit self) -> Text? { @stack.next_visitor() }
+
+// Returns a visitor's clicks in order of time.
+pub fn RawClicks.of(edit self, visitor: Str) -> List<Click> {
+  var clicks = @stack.all_rows_of<Click>(visitor)
+  clicks.sort_by(click => click.time)
+  clicks
+}
