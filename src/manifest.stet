@@ -6,6 +6,7 @@ import io
 import ./blocks { BlockFile }
 import ./feed
 import ./lateness { Timing }
+import ./runs { Run }
 
 pub data Counts {
   accepted: Int = 0,
@@ -15,15 +16,36 @@ pub data Counts {
   final_visits: Int = 0,
 }
 
-pub data Manifest { timing: Timing, counts: Counts = Counts {}, feed_end: feed.End = feed.End {} }
+// `runs` go from the oldest to the newest. `last_number` is the last that a sealed file was given.
+pub data Manifest {
+  timing: Timing,
+  counts: Counts = Counts {},
+  feed_end: feed.End = feed.End {},
+  runs: List<Run> = [],
+  last_number: Int = 0,
+}
 
 pub Manifest is Bytes { is_saved = true }
 
 pub type WrongFolder = no_store | not_empty
 
+pub fn Manifest.new_number(edit self) -> Int {
+  @last_number += 1
+  @last_number
+}
+
+pub fn Manifest.sealed_files(self) -> List<Text> {
+  @runs.map(run => run.clicks.name) + @runs.map(run => run.visits.name)
+}
+
+// Waits until no other command is changing the store.
+pub fn lock(folder: Path) -> io.Lock {
+  io.lock("{folder}/") catch io.Error { reason: :missing, .. } { fail WrongFolder.no_store }
+}
+
 pub fn create(folder: Path, timing: Timing) {
   io.make_folders(folder)
-  _lock = io.lock("{folder}/")
+  _lock = lock(folder)
   if not io.list_names(folder).all(name => file_trees.is_unfinished(name)) {
     fail WrongFolder.not_empty
   }

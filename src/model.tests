@@ -31,3 +31,32 @@ pub fn visits_by_sorting(clicks: [Click], gap: Duration) -> List<Visit> {
 
   visits
 }
+
+pub type Visitor = ann | bo | cy
+
+// A store as the spec describes it, which never forgets a click.
+pub data Model {
+  gap: Duration,
+  lateness: Duration,
+  accepted: List<(Text, Click)> = [],
+  late: Int = 0,
+}
+
+pub fn Model.would_accept(self, time: Moment) -> Bool {
+  @accepted.all(((_, earlier)) => time >= earlier.time - @lateness)
+}
+
+pub fn Model.add_click(edit self, visitor: Str, arrived: Click) {
+  if @would_accept(arrived.time) { @accepted.push((visitor, arrived)) } else { @late += 1 }
+}
+
+// Returns every visit, in order of visitor and time.
+pub fn Model.visits(self) -> List<(Text, Visit)> {
+  var visits = List<(Text, Visit)>()
+  for visitor in Set.of(@accepted.map(it => it.0)).keys().sorted() {
+    clicks = @accepted.filter(it => it.0 == visitor).map(it => it.1)
+    for found in visits_by_sorting(clicks, @gap) { visits.push((visitor, found)) }
+  }
+
+  visits
+}

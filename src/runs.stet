@@ -10,8 +10,8 @@ pub type Writer { clicks: sealed.Writer, visits: sealed.Writer }
 
 pub fn Writer.new(folder: Path, number: Int) -> Writer {
   Writer {
-    clicks: sealed.Writer(folder, "{number.zero_pad(6)}.clicks"),
-    visits: sealed.Writer(folder, "{number.zero_pad(6)}.visits"),
+    clicks: sealed.Writer(folder, sealed.file_name(number, :clicks)),
+    visits: sealed.Writer(folder, sealed.file_name(number, :visits)),
   }
 }
 

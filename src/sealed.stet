@@ -11,6 +11,18 @@ const default_block_size = 16_384
 // What's needed to open a sealed file.
 pub data Seal is Bytes { name: Text, size: Size }
 
+// What a sealed file holds.
+pub type Kind = clicks | visits
+
+pub fn file_name(number: Int, kind: Kind) -> Text { "{number.zero_pad(6)}.{kind.name}" }
+
+pub fn is_file_name(name: Str) -> Bool {
+  (digits, some(extension)) = name.cut('.') else return false
+  digits.to_int() is some(number)
+    and Kind.from_name(extension) is some(kind)
+    and name == file_name(number, kind)
+}
+
 data IndexEntry is Bytes { last_visitor: Text, start: Size }
 
 pub type Writer {

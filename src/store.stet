@@ -1,0 +1,118 @@
+// Changes a store. A change writes new sealed files and adds to the feed, and none of that counts
+// until it has saved the manifest.
+import io
+import ./blocks { Damaged }
+import ./corrections
+import ./feed
+import ./grouping { Click }
+import ./manifest { Manifest, WrongFolder }
+import ./runs { OpenVisits }
+import ./sealed
+
+// How many accepted clicks are held in memory before they're sealed as a run.
+pub type RunSize = Int where it >= 1, "must be at least 1"
+
+pub const default_run_size = 250_000
+
+// A change in progress. `pending` has each visitor's clicks that aren't in a run yet.
+pub type Draft {
+  folder: Path,
+  manifest: Manifest,
+  feed: feed.Writer,
+  run_size: RunSize,
+  pending: Map<Text, List<Click>> = Map(),
+  pending_count: Int = 0,
+}
+
+pub data Outcome { before: Manifest, after: Manifest }
+
+// Commits all that `work` does to the draft, or none of it.
+pub fn change<E>(
+  folder: Path,
+  run_size: RunSize = default_run_size,
+  work: fn(edit Draft) fails E | io.Error | Damaged | WrongFolder,
+) -> Outcome {
+  _lock = manifest.lock(folder)
+  before = manifest.load(folder)
+  remove_files_except(folder, before.sealed_files())  // A crash may have left some.
+
+  after = {
+    var draft = Draft {
+      folder,
+      manifest: before,
+      feed: feed.Writer(folder, before.feed_end),
+      run_size,
+    }
+
+    work(edit draft)
+    draft.finish()
+  } catch e {
+    tidy(folder, before)
+    fail e
+  }
+
+  manifest.save(folder, after)
+  tidy(folder, after)
+  Outcome { before, after }
+}
+
+// Accepts a click, or counts it as too late. `now` is the real time.
+pub fn Draft.add_click(edit self, visitor: Str, take click: Click, now: Moment) {
+  if not @manifest.timing.admit(click.time, now) {
+    @manifest.counts.late += 1
+    return
+  }
+
+  @manifest.counts.accepted += 1
+  @pending.get_or_insert(visitor, []).push(click)
+  @pending_count += 1
+  if @pending_count >= @run_size { @seal_pending() }
+}
+
+// Seals the pending clicks as a run, and corrects the feed for each visit that they change.
+fn Draft.seal_pending(edit self) {
+  if @pending_count == 0 { return }
+  var open = OpenVisits(@folder, @manifest.runs)
+  var writer = runs.Writer(@folder, @manifest.new_number())
+  var pending = replace(edit @pending, Map()).entry_list()
+  pending.sort_by(entry => entry.key[..])
+  for edit entry in pending {
+    entry.value.sort_by(click => click.time)
+    MapEntry { key: visitor, value: clicks } = entry
+    before = open.of(visitor)
+    after = grouping.add_clicks(before, clicks, @manifest.timing.gap)
+    writer.add(visitor, clicks, after)
+
+    // Retractions go first, so that a reader never holds two visits that overlap.
+    changes = corrections.between(before, after)
+    @feed.append(:retract, visitor, changes.retracted)
+    @feed.append(:add, visitor, changes.added)
+    @manifest.counts.open_visits += after.size - before.size
+  }
+
+  @manifest.runs.push(writer.seal() else panic("there were pending clicks"))
+  @manifest.counts.raw_clicks += replace(edit @pending_count, 0)
+}
+
+// Makes all that the draft has written durable, and returns the manifest that would commit it.
+fn Draft.finish(take self) -> Manifest {
+  @seal_pending()
+  @manifest.feed_end = @feed.sync()
+  io.sync(@folder)
+  @manifest
+}
+
+// A failure here mustn't be taken for the change's, and the next change tries again.
+fn tidy(folder: Path, current: Manifest) {
+  remove_files_except(folder, current.sealed_files()) catch e {
+    Log.line("visits: couldn't remove unused files: {e}")
+  }
+}
+
+fn remove_files_except(folder: Path, kept: [Text]) {
+  for name in io.list_names(folder) {
+    if sealed.is_file_name(name) and not kept.has(name) {
+      io.remove("{folder}/{name}", durable: false)
+    }
+  }
+}
