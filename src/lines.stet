@@ -1,7 +1,43 @@
 // The lines of JSON that the command reads and prints.
+import format
 import json { Json }
 import time
+import ./feed
+import ./grouping { Click, Visit }
 import ./manifest { Manifest }
+import ./store { Outcome }
+
+const no_campaign = "direct"
+
+type Visitor = Text where not it.is_empty(), "can't be empty"
+
+data ClickLine is Json { visitor: Visitor, time: Moment, campaign: Text? }
+
+// Returns a click and its visitor. Any other fields in the line are ignored.
+pub fn parse_click(line: [u8]) -> (Text, Click) {
+  ClickLine { visitor, time: clicked, campaign } = json.decode<ClickLine>(line)
+  named = if campaign is some(name) and not name.is_empty() { name } else { no_campaign }
+  (visitor, Click { time: clicked, campaign: named })
+}
+
+data FeedLine is Json { entry: Int, action: feed.Action, visitor: Text, visit: format.Flat<Visit> }
+
+pub fn feed_entry(number: Int, entry: feed.Entry) -> Text {
+  feed.Entry { action, visitor, visit } = entry
+  json.encode(FeedLine { entry: number, action, visitor, visit: format.Flat(visit) })
+}
+
+data OutcomeLine is Json { accepted: Int, late: Int, feed_entries: Int }
+
+// Says what one change added to the store's counts.
+pub fn outcome(change: Outcome) -> Text {
+  Outcome { before, after } = change
+  json.encode(OutcomeLine {
+    accepted: after.counts.accepted - before.counts.accepted,
+    late: after.counts.late - before.counts.late,
+    feed_entries: after.feed_end.entries - before.feed_end.entries,
+  })
+}
 
 data StatsLine is Json {
   gap_seconds: time.Seconds,
@@ -13,6 +49,7 @@ data StatsLine is Json {
   open_visits: Int,
   final_visits: Int,
   feed_entries: Int,
+  runs: Int,
 }
 
 pub fn stats(manifest: Manifest) -> Text {
@@ -27,5 +64,6 @@ pub fn stats(manifest: Manifest) -> Text {
     open_visits: counts.open_visits,
     final_visits: counts.final_visits,
     feed_entries: manifest.feed_end.entries,
+    runs: manifest.runs.size,
   })
 }

@@ -1,19 +1,33 @@
 import cli
 import io
+import json
 import ./blocks { Damaged }
+import ./feed
 import ./grouping { Gap }
 import ./lateness { Lateness, Timing }
 import ./lines
 import ./manifest { WrongFolder }
+import ./store { RunSize }
 
 // Groups clicks into visits, and corrects the visits when clicks come late.
 type Command =
-  | init(store: cli.File, Init)  // create a store in an empty folder
-  | stats(store: cli.File)       // print the store's settings and counts
+  | init(store: cli.File, Init)                       // create a store in an empty folder
+  | ingest(store: cli.File, file: cli.File?, Ingest)  // add clicks from a file or standard input
+  | feed(store: cli.File, Feed)                       // print the feed of corrections
+  | stats(store: cli.File)                            // print the store's settings and counts
 
 data Init {
   gap: Gap = 30m,            // the longest pause within a visit
   lateness: Lateness = 24h,  // how far behind the store's clock a click may be
+}
+
+data Ingest {
+  as_of: Moment?,                              // when the clicks were collected, if not just now
+  run_size: RunSize = store.default_run_size,  // how many clicks to seal in each run
+}
+
+data Feed {
+  after: Size = 0,  // the number of the last entry that you already have
 }
 
 Command is cli.Cli
@@ -21,10 +35,45 @@ Command is cli.Cli
 const refused: u8 = 1
 const file_failure: u8 = 3
 
+// Something that the user asked for and that can't be done. The store is unchanged.
+type Refusal = bad_line(number: Int, reason: json.Error) | past_the_feed(entries: Int)
+
+Refusal is Shown {
+  fn text(self) -> LogLine {
+    match self {
+      :bad_line(number, reason) => "nothing was stored, because of line {number}: {reason}"
+      :past_the_feed(entries) => "--after is past the feed's last entry, which is {entries}"
+    }
+  }
+}
+
+fn ingest(folder: Path, file: Path?, options: Ingest) {
+  outcome = store.change(folder, options.run_size, (edit draft) => {
+    var line_number = 0
+    io.reader_or_stdin(file).each_line(line => {
+      line_number += 1
+      if line.trim().is_empty() { return }
+      (visitor, click) = lines.parse_click(line) catch e { fail Refusal.bad_line(line_number, e) }
+      now = Clock.now()
+      draft.add_click(visitor, click, min(options.as_of else now, now))
+    })
+  })
+
+  Console.print(lines.outcome(outcome))
+}
+
+fn print_feed(folder: Path, after: Size) {
+  end = manifest.load(folder).feed_end
+  if after > end.entries { fail Refusal.past_the_feed(end.entries) }
+  feed.read(folder, end, after, (number, entry) => Console.print(lines.feed_entry(number, entry)))
+}
+
 fn run(command: Command) {
   match command {
-    :init(store, limits) => manifest.create(store.path(), Timing(limits.gap, limits.lateness))
-    :stats(store) => Console.print(lines.stats(manifest.load(store.path())))
+    :init(folder, limits) => manifest.create(folder.path(), Timing(limits.gap, limits.lateness))
+    :ingest(folder, file, options) => ingest(folder.path(), file?.path(), options)
+    :feed(folder, options) => print_feed(folder.path(), options.after)
+    :stats(folder) => Console.print(lines.stats(manifest.load(folder.path())))
   }
 }
 
@@ -32,6 +81,7 @@ fn main() -> u8 {
   command = cli.read<Command>("visits") catch e { return cli.report(e) }
   run(command) catch e {
     return match e {
+      Refusal(refusal) => io.report(refused, "visits: {refusal}")
       WrongFolder(:no_store) => io.report(refused, "visits: no store is there; init creates one")
       WrongFolder(:not_empty) => io.report(refused, "visits: a new store needs an empty folder")
       Damaged(damage) => io.report(file_failure, "visits: {damage}")

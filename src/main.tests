@@ -1,5 +1,7 @@
 // These tests run the real main on a simulated machine.
-import server/scenarios { CommandResult, check_all_or_nothing, run_command, write_file }
+import server/scenarios {
+  CommandResult, check_all_or_nothing, check_concurrent, run_command, write_file,
+}
 
 fn with_machine(scene: fn()) { scenarios.run(main, autostart: false, scene) }
 
@@ -40,4 +42,126 @@ test "a damaged manifest isn't taken for an empty store" with scenarios {
 
 test "whatever fails, a store is created whole or not at all" with scenarios {
   with_machine(() => check_all_or_nothing("init s", reads: ["stats s"]))
+}
+
+// Turns "ann 09:00 email, bo 09:05" into lines of JSON, for clicks on 2026-01-01.
+fn clicks(list: Str) -> Text {
+  var text = ""
+  for item in list.split(',') {
+    words = item.words().list()
+    campaign = if words.get(2) is some(name) { `,"campaign":"` + name + `"` } else { "" }
+    text += `{"visitor":"` + words[0] + `","time":"2026-01-01T` + words[1] + `:00Z"`
+    text += "{campaign}}\n"
+  }
+
+  text
+}
+
+// Creates the store "s", with a gap of 30 minutes and a lateness limit of two hours.
+fn with_store(scene: fn()) {
+  with_machine(() => {
+    _ = output_of("init s --lateness 2h")
+    scene()
+  })
+}
+
+fn ingest_clicks(list: Str, options: Str = "") -> Text {
+  output_of("ingest s {options}", clicks(list)).trim()
+}
+
+// Drops the punctuation, the fields' names and the date from lines of JSON.
+fn values(output: Str) -> List<Text> {
+  output.lines().map(line => {
+    short = line.replace("2026-01-01T", "").replace(":00.000Z", "").replace(`"`, "")
+    short[1..short.size - 1].split(',').map(member => member.cut(':').1 else "").join(" ")
+  })
+}
+
+test "late clicks extend and join visits, and the feed retracts the old ones" with scenarios {
+  with_store(() => {
+    expect ingest_clicks("ann 10:00 search, ann 09:00 email, bo 09:30")
+      == `{"accepted":3,"late":0,"feed_entries":3}`
+    _ = ingest_clicks("ann 09:30")
+    _ = ingest_clicks("bo 09:10 ads")
+    expect values(output_of("feed s")) == [
+      "1 add ann 09:00 09:00 1 email",
+      "2 add ann 10:00 10:00 1 search",
+      "3 add bo 09:30 09:30 1 direct",
+      "4 retract ann 09:00 09:00 1 email",
+      "5 retract ann 10:00 10:00 1 search",
+      "6 add ann 09:00 10:00 3 email",
+      "7 retract bo 09:30 09:30 1 direct",
+      "8 add bo 09:10 09:30 2 ads",
+    ]
+    expect output_of("feed s --after 7").trim()
+      == `{"entry":8,"action":"add","visitor":"bo","start":"2026-01-01T09:10:00.000Z",`
+        + `"end":"2026-01-01T09:30:00.000Z","clicks":2,"campaign":"ads"}`
+    expect output_of("feed s --after 8") == ""
+    expect run_command("feed s --after 9")
+      == failure(1, "--after is past the feed's last entry, which is 8")
+  })
+}
+
+test "clicks that come too late are counted, and change no visit" with scenarios {
+  with_store(() => {
+    _ = ingest_clicks("ann 12:00")
+    expect values(ingest_clicks("bo 10:00, bo 09:59")) == ["1 1 1"]
+    expect values(output_of("feed s --after 1")) == ["2 add bo 10:00 10:00 1 direct"]
+    expect output_of("stats s").contains(`"accepted":2,"late":1,`)
+  })
+}
+
+test "a click that's dated after it was collected makes no other click late" with scenarios {
+  with_store(() => {
+    _ = output_of("ingest s", `{"visitor":"bo","time":"9999-12-31T23:59:59Z"}`)
+    expect values(ingest_clicks("bo 23:00, ann 09:00", "--as-of 2026-01-01T10:00:00Z")) == ["2 0 2"]
+  })
+}
+
+test "blank lines and other fields are ignored, and times may have any offset" with scenarios {
+  with_store(() => {
+    line = `{"page":"/hats","visitor":"ann","time":"2026-01-01T10:00:00+01:00","campaign":""}`
+    write_file("in", "\r\n{line}\r\n \n")
+    _ = output_of("ingest s in")
+    expect values(output_of("feed s")) == ["1 add ann 09:00 09:00 1 direct"]
+  })
+}
+
+test "one bad line refuses the whole batch" with scenarios {
+  bad = each("not json", `{"visitor":"bo"}`, `{"visitor":"","time":"2026-01-01T09:00:00Z"}`)
+  with_store(() => {
+    before = output_of("stats s")
+    outcome = run_command("ingest s --run-size 1", input: clicks("ann 09:00") + bad)
+    expect outcome.exit_code == 1
+    expect outcome.stderr.starts_with("visits: nothing was stored, because of line 2: ")
+    expect output_of("stats s") == before
+  })
+}
+
+const reads: List<Text> = ["stats s", "feed s"]
+
+test "whatever fails, a batch is stored whole or not at all" with scenarios {
+  with_store(() => {
+    _ = ingest_clicks("ann 09:00, ann 10:00")
+    write_file("in", clicks("ann 09:30, bo 10:00, bo 06:00, bo 10:10"))
+    check_all_or_nothing("ingest s in --run-size 2", reads: reads)
+  })
+}
+
+table Concurrent | arguments: Str {
+  joining        | "ingest s joining"
+  later          | "ingest s later"
+  feed           | "feed s"
+}
+
+test "two commands at once act as if one ran after the other" (
+  first: Concurrent,
+  second: Concurrent,
+) with scenarios {
+  with_store(() => {
+    _ = ingest_clicks("ann 09:00, ann 10:00")
+    write_file("joining", clicks("ann 09:30"))
+    write_file("later", clicks("bo 14:00"))
+    check_concurrent(first.arguments, second.arguments, reads: reads)
+  })
 }
