@@ -2,6 +2,7 @@
 // until it has saved the manifest.
 import io
 import ./blocks { Damaged }
+import ./compaction
 import ./corrections
 import ./feed
 import ./grouping { Click }
@@ -17,6 +18,7 @@ pub const default_run_size = 250_000
 // A change in progress. `pending` has each visitor's clicks that aren't in a run yet.
 pub type Draft {
   folder: Path,
+  committed_files: List<Text>,
   manifest: Manifest,
   feed: feed.Writer,
   run_size: RunSize,
@@ -39,6 +41,7 @@ pub fn change<E>(
   after = {
     var draft = Draft {
       folder,
+      committed_files: before.sealed_files(),
       manifest: before,
       feed: feed.Writer(folder, before.feed_end),
       run_size,
@@ -66,7 +69,15 @@ pub fn Draft.add_click(edit self, visitor: Str, take click: Click, now: Moment) 
   @manifest.counts.accepted += 1
   @pending.get_or_insert(visitor, []).push(click)
   @pending_count += 1
-  if @pending_count >= @run_size { @seal_pending() }
+  if @pending_count >= @run_size { @flush() }
+}
+
+fn Draft.flush(edit self) {
+  @seal_pending()
+  compaction.merge_runs(@folder, edit @manifest)
+
+  // A long change shouldn't fill the disk with files that it has both written and replaced.
+  remove_files_except(@folder, @committed_files + @manifest.sealed_files())
 }
 
 // Seals the pending clicks as a run, and corrects the feed for each visit that they change.
@@ -96,7 +107,7 @@ fn Draft.seal_pending(edit self) {
 
 // Makes all that the draft has written durable, and returns the manifest that would commit it.
 fn Draft.finish(take self) -> Manifest {
-  @seal_pending()
+  @flush()
   @manifest.feed_end = @feed.sync()
   io.sync(@folder)
   @manifest

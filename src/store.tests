@@ -31,6 +31,16 @@ test "a late click joins two visits from different runs" {
   expect manifest.load("s").runs.size == 3
 }
 
+test "many runs are merged into one, which keeps their clicks and their latest visits" {
+  manifest.create("s", Timing(30m, 24h))
+  for at in reverse 0..9 { _ = ingest([click(10 * at)]) }
+  expect io.list_names("s") == ["000010.clicks", "000010.visits", "feed", "manifest"]
+
+  var raw = runs.RawClicks("s", manifest.load("s").runs)
+  expect raw.of("ann") == List.filled_by(9, at => click(10 * at))
+  expect ingest([click(90)]) == [(:retract, visit(0, 80, 9)), (:add, visit(0, 90, 10))]
+}
+
 type Abandoned {}
 
 test "a change that fails leaves nothing, and other people's files are left alone" {
