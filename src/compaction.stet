@@ -1,6 +1,9 @@
 // Rewrites a store's sealed files as fewer ones. The old files stay until the change is committed.
+import ./feed
+import ./grouping { Visit }
 import ./manifest { Manifest }
 import ./runs { OpenVisits, RawClicks }
+import ./sealed { Stack }
 
 // Up to this many files of a kind are left alone.
 const few_files = 8
@@ -27,4 +30,46 @@ pub fn merge_runs(folder: Path, edit manifest: Manifest) {
   }
 
   manifest.runs.push(writer.seal() else panic("no run is empty"))
+}
+
+pub fn is_due(manifest: Manifest) -> Bool {
+  manifest.runs.any(run => manifest.timing.is_overdue(run.earliest_end))
+}
+
+// Moves every visit that can't change any more to a new archive, and drops its raw clicks. What's
+// left becomes one run. This has to take all the runs, or an older one would bring a visit back.
+pub fn finalize(folder: Path, edit manifest: Manifest, edit entries: feed.Writer) {
+  merged = replace(edit manifest.runs, [])
+  var open = OpenVisits(folder, merged), raw = RawClicks(folder, merged)
+  number = manifest.new_number()
+  var run = runs.Writer(folder, number)
+  var archive = sealed.Writer(folder, sealed.file_name(number, :final))
+  while open.next_visitor() is some(visitor) {
+    clicks = raw.of(visitor)
+    split = manifest.timing.split(open.of(visitor), clicks)
+    run.add(visitor, split.kept_clicks, split.open)
+    archive.add(visitor, split.final)
+    entries.append(:finalize, visitor, split.final)
+
+    edit counts = manifest.counts
+    counts.raw_clicks -= clicks.size - split.kept_clicks.size
+    counts.open_visits -= split.final.size
+    counts.final_visits += split.final.size
+  }
+
+  if run.seal() is some(rest) { manifest.runs.push(rest) }
+  if not archive.is_empty() { manifest.archives.push(archive.seal()) }
+  merge_archives(folder, edit manifest)
+}
+
+// A visitor's visits are finalized in order of time, so joining their rows keeps that order.
+fn merge_archives(folder: Path, edit manifest: Manifest) {
+  first = first_to_merge(manifest.archives.map(seal => seal.size)) else return
+  var merged = Stack(folder, manifest.archives.split_off(first))
+  var archive = sealed.Writer(folder, sealed.file_name(manifest.new_number(), :final))
+  while merged.next_visitor() is some(visitor) {
+    archive.add(visitor, merged.all_rows_of<Visit>(visitor))
+  }
+
+  manifest.archives.push(archive.seal())
 }

@@ -1,6 +1,6 @@
 // Decides which clicks are too late, and so which visits can't change any more.
 import bytes { Bytes }
-import ./grouping { Gap, Visit }
+import ./grouping { Click, Gap, Visit }
 
 // How far behind the store's clock a click may be.
 pub type Lateness = Duration where it >= 0s, "can't be negative"
@@ -69,4 +69,28 @@ pub fn Timing.is_final(self, visit: Visit) -> Bool {
   }
 
   @is_too_late(visit.end + @gap)
+}
+
+// Whether a visit that ended at this time has waited long enough to be finalized. Finalizing
+// rewrites every run, so it's put off for a quarter of the time that a visit stays open. That way a
+// click is rewritten about five times, and not once for every batch.
+pub fn Timing.is_overdue(self, end: Moment) -> Bool {
+  @is_too_late(end + @gap + (@lateness + @gap) / 4)
+}
+
+pub data Split { final: List<Visit>, open: List<Visit>, kept_clicks: List<Click> }
+
+// Splits a visitor's visits into those that are final and those that aren't, and keeps just the
+// clicks of the open ones.
+pub fn Timing.split(self, visits: [Visit], clicks: [Click]) -> Split {
+  count = visits.partition_point(visit => @is_final(visit))
+  if count == 0 {
+    return Split { final: [], open: visits, kept_clicks: clicks }
+  }
+
+  Split {
+    final: visits[..count],
+    open: visits[count..],
+    kept_clicks: clicks.filter(click => click.time > visits[count - 1].end),
+  }
 }

@@ -1,4 +1,4 @@
-import ./model { minute, visit }
+import ./model { click, minute, visit }
 
 const now = minute(1000)
 
@@ -32,4 +32,10 @@ test "a visit stays open while a click at the limit could reach it" {
   expect not timing_at(100).is_final(visit(0, 10, 2))
   expect timing_at(101).is_final(visit(0, 10, 2))
   expect not Timing(0s, 0s).is_final(visit(0, 10, 2))
+}
+
+test "an open visit keeps all its clicks, however old the first ones are" {
+  clicks = [click(0), click(40), click(70), click(100), click(130)]
+  expect timing_at(200).split([visit(0, 0, 1), visit(40, 130, 4)], clicks)
+    == Split { final: [visit(0, 0, 1)], open: [visit(40, 130, 4)], kept_clicks: clicks[1..] }
 }

@@ -50,6 +50,7 @@ data StatsLine is Json {
   final_visits: Int,
   feed_entries: Int,
   runs: Int,
+  archives: Int,
 }
 
 pub fn stats(manifest: Manifest) -> Text {
@@ -65,5 +66,6 @@ pub fn stats(manifest: Manifest) -> Text {
     final_visits: counts.final_visits,
     feed_entries: manifest.feed_end.entries,
     runs: manifest.runs.size,
+    archives: manifest.archives.size,
   })
 }

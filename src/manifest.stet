@@ -7,6 +7,7 @@ import ./blocks { BlockFile }
 import ./feed
 import ./lateness { Timing }
 import ./runs { Run }
+import ./sealed { Seal }
 
 pub data Counts {
   accepted: Int = 0,
@@ -16,12 +17,14 @@ pub data Counts {
   final_visits: Int = 0,
 }
 
-// `runs` go from the oldest to the newest. `last_number` is the last that a sealed file was given.
+// `archives` hold the final visits. Like `runs`, they go from the oldest to the newest.
+// `last_number` is the last that a sealed file was given.
 pub data Manifest {
   timing: Timing,
   counts: Counts = Counts {},
   feed_end: feed.End = feed.End {},
   runs: List<Run> = [],
+  archives: List<Seal> = [],
   last_number: Int = 0,
 }
 
@@ -35,7 +38,8 @@ pub fn Manifest.new_number(edit self) -> Int {
 }
 
 pub fn Manifest.sealed_files(self) -> List<Text> {
-  @runs.map(run => run.clicks.name) + @runs.map(run => run.visits.name)
+  seals = @runs.map(run => run.clicks) + @runs.map(run => run.visits) + @archives
+  seals.map(seal => seal.name)
 }
 
 // Waits until no other command is changing the store.

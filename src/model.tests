@@ -40,10 +40,12 @@ pub data Model {
   lateness: Duration,
   accepted: List<(Text, Click)> = [],
   late: Int = 0,
+  advances: List<Moment> = [],
 }
 
 pub fn Model.would_accept(self, time: Moment) -> Bool {
   @accepted.all(((_, earlier)) => time >= earlier.time - @lateness)
+    and @advances.all(clock => time >= clock - @lateness)
 }
 
 pub fn Model.add_click(edit self, visitor: Str, arrived: Click) {
@@ -59,4 +61,15 @@ pub fn Model.visits(self) -> List<(Text, Visit)> {
   }
 
   visits
+}
+
+// Tries a click at each minute in and around the visit.
+pub fn Model.could_touch(self, found: Visit) -> Bool {
+  var time = found.start - @gap
+  while time <= found.end + @gap {
+    if @would_accept(time) { return true }
+    time += 1m
+  }
+
+  false
 }

@@ -4,9 +4,10 @@
 import ./grouping { Click, Visit }
 import ./sealed { Seal, Stack }
 
-pub data Run { clicks: Seal, visits: Seal }
+// No visit in the run ended before `earliest_end`.
+pub data Run { clicks: Seal, visits: Seal, earliest_end: Moment }
 
-pub type Writer { clicks: sealed.Writer, visits: sealed.Writer }
+pub type Writer { clicks: sealed.Writer, visits: sealed.Writer, earliest_end: Moment? = none }
 
 pub fn Writer.new(folder: Path, number: Int) -> Writer {
   Writer {
@@ -21,13 +22,14 @@ pub fn Writer.add(edit self, visitor: Str, clicks: [Click], visits: [Visit]) {
 
   @clicks.add(visitor, clicks)
   @visits.add(visitor, visits)
+  if visits.first() is some(first) { @earliest_end = min(@earliest_end else first.end, first.end) }
 }
 
 // Returns none if the run is empty.
 pub fn Writer.seal(take self) -> Run? {
-  if @visits.is_empty() { return none }
-  Writer { clicks, visits } = take self
-  Run { clicks: clicks.seal(), visits: visits.seal() }
+  Writer { clicks, visits, earliest_end: found } = take self
+  earliest_end = try found
+  Run { clicks: clicks.seal(), visits: visits.seal(), earliest_end }
 }
 
 // Reads the open visits of some runs, without touching their clicks.

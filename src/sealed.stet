@@ -12,7 +12,7 @@ const default_block_size = 16_384
 pub data Seal is Bytes { name: Text, size: Size }
 
 // What a sealed file holds.
-pub type Kind = clicks | visits
+pub type Kind = clicks | visits | final
 
 pub fn file_name(number: Int, kind: Kind) -> Text { "{number.zero_pad(6)}.{kind.name}" }
 

@@ -72,9 +72,22 @@ pub fn Draft.add_click(edit self, visitor: Str, take click: Click, now: Moment) 
   if @pending_count >= @run_size { @flush() }
 }
 
+// Moves the store's clock forward, as when no clicks have come for a while.
+pub fn Draft.advance_to(edit self, time: Moment) { @manifest.timing.advance_to(time) }
+
+// Finalizes every visit that can be, without waiting until one is overdue.
+pub fn Draft.compact(edit self) {
+  @seal_pending()  // These clicks may belong to a visit that looks final without them.
+  compaction.finalize(@folder, edit @manifest, edit @feed)
+}
+
 fn Draft.flush(edit self) {
   @seal_pending()
-  compaction.merge_runs(@folder, edit @manifest)
+  if compaction.is_due(@manifest) {
+    @compact()
+  } else {
+    compaction.merge_runs(@folder, edit @manifest)
+  }
 
   // A long change shouldn't fill the disk with files that it has both written and replaced.
   remove_files_except(@folder, @committed_files + @manifest.sealed_files())

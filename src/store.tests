@@ -55,51 +55,111 @@ test "a change that fails leaves nothing, and other people's files are left alon
   expect ingest([click(10)]) == [(:add, visit(10, 10, 1))]
 }
 
-// Applies the whole feed as a reader would, and returns the visits in order of visitor and time.
-fn replay_feed() -> List<(Text, Visit)> {
-  var visits = List<(Text, Visit)>()
+test "an overdue visit is finalized without being asked, and its raw clicks go" {
+  manifest.create("s", Timing(30m, 90m))
+  _ = ingest([click(0), click(10), click(160)])
+  expect manifest.load("s").counts.final_visits == 0
+
+  expect ingest([click(161)]).last() == (:finalize, visit(0, 10, 2))
+  var raw = runs.RawClicks("s", manifest.load("s").runs)
+  expect raw.of("ann") == [click(160), click(161)]
+}
+
+test "a click that's still in memory is in its visit before that's finalized" {
+  manifest.create("s", Timing(30m, 90m))
+  _ = ingest([click(0)])
+  _ = change("s", work: (edit draft) => {
+    draft.add_click("ann", click(10), now)
+    draft.advance_to(minute(500))
+    draft.compact()
+  })
+
+  expect replay_feed() == Replayed { open: [], final: [("ann", visit(0, 10, 2))] }
+  expect io.list_names("s") == ["000003.final", "feed", "manifest"]
+}
+
+test "many archives are merged, with each visitor's visits in order" {
+  manifest.create("s", Timing(30m, 90m))
+  for i in 0..30 { _ = ingest([click(200 * i)]) }
+  archives = manifest.load("s").archives
+  var stack = sealed.Stack("s", archives)
+  expect archives.size <= 8
+  expect stack.all_rows_of<Visit>("ann") == List.filled_by(29, i => visit(200 * i, 200 * i, 1))
+}
+
+data Replayed { open: List<(Text, Visit)> = [], final: List<(Text, Visit)> = [] }
+
+// Returns the visits in order of visitor and time.
+fn Replayed.all(self) -> List<(Text, Visit)> {
+  (@open + @final).sorted_by(((visitor, it)) => (visitor[..], it.start))
+}
+
+// Applies the whole feed as a strict reader would.
+fn replay_feed() -> Replayed {
+  var replayed = Replayed {}
   for entry in feed_after(0) {
     item = (entry.visitor, entry.visit)
-    match entry.action {
-      :add => {
-        expect not visits.any(
-          ((visitor, other)) => visitor == entry.visitor
-            and other.start <= entry.visit.end
-            and entry.visit.start <= other.end
-        )
-        visits.push(item)
+    if entry.action is :add {
+      for (visitor, other) in replayed.open + replayed.final {
+        expect visitor != item.0 or other.end < item.1.start or item.1.end < other.start
       }
-      :retract => _ = visits.remove(visits.find(item) else panic("it was never added"))
-      :finalize => panic("nothing is finalized yet")
+
+      replayed.open.push(item)
+    } else {
+      _ = replayed.open.remove(replayed.open.find(item) else panic("that visit isn't open"))
+      if entry.action is :finalize { replayed.final.push(item) }
     }
   }
 
-  visits.sorted_by(((visitor, it)) => (visitor[..], it.start))
+  replayed
 }
 
-type Batch = List<(Visitor, Drawn)>
-type Batches = List<Batch> where it.size <= 14
+// Time moves on by up to eight minutes before each step, so that visits keep becoming final.
+type Step = ingest(List<(Visitor, Drawn)>) | advance | compact
+type Steps = List<(Minutes, Step)> where it.size <= 20
 type SmallRun = Int where 1 <= it <= 9
 
+// Takes the step in both the store and the model. Its times count from the minute `base`.
+fn take_step(step: Step, base: Int, run_size: SmallRun, edit expected: Model) -> Manifest {
+  outcome = change("s", run_size, (edit draft) => match step {
+    :ingest(batch) => for (visitor, drawn) in batch {
+      arrived = click(base + drawn.at, drawn.campaign.name)
+      draft.add_click(visitor.name, arrived, now)
+      expected.add_click(visitor.name, arrived)
+    }
+    :advance => {
+      draft.advance_to(minute(base + 30))
+      expected.advances.push(minute(base + 30))
+    }
+    :compact => draft.compact()
+  })
+
+  outcome.after
+}
+
 test "the feed agrees with sorting every accepted click" (
-  batches: Batches,
+  steps: Steps,
   gap: Minutes,
   lateness: model.Minute,
   run_size: SmallRun,
 ) {
   manifest.create("s", Timing(1m * gap, 1m * lateness))
-  var expected = Model { gap: 1m * gap, lateness: 1m * lateness }
-  for batch in batches {
-    Outcome { after, .. } = change(
-      "s",
-      run_size,
-      (edit draft) => for (visitor, drawn) in batch {
-        draft.add_click(visitor.name, drawn.click(), now)
-        expected.add_click(visitor.name, drawn.click())
-      },
-    )
-
-    expect replay_feed() == expected.visits()
-    expect (after.counts.accepted, after.counts.late) == (expected.accepted.size, expected.late)
+  var expected = Model { gap: 1m * gap, lateness: 1m * lateness }, base = 0
+  for (pause, step) in steps {
+    base += pause
+    earlier_entries = feed_after(0)
+    counts = take_step(step, base, run_size, edit expected).counts
+    replayed = replay_feed()
+    expect replayed.all() == expected.visits()
+    expect feed_after(0)[..earlier_entries.size] == earlier_entries
+    expect not replayed.final.any(it => expected.could_touch(it.1))
+    if step is :compact { expect replayed.open.all(it => expected.could_touch(it.1)) }
+    expect counts == manifest.Counts {
+      accepted: expected.accepted.size,
+      late: expected.late,
+      raw_clicks: replayed.open.sum(it => it.1.clicks),
+      open_visits: replayed.open.size,
+      final_visits: replayed.final.size,
+    }
   }
 }
