@@ -27,7 +27,7 @@ pub fn feed_entry(number: Int, entry: feed.Entry) -> Text {
   json.encode(FeedLine { entry: number, action, visitor, visit: format.Flat(visit) })
 }
 
-data OutcomeLine is Json { accepted: Int, late: Int, feed_entries: Int }
+data OutcomeLine is Json { accepted: Int, late: Int, finalized: Int, feed_entries: Int }
 
 // Says what one change added to the store's counts.
 pub fn outcome(change: Outcome) -> Text {
@@ -35,6 +35,7 @@ pub fn outcome(change: Outcome) -> Text {
   json.encode(OutcomeLine {
     accepted: after.counts.accepted - before.counts.accepted,
     late: after.counts.late - before.counts.late,
+    finalized: after.counts.final_visits - before.counts.final_visits,
     feed_entries: after.feed_end.entries - before.feed_end.entries,
   })
 }

@@ -11,10 +11,11 @@ import ./store { RunSize }
 
 // Groups clicks into visits, and corrects the visits when clicks come late.
 type Command =
-  | init(store: cli.File, Init)                       // create a store in an empty folder
+  | init(store: cli.File, Init)  // create a store in an empty folder
   | ingest(store: cli.File, file: cli.File?, Ingest)  // add clicks from a file or standard input
-  | feed(store: cli.File, Feed)                       // print the feed of corrections
-  | stats(store: cli.File)                            // print the store's settings and counts
+  | compact(store: cli.File, Compact)  // finalize every visit that can't change any more
+  | feed(store: cli.File, Feed)  // print the feed of corrections
+  | stats(store: cli.File)  // print the store's settings and counts
 
 data Init {
   gap: Gap = 30m,            // the longest pause within a visit
@@ -24,6 +25,10 @@ data Init {
 data Ingest {
   as_of: Moment?,                              // when the clicks were collected, if not just now
   run_size: RunSize = store.default_run_size,  // how many clicks to seal in each run
+}
+
+data Compact {
+  advance_to: Moment?,  // first move the store's clock forward to this time
 }
 
 data Feed {
@@ -36,13 +41,17 @@ const refused: u8 = 1
 const file_failure: u8 = 3
 
 // Something that the user asked for and that can't be done. The store is unchanged.
-type Refusal = bad_line(number: Int, reason: json.Error) | past_the_feed(entries: Int)
+type Refusal =
+  | bad_line(number: Int, reason: json.Error)
+  | past_the_feed(entries: Int)
+  | future_clock
 
 Refusal is Shown {
   fn text(self) -> LogLine {
     match self {
       :bad_line(number, reason) => "nothing was stored, because of line {number}: {reason}"
       :past_the_feed(entries) => "--after is past the feed's last entry, which is {entries}"
+      :future_clock => "the store's clock can't be moved into the future"
     }
   }
 }
@@ -62,6 +71,17 @@ fn ingest(folder: Path, file: Path?, options: Ingest) {
   Console.print(lines.outcome(outcome))
 }
 
+fn compact(folder: Path, advance_to: Moment?) {
+  // The clock can't be put back, so a slip in the year would make every click late for good.
+  if advance_to is some(time) and time > Clock.now() { fail Refusal.future_clock }
+  outcome = store.change(folder, work: (edit draft) => {
+    if advance_to is some(time) { draft.advance_to(time) }
+    draft.compact()
+  })
+
+  Console.print(lines.outcome(outcome))
+}
+
 fn print_feed(folder: Path, after: Size) {
   end = manifest.load(folder).feed_end
   if after > end.entries { fail Refusal.past_the_feed(end.entries) }
@@ -72,6 +92,7 @@ fn run(command: Command) {
   match command {
     :init(folder, limits) => manifest.create(folder.path(), Timing(limits.gap, limits.lateness))
     :ingest(folder, file, options) => ingest(folder.path(), file?.path(), options)
+    :compact(folder, options) => compact(folder.path(), options.advance_to)
     :feed(folder, options) => print_feed(folder.path(), options.after)
     :stats(folder) => Console.print(lines.stats(manifest.load(folder.path())))
   }

@@ -80,7 +80,7 @@ fn values(output: Str) -> List<Text> {
 test "late clicks extend and join visits, and the feed retracts the old ones" with scenarios {
   with_store(() => {
     expect ingest_clicks("ann 10:00 search, ann 09:00 email, bo 09:30")
-      == `{"accepted":3,"late":0,"feed_entries":3}`
+      == `{"accepted":3,"late":0,"finalized":0,"feed_entries":3}`
     _ = ingest_clicks("ann 09:30")
     _ = ingest_clicks("bo 09:10 ads")
     expect values(output_of("feed s")) == [
@@ -105,7 +105,7 @@ test "late clicks extend and join visits, and the feed retracts the old ones" wi
 test "clicks that come too late are counted, and change no visit" with scenarios {
   with_store(() => {
     _ = ingest_clicks("ann 12:00")
-    expect values(ingest_clicks("bo 10:00, bo 09:59")) == ["1 1 1"]
+    expect values(ingest_clicks("bo 10:00, bo 09:59")) == ["1 1 0 1"]
     expect values(output_of("feed s --after 1")) == ["2 add bo 10:00 10:00 1 direct"]
     expect output_of("stats s").contains(`"accepted":2,"late":1,`)
   })
@@ -114,7 +114,8 @@ test "clicks that come too late are counted, and change no visit" with scenarios
 test "a click that's dated after it was collected makes no other click late" with scenarios {
   with_store(() => {
     _ = output_of("ingest s", `{"visitor":"bo","time":"9999-12-31T23:59:59Z"}`)
-    expect values(ingest_clicks("bo 23:00, ann 09:00", "--as-of 2026-01-01T10:00:00Z")) == ["2 0 2"]
+    expect values(ingest_clicks("bo 23:00, ann 09:00", "--as-of 2026-01-01T10:00:00Z"))
+      == ["2 0 0 2"]
   })
 }
 
@@ -138,6 +139,29 @@ test "one bad line refuses the whole batch" with scenarios {
   })
 }
 
+test "compacting finalizes just the visits that are out of reach" with scenarios {
+  with_store(() => {
+    _ = ingest_clicks("ann 09:00, bo 09:01")
+    expect values(output_of("compact s --advance-to 2026-01-01T11:31:00Z")) == ["0 0 1 1"]
+    expect values(ingest_clicks("ann 09:30, bo 09:31")) == ["1 1 0 2"]
+    expect values(output_of("feed s --after 2")) == [
+      "3 finalize ann 09:00 09:00 1 direct",
+      "4 retract bo 09:01 09:01 1 direct",
+      "5 add bo 09:01 09:31 2 direct",
+    ]
+  })
+}
+
+test "the store's clock goes neither back nor into the future" with scenarios {
+  with_store(() => {
+    _ = ingest_clicks("ann 09:00")
+    _ = output_of("compact s --advance-to 2025-01-01T00:00:00Z")
+    expect run_command("compact s --advance-to 2062-01-01T00:00:00Z")
+      == failure(1, "the store's clock can't be moved into the future")
+    expect output_of("stats s").contains(`"clock":"2026-01-01T09:00:00.000Z"`)
+  })
+}
+
 const reads: List<Text> = ["stats s", "feed s"]
 
 test "whatever fails, a batch is stored whole or not at all" with scenarios {
@@ -148,9 +172,17 @@ test "whatever fails, a batch is stored whole or not at all" with scenarios {
   })
 }
 
+test "whatever fails, a compaction happens whole or not at all" with scenarios {
+  with_store(() => {
+    _ = ingest_clicks("ann 09:00, bo 09:10, ann 10:00", "--run-size 2")
+    check_all_or_nothing("compact s --advance-to 2026-01-01T12:00:00Z", reads: reads)
+  })
+}
+
 table Concurrent | arguments: Str {
   joining        | "ingest s joining"
   later          | "ingest s later"
+  compact        | "compact s --advance-to 2026-01-01T12:00:00Z"
   feed           | "feed s"
 }
 
