@@ -5,11 +5,12 @@ import time
 import ./feed
 import ./grouping { Click, Visit }
 import ./manifest { Manifest }
+import ./snapshot { Credit }
 import ./store { Outcome }
 
 const no_campaign = "direct"
 
-type Visitor = Text where not it.is_empty(), "can't be empty"
+pub type Visitor = Text where not it.is_empty(), "can't be empty"
 
 data ClickLine is Json { visitor: Visitor, time: Moment, campaign: Text? }
 
@@ -20,11 +21,27 @@ pub fn parse_click(line: [u8]) -> (Text, Click) {
   (visitor, Click { time: clicked, campaign: named })
 }
 
+pub fn click(visitor: Visitor, raw: Click) -> Text {
+  json.encode(ClickLine { visitor, time: raw.time, campaign: raw.campaign })
+}
+
 data FeedLine is Json { entry: Int, action: feed.Action, visitor: Text, visit: format.Flat<Visit> }
 
 pub fn feed_entry(number: Int, entry: feed.Entry) -> Text {
-  feed.Entry { action, visitor, visit } = entry
-  json.encode(FeedLine { entry: number, action, visitor, visit: format.Flat(visit) })
+  feed.Entry { action, visitor, .. } = entry
+  json.encode(FeedLine { entry: number, action, visitor, visit: format.Flat(entry.visit) })
+}
+
+data VisitLine is Json { visitor: Text, visit: format.Flat<Visit>, final: Bool }
+
+pub fn visit(visitor: Str, found: Visit, final: Bool) -> Text {
+  json.encode(VisitLine { visitor, visit: format.Flat(found), final })
+}
+
+data CreditLine is Json { campaign: Text, credit: format.Flat<Credit> }
+
+pub fn credit(campaign: Str, earned: Credit) -> Text {
+  json.encode(CreditLine { campaign, credit: format.Flat(earned) })
 }
 
 data OutcomeLine is Json { accepted: Int, late: Int, finalized: Int, feed_entries: Int }

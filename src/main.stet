@@ -7,6 +7,7 @@ import ./grouping { Gap }
 import ./lateness { Lateness, Timing }
 import ./lines
 import ./manifest { WrongFolder }
+import ./snapshot { Snapshot }
 import ./store { RunSize }
 
 // Groups clicks into visits, and corrects the visits when clicks come late.
@@ -15,6 +16,9 @@ type Command =
   | ingest(store: cli.File, file: cli.File?, Ingest)  // add clicks from a file or standard input
   | compact(store: cli.File, Compact)  // finalize every visit that can't change any more
   | feed(store: cli.File, Feed)  // print the feed of corrections
+  | list(store: cli.File, visitor: Text?)  // print all the visits, or one visitor's
+  | clicks(store: cli.File, visitor: lines.Visitor)  // print a visitor's raw clicks
+  | campaigns(store: cli.File)  // print the visits that each campaign began
   | stats(store: cli.File)  // print the store's settings and counts
 
 data Init {
@@ -88,12 +92,40 @@ fn print_feed(folder: Path, after: Size) {
   feed.read(folder, end, after, (number, entry) => Console.print(lines.feed_entry(number, entry)))
 }
 
+fn print_visits(folder: Path, only: Text?) {
+  var stored = Snapshot(folder)
+  if only is some(visitor) { return print_history(visitor, stored.history_of(visitor)) }
+  while stored.next_visitor() is some(visitor) {
+    print_history(visitor, stored.history_of(visitor))
+  }
+}
+
+fn print_history(visitor: Str, history: snapshot.History) {
+  for visit in history.final { Console.print(lines.visit(visitor, visit, final: true)) }
+  for visit in history.open { Console.print(lines.visit(visitor, visit, final: false)) }
+}
+
+fn print_clicks(folder: Path, visitor: lines.Visitor) {
+  var stored = Snapshot(folder)
+  for click in stored.raw_clicks_of(visitor) { Console.print(lines.click(visitor, click)) }
+}
+
+fn print_campaigns(folder: Path) {
+  credits = Snapshot(folder).credits()
+  for campaign in credits.keys().sorted() {
+    Console.print(lines.credit(campaign, credits[campaign]))
+  }
+}
+
 fn run(command: Command) {
   match command {
     :init(folder, limits) => manifest.create(folder.path(), Timing(limits.gap, limits.lateness))
     :ingest(folder, file, options) => ingest(folder.path(), file?.path(), options)
     :compact(folder, options) => compact(folder.path(), options.advance_to)
     :feed(folder, options) => print_feed(folder.path(), options.after)
+    :list(folder, visitor) => print_visits(folder.path(), visitor)
+    :clicks(folder, visitor) => print_clicks(folder.path(), visitor)
+    :campaigns(folder) => print_campaigns(folder.path())
     :stats(folder) => Console.print(lines.stats(manifest.load(folder.path())))
   }
 }

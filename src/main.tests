@@ -162,7 +162,21 @@ test "the store's clock goes neither back nor into the future" with scenarios {
   })
 }
 
-const reads: List<Text> = ["stats s", "feed s"]
+test "visits, raw clicks and campaigns are read from the archives and the runs" with scenarios {
+  with_store(() => {
+    _ = ingest_clicks("bo 06:00 email, bo 06:10, cy 06:00 ads, bo 10:00 ads")
+    _ = ingest_clicks("ann 09:00, bo 09:50 email")
+    bo: List<Text> = ["bo 06:00 06:10 2 email true", "bo 09:50 10:00 2 email false"]
+    expect values(output_of("list s bo")) == bo
+    expect values(output_of("list s"))
+      == ["ann 09:00 09:00 1 direct false", bo[0], bo[1], "cy 06:00 06:00 1 ads true"]
+    expect output_of("list s nobody") == ""
+    expect values(output_of("clicks s bo")) == ["bo 09:50 email", "bo 10:00 ads"]
+    expect values(output_of("campaigns s")) == ["ads 1 1 1", "direct 1 1 0", "email 2 4 1"]
+  })
+}
+
+const reads: List<Text> = ["stats s", "feed s", "list s", "clicks s ann"]
 
 test "whatever fails, a batch is stored whole or not at all" with scenarios {
   with_store(() => {
@@ -183,6 +197,7 @@ table Concurrent | arguments: Str {
   joining        | "ingest s joining"
   later          | "ingest s later"
   compact        | "compact s --advance-to 2026-01-01T12:00:00Z"
+  list           | "list s"
   feed           | "feed s"
 }
 

@@ -1,6 +1,7 @@
 import system { FakeDisk }
 import ./grouping { Visit }
 import ./lateness { Timing }
+import ./snapshot { Snapshot }
 import ./model { Drawn, Minutes, Model, Visitor, click, minute, visit }
 
 with Fs, Disk, FileInfo, FileControl = FakeDisk.new()
@@ -89,9 +90,8 @@ test "many archives are merged, with each visitor's visits in order" {
 
 data Replayed { open: List<(Text, Visit)> = [], final: List<(Text, Visit)> = [] }
 
-// Returns the visits in order of visitor and time.
-fn Replayed.all(self) -> List<(Text, Visit)> {
-  (@open + @final).sorted_by(((visitor, it)) => (visitor[..], it.start))
+fn in_order(visits: [(Text, Visit)]) -> List<(Text, Visit)> {
+  visits.sorted_by(((visitor, it)) => (visitor[..], it.start))
 }
 
 // Applies the whole feed as a strict reader would.
@@ -112,6 +112,23 @@ fn replay_feed() -> Replayed {
   }
 
   replayed
+}
+
+// Checks the sealed files against the feed, and their raw clicks against the accepted ones.
+fn check_files(replayed: Replayed, expected: Model) {
+  var stored = Snapshot("s"), found = Replayed {}
+  while stored.next_visitor() is some(visitor) {
+    history = stored.history_of(visitor)
+    for it in history.final { found.final.push((visitor, it)) }
+    for it in history.open { found.open.push((visitor, it)) }
+
+    accepted = expected.accepted.filter(it => it.0 == visitor).map(it => it.1)
+    needed = accepted.filter(raw => history.open.any(it => it.start <= raw.time <= it.end))
+    expect stored.raw_clicks_of(visitor) == needed.sorted_by(it => it.time)
+  }
+
+  expect found.final == in_order(replayed.final)
+  expect found.open == in_order(replayed.open)
 }
 
 // Time moves on by up to eight minutes before each step, so that visits keep becoming final.
@@ -137,7 +154,7 @@ fn take_step(step: Step, base: Int, run_size: SmallRun, edit expected: Model) ->
   outcome.after
 }
 
-test "the feed agrees with sorting every accepted click" (
+test "the feed and the files agree with sorting every accepted click" (
   steps: Steps,
   gap: Minutes,
   lateness: model.Minute,
@@ -150,7 +167,8 @@ test "the feed agrees with sorting every accepted click" (
     earlier_entries = feed_after(0)
     counts = take_step(step, base, run_size, edit expected).counts
     replayed = replay_feed()
-    expect replayed.all() == expected.visits()
+    expect in_order(replayed.open + replayed.final) == expected.visits()
+    check_files(replayed, expected)
     expect feed_after(0)[..earlier_entries.size] == earlier_entries
     expect not replayed.final.any(it => expected.could_touch(it.1))
     if step is :compact { expect replayed.open.all(it => expected.could_touch(it.1)) }

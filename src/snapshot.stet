@@ -1,0 +1,69 @@
+// Reads a store as one commit left it. It takes no lock, so it never holds up a change: sealed
+// files don't change, and one that's open stays readable after it has been removed.
+import io
+import ./grouping { Click, Visit }
+import ./manifest { Manifest }
+import ./runs { OpenVisits, RawClicks }
+import ./sealed { Stack }
+
+// Visitors have to be asked for in order.
+pub type Snapshot {
+  pub readonly manifest: Manifest,
+  archives: Stack,
+  open: OpenVisits,
+  raw: RawClicks,
+}
+
+// One visitor's visits, in order of time. The final ones all come before the open ones.
+pub data History { final: List<Visit>, open: List<Visit> }
+
+pub fn Snapshot.new(folder: Path) -> Snapshot {
+  var current = manifest.load(folder)
+  loop {
+    return open_files(folder, current) catch io.Error(failure) {
+      // A compaction may have replaced the files since the manifest was read.
+      latest = manifest.load(folder)
+      if latest.sealed_files() == current.sealed_files() { fail failure }
+      current = latest
+      continue
+    }
+  }
+}
+
+fn open_files(folder: Path, current: Manifest) -> Snapshot {
+  Snapshot {
+    manifest: current,
+    archives: Stack(folder, current.archives),
+    open: OpenVisits(folder, current.runs),
+    raw: RawClicks(folder, current.runs),
+  }
+}
+
+// Returns the first visitor whose history hasn't been read.
+pub fn Snapshot.next_visitor(edit self) -> Text? {
+  sealed.first_of(@archives.next_visitor(), @open.next_visitor())
+}
+
+pub fn Snapshot.history_of(edit self, visitor: Str) -> History {
+  History { final: @archives.all_rows_of<Visit>(visitor), open: @open.of(visitor) }
+}
+
+pub fn Snapshot.raw_clicks_of(edit self, visitor: Str) -> List<Click> { @raw.of(visitor) }
+
+pub data Credit { visits: Int = 0, clicks: Int = 0, final_visits: Int = 0 }
+
+// Adds up the visits that each campaign began.
+pub fn Snapshot.credits(take self) -> Map<Text, Credit> {
+  var credits = Map<Text, Credit>()
+  while @next_visitor() is some(visitor) {
+    History { final, open } = @history_of(visitor)
+    for i, visit in final + open {
+      edit credit = credits.get_or_insert(visit.campaign, Credit {})
+      credit.visits += 1
+      credit.clicks += visit.clicks
+      if i < final.size { credit.final_visits += 1 }
+    }
+  }
+
+  credits
+}
