@@ -1,12 +1,13 @@
 import cli
+import crc
 import io
 import json
 import ./blocks { Damaged }
 import ./feed
-import ./grouping { Gap }
+import ./grouping { Click, Gap }
 import ./lateness { Lateness, Timing }
 import ./lines
-import ./manifest { WrongFolder }
+import ./manifest { Batch, WrongFolder }
 import ./snapshot { Snapshot }
 import ./store { RunSize }
 
@@ -27,7 +28,8 @@ data Init {
 }
 
 data Ingest {
-  as_of: Moment?,                              // when the clicks were collected, if not just now
+  batch: Size?,  // a rising number that makes the command safe to repeat
+  as_of: Moment?,  // when the clicks were collected, if not just now
   run_size: RunSize = store.default_run_size,  // how many clicks to seal in each run
 }
 
@@ -47,6 +49,7 @@ const file_failure: u8 = 3
 // Something that the user asked for and that can't be done. The store is unchanged.
 type Refusal =
   | bad_line(number: Int, reason: json.Error)
+  | batch_out_of_order(last: Int)
   | past_the_feed(entries: Int)
   | future_clock
 
@@ -54,6 +57,7 @@ Refusal is Shown {
   fn text(self) -> LogLine {
     match self {
       :bad_line(number, reason) => "nothing was stored, because of line {number}: {reason}"
+      :batch_out_of_order(last) => "batch {last} is stored, so other clicks need a higher number"
       :past_the_feed(entries) => "--after is past the feed's last entry, which is {entries}"
       :future_clock => "the store's clock can't be moved into the future"
     }
@@ -62,17 +66,38 @@ Refusal is Shown {
 
 fn ingest(folder: Path, file: Path?, options: Ingest) {
   outcome = store.change(folder, options.run_size, (edit draft) => {
-    var line_number = 0
-    io.reader_or_stdin(file).each_line(line => {
-      line_number += 1
-      if line.trim().is_empty() { return }
-      (visitor, click) = lines.parse_click(line) catch e { fail Refusal.bad_line(line_number, e) }
+    if options.batch is some(number)
+        and draft.last_batch() is some(last)
+        and number <= last.number {
+      // This may be a retry by a sender who never heard that the batch was stored.
+      checksum = read_clicks(file, (_, _) => {})
+      if last != Batch { number, checksum } { fail Refusal.batch_out_of_order(last.number) }
+      return
+    }
+
+    checksum = read_clicks(file, (visitor, click) => {
       now = Clock.now()
       draft.add_click(visitor, click, min(options.as_of else now, now))
     })
+
+    if options.batch is some(number) { draft.record_batch(Batch { number, checksum }) }
   })
 
   Console.print(lines.outcome(outcome))
+}
+
+// Calls `f` with each click and its visitor, and returns a checksum of their lines.
+fn read_clicks<E>(file: Path?, f: fn(Str, Click) fails E | io.Error | Refusal) -> u64 {
+  var line_number = 0, checksum: u64 = 0
+  io.reader_or_stdin(file).each_line(line => {
+    line_number += 1
+    if line.trim().is_empty() { return }
+    (visitor, click) = lines.parse_click(line) catch e { fail Refusal.bad_line(line_number, e) }
+    checksum = crc.crc64(checksum, line)
+    f(visitor, click)
+  })
+
+  checksum
 }
 
 fn compact(folder: Path, advance_to: Moment?) {

@@ -139,6 +139,19 @@ test "one bad line refuses the whole batch" with scenarios {
   })
 }
 
+test "a numbered batch is only stored once" with scenarios {
+  with_store(() => {
+    expect values(ingest_clicks("ann 09:00", "--batch 7")) == ["1 0 0 1"]
+    _ = ingest_clicks("bo 09:00")
+    expect values(ingest_clicks("ann 09:00", "--batch 7")) == ["0 0 0 0"]
+
+    refusal = failure(1, "batch 7 is stored, so other clicks need a higher number")
+    expect run_command("ingest s --batch 7", input: clicks("ann 09:01")) == refusal
+    expect run_command("ingest s --batch 6", input: clicks("ann 09:00")) == refusal
+    expect values(ingest_clicks("ann 09:00", "--batch 9")) == ["1 0 0 2"]
+  })
+}
+
 test "compacting finalizes just the visits that are out of reach" with scenarios {
   with_store(() => {
     _ = ingest_clicks("ann 09:00, bo 09:01")
@@ -183,6 +196,18 @@ test "whatever fails, a batch is stored whole or not at all" with scenarios {
     _ = ingest_clicks("ann 09:00, ann 10:00")
     write_file("in", clicks("ann 09:30, bo 10:00, bo 06:00, bo 10:10"))
     check_all_or_nothing("ingest s in --run-size 2", reads: reads)
+  })
+}
+
+test "whatever fails, sending a numbered batch again counts its clicks once" with scenarios {
+  with_store(() => {
+    _ = ingest_clicks("ann 09:00, ann 10:00")
+    write_file("in", clicks("ann 09:30, bo 14:00"))
+    simulate(() => _ = run_command("ingest s in --batch 1"))
+    _ = output_of("ingest s in --batch 1")
+    scenarios.power_loss()
+    expect values(output_of("list s"))
+      == ["ann 09:00 10:00 3 direct true", "bo 14:00 14:00 1 direct false"]
   })
 }
 

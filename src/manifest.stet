@@ -17,6 +17,9 @@ pub data Counts {
   final_visits: Int = 0,
 }
 
+// The number that a sender gave a batch, and a checksum of its lines.
+pub data Batch { number: Size, checksum: u64 }
+
 // `archives` hold the final visits. Like `runs`, they go from the oldest to the newest.
 // `last_number` is the last that a sealed file was given.
 pub data Manifest {
@@ -26,6 +29,7 @@ pub data Manifest {
   runs: List<Run> = [],
   archives: List<Seal> = [],
   last_number: Int = 0,
+  last_batch: Batch? = none,
 }
 
 pub Manifest is Bytes { is_saved = true }

@@ -6,7 +6,7 @@ import ./compaction
 import ./corrections
 import ./feed
 import ./grouping { Click }
-import ./manifest { Manifest, WrongFolder }
+import ./manifest { Batch, Manifest, WrongFolder }
 import ./runs { OpenVisits }
 import ./sealed
 
@@ -70,6 +70,15 @@ pub fn Draft.add_click(edit self, visitor: Str, take click: Click, now: Moment) 
   @pending.get_or_insert(visitor, []).push(click)
   @pending_count += 1
   if @pending_count >= @run_size { @flush() }
+}
+
+// Returns the latest batch that was stored with a number.
+pub fn Draft.last_batch(self) -> Batch? { @manifest.last_batch }
+
+pub fn Draft.record_batch(edit self, batch: Batch) {
+  require if @manifest.last_batch is some(last) { last.number < batch.number }
+
+  @manifest.last_batch = batch
 }
 
 // Moves the store's clock forward, as when no clicks have come for a while.
