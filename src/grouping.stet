@@ -66,3 +66,25 @@ fn absorb(edit visits: List<Visit>, click: Click, gap: Gap) {
 
   visits.push(visit)
 }
+
+// Returns the visits of a visitor whose clicks are all at hand, by cutting them at each long pause.
+// It's what `add_clicks` is checked against, so the two share no code.
+pub fn group_sorted(clicks: [Click], gap: Gap) -> List<Visit> {
+  require is_in_order(clicks)
+
+  var visits = List<Visit>()
+  for click in clicks {
+    if edit visits.last() is some(last) and click.time - last.end <= gap {
+      if click.time == last.start and click.campaign < last.campaign {
+        last.campaign = click.campaign
+      }
+
+      last.end = click.time
+      last.clicks += 1
+    } else {
+      visits.push(Visit { start: click.time, end: click.time, clicks: 1, campaign: click.campaign })
+    }
+  }
+
+  visits
+}

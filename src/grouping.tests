@@ -30,5 +30,6 @@ test "any batches give the visits that sorting gives" (batches: List<List<Drawn>
     visits = add_clicks(visits, clicks, 1m * gap)
     seen.extend(clicks)
     expect visits == visits_by_sorting(seen, 1m * gap)
+    expect visits == group_sorted(seen.sorted_by(it => it.time), 1m * gap)
   }
 }

@@ -4,7 +4,7 @@ import json { Json }
 import time
 import ./feed
 import ./grouping { Click, Visit }
-import ./manifest { Manifest }
+import ./manifest { Counts, Manifest }
 import ./snapshot { Credit }
 import ./store { Outcome }
 
@@ -57,31 +57,25 @@ pub fn outcome(change: Outcome) -> Text {
   })
 }
 
+pub fn counts(confirmed: Counts) -> Text { json.encode(confirmed) }
+
 data StatsLine is Json {
   gap_seconds: time.Seconds,
   lateness_seconds: time.Seconds,
   clock: Moment?,
-  accepted: Int,
-  late: Int,
-  raw_clicks: Int,
-  open_visits: Int,
-  final_visits: Int,
+  counts: format.Flat<Counts>,
   feed_entries: Int,
   runs: Int,
   archives: Int,
 }
 
 pub fn stats(manifest: Manifest) -> Text {
-  Manifest { timing, counts, .. } = manifest
+  timing = manifest.timing
   json.encode(StatsLine {
     gap_seconds: timing.gap,
     lateness_seconds: timing.lateness,
     clock: timing.clock,
-    accepted: counts.accepted,
-    late: counts.late,
-    raw_clicks: counts.raw_clicks,
-    open_visits: counts.open_visits,
-    final_visits: counts.final_visits,
+    counts: format.Flat(manifest.counts),
     feed_entries: manifest.feed_end.entries,
     runs: manifest.runs.size,
     archives: manifest.archives.size,

@@ -2,6 +2,7 @@ import cli
 import crc
 import io
 import json
+import ./audit { Mismatch }
 import ./blocks { Damaged }
 import ./feed
 import ./grouping { Click, Gap }
@@ -21,6 +22,7 @@ type Command =
   | clicks(store: cli.File, visitor: lines.Visitor)  // print a visitor's raw clicks
   | campaigns(store: cli.File)  // print the visits that each campaign began
   | stats(store: cli.File)  // print the store's settings and counts
+  | check(store: cli.File)  // read the whole store, and check that it's consistent
 
 data Init {
   gap: Gap = 30m,            // the longest pause within a visit
@@ -152,6 +154,7 @@ fn run(command: Command) {
     :clicks(folder, visitor) => print_clicks(folder.path(), visitor)
     :campaigns(folder) => print_campaigns(folder.path())
     :stats(folder) => Console.print(lines.stats(manifest.load(folder.path())))
+    :check(folder) => Console.print(lines.counts(audit.check(folder.path())))
   }
 }
 
@@ -163,6 +166,7 @@ fn main() -> u8 {
       WrongFolder(:no_store) => io.report(refused, "visits: no store is there; init creates one")
       WrongFolder(:not_empty) => io.report(refused, "visits: a new store needs an empty folder")
       Damaged(damage) => io.report(file_failure, "visits: {damage}")
+      Mismatch(mismatch) => io.report(file_failure, "visits: {mismatch}")
       io.Error(failure) => io.report(file_failure, "visits: {failure}")
     }
   }

@@ -189,7 +189,22 @@ test "visits, raw clicks and campaigns are read from the archives and the runs" 
   })
 }
 
-const reads: List<Text> = ["stats s", "feed s", "list s", "clicks s ann"]
+test "check names a file that's damaged anywhere" with scenarios {
+  name = each("manifest", "feed", "000002.clicks", "000002.visits", "000002.final")
+  quarter = each(0..=4)
+  with_store(() => {
+    _ = ingest_clicks("ann 06:00, ann 10:00")
+    expect values(output_of("check s")) == ["2 0 1 1 1"]
+
+    var contents = scenarios.read_file_bytes("s/{name}") else panic("the store has that file")
+    at = (contents.size - 1) * quarter / 4
+    contents[at] ^= 1
+    write_file("s/{name}", contents)
+    expect run_command("check s") == failure(3, "\"s/{name}\" is damaged")
+  })
+}
+
+const reads: List<Text> = ["stats s", "feed s", "list s", "clicks s ann", "check s"]
 
 test "whatever fails, a batch is stored whole or not at all" with scenarios {
   with_store(() => {

@@ -3,6 +3,7 @@
 import bytes { Bytes }
 import file_trees
 import io
+import json { Json }
 import ./blocks { BlockFile }
 import ./feed
 import ./lateness { Timing }
@@ -16,6 +17,8 @@ pub data Counts {
   open_visits: Int = 0,
   final_visits: Int = 0,
 }
+
+pub Counts is Json
 
 // The number that a sender gave a batch, and a checksum of its lines.
 pub data Batch { number: Size, checksum: u64 }

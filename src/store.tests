@@ -1,4 +1,5 @@
 import system { FakeDisk }
+import ./audit
 import ./grouping { Visit }
 import ./lateness { Timing }
 import ./snapshot { Snapshot }
@@ -169,6 +170,7 @@ test "the feed and the files agree with sorting every accepted click" (
     replayed = replay_feed()
     expect in_order(replayed.open + replayed.final) == expected.visits()
     check_files(replayed, expected)
+    expect audit.check("s") == counts
     expect feed_after(0)[..earlier_entries.size] == earlier_entries
     expect not replayed.final.any(it => expected.could_touch(it.1))
     if step is :compact { expect replayed.open.all(it => expected.could_touch(it.1)) }
