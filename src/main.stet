@@ -11,6 +11,7 @@ import ./lines
 import ./manifest { Batch, WrongFolder }
 import ./snapshot { Snapshot }
 import ./store { RunSize }
+import ./traffic { Traffic }
 
 // Groups clicks into visits, and corrects the visits when clicks come late.
 type Command =
@@ -23,6 +24,7 @@ type Command =
   | campaigns(store: cli.File)  // print the visits that each campaign began
   | stats(store: cli.File)  // print the store's settings and counts
   | check(store: cli.File)  // read the whole store, and check that it's consistent
+  | generate(Traffic)  // print made-up clicks, some of them late
 
 data Init {
   gap: Gap = 30m,            // the longest pause within a visit
@@ -155,6 +157,8 @@ fn run(command: Command) {
     :campaigns(folder) => print_campaigns(folder.path())
     :stats(folder) => Console.print(lines.stats(manifest.load(folder.path())))
     :check(folder) => Console.print(lines.counts(audit.check(folder.path())))
+    :generate(shop) =>
+      shop.each_click((visitor, click) => Console.print(lines.click(visitor, click)))
   }
 }
 

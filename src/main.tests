@@ -204,6 +204,20 @@ test "check names a file that's damaged anywhere" with scenarios {
   })
 }
 
+test "made-up clicks give the same visits in runs of any size" with scenarios {
+  with_store(() => {
+    write_file("in", output_of("generate --clicks 200 --visitors 5 --span 12h --max-delay 4h"))
+    _ = output_of("init t --lateness 2h")
+    for arguments in ["ingest s in --run-size 7", "ingest t in", "compact s", "compact t"] {
+      _ = output_of(arguments)
+    }
+
+    expect output_of("list s") == output_of("list t")
+    expect output_of("check s") == output_of("check t")
+    expect output_of("feed s").contains("retract")
+  })
+}
+
 const reads: List<Text> = ["stats s", "feed s", "list s", "clicks s ann", "check s"]
 
 test "whatever fails, a batch is stored whole or not at all" with scenarios {
