@@ -1,6 +1,8 @@
 // Groups one visitor's clicks into visits.
 import bytes { Bytes }
 
+part proofs/grouping
+
 pub data Click { time: Moment, campaign: Text }
 
 // A string of clicks with no long pause. `start` and `end` are the times of its first and last
@@ -13,6 +15,46 @@ pub Visit is Bytes
 
 // The longest pause that a visit can have in it.
 pub type Gap = Duration where it >= 0s, "can't be negative"
+
+// The rule for visits: these are the visits that the clicks make, whatever order those are in.
+pub spec fn is_grouping(visits: [Visit], clicks: [Click], gap: Gap) -> Bool {
+  are_apart(visits, gap)
+    and (every visit in visits { sums_up(visit, clicks, gap) })
+    and (every click in clicks { is_covered(click, visits) })
+}
+
+// The visits are in order, with a long pause between any two.
+pub spec fn are_apart(visits: [Visit], gap: Gap) -> Bool {
+  every j in 0..visits.size {
+    every i in 0..j { visits[j].start - visits[i].end > gap }
+  }
+}
+
+pub spec fn covers(visit: Visit, click: Click) -> Bool { visit.start <= click.time <= visit.end }
+
+pub spec fn is_covered(click: Click, visits: [Visit]) -> Bool {
+  any visit in visits { covers(visit, click) }
+}
+
+// The visit counts the clicks that it covers, is credited to the first of them, ends with the last,
+// and has no long pause.
+pub spec fn sums_up(visit: Visit, clicks: [Click], gap: Gap) -> Bool {
+  visit.clicks == clicks.count(click => covers(visit, click))
+    and (any click in clicks {
+      click.time == visit.start and click.campaign == visit.campaign
+    })
+    and (every click in clicks {
+      click.time != visit.start or visit.campaign <= click.campaign
+    })
+    and (any click in clicks { click.time == visit.end })
+    and (every time: Moment {
+      if visit.start <= time < visit.end { is_followed(time, clicks, gap) }
+    })
+}
+
+pub spec fn is_followed(time: Moment, clicks: [Click], gap: Gap) -> Bool {
+  any click in clicks { time < click.time and click.time - time <= gap }
+}
 
 fn Visit.of(click: Click) -> Visit {
   Visit { start: click.time, end: click.time, clicks: 1, campaign: click.campaign }
@@ -41,14 +83,40 @@ pub fn is_in_order(clicks: [Click]) -> Bool {
 pub fn add_clicks(visits: [Visit], clicks: [Click], gap: Gap) -> List<Visit> {
   require is_in_order(clicks)
 
+  // If the old visits were right for the earlier clicks, the new ones are right for them all.
+  claim every earlier: List<Click> {
+    if is_grouping(visits, earlier, gap) { is_grouping(result, earlier + clicks, gap) }
+  }
+
   var merged = List<Visit>(), next = 0
-  for click in clicks {
+  for at, click in clicks {
+    invariant 0 <= next <= visits.size
+    invariant if at == 0 { merged.is_empty() } else { start_by(merged, clicks[at - 1], gap) }
+    invariant every earlier: List<Click> {
+      if is_grouping(visits, earlier, gap) {
+        is_grouping(merged + visits[next..], earlier + clicks[..at], gap)
+      }
+    }
+
+    spec so_far = merged + visits[next..]
     while next < visits.size and visits[next].start - click.time <= gap {
+      invariant 0 <= next <= visits.size
+      invariant merged + visits[next..] == so_far and start_by(merged, click, gap)
+
       merged.push(visits[next])
       next += 1
     }
 
+    spec reached = merged
     absorb(edit merged, click, gap)
+    prove every earlier: List<Click> {
+      if is_grouping(visits, earlier, gap) {
+        is_grouping(merged + visits[next..], earlier + clicks[..at + 1], gap)
+      }
+    } by {
+      absorbing_keeps_grouping(reached, merged, visits[next..], earlier + clicks[..at], click, gap)
+      prove earlier + clicks[..at + 1] == earlier + clicks[..at] + [click]
+    }
   }
 
   merged.extend(visits[next..])
@@ -58,8 +126,17 @@ pub fn add_clicks(visits: [Visit], clicks: [Click], gap: Gap) -> List<Visit> {
 // Adds a click to visits of which none starts long after it, so that its neighbors are the last
 // ones. With no neighbor it begins a visit, with one it extends that, and with two it joins them.
 fn absorb(edit visits: List<Visit>, click: Click, gap: Gap) {
+  proved require start_by(visits, click, gap)
+  claim start_by(visits, click, gap)
+  claim if are_apart(old visits, gap) { is_absorbed(old visits, visits, click, gap) }
+
   var visit = Visit.of(click)
   while visits.last() is some(neighbor) and click.time - neighbor.end <= gap {
+    invariant visits.is_prefix_of(old visits) and visit.start <= click.time
+    invariant if are_apart(old visits, gap) {
+      is_union(visit, (old visits)[visits.size..], click, gap)
+    }
+
     visit = neighbor.joined_with(visit)
     visits.truncate(visits.size - 1)
   }

@@ -1,0 +1,171 @@
+// Why `add_clicks` keeps the rule for visits.
+part of grouping
+
+// No visit starts long after the click.
+spec fn start_by(visits: [Visit], click: Click, gap: Gap) -> Bool {
+  every visit in visits { visit.start - click.time <= gap }
+}
+
+// `visit` is what a click makes with its neighbors.
+spec fn is_union(visit: Visit, neighbors: [Visit], click: Click, gap: Gap) -> Bool {
+  match neighbors {
+    [] => is_alone(visit, click)
+    [only] => is_extension(visit, only, click, gap)
+    [left, right] => is_join(visit, left, right, click, gap)
+    else => false
+  }
+}
+
+spec fn is_alone(visit: Visit, click: Click) -> Bool {
+  visit.start == click.time
+    and visit.end == click.time
+    and visit.clicks == 1
+    and visit.campaign == click.campaign
+}
+
+spec fn is_extension(visit: Visit, only: Visit, click: Click, gap: Gap) -> Bool {
+  is_first =
+    click.time < only.start or (click.time == only.start and click.campaign < only.campaign)
+  only.start - click.time <= gap
+    and click.time - only.end <= gap
+    and visit.start == min(only.start, click.time)
+    and visit.end == max(only.end, click.time)
+    and visit.clicks == only.clicks + 1
+    and visit.campaign == if is_first { click.campaign } else { only.campaign }
+}
+
+spec fn is_join(visit: Visit, left: Visit, right: Visit, click: Click, gap: Gap) -> Bool {
+  left.end < click.time < right.start
+    and click.time - left.end <= gap
+    and right.start - click.time <= gap
+    and visit.start == left.start
+    and visit.end == right.end
+    and visit.clicks == left.clicks + right.clicks + 1
+    and visit.campaign == left.campaign
+}
+
+// The last visit of `after` has taken the place of the click's neighbors in `before`.
+spec fn is_absorbed(before: [Visit], after: [Visit], click: Click, gap: Gap) -> Bool {
+  kept = after.size - 1
+  0 <= kept <= before.size
+    and after[..kept] == before[..kept]
+    and (kept == 0 or click.time - before[kept - 1].end > gap)
+    and is_union(after[kept], before[kept..], click, gap)
+}
+
+proof fn bystander_sums_up(visit: Visit, clicks: [Click], click: Click, gap: Gap) {
+  require sums_up(visit, clicks, gap), not covers(visit, click)
+  claim sums_up(visit, clicks + [click], gap)
+}
+
+proof fn lone_click_sums_up(visit: Visit, clicks: [Click], click: Click, gap: Gap) {
+  require is_alone(visit, click), every other in clicks { not covers(visit, other) }
+  claim sums_up(visit, clicks + [click], gap)
+}
+
+proof fn extension_sums_up(visit: Visit, only: Visit, clicks: [Click], click: Click, gap: Gap) {
+  require is_extension(visit, only, click, gap), sums_up(only, clicks, gap)
+  require every other in clicks { covers(visit, other) == covers(only, other) }
+  claim sums_up(visit, clicks + [click], gap)
+
+  count_same(clicks, other => covers(visit, other), other => covers(only, other))
+}
+
+proof fn counts_add_up(visit: Visit, left: Visit, right: Visit, clicks: [Click]) {
+  require left.end < right.start
+  require every it in clicks { covers(visit, it) == (covers(left, it) or covers(right, it)) }
+  claim clicks.count(it => covers(visit, it))
+    == clicks.count(it => covers(left, it)) + clicks.count(it => covers(right, it))
+}
+
+proof fn join_sums_up(
+  visit: Visit,
+  left: Visit,
+  right: Visit,
+  clicks: [Click],
+  click: Click,
+  gap: Gap,
+) {
+  require is_join(visit, left, right, click, gap)
+  require sums_up(left, clicks, gap), sums_up(right, clicks, gap)
+  require every it in clicks { covers(visit, it) == (covers(left, it) or covers(right, it)) }
+  claim sums_up(visit, clicks + [click], gap)
+
+  counts_add_up(visit, left, right, clicks)
+}
+
+proof fn union_sums_up(visit: Visit, neighbors: [Visit], clicks: [Click], click: Click, gap: Gap) {
+  require is_union(visit, neighbors, click, gap), every it in neighbors { sums_up(it, clicks, gap) }
+  require every other in clicks { covers(visit, other) == is_covered(other, neighbors) }
+  claim sums_up(visit, clicks + [click], gap)
+
+  if neighbors.size == 0 {
+    lone_click_sums_up(visit, clicks, click, gap)
+  } else if neighbors.size == 1 {
+    extension_sums_up(visit, neighbors[0], clicks, click, gap)
+  } else {
+    join_sums_up(visit, neighbors[0], neighbors[1], clicks, click, gap)
+  }
+}
+
+// The visits from `from` up to `to` are the click's neighbors, and `visit` takes their place.
+proof fn replacing_keeps_grouping(
+  visits: [Visit],
+  from: Int,
+  to: Int,
+  visit: Visit,
+  clicks: [Click],
+  click: Click,
+  gap: Gap,
+) {
+  require 0 <= from <= to <= visits.size, is_grouping(visits, clicks, gap)
+  require is_union(visit, visits[from..to], click, gap)
+  require from == 0 or click.time - visits[from - 1].end > gap
+  require to == visits.size or visits[to].start - click.time > gap
+  claim is_grouping(visits[..from] + [visit] + visits[to..], clicks + [click], gap)
+
+  spec after = visits[..from] + [visit] + visits[to..]
+  prove covers(visit, click)
+  prove every i in 0..from { visit.start - visits[i].end > gap }
+  prove every i in to..visits.size { visits[i].start - visit.end > gap }
+  prove every i in from..to {
+    visit.start <= visits[i].start and visits[i].end <= visit.end
+  }
+
+  prove are_apart(after, gap)
+  prove every other in clicks { covers(visit, other) == is_covered(other, visits[from..to]) }
+  union_sums_up(visit, visits[from..to], clicks, click, gap)
+  prove every i in 0..visits.size {
+    if i < from or i >= to { sums_up(visits[i], clicks + [click], gap) }
+  } by {
+    bystander_sums_up(visits[i], clicks, click, gap)
+  }
+
+  prove every it in after { sums_up(it, clicks + [click], gap) }
+  prove after[from] == visit
+  prove every i in 0..from { after[i] == visits[i] }
+  prove every i in to..visits.size { after[i - to + from + 1] == visits[i] }
+  prove every other in clicks { is_covered(other, after) }
+}
+
+proof fn absorbing_keeps_grouping(
+  before: [Visit],
+  after: [Visit],
+  later: [Visit],
+  clicks: [Click],
+  click: Click,
+  gap: Gap,
+) {
+  require is_grouping(before + later, clicks, gap)
+  require if are_apart(before, gap) { is_absorbed(before, after, click, gap) }
+  require later.size == 0 or later[0].start - click.time > gap
+  claim is_grouping(after + later, clicks + [click], gap)
+
+  spec all = before + later
+  prove every i in 0..before.size { all[i] == before[i] }
+  prove are_apart(before, gap)
+  spec kept = after.size - 1
+  prove all[kept..before.size] == before[kept..]
+  replacing_keeps_grouping(all, kept, before.size, after[kept], clicks, click, gap)
+  prove after + later == all[..kept] + [after[kept]] + all[before.size..]
+}
