@@ -148,9 +148,14 @@ fn absorb(edit visits: List<Visit>, click: Click, gap: Gap) {
 // It's what `add_clicks` is checked against, so the two share no code.
 pub fn group_sorted(clicks: [Click], gap: Gap) -> List<Visit> {
   require is_in_order(clicks)
+  claim is_grouping(result, clicks, gap)
 
   var visits = List<Visit>()
-  for click in clicks {
+  for at, click in clicks {
+    invariant is_grouping(visits, clicks[..at], gap)
+    invariant if at == 0 { visits.is_empty() } else { visits.last()?.end == clicks[at - 1].time }
+
+    spec before = visits
     if edit visits.last() is some(last) and click.time - last.end <= gap {
       if click.time == last.start and click.campaign < last.campaign {
         last.campaign = click.campaign
@@ -161,7 +166,20 @@ pub fn group_sorted(clicks: [Click], gap: Gap) -> List<Visit> {
     } else {
       visits.push(Visit { start: click.time, end: click.time, clicks: 1, campaign: click.campaign })
     }
+
+    prove is_absorbed(before, visits, click, gap)
+    proof absorbing_keeps_grouping(before, visits, [], clicks[..at], click, gap)
+    prove clicks[..at + 1] == clicks[..at] + [click]
   }
 
   visits
+}
+
+// The rule allows only one answer, so visits that keep it are exactly those that sorting gives.
+pub proof fn agrees_with_sorting(visits: [Visit], arrived: [Click], sorted: [Click], gap: Gap) {
+  require is_grouping(visits, arrived, gap), is_permutation(sorted, arrived), is_in_order(sorted)
+  claim visits == group_sorted(sorted, gap)
+
+  order_is_ignored(visits, arrived, sorted, gap)
+  groupings_are_equal(visits, group_sorted(sorted, gap), sorted, gap)
 }

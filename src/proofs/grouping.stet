@@ -1,4 +1,4 @@
-// Why `add_clicks` keeps the rule for visits.
+// Why `add_clicks` keeps the rule for visits, and why the rule allows only one answer.
 part of grouping
 
 // No visit starts long after the click.
@@ -168,4 +168,75 @@ proof fn absorbing_keeps_grouping(
   prove all[kept..before.size] == before[kept..]
   replacing_keeps_grouping(all, kept, before.size, after[kept], clicks, click, gap)
   prove after + later == all[..kept] + [after[kept]] + all[before.size..]
+}
+
+proof fn order_is_ignored(visits: [Visit], clicks: [Click], shuffled: [Click], gap: Gap) {
+  require is_grouping(visits, clicks, gap), is_permutation(shuffled, clicks)
+  claim is_grouping(visits, shuffled, gap)
+
+  prove every click in clicks { shuffled.has(click) }
+  prove every click in shuffled { clicks.has(click) }
+  prove every visit in visits { sums_up(visit, shuffled, gap) } by {
+    prove shuffled.count(click => covers(visit, click))
+      == clicks.count(click => covers(visit, click))
+  }
+}
+
+// No click is within the gap of the visit without being in it.
+spec fn is_isolated(visit: Visit, clicks: [Click], gap: Gap) -> Bool {
+  every click in clicks {
+    covers(visit, click) or visit.start - click.time > gap or click.time - visit.end > gap
+  }
+}
+
+proof fn visits_are_isolated(visits: [Visit], at: Int, clicks: [Click], gap: Gap) {
+  require is_grouping(visits, clicks, gap), 0 <= at < visits.size
+  claim is_isolated(visits[at], clicks, gap)
+}
+
+// Two visits that begin together end together, since neither can cross the pause after the other.
+proof fn same_start(a: Visit, b: Visit, clicks: [Click], gap: Gap) {
+  require sums_up(a, clicks, gap), sums_up(b, clicks, gap), a.start == b.start
+  require is_isolated(a, clicks, gap), is_isolated(b, clicks, gap)
+  claim a == b
+
+  prove if a.end < b.end { is_followed(a.end, clicks, gap) }
+  prove if b.end < a.end { is_followed(b.end, clicks, gap) }
+  prove a.end == b.end
+
+  count_same(clicks, click => covers(a, click), click => covers(b, click))
+}
+
+// Where two groupings have agreed so far, the click that begins one's next visit is in the other's
+// next visit or in a later one.
+proof fn next_starts_no_later(these: [Visit], those: [Visit], at: Int, clicks: [Click], gap: Gap) {
+  require is_grouping(these, clicks, gap), is_grouping(those, clicks, gap)
+  require 0 <= at < these.size, at <= those.size, these[..at] == those[..at]
+  claim at < those.size and those[at].start <= these[at].start
+
+  prove sums_up(these[at], clicks, gap)
+  prove every i in 0..at { those[i] == these[i] and those[i].end < these[at].start }
+}
+
+proof fn prefixes_are_equal(these: [Visit], those: [Visit], size: Int, clicks: [Click], gap: Gap) {
+  require is_grouping(these, clicks, gap), is_grouping(those, clicks, gap), 0 <= size <= these.size
+  claim size <= those.size and these[..size] == those[..size]
+  decreases size
+
+  if size == 0 { return }
+  at = size - 1
+  prefixes_are_equal(these, those, at, clicks, gap)
+  next_starts_no_later(these, those, at, clicks, gap)
+  next_starts_no_later(those, these, at, clicks, gap)
+  visits_are_isolated(these, at, clicks, gap)
+  visits_are_isolated(those, at, clicks, gap)
+  same_start(these[at], those[at], clicks, gap)
+}
+
+proof fn groupings_are_equal(these: [Visit], those: [Visit], clicks: [Click], gap: Gap) {
+  require is_grouping(these, clicks, gap), is_grouping(those, clicks, gap)
+  claim these == those
+
+  prefixes_are_equal(these, those, these.size, clicks, gap)
+  prefixes_are_equal(those, these, those.size, clicks, gap)
 }
