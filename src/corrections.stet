@@ -1,5 +1,5 @@
 // Works out what the feed has to say when a visitor's visits change.
-import ./grouping { Visit }
+import ./grouping { Click, Gap, Visit }
 
 pub data Corrections { retracted: List<Visit>, added: List<Visit> }
 
@@ -7,6 +7,12 @@ pub spec fn starts_rise(visits: [Visit]) -> Bool {
   every j in 0..visits.size {
     every i in 0..j { visits[i].start < visits[j].start }
   }
+}
+
+// So the claims of `between` apply to any visits that keep the rule.
+pub proof fn starts_rise_in_grouping(visits: [Visit], clicks: [Click], gap: Gap) {
+  require grouping.is_grouping(visits, clicks, gap)
+  claim starts_rise(visits)
 }
 
 pub fn between(before: [Visit], after: [Visit]) -> Corrections {

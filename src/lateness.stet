@@ -1,6 +1,8 @@
 // Decides which clicks are too late, and so which visits can't change any more.
 import bytes { Bytes }
-import ./grouping { Click, Gap, Visit }
+import ./grouping { Click, Gap, Visit, covers, is_covered, is_followed, is_grouping, sums_up }
+
+part proofs/lateness
 
 // How far behind the store's clock a click may be.
 pub type Lateness = Duration where it >= 0s, "can't be negative"
@@ -83,9 +85,23 @@ pub data Split { final: List<Visit>, open: List<Visit>, kept_clicks: List<Click>
 // Splits a visitor's visits into those that are final and those that aren't, and keeps just the
 // clicks of the open ones.
 pub fn Timing.split(self, visits: [Visit], clicks: [Click]) -> Split {
+  claim result.final + result.open == visits
+
+  // Just the clicks of final visits are dropped, and the open visits are right for the rest.
+  claim if is_grouping(visits, clicks, @gap) {
+    result.final.all(visit => @is_final(visit))
+      and not result.open.any(visit => @is_final(visit))
+      and result.kept_clicks == clicks.filter(click => not is_covered(click, result.final))
+      and is_grouping(result.open, result.kept_clicks, @gap)
+  }
+
   count = visits.partition_point(visit => @is_final(visit))
   if count == 0 {
     return Split { final: [], open: visits, kept_clicks: clicks }
+  }
+
+  proof if is_grouping(visits, clicks, @gap) {
+    later_visits_stand_alone(visits, count, clicks, @gap)
   }
 
   Split {
@@ -93,4 +109,29 @@ pub fn Timing.split(self, visits: [Visit], clicks: [Click]) -> Split {
     open: visits[count..],
     kept_clicks: clicks.filter(click => click.time > visits[count - 1].end),
   }
+}
+
+// Setting final visits aside loses nothing. When clicks that aren't too late are added to the open
+// visits alone, the final and the open ones together are right for every click, even the dropped.
+pub proof fn final_visits_stay_right(
+  timing: Timing,
+  final: List<Visit>,
+  open: List<Visit>,
+  earlier: List<Click>,
+  clicks: List<Click>,
+  updated: List<Visit>,
+) {
+  require is_grouping(final + open, earlier, timing.gap), grouping.is_in_order(clicks)
+  require every visit in final { timing.is_final(visit) }
+  require every click in clicks { not timing.is_too_late(click.time) }
+  require updated == grouping.add_clicks(open, clicks, timing.gap)
+  claim is_grouping(final + updated, earlier + clicks, timing.gap)
+
+  if final.is_empty() { return }
+  spec cut = final[final.size - 1].end
+  prove (final + open)[final.size..] == open
+  later_visits_stand_alone(final + open, final.size, earlier, timing.gap)
+  prove is_grouping(updated, clicks_after(earlier, cut) + clicks, timing.gap)
+  prove every click in clicks { click.time - cut > timing.gap }
+  rejoining_keeps_grouping(final, open, updated, earlier, clicks, timing.gap)
 }
