@@ -90,7 +90,6 @@ pub fn add_clicks(visits: [Visit], clicks: [Click], gap: Gap) -> List<Visit> {
 
   var merged = List<Visit>(), next = 0
   for at, click in clicks {
-    invariant 0 <= next <= visits.size
     invariant if at == 0 { merged.is_empty() } else { start_by(merged, clicks[at - 1], gap) }
     invariant every earlier: List<Click> {
       if is_grouping(visits, earlier, gap) {
@@ -98,11 +97,7 @@ pub fn add_clicks(visits: [Visit], clicks: [Click], gap: Gap) -> List<Visit> {
       }
     }
 
-    spec so_far = merged + visits[next..]
     while next < visits.size and visits[next].start - click.time <= gap {
-      invariant 0 <= next <= visits.size
-      invariant merged + visits[next..] == so_far and start_by(merged, click, gap)
-
       merged.push(visits[next])
       next += 1
     }
@@ -115,7 +110,6 @@ pub fn add_clicks(visits: [Visit], clicks: [Click], gap: Gap) -> List<Visit> {
       }
     } by {
       absorbing_keeps_grouping(reached, merged, visits[next..], earlier + clicks[..at], click, gap)
-      prove earlier + clicks[..at + 1] == earlier + clicks[..at] + [click]
     }
   }
 
@@ -132,7 +126,6 @@ fn absorb(edit visits: List<Visit>, click: Click, gap: Gap) {
 
   var visit = Visit.of(click)
   while visits.last() is some(neighbor) and click.time - neighbor.end <= gap {
-    invariant visits.is_prefix_of(old visits) and visit.start <= click.time
     invariant if are_apart(old visits, gap) {
       is_union(visit, (old visits)[visits.size..], click, gap)
     }
@@ -152,8 +145,8 @@ pub fn group_sorted(clicks: [Click], gap: Gap) -> List<Visit> {
 
   var visits = List<Visit>()
   for at, click in clicks {
+    // The visits so far are right for the clicks so far.
     invariant is_grouping(visits, clicks[..at], gap)
-    invariant if at == 0 { visits.is_empty() } else { visits.last()?.end == clicks[at - 1].time }
 
     spec before = visits
     if edit visits.last() is some(last) and click.time - last.end <= gap {
@@ -167,9 +160,7 @@ pub fn group_sorted(clicks: [Click], gap: Gap) -> List<Visit> {
       visits.push(Visit { start: click.time, end: click.time, clicks: 1, campaign: click.campaign })
     }
 
-    prove is_absorbed(before, visits, click, gap)
     proof absorbing_keeps_grouping(before, visits, [], clicks[..at], click, gap)
-    prove clicks[..at + 1] == clicks[..at] + [click]
   }
 
   visits

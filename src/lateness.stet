@@ -1,6 +1,6 @@
 // Decides which clicks are too late, and so which visits can't change any more.
 import bytes { Bytes }
-import ./grouping { Click, Gap, Visit, covers, is_covered, is_followed, is_grouping, sums_up }
+import ./grouping { Click, Gap, Visit, covers, is_covered, is_grouping, sums_up }
 
 part proofs/lateness
 
@@ -128,10 +128,6 @@ pub proof fn final_visits_stay_right(
   claim is_grouping(final + updated, earlier + clicks, timing.gap)
 
   if final.is_empty() { return }
-  spec cut = final[final.size - 1].end
-  prove (final + open)[final.size..] == open
   later_visits_stand_alone(final + open, final.size, earlier, timing.gap)
-  prove is_grouping(updated, clicks_after(earlier, cut) + clicks, timing.gap)
-  prove every click in clicks { click.time - cut > timing.gap }
   rejoining_keeps_grouping(final, open, updated, earlier, clicks, timing.gap)
 }

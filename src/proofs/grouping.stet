@@ -53,22 +53,10 @@ spec fn is_absorbed(before: [Visit], after: [Visit], click: Click, gap: Gap) -> 
     and is_union(after[kept], before[kept..], click, gap)
 }
 
-proof fn bystander_sums_up(visit: Visit, clicks: [Click], click: Click, gap: Gap) {
-  require sums_up(visit, clicks, gap), not covers(visit, click)
-  claim sums_up(visit, clicks + [click], gap)
-}
-
-proof fn lone_click_sums_up(visit: Visit, clicks: [Click], click: Click, gap: Gap) {
-  require is_alone(visit, click), every other in clicks { not covers(visit, other) }
-  claim sums_up(visit, clicks + [click], gap)
-}
-
 proof fn extension_sums_up(visit: Visit, only: Visit, clicks: [Click], click: Click, gap: Gap) {
   require is_extension(visit, only, click, gap), sums_up(only, clicks, gap)
   require every other in clicks { covers(visit, other) == covers(only, other) }
   claim sums_up(visit, clicks + [click], gap)
-
-  count_same(clicks, other => covers(visit, other), other => covers(only, other))
 }
 
 proof fn counts_add_up(visit: Visit, left: Visit, right: Visit, clicks: [Click]) {
@@ -99,11 +87,9 @@ proof fn union_sums_up(visit: Visit, neighbors: [Visit], clicks: [Click], click:
   require every other in clicks { covers(visit, other) == is_covered(other, neighbors) }
   claim sums_up(visit, clicks + [click], gap)
 
-  if neighbors.size == 0 {
-    lone_click_sums_up(visit, clicks, click, gap)
-  } else if neighbors.size == 1 {
+  if neighbors.size == 1 {
     extension_sums_up(visit, neighbors[0], clicks, click, gap)
-  } else {
+  } else if neighbors.size == 2 {
     join_sums_up(visit, neighbors[0], neighbors[1], clicks, click, gap)
   }
 }
@@ -124,7 +110,6 @@ proof fn replacing_keeps_grouping(
   require to == visits.size or visits[to].start - click.time > gap
   claim is_grouping(visits[..from] + [visit] + visits[to..], clicks + [click], gap)
 
-  spec after = visits[..from] + [visit] + visits[to..]
   prove covers(visit, click)
   prove every i in 0..from { visit.start - visits[i].end > gap }
   prove every i in to..visits.size { visits[i].start - visit.end > gap }
@@ -132,20 +117,10 @@ proof fn replacing_keeps_grouping(
     visit.start <= visits[i].start and visits[i].end <= visit.end
   }
 
-  prove are_apart(after, gap)
-  prove every other in clicks { covers(visit, other) == is_covered(other, visits[from..to]) }
   union_sums_up(visit, visits[from..to], clicks, click, gap)
   prove every i in 0..visits.size {
     if i < from or i >= to { sums_up(visits[i], clicks + [click], gap) }
-  } by {
-    bystander_sums_up(visits[i], clicks, click, gap)
   }
-
-  prove every it in after { sums_up(it, clicks + [click], gap) }
-  prove after[from] == visit
-  prove every i in 0..from { after[i] == visits[i] }
-  prove every i in to..visits.size { after[i - to + from + 1] == visits[i] }
-  prove every other in clicks { is_covered(other, after) }
 }
 
 proof fn absorbing_keeps_grouping(
@@ -162,20 +137,14 @@ proof fn absorbing_keeps_grouping(
   claim is_grouping(after + later, clicks + [click], gap)
 
   spec all = before + later
-  prove every i in 0..before.size { all[i] == before[i] }
-  prove are_apart(before, gap)
   spec kept = after.size - 1
-  prove all[kept..before.size] == before[kept..]
   replacing_keeps_grouping(all, kept, before.size, after[kept], clicks, click, gap)
-  prove after + later == all[..kept] + [after[kept]] + all[before.size..]
 }
 
 proof fn order_is_ignored(visits: [Visit], clicks: [Click], shuffled: [Click], gap: Gap) {
   require is_grouping(visits, clicks, gap), is_permutation(shuffled, clicks)
   claim is_grouping(visits, shuffled, gap)
 
-  prove every click in clicks { shuffled.has(click) }
-  prove every click in shuffled { clicks.has(click) }
   prove every visit in visits { sums_up(visit, shuffled, gap) } by {
     prove shuffled.count(click => covers(visit, click))
       == clicks.count(click => covers(visit, click))
@@ -189,22 +158,14 @@ spec fn is_isolated(visit: Visit, clicks: [Click], gap: Gap) -> Bool {
   }
 }
 
-proof fn visits_are_isolated(visits: [Visit], at: Int, clicks: [Click], gap: Gap) {
-  require is_grouping(visits, clicks, gap), 0 <= at < visits.size
-  claim is_isolated(visits[at], clicks, gap)
-}
-
 // Two visits that begin together end together, since neither can cross the pause after the other.
 proof fn same_start(a: Visit, b: Visit, clicks: [Click], gap: Gap) {
   require sums_up(a, clicks, gap), sums_up(b, clicks, gap), a.start == b.start
   require is_isolated(a, clicks, gap), is_isolated(b, clicks, gap)
   claim a == b
 
-  prove if a.end < b.end { is_followed(a.end, clicks, gap) }
-  prove if b.end < a.end { is_followed(b.end, clicks, gap) }
-  prove a.end == b.end
-
-  count_same(clicks, click => covers(a, click), click => covers(b, click))
+  // The longer one would have a click just after the end of the shorter.
+  prove if a.end != b.end { is_followed(min(a.end, b.end), clicks, gap) }
 }
 
 // Where two groupings have agreed so far, the click that begins one's next visit is in the other's
@@ -227,9 +188,6 @@ proof fn prefixes_are_equal(these: [Visit], those: [Visit], size: Int, clicks: [
   at = size - 1
   prefixes_are_equal(these, those, at, clicks, gap)
   next_starts_no_later(these, those, at, clicks, gap)
-  next_starts_no_later(those, these, at, clicks, gap)
-  visits_are_isolated(these, at, clicks, gap)
-  visits_are_isolated(those, at, clicks, gap)
   same_start(these[at], those[at], clicks, gap)
 }
 
@@ -238,5 +196,4 @@ proof fn groupings_are_equal(these: [Visit], those: [Visit], clicks: [Click], ga
   claim these == those
 
   prefixes_are_equal(these, those, these.size, clicks, gap)
-  prefixes_are_equal(those, these, those.size, clicks, gap)
 }

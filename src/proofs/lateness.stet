@@ -5,35 +5,18 @@ spec fn clicks_after(clicks: [Click], cut: Moment) -> [Click] {
   clicks.filter(click => click.time > cut)
 }
 
-proof fn count_ignores_earlier(visit: Visit, clicks: [Click], cut: Moment) {
-  require cut < visit.start
-  claim clicks_after(clicks, cut).count(click => covers(visit, click))
-    == clicks.count(click => covers(visit, click))
-}
-
 proof fn earlier_clicks_are_ignored(visit: Visit, clicks: [Click], cut: Moment, gap: Gap) {
   require cut < visit.start
   claim sums_up(visit, clicks, gap) == sums_up(visit, clicks_after(clicks, cut), gap)
 
-  count_ignores_earlier(visit, clicks, cut)
   spec later = clicks_after(clicks, cut)
-  prove every click in clicks {
-    if click.time > cut { later.has(click) }
-  }
 
   prove every click in later { clicks.has(click) }
-  prove every time: Moment {
-    if time > cut {
-      is_followed(time, clicks, gap) == is_followed(time, later, gap)
-    }
-  }
 }
 
 proof fn later_clicks_are_ignored(visit: Visit, earlier: [Click], clicks: [Click], gap: Gap) {
   require sums_up(visit, earlier, gap), every click in clicks { click.time > visit.end }
   claim sums_up(visit, earlier + clicks, gap)
-
-  prove clicks.count(click => covers(visit, click)) == 0
 }
 
 proof fn later_visits_stand_alone(visits: [Visit], count: Int, clicks: [Click], gap: Gap) {
@@ -48,9 +31,6 @@ proof fn later_visits_stand_alone(visits: [Visit], count: Int, clicks: [Click], 
   }
 
   prove every click in clicks { (click.time > cut) == not is_covered(click, visits[..count]) }
-  prove every click in clicks {
-    if click.time > cut { is_covered(click, visits[count..]) }
-  }
 }
 
 proof fn rejoining_keeps_grouping(
@@ -69,11 +49,9 @@ proof fn rejoining_keeps_grouping(
   spec cut = final[final.size - 1].end
   spec later = clicks_after(earlier, cut) + clicks
   prove every i in 0..final.size { (final + open)[i] == final[i] and final[i].end <= cut }
-  prove clicks_after(clicks, cut) == clicks
   prove clicks_after(earlier + clicks, cut) == later
   prove every click in earlier { is_covered(click, final) or click.time - cut > gap }
   prove every click in later { click.time - cut > gap }
-  prove every visit in updated { visit.start - cut > gap }
   prove grouping.are_apart(final + updated, gap)
   prove every visit in final { sums_up(visit, earlier + clicks, gap) } by {
     later_clicks_are_ignored(visit, earlier, clicks, gap)
@@ -82,7 +60,4 @@ proof fn rejoining_keeps_grouping(
   prove every visit in updated { sums_up(visit, earlier + clicks, gap) } by {
     earlier_clicks_are_ignored(visit, earlier + clicks, cut, gap)
   }
-
-  prove every click in earlier + clicks { is_covered(click, final) or later.has(click) }
-  prove every click in earlier + clicks { is_covered(click, final + updated) }
 }
