@@ -80,6 +80,7 @@ pub fn is_in_order(clicks: [Click]) -> Bool {
 
 // Returns a visitor's visits once `clicks` have arrived too, in one pass over both lists. It
 // doesn't need the clicks that made the old visits.
+// allow(slow-guard): it goes through the same clicks anyway.
 pub fn add_clicks(visits: [Visit], clicks: [Click], gap: Gap) -> List<Visit> {
   require is_in_order(clicks)
 
@@ -139,6 +140,7 @@ fn absorb(edit visits: List<Visit>, click: Click, gap: Gap) {
 
 // Returns the visits of a visitor whose clicks are all at hand, by cutting them at each long pause.
 // It's what `add_clicks` is checked against, so the two share no code.
+// allow(slow-guard): it goes through the same clicks anyway.
 pub fn group_sorted(clicks: [Click], gap: Gap) -> List<Visit> {
   require is_in_order(clicks)
   claim is_grouping(result, clicks, gap)

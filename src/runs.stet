@@ -17,6 +17,7 @@ pub fn Writer.new(folder: Path, number: Int) -> Writer {
 }
 
 // Visitors have to be added in order.
+// allow(slow-guard): it goes through the same clicks anyway.
 pub fn Writer.add(edit self, visitor: Str, clicks: [Click], visits: [Visit]) {
   require grouping.is_in_order(clicks), clicks.is_empty() == visits.is_empty()
 
@@ -50,8 +51,6 @@ pub type RawClicks { stack: Stack }
 pub fn RawClicks.new(folder: Path, runs: [Run]) -> RawClicks {
   RawClicks { stack: Stack(folder, runs.map(run => run.clicks)) }
 }
-
-pub fn RawClicks.next_visitor(edit self) -> Text? { @stack.next_visitor() }
 
 // Returns a visitor's clicks in order of time.
 pub fn RawClicks.of(edit self, visitor: Str) -> List<Click> {

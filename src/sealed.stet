@@ -39,6 +39,7 @@ pub fn Writer.new(folder: Path, name: Str, block_size: Size = default_block_size
 }
 
 // Visitors have to be added in order. One who has no rows is left out.
+// allow(slow-guard): it goes through the same name anyway.
 pub fn Writer.add<Row: Bytes<bytes.Anywhere>>(edit self, visitor: Str, rows: [Row]) {
   require if @last_visitor is some(last) { last < visitor }
 
