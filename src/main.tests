@@ -26,7 +26,10 @@ test "a new store keeps its limits" with scenarios {
 
 test "a store is only created in an empty folder, and only by init" with scenarios {
   with_machine(() => {
-    expect run_command("stats s") == failure(1, "no store is there; init creates one")
+    for command in ["stats s", "ingest s"] {
+      expect run_command(command) == failure(1, "no store is there; init creates one")
+    }
+
     _ = output_of("init s")
     expect run_command("init s") == failure(1, "a new store needs an empty folder")
   })
@@ -204,6 +207,17 @@ test "check names a file that's damaged anywhere" with scenarios {
   })
 }
 
+test "check notices a sound file that's from another store" with scenarios {
+  with_store(() => {
+    _ = ingest_clicks("ann 09:00")
+    _ = output_of("init t")
+    _ = output_of("ingest t", clicks("ann 09:01"))
+    write_file("s/000001.clicks", scenarios.read_file_bytes("t/000001.clicks") else [])
+    expect run_command("check s")
+      == failure(3, "the open visits of ann don't match the feed or the raw clicks")
+  })
+}
+
 test "made-up clicks give the same visits in runs of any size" with scenarios {
   with_store(() => {
     write_file("in", output_of("generate --clicks 200 --visitors 5 --span 12h --max-delay 4h"))
@@ -225,6 +239,14 @@ test "whatever fails, a batch is stored whole or not at all" with scenarios {
     _ = ingest_clicks("ann 09:00, ann 10:00")
     write_file("in", clicks("ann 09:30, bo 10:00, bo 06:00, bo 10:10"))
     check_all_or_nothing("ingest s in --run-size 2", reads: reads)
+  })
+}
+
+test "whatever fails, a batch that merges runs is stored whole or not at all" with scenarios {
+  with_store(() => {
+    for minute in 0..8 { _ = ingest_clicks("ann 09:0{minute}") }
+    write_file("in", clicks("ann 08:50 ads"))
+    check_all_or_nothing("ingest s in", reads: reads)
   })
 }
 
