@@ -21,3 +21,20 @@
 6. A command that changes the store happens completely or not at all, even if the power fails or
    another command is running, and once it reports success the change is kept.
 7. A damaged file is reported, and never read as other visits.
+
+## Other rules
+- A pause of exactly the gap stays in the visit, and a click exactly at the lateness limit is
+  accepted. Times are kept to the microsecond.
+- Each click is judged as it's read, so an earlier line of a batch can make a later one too late.
+- A click with no campaign, or an empty one, counts as `direct`. Other fields and blank lines are
+  ignored. Visitors and campaigns are compared and sorted byte by byte.
+- Only the number of late clicks is kept.
+- The feed gives each run's net change. A visit that a hundred clicks extend in one run is retracted
+  once, and a visitor's retractions come before the additions that replace them.
+- `ingest` finalizes a visit at the latest when the clock is a quarter of the gap plus a quarter of
+  the lateness limit past the time when it could have. Until then it's listed as open.
+- `--advance-to` refuses a time in the future, and leaves the clock alone for one that's behind it.
+- Only the latest numbered batch can be sent again. A lower number, or that number with other
+  lines, is refused.
+- `feed --after` refuses a number that the feed hasn't reached, since that reader has another store
+  or this one was restored from a backup.
