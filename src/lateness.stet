@@ -32,6 +32,15 @@ pub spec fn touches(time: Moment, visit: Visit, gap: Duration) -> Bool {
 pub fn Timing.new(gap: Gap, lateness: Lateness) -> Timing { Timing { gap, lateness, clock: none } }
 
 pub fn Timing.is_too_late(self, time: Moment) -> Bool {
+  // The other claims lean on this, so it's held to what a sender is promised: a click that's within
+  // the limit of the real time is never too late, and one that's further behind the clock always
+  // is.
+  claim every now: Moment {
+    if @is_behind(now) and now - time <= @lateness { not result }
+  }
+
+  claim if @clock is some(clock) and time.micros() + @lateness.micros() < clock.micros() { result }
+
   @clock is some(clock) and clock - time > @lateness
 }
 

@@ -13,6 +13,9 @@ import ./snapshot { Snapshot }
 import ./store { RunSize }
 import ./traffic { Traffic }
 
+// No command moves the store's clock past the real time, whatever its options and its clicks say.
+claim before Timing.advance_to(_, time) { last Clock.now() returned now and time <= now }
+
 // Groups clicks into visits, and corrects the visits when clicks come late.
 type Command =
   | init(store: cli.File, Init)  // create a store in an empty folder

@@ -122,6 +122,31 @@ test "a click that's dated after it was collected makes no other click late" wit
   })
 }
 
+// Returns a line for a click at this distance from the real time.
+fn click_from_now(visitor: Str, offset: Duration) -> Text {
+  lines.click(visitor, Click { time: Clock.now() + offset, campaign: "direct" }) + "\n"
+}
+
+test "an --as-of in the future doesn't let a click turn honest ones away" with scenarios {
+  ahead = each(5m, 24h, 87_600h)
+  with_store(() => {
+    _ = output_of("ingest s --as-of 9999-01-01T00:00:00Z", click_from_now("bo", ahead))
+    expect values(output_of("ingest s", click_from_now("ann", -119m))) == ["1 0 0 1"]
+  })
+}
+
+test "a click that comes while ingest waits for input moves the clock" with scenarios {
+  with_store(() => {
+    command = scenarios.start_command("ingest s")
+    command.type_text(click_from_now("ann", 0s))
+    scenarios.wait(3h)
+    command.type_text(click_from_now("bo", -1m) + click_from_now("cy", -122m))
+    command.close_input()
+    expect command.wait_for_exit(1m) == 0
+    expect values(command.stdout()) == ["2 1 0 2"]
+  })
+}
+
 test "blank lines and other fields are ignored, and times may have any offset" with scenarios {
   with_store(() => {
     line = `{"page":"/hats","visitor":"ann","time":"2026-01-01T10:00:00+01:00","campaign":""}`
@@ -172,8 +197,11 @@ test "the store's clock goes neither back nor into the future" with scenarios {
   with_store(() => {
     _ = ingest_clicks("ann 09:00")
     _ = output_of("compact s --advance-to 2025-01-01T00:00:00Z")
-    expect run_command("compact s --advance-to 2062-01-01T00:00:00Z")
-      == failure(1, "the store's clock can't be moved into the future")
+    for future in ["2062-01-01T00:00:00Z", "{Clock.now() + 1m}"] {
+      expect run_command("compact s --advance-to {future}")
+        == failure(1, "the store's clock can't be moved into the future")
+    }
+
     expect output_of("stats s").contains(`"clock":"2026-01-01T09:00:00.000Z"`)
   })
 }
