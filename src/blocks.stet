@@ -40,9 +40,18 @@ pub fn BlockFile.new(take file: io.File, size: Size) -> BlockFile {
 pub fn BlockFile.damaged(self) -> Damaged { Damaged { file: @file.name } }
 
 pub fn BlockFile.append(edit self, payload: [u8]) {
+  // Nothing that counts is written over.
+  claim before io.File.write_at(_, at, _) { at == old @size }
+  claim @size >= old @size
+
   frame = framed(payload, @size)
   @file.write_at(@size, frame)
   @size += frame.size
+}
+
+// There has been a sync, and no write since.
+pub spec fn is_synced() -> Bool {
+  io.File.sync returned _ and after io.File.write_at returned _ { io.File.sync returned _ }
 }
 
 pub fn BlockFile.sync(self) { @file.sync() }

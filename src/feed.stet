@@ -18,6 +18,10 @@ data Page is Bytes { earlier: Size, entries: List<Entry> }
 pub type Writer { file: BlockFile, page: Page, page_size: Size }
 
 pub fn Writer.new(folder: Path, end: End, page_size: Size = default_page_size) -> Writer {
+  // Only what was never committed is cut off, and new entries go after all that was.
+  claim before io.File.resize(_, size) { size == end.size }
+  claim if succeeds { result.file.size == end.size }
+
   file = io.open_to_write("{folder}/feed", create: end.size == 0, durable: false)
   if file.size() > end.size { file.resize(end.size) }
   Writer {
@@ -42,6 +46,8 @@ fn Writer.end_page(edit self) {
 
 // Makes the entries durable. The file's name isn't until the folder is synced.
 pub fn Writer.sync(edit self) -> End {
+  claim if succeeds { blocks.is_synced() }
+
   if not @page.entries.is_empty() { @end_page() }
   @file.sync()
   End { size: @file.size, entries: @page.earlier }

@@ -16,6 +16,28 @@ import ./traffic { Traffic }
 // No command moves the store's clock past the real time, whatever its options and its clicks say.
 claim before Timing.advance_to(_, time) { last Clock.now() returned now and time <= now }
 
+// A change is committed by one save of the manifest, once the command has waited its turn.
+claim before manifest.save(folder, _) inside store.change, manifest.create {
+  manifest.lock(folder) returned _ and not manifest.save called
+}
+
+// By then, each new file's name has been synced, and the feed has been synced since its last entry.
+claim before manifest.save(folder, _) {
+  (after io.create_new returned _ { io.sync(folder) returned _ })
+    and (after feed.Writer.append returned _ { feed.Writer.sync returned _ })
+}
+
+// There's no other way to change a file, since only `store.change` gives out a draft. So the
+// commands that print change none.
+claim never uses files except [
+  files.read,
+  io.sync,
+  manifest.create,
+  store.change,
+  store.Draft.add_click,
+  store.Draft.compact,
+]
+
 // Groups clicks into visits, and corrects the visits when clicks come late.
 type Command =
   | init(store: cli.File, Init)  // create a store in an empty folder

@@ -290,6 +290,18 @@ test "whatever fails, sending a numbered batch again counts its clicks once" wit
   })
 }
 
+test "whatever fails, a power cut doesn't take back what a reader has seen" with scenarios {
+  read = each("feed s", "list s")
+  with_store(() => {
+    _ = ingest_clicks("ann 09:00")
+    write_file("in", clicks("ann 09:30"))
+    simulate(only: [:crash, :error], () => _ = run_command("ingest s in"))
+    seen = output_of(read)
+    scenarios.power_loss()
+    expect output_of(read) == seen
+  })
+}
+
 test "whatever fails, a compaction happens whole or not at all" with scenarios {
   with_store(() => {
     _ = ingest_clicks("ann 09:00, bo 09:10, ann 10:00", "--run-size 2")

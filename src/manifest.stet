@@ -65,6 +65,12 @@ pub fn create(folder: Path, timing: Timing) {
 }
 
 pub fn load(folder: Path) -> Manifest {
+  // The folder is synced once the manifest is open, so the one that's returned outlasts a power
+  // cut.
+  claim if succeeds {
+    after io.open(_) returned _ { io.sync(folder) returned _ }
+  }
+
   opened = io.open("{folder}/manifest") catch io.Error { reason: :missing, .. } {
     fail WrongFolder.no_store
   }
@@ -80,5 +86,7 @@ pub fn load(folder: Path) -> Manifest {
 }
 
 pub fn save(folder: Path, manifest: Manifest) {
+  claim if succeeds { io.save(durable: true) returned _ }
+
   io.save("{folder}/manifest", blocks.framed(bytes.encode(manifest), 0))
 }

@@ -61,6 +61,8 @@ pub fn Writer.is_empty(self) -> Bool { @last_visitor is none }
 
 // Makes the file's contents durable. Its name isn't until the folder is synced.
 pub fn Writer.seal(take self) -> Seal {
+  claim if succeeds { blocks.is_synced() }
+
   if not @block.is_empty() { @end_block() }
   @file.append(bytes.encode(@index))
   @file.sync()

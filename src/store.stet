@@ -34,6 +34,12 @@ pub fn change<E>(
   run_size: RunSize = default_run_size,
   work: fn(edit Draft) fails E | io.Error | Damaged | WrongFolder,
 ) -> Outcome {
+  // It builds on the latest commit, since it only reads the manifest once it has the lock.
+  claim before manifest.load(_) { manifest.lock(folder) returned _ }
+
+  // Success is only reported once the manifest is saved.
+  claim if succeeds { manifest.save(folder, result.after) returned _ }
+
   _lock = manifest.lock(folder)
   before = manifest.load(folder)
   remove_files_except(folder, before.sealed_files())  // A crash may have left some.
