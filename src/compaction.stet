@@ -33,6 +33,13 @@ pub fn merge_runs(folder: Path, edit manifest: Manifest) {
 }
 
 pub fn is_due(manifest: Manifest) -> Bool {
+  // Finalizing is only put off while no run could have an overdue visit.
+  claim every run in manifest.runs {
+    every end: Moment {
+      if run.earliest_end <= end and manifest.timing.is_overdue(end) { result }
+    }
+  }
+
   manifest.runs.any(run => manifest.timing.is_overdue(run.earliest_end))
 }
 

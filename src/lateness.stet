@@ -86,6 +86,10 @@ pub fn Timing.is_final(self, visit: Visit) -> Bool {
 // rewrites every run, so it's put off for a quarter of the time that a visit stays open. That way a
 // click is rewritten about five times, and not once for every batch.
 pub fn Timing.is_overdue(self, end: Moment) -> Bool {
+  claim result
+    == (@clock is some(clock)
+      and 4 * (clock - end).micros() > 5 * (@gap.micros() + @lateness.micros()))
+
   @is_too_late(end + @gap + (@lateness + @gap) / 4)
 }
 

@@ -34,6 +34,11 @@ test "a visit stays open while a click at the limit could reach it" {
   expect not Timing(0s, 0s).is_final(visit(0, 10, 2))
 }
 
+test "a visit is overdue a quarter of the gap and of the lateness limit after it's final" {
+  expect not timing_at(113).is_overdue(minute(0) + 30s)
+  expect timing_at(113).is_overdue(minute(0) + 30s - 1us)
+}
+
 test "an open visit keeps all its clicks, however old the first ones are" {
   clicks = [click(0), click(40), click(70), click(100), click(130)]
   expect timing_at(200).split([visit(0, 0, 1), visit(40, 130, 4)], clicks)

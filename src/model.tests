@@ -73,3 +73,8 @@ pub fn Model.could_touch(self, found: Visit) -> Bool {
 
   false
 }
+
+// Whether the visit was already out of reach a quarter of the gap and of the lateness limit ago.
+pub fn Model.is_overdue(self, found: Visit) -> Bool {
+  not @would_accept(found.end + @gap + @gap / 4 + @lateness / 4)
+}

@@ -21,6 +21,13 @@ pub fn Writer.new(folder: Path, number: Int) -> Writer {
 pub fn Writer.add(edit self, visitor: Str, clicks: [Click], visits: [Visit]) {
   require grouping.is_in_order(clicks), clicks.is_empty() == visits.is_empty()
 
+  // `earliest_end` is no later than the end of any visit, this visitor's or an earlier one's.
+  claim if succeeds and grouping.are_apart(visits, 0s) {
+    every visit in visits { @earliest_end is some(end) and end <= visit.end }
+  }
+
+  claim if old @earliest_end is some(was) { @earliest_end is some(end) and end <= was }
+
   @clicks.add(visitor, clicks)
   @visits.add(visitor, visits)
   if visits.first() is some(first) { @earliest_end = min(@earliest_end else first.end, first.end) }
@@ -28,6 +35,8 @@ pub fn Writer.add(edit self, visitor: Str, clicks: [Click], visits: [Visit]) {
 
 // Returns none if the run is empty.
 pub fn Writer.seal(take self) -> Run? {
+  claim if succeeds { result?.earliest_end == @earliest_end }
+
   Writer { clicks, visits, earliest_end: found } = take self
   earliest_end = try found
   Run { clicks: clicks.seal(), visits: visits.seal(), earliest_end }

@@ -67,6 +67,20 @@ test "an overdue visit is finalized without being asked, and its raw clicks go" 
   expect raw.of("ann") == [click(160), click(161)]
 }
 
+test "an overdue visit is finalized, whichever visitor and run it's in" {
+  (early, other) = each(("ann", "bo"), ("bo", "ann"))
+  (is_first, run_size) = (each(true, false), each(1, 2))
+  manifest.create("s", Timing(30m, 90m))
+  _ = change("s", run_size, (edit draft) => {
+    if is_first { draft.add_click(early, click(0), now) }
+    draft.add_click(other, click(80), now)
+    if not is_first { draft.add_click(early, click(0), now) }
+  })
+
+  _ = ingest([click(151)])
+  expect replay_feed().final == [(early, visit(0, 0, 1))]
+}
+
 test "a click that's still in memory is in its visit before that's finalized" {
   manifest.create("s", Timing(30m, 90m))
   _ = ingest([click(0)])
@@ -173,6 +187,7 @@ test "the feed and the files agree with sorting every accepted click" (
     expect audit.check("s") == counts
     expect feed_after(0)[..earlier_entries.size] == earlier_entries
     expect not replayed.final.any(it => expected.could_touch(it.1))
+    expect not replayed.open.any(it => expected.is_overdue(it.1))
     if step is :compact { expect replayed.open.all(it => expected.could_touch(it.1)) }
     expect counts == manifest.Counts {
       accepted: expected.accepted.size,
