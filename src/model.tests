@@ -34,7 +34,8 @@ pub fn visits_by_sorting(clicks: [Click], gap: Duration) -> List<Visit> {
 
 pub type Visitor = ann | bo | cy
 
-// A store as the spec describes it, which never forgets a click.
+// A store as the spec describes it, which never forgets a click. `advances` has every time that's
+// known to have passed.
 pub data Model {
   gap: Duration,
   lateness: Duration,
@@ -44,12 +45,12 @@ pub data Model {
 }
 
 pub fn Model.would_accept(self, time: Moment) -> Bool {
-  @accepted.all(((_, earlier)) => time >= earlier.time - @lateness)
-    and @advances.all(clock => time >= clock - @lateness)
+  @advances.all(clock => time >= clock - @lateness)
 }
 
-pub fn Model.add_click(edit self, visitor: Str, arrived: Click) {
+pub fn Model.add_click(edit self, visitor: Str, arrived: Click, now: Moment) {
   if @would_accept(arrived.time) { @accepted.push((visitor, arrived)) } else { @late += 1 }
+  if arrived.time <= now { @advances.push(arrived.time) }
 }
 
 // Returns every visit, in order of visitor and time.

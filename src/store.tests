@@ -43,6 +43,16 @@ test "many runs are merged into one, which keeps their clicks and their latest v
   expect ingest([click(90)]) == [(:retract, visit(0, 80, 9)), (:add, visit(0, 90, 10))]
 }
 
+test "a long change removes the files that it has replaced, and keeps the committed ones" {
+  manifest.create("s", Timing(30m, 24h))
+  _ = ingest([click(0)])
+  _ = change("s", 1, (edit draft) => {
+    for at in 1..9 { draft.add_click("ann", click(at), now) }
+    expect io.list_names("s").filter(name => name.ends_with(".clicks"))
+      == ["000001.clicks", "000010.clicks"]
+  })
+}
+
 type Abandoned {}
 
 test "a change that fails leaves nothing, and other people's files are left alone" {
@@ -109,9 +119,10 @@ fn in_order(visits: [(Text, Visit)]) -> List<(Text, Visit)> {
   visits.sorted_by(((visitor, it)) => (visitor[..], it.start))
 }
 
-// Applies the whole feed as a strict reader would.
+// Applies the whole feed as a strict reader would. Visits only grow, so one that's added a second
+// time was retracted without having changed.
 fn replay_feed() -> Replayed {
-  var replayed = Replayed {}
+  var replayed = Replayed {}, ever_added = Set<(Text, Visit)>()
   for entry in feed_after(0) {
     item = (entry.visitor, entry.visit)
     if entry.action is :add {
@@ -119,6 +130,8 @@ fn replay_feed() -> Replayed {
         expect visitor != item.0 or other.end < item.1.start or item.1.end < other.start
       }
 
+      expect not ever_added.has(item)
+      ever_added.add(item)
       replayed.open.push(item)
     } else {
       _ = replayed.open.remove(replayed.open.find(item) else panic("that visit isn't open"))
@@ -147,17 +160,19 @@ fn check_files(replayed: Replayed, expected: Model) {
 }
 
 // Time moves on by up to eight minutes before each step, so that visits keep becoming final.
-type Step = ingest(List<(Visitor, Drawn)>) | advance | compact
+// A batch may say when it was collected, and then some of its clicks are dated in the future.
+type Step = ingest(List<(Visitor, Drawn)>, as_of: model.Minute?) | advance | compact
 type Steps = List<(Minutes, Step)> where it.size <= 20
 type SmallRun = Int where 1 <= it <= 9
 
 // Takes the step in both the store and the model. Its times count from the minute `base`.
 fn take_step(step: Step, base: Int, run_size: SmallRun, edit expected: Model) -> Manifest {
   outcome = change("s", run_size, (edit draft) => match step {
-    :ingest(batch) => for (visitor, drawn) in batch {
+    :ingest(batch, as_of) => for (visitor, drawn) in batch {
       arrived = click(base + drawn.at, drawn.campaign.name)
-      draft.add_click(visitor.name, arrived, now)
-      expected.add_click(visitor.name, arrived)
+      collected = as_of.map(at => minute(base + at)) else now
+      draft.add_click(visitor.name, arrived, collected)
+      expected.add_click(visitor.name, arrived, collected)
     }
     :advance => {
       draft.advance_to(minute(base + 30))
@@ -167,6 +182,27 @@ fn take_step(step: Step, base: Int, run_size: SmallRun, edit expected: Model) ->
   })
 
   outcome.after
+}
+
+// Takes the step, and then holds the feed, the files and the counts to the model.
+fn check_step(step: Step, base: Int, run_size: SmallRun, edit expected: Model) {
+  earlier_entries = feed_after(0)
+  counts = take_step(step, base, run_size, edit expected).counts
+  replayed = replay_feed()
+  expect in_order(replayed.open + replayed.final) == expected.visits()
+  check_files(replayed, expected)
+  expect audit.check("s") == counts
+  expect feed_after(0)[..earlier_entries.size] == earlier_entries
+  expect not replayed.final.any(it => expected.could_touch(it.1))
+  expect not replayed.open.any(it => expected.is_overdue(it.1))
+  if step is :compact { expect replayed.open.all(it => expected.could_touch(it.1)) }
+  expect counts == manifest.Counts {
+    accepted: expected.accepted.size,
+    late: expected.late,
+    raw_clicks: replayed.open.sum(it => it.1.clicks),
+    open_visits: replayed.open.size,
+    final_visits: replayed.final.size,
+  }
 }
 
 test "the feed and the files agree with sorting every accepted click" (
@@ -179,22 +215,30 @@ test "the feed and the files agree with sorting every accepted click" (
   var expected = Model { gap: 1m * gap, lateness: 1m * lateness }, base = 0
   for (pause, step) in steps {
     base += pause
-    earlier_entries = feed_after(0)
-    counts = take_step(step, base, run_size, edit expected).counts
-    replayed = replay_feed()
-    expect in_order(replayed.open + replayed.final) == expected.visits()
-    check_files(replayed, expected)
-    expect audit.check("s") == counts
-    expect feed_after(0)[..earlier_entries.size] == earlier_entries
-    expect not replayed.final.any(it => expected.could_touch(it.1))
-    expect not replayed.open.any(it => expected.is_overdue(it.1))
-    if step is :compact { expect replayed.open.all(it => expected.could_touch(it.1)) }
-    expect counts == manifest.Counts {
-      accepted: expected.accepted.size,
-      late: expected.late,
-      raw_clicks: replayed.open.sum(it => it.1.clicks),
-      open_visits: replayed.open.size,
-      final_visits: replayed.final.size,
-    }
+    check_step(step, base, run_size, edit expected)
   }
+}
+
+// Generated histories are too short and busy to pile up many files. Here the first batch is large,
+// so only the newer runs or archives are merged, and those have later visits of the same visitors.
+test "merging just the newest files keeps each visitor's visits" {
+  (gap, lateness) = each((5m, 24h), (0m, 0m))
+  var expected = Model { gap, lateness }
+  manifest.create("s", Timing(gap, lateness))
+  oldest = change(
+    "s",
+    work: (edit draft) => for at in 0..150 {
+      draft.add_click(Visitor.all[at % 3].name, click(at), now)
+      expected.add_click(Visitor.all[at % 3].name, click(at), now)
+    },
+  ).after
+
+  for at in 0..20 {
+    step = Step.ingest([(Visitor.all[at % 2], Drawn { at, campaign: :ads })], none)
+    check_step(step, 150, 9, edit expected)
+  }
+
+  newest = manifest.load("s")
+  expect newest.runs.size <= 8 and newest.archives.size <= 8
+  expect newest.runs[0] == oldest.runs[0] or newest.archives[0] == oldest.archives[0]
 }
