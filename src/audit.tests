@@ -2,6 +2,7 @@ import system { FakeDisk }
 import ./lateness { Timing }
 import ./manifest { Manifest }
 import ./model { click, minute, visit }
+import ./sealed
 import ./store
 
 with Fs, Disk, FileInfo, FileControl = FakeDisk.new()
@@ -32,6 +33,29 @@ test "a run that has gone missing is noticed" {
 
 test "an archive that has gone missing is noticed" {
   manifest.save("s", Manifest { ..make_store(), archives: [] })
+  expect check("s") fails Mismatch.final_visits
+}
+
+test "a wrong count is noticed" {
+  var stored = make_store()
+  error = each(-1, 1)
+  match each(0..4) {
+    0 => stored.counts.accepted += error
+    1 => stored.counts.raw_clicks += error
+    2 => stored.counts.open_visits += error
+    else => stored.counts.final_visits += error
+  }
+
+  manifest.save("s", stored)
+  expect check("s") fails Mismatch.counts
+}
+
+test "a final visit that's archived for the wrong visitor, or altered, is noticed" {
+  stored = make_store()
+  (visitor, campaign) = each(("bo", "direct"), ("ann", "email"))
+  var archive = sealed.Writer("s", "other.final")
+  archive.add(visitor, [visit(0, 10, 2, campaign)])
+  manifest.save("s", Manifest { ..stored, archives: [archive.seal()] })
   expect check("s") fails Mismatch.final_visits
 }
 

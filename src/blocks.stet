@@ -57,6 +57,17 @@ pub spec fn is_synced() -> Bool {
 pub fn BlockFile.sync(self) { @file.sync() }
 
 pub fn BlockFile.block_at(self, start: Size) -> Block {
+  // A payload is only returned if the file has its whole frame here, with the right checksum.
+  claim never uses files except [files.read]
+  claim every contents: List<u8> {
+    if succeeds and io.holds(@file.name, contents) {
+      appears_at(contents, framed(result.payload, start), start)
+    }
+  }
+
+  // What a crash left after the end is never read as a block.
+  claim if succeeds { result.start == start and start < result.end <= @size }
+
   size = @payload_size_at(start, room: @size - start)
   frame = @file.read_exact(start, header_size + size + trailer_size) else fail @damaged()
   payload = frame[header_size..header_size + size]
@@ -65,6 +76,8 @@ pub fn BlockFile.block_at(self, start: Size) -> Block {
 }
 
 pub fn BlockFile.block_before(self, end: Size) -> Block {
+  claim if succeeds { result.end == end and BlockFile.block_at returned result }
+
   size = @payload_size_at(end - header_size, room: end)
   block = @block_at(end - trailer_size - size - header_size)
   if block.end != end { fail @damaged() }

@@ -53,3 +53,9 @@ test "a file that's cut short, zeroed or reordered is noticed" {
   Fs.files["f"] = each(copy whole[..21], List.filled(size, u8(0)), whole[21..] + whole[..21])
   expect read_forward(size) fails Damaged { file: "f" }
 }
+
+test "a last size that leads back to an earlier block is noticed" {
+  size = write_blocks([[1], [2]])
+  Fs.files["f"][size - header_size] += 21
+  expect read_backward(size) fails Damaged { file: "f" }
+}

@@ -235,6 +235,78 @@ test "check names a file that's damaged anywhere" with scenarios {
   })
 }
 
+type Damage = flipped_bit | zeroed | cut_short | removed
+
+// Damages a file of the store, at a place that's so many quarters of the way through it.
+fn damage_file(name: Str, damage: Damage, quarter: Int) {
+  var contents = scenarios.read_file_bytes("s/{name}") else panic("the store has that file")
+  at = (contents.size - 1) * quarter / 4
+  match damage {
+    :flipped_bit => contents[at] ^= 1
+    :zeroed => for edit byte in contents[at..] { byte = 0 }
+    :cut_short => contents.truncate(at)
+    :removed => return scenarios.remove_file("s/{name}")
+  }
+
+  write_file("s/{name}", contents)
+}
+
+// The store has an archive, and two runs of which the newer has a longer visit of Ann's.
+const store_files: List<Text> = [
+  "feed", "000002.final", "000002.clicks", "000002.visits", "000003.clicks", "000003.visits",
+]
+
+fn fill_store(name: Str) {
+  for batch in ["ann 06:00, ann 10:00, bo 10:00", "ann 10:10"] {
+    _ = output_of("ingest {name}", clicks(batch))
+  }
+}
+
+// The command has to print what it would have, or else stop partway and name the file.
+fn check_right_or_reported(command: Str, expected: Str, damaged: Str) {
+  outcome = run_command(command)
+  if outcome == CommandResult { stdout: expected } { return }
+  expect outcome.exit_code == 3 and outcome.stderr.contains("\"s/{damaged}\"")
+  expect expected.starts_with(outcome.stdout)
+}
+
+test "no command prints other visits from a damaged file" with scenarios {
+  (name, damage, quarter) = (each(store_files), each(Damage.all), each(0, 1, 3))
+  with_store(() => {
+    fill_store("s")
+    commands = ["feed s", "feed s --after 4", "list s", "list s ann", "clicks s ann", "campaigns s"]
+    expected = commands.map(command => output_of(command))
+    damage_file(name, damage, quarter)
+    for i, command in commands { check_right_or_reported(command, expected[i], name) }
+    expect run_command("check s").exit_code == 3
+  })
+}
+
+test "a change never turns a damaged file into sound ones with other visits" with scenarios {
+  (name, damage) = (each(store_files), each(Damage.all))
+  (command, options) = each(("ingest", "in"), ("compact", "--advance-to 2026-01-01T13:00:00Z"))
+  with_store(() => {
+    write_file("in", clicks("ann 10:20, bo 10:20"))
+    _ = output_of("init t --lateness 2h")
+    for folder in ["s", "t"] { fill_store(folder) }
+    damage_file(name, damage, 1)
+
+    // The sound store `t` only takes the change if the damaged one did.
+    outcome = run_command("{command} s {options}")
+    if outcome.exit_code == 0 {
+      expect outcome.stdout == output_of("{command} t {options}")
+    } else {
+      expect outcome.exit_code == 3 and outcome.stderr.contains("\"s/{name}\"")
+    }
+
+    for read in ["stats", "feed", "list"] {
+      check_right_or_reported("{read} s", output_of("{read} t"), name)
+    }
+
+    expect run_command("check s").exit_code == 3
+  })
+}
+
 test "check notices a sound file that's from another store" with scenarios {
   with_store(() => {
     _ = ingest_clicks("ann 09:00")
