@@ -2,6 +2,7 @@
 import server/scenarios {
   CommandResult, check_all_or_nothing, check_concurrent, run_command, write_file,
 }
+import tasks
 
 fn with_machine(scene: fn()) { scenarios.run(main, autostart: false, scene) }
 
@@ -45,6 +46,10 @@ test "a damaged manifest isn't taken for an empty store" with scenarios {
 
 test "whatever fails, a store is created whole or not at all" with scenarios {
   with_machine(() => check_all_or_nothing("init s", reads: ["stats s"]))
+}
+
+test "of two commands that create the same store, just one succeeds" with scenarios {
+  with_machine(() => check_concurrent("init s --gap 1m", "init s --gap 2m", reads: ["stats s"]))
 }
 
 // Turns "ann 09:00 email, bo 09:05" into lines of JSON, for clicks on 2026-01-01.
@@ -177,6 +182,15 @@ test "a numbered batch is only stored once" with scenarios {
     expect run_command("ingest s --batch 7", input: clicks("ann 09:01")) == refusal
     expect run_command("ingest s --batch 6", input: clicks("ann 09:00")) == refusal
     expect values(ingest_clicks("ann 09:00", "--batch 9")) == ["1 0 0 2"]
+  })
+}
+
+test "a batch that differs in any line isn't taken for a retry" with scenarios {
+  other = each("cy 09:00, bo 09:00", "bo 09:00, ann 09:00", "ann 09:00", "bo 09:00")
+  with_store(() => {
+    _ = ingest_clicks("ann 09:00, bo 09:00", "--batch 7")
+    expect run_command("ingest s --batch 7", input: clicks(other))
+      == failure(1, "batch 7 is stored, so other clicks need a higher number")
   })
 }
 
@@ -381,6 +395,19 @@ test "whatever fails, a compaction happens whole or not at all" with scenarios {
   })
 }
 
+test "whatever fails, merging archives happens whole or not at all" with scenarios {
+  with_store(() => {
+    for hour in 10..=18 {
+      _ = ingest_clicks("ann {hour}:00")
+      _ = output_of("compact s --advance-to 2026-01-01T{hour + 1}:31:00Z")
+    }
+
+    _ = ingest_clicks("ann 20:00")
+    expect output_of("stats s").contains(`"archives":8`)
+    check_all_or_nothing("compact s --advance-to 2026-01-02T00:00:00Z", reads: reads)
+  })
+}
+
 table Concurrent | arguments: Str {
   joining        | "ingest s joining"
   later          | "ingest s later"
@@ -398,5 +425,24 @@ test "two commands at once act as if one ran after the other" (
     write_file("joining", clicks("ann 09:30"))
     write_file("later", clicks("bo 14:00"))
     check_concurrent(first.arguments, second.arguments, reads: reads)
+  })
+}
+
+test "a batch, its retry and another sender at once store each click once" with scenarios {
+  with_store(() => {
+    write_file("numbered", clicks("ann 09:00, ann 10:00"))
+    write_file("other", clicks("ann 09:30"))
+    commands = [
+      "ingest s numbered --batch 1",
+      "ingest s numbered --batch 1",
+      "ingest s other",
+      "feed s",
+    ]
+    outputs = simulate(only: [], () => tasks.map(commands, command => output_of(command)))
+    accepted = outputs[..3].map(output => json.parse(output).at("accepted").int())
+    expect accepted == [2, 0, 1] or accepted == [0, 2, 1]
+    expect output_of("feed s").starts_with(outputs[3])
+    expect values(output_of("list s")) == ["ann 09:00 10:00 3 direct false"]
+    expect values(output_of("check s")) == ["3 0 3 1 0"]
   })
 }
