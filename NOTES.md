@@ -28,6 +28,8 @@
 - Each click is judged as it's read, so an earlier line of a batch can make a later one too late.
 - A click with no campaign, or an empty one, counts as `direct`. Other fields and blank lines are
   ignored. Visitors and campaigns are compared and sorted byte by byte.
+- A visitor or a campaign with half a surrogate pair, such as `"\ud800"`, is a bad line, as invalid
+  UTF-8 is.
 - Only the number of late clicks is kept.
 - The feed gives each run's net change. A visit that a hundred clicks extend in one run is retracted
   once, and a visitor's retractions come before the additions that replace them.

@@ -14,9 +14,11 @@ pub type Visitor = Text where not it.is_empty(), "can't be empty"
 
 data ClickLine is Json { visitor: Visitor, time: Moment, campaign: Text? }
 
-// Returns a click and its visitor. Any other fields in the line are ignored.
+// Returns a click and its visitor. Any other fields in the line are ignored. A lenient reader would
+// replace half a surrogate pair with U+FFFD, and so take two visitors for one.
 pub fn parse_click(line: [u8]) -> (Text, Click) {
-  ClickLine { visitor, time: clicked, campaign } = json.decode<ClickLine>(line)
+  ClickLine { visitor, time: clicked, campaign } =
+    json.decode_strict<ClickLine>(line, ignores_unknown_names: true)
   named = if campaign is some(name) and not name.is_empty() { name } else { no_campaign }
   (visitor, Click { time: clicked, campaign: named })
 }

@@ -172,6 +172,18 @@ test "one bad line refuses the whole batch" with scenarios {
   })
 }
 
+test "names with half a surrogate pair are refused, and not taken for one another" with scenarios {
+  names = each(`"visitor":"\ud800"`, `"visitor":"ann","campaign":"\ud801"`)
+  at_nine = `{"time":"2026-01-01T09:00:00Z",`
+  with_store(() => {
+    outcome = run_command("ingest s", input: at_nine + names + "}")
+    expect outcome.exit_code == 1 and outcome.stderr.contains("half of a surrogate pair")
+
+    _ = output_of("ingest s", at_nine + `"visitor":"\ud83d\ude00","page":"\ud800"}`)
+    expect values(output_of("list s")) == ["😀 09:00 09:00 1 direct false"]
+  })
+}
+
 test "a numbered batch is only stored once" with scenarios {
   with_store(() => {
     expect values(ingest_clicks("ann 09:00", "--batch 7")) == ["1 0 0 1"]
