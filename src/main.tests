@@ -22,6 +22,8 @@ test "a new store keeps its limits" with scenarios {
     expect output_of("init s --gap 10m --lateness 2h") == ""
     expect output_of("stats s").starts_with(`{"gap_seconds":600,"lateness_seconds":7200,`)
     expect run_command("init t --gap=-1m").exit_code == 2
+    expect output_of("init t") == ""
+    expect output_of("stats t").starts_with(`{"gap_seconds":1800,"lateness_seconds":86400,`)
   })
 }
 
@@ -158,6 +160,17 @@ test "blank lines and other fields are ignored, and times may have any offset" w
     write_file("in", "\r\n{line}\r\n \n")
     _ = output_of("ingest s in")
     expect values(output_of("feed s")) == ["1 add ann 09:00 09:00 1 direct"]
+  })
+}
+
+test "visitors are told apart and sorted byte by byte" with scenarios {
+  with_store(() => {
+    for _ in 0..2 {
+      _ = ingest_clicks("😀 09:00, ann 09:00, ｚ 09:00, é 09:00, Ann 09:00, an 09:00")
+    }
+
+    expect values(output_of("list s"))
+      == ["Ann", "an", "ann", "é", "ｚ", "😀"].map(name => "{name} 09:00 09:00 2 direct false")
   })
 }
 
