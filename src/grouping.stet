@@ -56,6 +56,8 @@ pub spec fn is_followed(time: Moment, clicks: [Click], gap: Gap) -> Bool {
   any click in clicks { time < click.time and click.time - time <= gap }
 }
 
+pub spec fn clicks_in(visits: [Visit]) -> Int { visits.sum(visit => visit.clicks) }
+
 fn Visit.of(click: Click) -> Visit {
   Visit { start: click.time, end: click.time, clicks: 1, campaign: click.campaign }
 }
@@ -89,8 +91,12 @@ pub fn add_clicks(visits: [Visit], clicks: [Click], gap: Gap) -> List<Visit> {
     if is_grouping(visits, earlier, gap) { is_grouping(result, earlier + clicks, gap) }
   }
 
+  // Even if they weren't, no click is lost or counted twice.
+  claim clicks_in(result) == clicks_in(visits) + clicks.size
+
   var merged = List<Visit>(), next = 0
   for at, click in clicks {
+    invariant clicks_in(merged) == clicks_in(visits[..next]) + at
     invariant if at == 0 { merged.is_empty() } else { start_by(merged, clicks[at - 1], gap) }
     invariant every earlier: List<Click> {
       if is_grouping(visits, earlier, gap) {
@@ -124,9 +130,11 @@ fn absorb(edit visits: List<Visit>, click: Click, gap: Gap) {
   proved require start_by(visits, click, gap)
   claim start_by(visits, click, gap)
   claim if are_apart(old visits, gap) { is_absorbed(old visits, visits, click, gap) }
+  claim clicks_in(visits) == clicks_in(old visits) + 1
 
   var visit = Visit.of(click)
   while visits.last() is some(neighbor) and click.time - neighbor.end <= gap {
+    invariant clicks_in(visits) + visit.clicks == clicks_in(old visits) + 1
     invariant if are_apart(old visits, gap) {
       is_union(visit, (old visits)[visits.size..], click, gap)
     }
@@ -175,4 +183,17 @@ pub proof fn agrees_with_sorting(visits: [Visit], arrived: [Click], sorted: [Cli
 
   order_is_ignored(visits, arrived, sorted, gap)
   groupings_are_equal(visits, group_sorted(sorted, gap), sorted, gap)
+}
+
+// The rule puts every click in just one visit, and the visits' counts add up to all the clicks.
+pub proof fn counts_each_click_once(visits: [Visit], clicks: [Click], gap: Gap) {
+  require is_grouping(visits, clicks, gap)
+  claim every click in clicks { visits.count(visit => covers(visit, click)) == 1 }
+  claim clicks_in(visits) == clicks.size
+
+  prove every click in clicks { visits.count(visit => covers(visit, click)) == 1 } by {
+    covered_at_most_once(visits, click, gap)
+  }
+
+  covered_clicks_add_up(visits, clicks, gap)
 }

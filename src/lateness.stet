@@ -1,6 +1,6 @@
 // Decides which clicks are too late, and so which visits can't change any more.
 import bytes { Bytes }
-import ./grouping { Click, Gap, Visit, covers, is_covered, is_grouping, sums_up }
+import ./grouping { Click, Gap, Visit, clicks_in, covers, is_covered, is_grouping, sums_up }
 
 part proofs/lateness
 
@@ -108,6 +108,11 @@ pub fn Timing.split(self, visits: [Visit], clicks: [Click]) -> Split {
       and is_grouping(result.open, result.kept_clicks, @gap)
   }
 
+  // So every click is still a raw one, or else is counted in a final visit.
+  claim if is_grouping(visits, clicks, @gap) {
+    result.kept_clicks.size + clicks_in(result.final) == clicks.size
+  }
+
   count = visits.partition_point(visit => @is_final(visit))
   if count == 0 {
     return Split { final: [], open: visits, kept_clicks: clicks }
@@ -115,6 +120,12 @@ pub fn Timing.split(self, visits: [Visit], clicks: [Click]) -> Split {
 
   proof if is_grouping(visits, clicks, @gap) {
     later_visits_stand_alone(visits, count, clicks, @gap)
+    grouping.counts_each_click_once(visits, clicks, @gap)
+    grouping.counts_each_click_once(
+      visits[count..],
+      clicks_after(clicks, visits[count - 1].end),
+      @gap,
+    )
   }
 
   Split {

@@ -197,3 +197,34 @@ proof fn groupings_are_equal(these: [Visit], those: [Visit], clicks: [Click], ga
 
   prefixes_are_equal(these, those, these.size, clicks, gap)
 }
+
+proof fn covered_at_most_once(visits: [Visit], click: Click, gap: Gap) {
+  require are_apart(visits, gap)
+  claim visits.count(visit => covers(visit, click)) == if is_covered(click, visits) { 1 } else { 0 }
+  decreases visits.size
+
+  if visits.size > 0 { covered_at_most_once(visits[..visits.size - 1], click, gap) }
+}
+
+proof fn last_visit_adds_its_clicks(visits: [Visit], clicks: [Click], gap: Gap) {
+  require are_apart(visits, gap), visits.size > 0
+  claim clicks.count(click => is_covered(click, visits))
+    == clicks.count(click => is_covered(click, visits[..visits.size - 1]))
+      + clicks.count(click => covers(visits[visits.size - 1], click))
+  decreases clicks.size
+
+  if clicks.size > 0 {
+    last_visit_adds_its_clicks(visits, clicks[..clicks.size - 1], gap)
+  }
+}
+
+proof fn covered_clicks_add_up(visits: [Visit], clicks: [Click], gap: Gap) {
+  require are_apart(visits, gap)
+  require every visit in visits { visit.clicks == clicks.count(click => covers(visit, click)) }
+  claim clicks_in(visits) == clicks.count(click => is_covered(click, visits))
+  decreases visits.size
+
+  if visits.size == 0 { return }
+  covered_clicks_add_up(visits[..visits.size - 1], clicks, gap)
+  last_visit_adds_its_clicks(visits, clicks, gap)
+}
