@@ -94,6 +94,16 @@ Refusal is Shown {
 }
 
 fn ingest(folder: Path, file: Path?, options: Ingest) {
+  // The lines are added once, unless their number is that of the batch that was stored last.
+  claim add_lines.calls.size <= 1
+  claim if succeeds {
+    add_lines returned _
+      or (last store.Draft.last_batch returned some(last) and options.batch == last.number)
+  }
+
+  // Part of a batch is never committed.
+  claim before manifest.save(_, _) { add_lines never failed }
+
   outcome = store.change(folder, options.run_size, (edit draft) => {
     if options.batch is some(number)
         and draft.last_batch() is some(last)
@@ -104,15 +114,32 @@ fn ingest(folder: Path, file: Path?, options: Ingest) {
       return
     }
 
-    checksum = read_clicks(file, (visitor, click) => {
-      now = Clock.now()
-      draft.add_click(visitor, click, min(options.as_of else now, now))
-    })
-
+    checksum = add_lines(edit draft, file, options.as_of)
     if options.batch is some(number) { draft.record_batch(Batch { number, checksum }) }
   })
 
   Console.print(lines.outcome(outcome))
+}
+
+// Adds each line's click to the draft, and returns a checksum of the lines.
+fn add_lines(edit draft: store.Draft, file: Path?, as_of: Moment?) -> u64 {
+  // Each click that's read is added as it is, and is counted once. A bad line isn't skipped.
+  claim before store.Draft.add_click(_, visitor, click, _) {
+    last lines.parse_click returned (named, parsed) and named == visitor and parsed == click
+  }
+
+  claim if succeeds {
+    draft.received() == (old draft).received() + lines.parse_click.calls.size
+  }
+
+  claim if succeeds {
+    lines.parse_click never failed and store.Draft.add_click never failed
+  }
+
+  read_clicks(file, (visitor, click) => {
+    now = Clock.now()
+    draft.add_click(visitor, click, min(as_of else now, now))
+  })
 }
 
 // Calls `f` with each click and its visitor, and returns a checksum of their lines.

@@ -20,6 +20,8 @@ pub data Counts {
 
 pub Counts is Json
 
+pub spec fn Counts.received(self) -> Int { @accepted + @late }
+
 // The number that a sender gave a batch, and a checksum of its lines.
 pub data Batch { number: Size, checksum: u64 }
 

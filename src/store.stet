@@ -6,6 +6,7 @@ import ./compaction
 import ./corrections
 import ./feed
 import ./grouping { Click }
+import ./lateness
 import ./manifest { Batch, Manifest, WrongFolder }
 import ./runs { OpenVisits }
 import ./sealed
@@ -25,6 +26,18 @@ pub type Draft {
   pending: Map<Text, List<Click>> = Map(),
   pending_count: Int = 0,
 }
+  claim @pending_count == @pending.values().sum(clicks => clicks.size)
+
+  // Nothing that's done to a draft changes the limits or puts the clock back.
+  claim every method { lateness.follows(@manifest.timing, old @manifest.timing) }
+
+  // Clicks are only counted as they're added.
+  claim every method except [add_click, admit] {
+    @manifest.counts.accepted == old @manifest.counts.accepted
+      and @manifest.counts.late == old @manifest.counts.late
+  }
+
+pub spec fn Draft.received(self) -> Int { @manifest.counts.received() }
 
 pub data Outcome { before: Manifest, after: Manifest }
 
@@ -36,6 +49,10 @@ pub fn change<E>(
 ) -> Outcome {
   // It builds on the latest commit, since it only reads the manifest once it has the lock.
   claim before manifest.load(_) { manifest.lock(folder) returned _ }
+
+  // What's saved is the finished draft, and it has the old limits and a clock that's no earlier.
+  claim before manifest.save(_, saved) { last Draft.finish returned saved }
+  claim if succeeds { lateness.follows(result.after.timing, result.before.timing) }
 
   // Success is only reported once the manifest is saved.
   claim if succeeds { manifest.save(folder, result.after) returned _ }
@@ -67,6 +84,26 @@ pub fn change<E>(
 
 // Accepts a click, or counts it as too late. `now` is the real time.
 pub fn Draft.add_click(edit self, visitor: Str, take click: Click, now: Moment) {
+  claim Draft.admit(visitor: visitor, click: old click, now: now) returned _
+  claim @received() == (old self).received() + 1
+
+  @admit(visitor, click, now)
+  if @pending_count >= @run_size { @flush() }
+}
+
+fn Draft.admit(edit self, visitor: Str, take click: Click, now: Moment) {
+  spec is_late = (old @manifest.timing).is_too_late((old click).time)
+
+  // The click is counted once, as late or as accepted.
+  claim @manifest.counts.late == old @manifest.counts.late + if is_late { 1 } else { 0 }
+  claim @manifest.counts.accepted == old @manifest.counts.accepted + if is_late { 0 } else { 1 }
+
+  // Unless it's late, it joins its visitor's pending clicks. No other click moves.
+  claim every name: Text {
+    added: [Click] = if name == visitor and not is_late { [old click] } else { [] }
+    @pending_of(name) == (old self).pending_of(name) + added
+  }
+
   if not @manifest.timing.admit(click.time, now) {
     @manifest.counts.late += 1
     return
@@ -75,8 +112,9 @@ pub fn Draft.add_click(edit self, visitor: Str, take click: Click, now: Moment) 
   @manifest.counts.accepted += 1
   @pending.get_or_insert(visitor, []).push(click)
   @pending_count += 1
-  if @pending_count >= @run_size { @flush() }
 }
+
+spec fn Draft.pending_of(self, visitor: Str) -> [Click] { @pending.get(visitor) else [] }
 
 // Returns the latest batch that was stored with a number.
 pub fn Draft.last_batch(self) -> Batch? { @manifest.last_batch }
@@ -114,6 +152,7 @@ fn Draft.seal_pending(edit self) {
   var open = OpenVisits(@folder, @manifest.runs)
   var writer = runs.Writer(@folder, @manifest.new_number())
   var pending = replace(edit @pending, Map()).entry_list()
+  @manifest.counts.raw_clicks += replace(edit @pending_count, 0)
   pending.sort_by(entry => entry.key[..])
   for edit entry in pending {
     entry.value.sort_by(click => click.time)
@@ -130,11 +169,15 @@ fn Draft.seal_pending(edit self) {
   }
 
   @manifest.runs.push(writer.seal() else panic("there were pending clicks"))
-  @manifest.counts.raw_clicks += replace(edit @pending_count, 0)
 }
 
 // Makes all that the draft has written durable, and returns the manifest that would commit it.
 fn Draft.finish(take self) -> Manifest {
+  // No click is left in memory, and the counts and the clock are the draft's.
+  claim if succeeds { Draft.seal_pending returned _ }
+  claim if succeeds { result.counts.received() == (old self).received() }
+  claim if succeeds { lateness.follows(result.timing, old @manifest.timing) }
+
   @flush()
   @manifest.feed_end = @feed.sync()
   io.sync(@folder)
