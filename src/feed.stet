@@ -15,7 +15,24 @@ pub data End { size: Size = 0, entries: Size = 0 }
 // Each block is a page. `earlier` is the number of entries before it.
 data Page is Bytes { earlier: Size, entries: List<Entry> }
 
-pub type Writer { file: BlockFile, page: Page, page_size: Size }
+// `appended` is all that this writer has been given, and `written` the part that's in its file.
+pub type Writer {
+  file: BlockFile,
+  page: Page,
+  page_size: Size,
+  pub readonly appended: ProofOnly<List<Entry>> = proof_only([]),
+  written: ProofOnly<List<Entry>> = proof_only([]),
+}
+  claim @appended == @written + @page.entries
+
+  // Each page goes on numbering where the last one stopped.
+  claim every method {
+    @page.earlier - @written.size == old @page.earlier - (old @written).size
+  }
+
+pub spec fn entries_for(action: Action, visitor: Text, visits: [Visit]) -> [Entry] {
+  visits.map(visit => Entry { action, visitor, visit })
+}
 
 pub fn Writer.new(folder: Path, end: End, page_size: Size = default_page_size) -> Writer {
   // Only what was never committed is cut off, and new entries go after all that was.
@@ -32,21 +49,37 @@ pub fn Writer.new(folder: Path, end: End, page_size: Size = default_page_size) -
 }
 
 pub fn Writer.append(edit self, action: Action, visitor: Str, visits: [Visit]) {
-  for visit in visits {
+  claim if succeeds {
+    @appended == old @appended + entries_for(action, visitor, visits)
+  }
+
+  for at, visit in visits {
+    invariant @appended == old @appended + entries_for(action, visitor, visits[..at])
+
     @page.entries.push(Entry { action, visitor, visit })
+    @appended = proof_only(@appended + [Entry { action, visitor, visit }])
     if @page.entries.size >= @page_size { @end_page() }
   }
 }
 
 fn Writer.end_page(edit self) {
+  claim @appended == old @appended
+  claim if succeeds {
+    any BlockFile.append(_, payload) returned _ { payload == bytes.encode(old @page) }
+  }
+
   @file.append(bytes.encode(@page))
+  @written = proof_only(@written + @page.entries)
   @page.earlier += @page.entries.size
   @page.entries.clear()
 }
 
 // Makes the entries durable. The file's name isn't until the folder is synced.
 pub fn Writer.sync(edit self) -> End {
-  claim if succeeds { blocks.is_synced() }
+  claim if succeeds { @written == old @appended and blocks.is_synced() }
+  claim if succeeds {
+    result.size == @file.size and result.entries == @page.earlier
+  }
 
   if not @page.entries.is_empty() { @end_page() }
   @file.sync()

@@ -5,7 +5,7 @@ import ./blocks { Damaged }
 import ./compaction
 import ./corrections
 import ./feed
-import ./grouping { Click }
+import ./grouping { Click, Gap, Visit }
 import ./lateness
 import ./manifest { Batch, Manifest, WrongFolder }
 import ./runs { OpenVisits }
@@ -148,27 +148,91 @@ fn Draft.flush(edit self) {
 
 // Seals the pending clicks as a run, and corrects the feed for each visit that they change.
 fn Draft.seal_pending(edit self) {
+  // Each visitor's pending clicks are added once, to the open visits that the runs have for them.
+  claim before OpenVisits.new(_, searched) { searched == old @manifest.runs }
+  claim before add_to_run(visitor, clicks, before, gap, _, _) {
+    is_permutation(clicks, (old self).pending_of(visitor))
+      and gap == old @manifest.timing.gap
+      and last OpenVisits.of(_, visitor) returned before
+  }
+
+  claim if succeeds and old @pending_count > 0 {
+    add_to_run.calls.size == (old @pending).size
+      and every visitor, _ in old @pending { add_to_run(visitor: visitor) returned _ }
+  }
+
+  claim never uses feed.Writer.append except [add_to_run]
+  claim never uses runs.Writer.add except [add_to_run]
+
+  // The new run becomes the newest, so its visits are the ones that count.
+  claim if succeeds and old @pending_count > 0 {
+    last runs.Writer.seal returned some(run) and @manifest.runs == old @manifest.runs + [run]
+  }
+
+  claim if succeeds {
+    @pending_count == 0
+      and @manifest.counts.raw_clicks == old @manifest.counts.raw_clicks + old @pending_count
+  }
+
   if @pending_count == 0 { return }
   var open = OpenVisits(@folder, @manifest.runs)
   var writer = runs.Writer(@folder, @manifest.new_number())
   var pending = replace(edit @pending, Map()).entry_list()
   @manifest.counts.raw_clicks += replace(edit @pending_count, 0)
   pending.sort_by(entry => entry.key[..])
-  for edit entry in pending {
+  spec sorted = pending
+  prove every visitor, _ in old @pending {
+    any entry in sorted { entry.key == visitor }
+  }
+
+  for at, edit entry in pending {
+    invariant add_to_run.calls.size == at
+    invariant every i in 0..at { add_to_run(visitor: sorted[i].key) returned _ }
+
     entry.value.sort_by(click => click.time)
     MapEntry { key: visitor, value: clicks } = entry
     before = open.of(visitor)
-    after = grouping.add_clicks(before, clicks, @manifest.timing.gap)
-    writer.add(visitor, clicks, after)
-
-    // Retractions go first, so that a reader never holds two visits that overlap.
-    changes = corrections.between(before, after)
-    @feed.append(:retract, visitor, changes.retracted)
-    @feed.append(:add, visitor, changes.added)
+    after = add_to_run(visitor, clicks, before, @manifest.timing.gap, edit writer, edit @feed)
     @manifest.counts.open_visits += after.size - before.size
   }
 
   @manifest.runs.push(writer.seal() else panic("there were pending clicks"))
+}
+
+// Adds a visitor's sorted clicks to the visits that were open before, and returns the new ones.
+fn add_to_run(
+  visitor: Str,
+  clicks: [Click],
+  before: [Visit],
+  gap: Gap,
+  edit run: runs.Writer,
+  edit entries: feed.Writer,
+) -> List<Visit> {
+  // The run gets the clicks, and the visits that they make.
+  claim if succeeds {
+    runs.Writer.add(visitor: visitor, clicks: clicks, visits: result) returned _
+  }
+
+  // If the old visits were right, so are the new ones. The feed retracts just those that are gone,
+  // and then adds just those that are new.
+  claim every earlier: List<Click> {
+    if succeeds and grouping.is_grouping(before, earlier, gap) {
+      grouping.is_grouping(result, earlier + clicks, gap)
+        and entries.appended
+          == old entries.appended
+            + feed.entries_for(:retract, visitor, before.filter(visit => not result.has(visit)))
+            + feed.entries_for(:add, visitor, result.filter(visit => not before.has(visit)))
+    }
+  }
+
+  after = grouping.add_clicks(before, clicks, gap)
+  run.add(visitor, clicks, after)
+
+  // Retractions go first, so that a reader never holds two visits that overlap.
+  changes = corrections.between(before, after)
+  entries.append(:retract, visitor, changes.retracted)
+  entries.append(:add, visitor, changes.added)
+  after
 }
 
 // Makes all that the draft has written durable, and returns the manifest that would commit it.
