@@ -1,7 +1,8 @@
 // Rewrites a store's sealed files as fewer ones. The old files stay until the change is committed.
 import ./feed
-import ./grouping { Visit }
-import ./manifest { Manifest }
+import ./grouping { Click, Visit }
+import ./lateness { Timing }
+import ./manifest { Counts, Manifest }
 import ./runs { OpenVisits, RawClicks }
 import ./sealed { Stack }
 
@@ -46,27 +47,103 @@ pub fn is_due(manifest: Manifest) -> Bool {
 // Moves every visit that can't change any more to a new archive, and drops its raw clicks. What's
 // left becomes one run. This has to take all the runs, or an older one would bring a visit back.
 pub fn finalize(folder: Path, edit manifest: Manifest, edit entries: feed.Writer) {
+  // Every visitor in the runs is looked at once, with the visits and the clicks that all of the
+  // runs have for them, and is judged by the store's own clock.
+  claim before OpenVisits.new(_, merged) { merged == old manifest.runs }
+  claim before RawClicks.new(_, merged) { merged == old manifest.runs }
+  claim before Finalizer.add(_, visitor, visits, clicks, timing, _, _) {
+    timing == old manifest.timing
+      and (last OpenVisits.next_visitor returned some(next) and next == visitor)
+      and last OpenVisits.of(_, visitor) returned visits
+      and last RawClicks.of(_, visitor) returned clicks
+  }
+
+  claim if succeeds {
+    last OpenVisits.next_visitor returned none
+      and Finalizer.add.calls.size == OpenVisits.next_visitor.calls.size - 1
+  }
+
+  claim never uses feed.Writer.append except [Finalizer.add]
+
   merged = replace(edit manifest.runs, [])
   var open = OpenVisits(folder, merged), raw = RawClicks(folder, merged)
   number = manifest.new_number()
-  var run = runs.Writer(folder, number)
-  var archive = sealed.Writer(folder, sealed.file_name(number, :final))
-  while open.next_visitor() is some(visitor) {
-    clicks = raw.of(visitor)
-    split = manifest.timing.split(open.of(visitor), clicks)
-    run.add(visitor, split.kept_clicks, split.open)
-    archive.add(visitor, split.final)
-    entries.append(:finalize, visitor, split.final)
-
-    edit counts = manifest.counts
-    counts.raw_clicks -= clicks.size - split.kept_clicks.size
-    counts.open_visits -= split.final.size
-    counts.final_visits += split.final.size
+  var finalizer = Finalizer {
+    run: runs.Writer(folder, number),
+    archive: sealed.Writer(folder, sealed.file_name(number, :final)),
   }
 
+  while open.next_visitor() is some(visitor) {
+    finalizer.add(
+      visitor,
+      open.of(visitor),
+      raw.of(visitor),
+      manifest.timing,
+      edit entries,
+      edit manifest.counts,
+    )
+  }
+
+  Finalizer { run, archive } = take finalizer
   if run.seal() is some(rest) { manifest.runs.push(rest) }
   if not archive.is_empty() { manifest.archives.push(archive.seal()) }
   merge_archives(folder, edit manifest)
+}
+
+// The files that take the place of the runs.
+type Finalizer { run: runs.Writer, archive: sealed.Writer }
+
+fn Finalizer.add(
+  edit self,
+  visitor: Str,
+  visits: [Visit],
+  clicks: [Click],
+  timing: Timing,
+  edit entries: feed.Writer,
+  edit counts: Counts,
+) {
+  spec final = visits.filter(visit => timing.is_final(visit))
+  spec open = visits.filter(visit => not timing.is_final(visit))
+  spec is_sound = grouping.is_grouping(visits, clicks, timing.gap)
+
+  // Just the final visits are announced in the feed, and are put in the archive.
+  claim if succeeds and is_sound {
+    entries.appended == old entries.appended + feed.entries_for(:finalize, visitor, final)
+      and any sealed.Writer.add<Visit>(file, whose, rows) returned _ {
+        file.name == @archive.name and whose == visitor and rows == final
+      }
+  }
+
+  // The run keeps the other visits, and every click that isn't in a final one.
+  claim if succeeds and is_sound {
+    any runs.Writer.add(_, whose, kept, still_open) returned _ {
+      whose == visitor
+        and still_open == open
+        and kept == clicks.filter(click => not grouping.is_covered(click, final))
+    }
+  }
+
+  // A click only stops being counted as raw when a final visit counts it.
+  claim if succeeds and is_sound {
+    counts.raw_clicks == old counts.raw_clicks - grouping.clicks_in(final)
+      and counts.open_visits == old counts.open_visits - final.size
+      and counts.final_visits == old counts.final_visits + final.size
+  }
+
+  split = timing.split(visits, clicks)
+  prove if is_sound { split.final == final }
+  prove if is_sound { split.open == open }
+  prove if is_sound {
+    split.kept_clicks == clicks.filter(click => not grouping.is_covered(click, final))
+  }
+
+  @run.add(visitor, split.kept_clicks, split.open)
+  @archive.add(visitor, split.final)
+  entries.append(:finalize, visitor, split.final)
+
+  counts.raw_clicks -= clicks.size - split.kept_clicks.size
+  counts.open_visits -= split.final.size
+  counts.final_visits += split.final.size
 }
 
 // A visitor's visits are finalized in order of time, so joining their rows keeps that order.

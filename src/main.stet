@@ -12,6 +12,7 @@ import ./manifest { Batch, WrongFolder }
 import ./snapshot { Snapshot }
 import ./store { RunSize }
 import ./traffic { Traffic }
+import ./compaction
 
 // No command moves the store's clock past the real time, whatever its options and its clicks say.
 claim before Timing.advance_to(_, time) { last Clock.now() returned now and time <= now }
@@ -37,6 +38,10 @@ claim never uses files except [
   store.Draft.add_click,
   store.Draft.compact,
 ]
+
+// Nothing is finalized while clicks are pending, and nothing else adds to the feed.
+claim never uses compaction.finalize except [store.Draft.compact]
+claim never uses feed.Writer.append except [store.Draft.seal_pending, compaction.finalize]
 
 // Groups clicks into visits, and corrects the visits when clicks come late.
 type Command =

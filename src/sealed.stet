@@ -26,7 +26,7 @@ pub fn is_file_name(name: Str) -> Bool {
 data IndexEntry is Bytes { last_visitor: Text, start: Size }
 
 pub type Writer {
-  name: Text,
+  pub readonly name: Text,
   file: BlockFile,
   block_size: Size,
   block: List<u8> = [],

@@ -130,6 +130,8 @@ pub fn Draft.advance_to(edit self, time: Moment) { @manifest.timing.advance_to(t
 
 // Finalizes every visit that can be, without waiting until one is overdue.
 pub fn Draft.compact(edit self) {
+  claim before compaction.finalize(_, _, _) { Draft.seal_pending returned _ }
+
   @seal_pending()  // These clicks may belong to a visit that looks final without them.
   compaction.finalize(@folder, edit @manifest, edit @feed)
 }
