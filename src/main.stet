@@ -39,6 +39,21 @@ claim never uses files except [
   store.Draft.compact,
 ]
 
+// Within those, a file is only written by appending blocks to it, apart from the manifest. Only
+// opening the feed cuts one short.
+claim never uses files except [
+  files.read,
+  io.sync,
+  io.make_folders,
+  io.create_new,
+  io.remove,
+  manifest.lock,
+  manifest.save,
+  feed.Writer.new,
+  blocks.BlockFile.append,
+  blocks.BlockFile.sync,
+]
+
 // Nothing is finalized while clicks are pending, and nothing else adds to the feed.
 claim never uses compaction.finalize except [store.Draft.compact]
 claim never uses feed.Writer.append except [store.Draft.seal_pending, compaction.finalize]

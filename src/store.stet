@@ -50,6 +50,11 @@ pub fn change<E>(
   // It builds on the latest commit, since it only reads the manifest once it has the lock.
   claim before manifest.load(_) { manifest.lock(folder) returned _ }
 
+  // The feed goes on from where that commit left it.
+  claim before feed.Writer.new(_, end, _) {
+    last manifest.load returned committed and end == committed.feed_end
+  }
+
   // What's saved is the finished draft, and it has the old limits and a clock that's no earlier.
   claim before manifest.save(_, saved) { last Draft.finish returned saved }
   claim if succeeds { lateness.follows(result.after.timing, result.before.timing) }
@@ -239,10 +244,13 @@ fn add_to_run(
 
 // Makes all that the draft has written durable, and returns the manifest that would commit it.
 fn Draft.finish(take self) -> Manifest {
-  // No click is left in memory, and the counts and the clock are the draft's.
+  // No click is left in memory, and the counts, the clock and the feed's end are the draft's.
   claim if succeeds { Draft.seal_pending returned _ }
   claim if succeeds { result.counts.received() == (old self).received() }
   claim if succeeds { lateness.follows(result.timing, old @manifest.timing) }
+  claim if succeeds {
+    last feed.Writer.sync returned end and end == result.feed_end
+  }
 
   @flush()
   @manifest.feed_end = @feed.sync()

@@ -50,7 +50,7 @@ def by_sorting(lines):
 
 class Reader:
     def __init__(self):
-        self.entries, self.open, self.final = 0, set(), set()
+        self.entries, self.open, self.final, self.ever_added = 0, set(), set(), set()
 
     def catch_up(self):
         for entry in map(json.loads, run("feed", "shop", "--after", str(self.entries))):
@@ -58,7 +58,9 @@ class Reader:
             assert entry["entry"] == self.entries, entry
             visit = visit_of(entry)
             if entry["action"] == "add":
-                assert visit not in self.open and visit not in self.final, entry
+                # Visits only grow, so one that comes back was retracted without having changed.
+                assert visit not in self.ever_added, entry
+                self.ever_added.add(visit)
                 self.open.add(visit)
             else:
                 self.open.remove(visit)
