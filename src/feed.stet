@@ -53,9 +53,7 @@ pub fn Writer.append(edit self, action: Action, visitor: Str, visits: [Visit]) {
     @appended == old @appended + entries_for(action, visitor, visits)
   }
 
-  for at, visit in visits {
-    invariant @appended == old @appended + entries_for(action, visitor, visits[..at])
-
+  for visit in visits {
     @page.entries.push(Entry { action, visitor, visit })
     @appended = proof_only(@appended + [Entry { action, visitor, visit }])
     if @page.entries.size >= @page_size { @end_page() }

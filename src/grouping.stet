@@ -191,9 +191,5 @@ pub proof fn counts_each_click_once(visits: [Visit], clicks: [Click], gap: Gap) 
   claim every click in clicks { visits.count(visit => covers(visit, click)) == 1 }
   claim clicks_in(visits) == clicks.size
 
-  prove every click in clicks { visits.count(visit => covers(visit, click)) == 1 } by {
-    covered_at_most_once(visits, click, gap)
-  }
-
   covered_clicks_add_up(visits, clicks, gap)
 }

@@ -145,10 +145,7 @@ proof fn order_is_ignored(visits: [Visit], clicks: [Click], shuffled: [Click], g
   require is_grouping(visits, clicks, gap), is_permutation(shuffled, clicks)
   claim is_grouping(visits, shuffled, gap)
 
-  prove every visit in visits { sums_up(visit, shuffled, gap) } by {
-    prove shuffled.count(click => covers(visit, click))
-      == clicks.count(click => covers(visit, click))
-  }
+  prove every visit in visits { sums_up(visit, shuffled, gap) }
 }
 
 // No click is within the gap of the visit without being in it.
@@ -196,14 +193,6 @@ proof fn groupings_are_equal(these: [Visit], those: [Visit], clicks: [Click], ga
   claim these == those
 
   prefixes_are_equal(these, those, these.size, clicks, gap)
-}
-
-proof fn covered_at_most_once(visits: [Visit], click: Click, gap: Gap) {
-  require are_apart(visits, gap)
-  claim visits.count(visit => covers(visit, click)) == if is_covered(click, visits) { 1 } else { 0 }
-  decreases visits.size
-
-  if visits.size > 0 { covered_at_most_once(visits[..visits.size - 1], click, gap) }
 }
 
 proof fn last_visit_adds_its_clicks(visits: [Visit], clicks: [Click], gap: Gap) {

@@ -53,6 +53,8 @@ proof fn rejoining_keeps_grouping(
   prove every click in earlier { is_covered(click, final) or click.time - cut > gap }
   prove every click in later { click.time - cut > gap }
   prove grouping.are_apart(final + updated, gap)
+
+  // Each side of the cut ignores the other's clicks.
   prove every visit in final { sums_up(visit, earlier + clicks, gap) } by {
     later_clicks_are_ignored(visit, earlier, clicks, gap)
   }
