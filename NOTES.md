@@ -8,6 +8,9 @@
 - **Which campaign began a visit whose first clicks tie?** Here it's the one whose name sorts first,
   so that the order of arrival never matters.
 - **Is the same click twice one click or two?** Clicks have no ids, so here it's two.
+- **Is a sound file in the wrong place damage?** If one is replaced by another of the same size, as
+  when backups are mixed, `check` reports it, but the other commands read it. Holding them to rule 7
+  there would take a change to the files' format.
 
 ## Rules that must always hold
 1. Applying the feed's additions and retractions gives exactly the visits that I'd get by sorting

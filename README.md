@@ -86,19 +86,53 @@ holds all the open visits.
 **Proved,** for one visitor's clicks and visits in memory:
 - In whatever order and batches the clicks come, the visits are exactly those that sorting them all
   gives. That still holds once final visits have been set aside and their clicks dropped.
+- Every click is in just one visit, and the visits' counts add up to the number of clicks.
 - The corrections retract just the visits that are gone and add just the new ones, so applying them
   to the old visits gives the new ones.
 - No click that's accepted, then or later, touches a visit that's judged final, and any other visit
-  could still be touched. The clock never goes back.
+  could still be touched.
 - Compacting drops the clicks of final visits, and no others.
-- While the store's clock isn't ahead of the real time, no click can put it ahead, and a click
-  that's within the lateness limit of the real time is accepted.
 
-**Only tested:** that the engine passes those functions the right clicks and visits, and writes
-their answers to the files and the feed. Generated histories are compared with a model that sorts
-every accepted click, and so are a million clicks that are sent to the built program while it's
-being killed. Also only tested are the counts, the JSON, commands that run at once, damaged files,
-and that a change is whole or absent after a kill, a power cut or a failing disk.
+**Proved,** for the commands:
+- No click or option moves the store's clock past the machine's, and no change puts it back or
+  alters the limits. While it isn't ahead of the real time, a click that's within the lateness limit
+  of the real time is accepted.
+- Each click that `ingest` parses is counted once, as accepted or as late, and an accepted one is
+  held for its own visitor. A line that doesn't parse stops the batch from being committed. A batch
+  is only skipped if it has the number of the one that was stored last.
+- When a run is sealed, each visitor's held clicks are added once to the open visits that were
+  looked up for them. If those were right, the run is given the right visits, and the feed is given
+  just the retractions and then the additions.
+- Visits are only finalized once the held clicks have been sealed. If the visits and clicks that
+  were read for a visitor agree, just the final visits go to the feed and the archive, and the new
+  run is given all the rest.
+- The feed puts the entries that it's given in its pages, in order. It's opened at its committed
+  end, and nothing before that is cut off or written over.
+- A change takes the lock before it reads the manifest, saves the manifest at most once, and only
+  succeeds if it has. The feed and the folder are synced before that, and a file is synced as it's
+  sealed. A manifest that's read isn't used until its folder has been synced.
+- A block is only returned if the file has it at that place, with the right checksum.
+
+**Where the proofs stop.** They cover each of those steps, and don't follow data through the disk.
+So it's only tested that a file reads back as it was written, that a lookup or a scan finds the
+right rows, and that merging files loses nothing. The same goes for the whole path from the clicks
+to what a reader of the feed sees, and for the totals in `stats`. The order of the syncs is proved,
+but that it's enough, that the lock is held to the end, and that only unused files are removed are
+tested. So is the deadline by which `ingest` finalizes a visit, though its arithmetic is proved.
+The machine's clock is believed.
+
+**Only tested,** in these ways:
+- Generated histories, with ties and clicks from the future, are compared after each step with a
+  model that sorts every accepted click. So are a million clicks that are sent to the built program
+  while it's being killed.
+- A kill, a power cut and a failing disk are tried at each file operation. A change has to be whole
+  or absent, and a power cut mustn't take back what a reader has seen.
+- Commands are run at once, including two `init`s, and a batch beside its own retry.
+- Files are altered, cut short and removed. A command then has to print the right answer or name
+  the file, and `check` has to fail. `check` also has to notice wrong counts and visits.
+- The JSON and the command line have examples.
 
 **Checked at run time:** each block's checksum as it's read, and the order of visitors and clicks
-as they're sealed.
+as they're sealed. A checksum doesn't say which file a block belongs to, so if a file is replaced by
+a sound one of the same size, only `check` notices. Nothing can confirm the count of late clicks,
+since they aren't kept.

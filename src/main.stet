@@ -16,6 +16,7 @@ import ./compaction
 
 // No command moves the store's clock past the real time, whatever its options and its clicks say.
 claim before Timing.advance_to(_, time) { last Clock.now() returned now and time <= now }
+claim before Timing.admit(_, _, as_of) { last Clock.now() returned now and as_of <= now }
 
 // A change is committed by one save of the manifest, once the command has waited its turn.
 claim before manifest.save(folder, _) inside store.change, manifest.create {
@@ -28,8 +29,7 @@ claim before manifest.save(folder, _) {
     and (after feed.Writer.append returned _ { feed.Writer.sync returned _ })
 }
 
-// There's no other way to change a file, since only `store.change` gives out a draft. So the
-// commands that print change none.
+// There's no other way to change a file, since only `store.change` gives out a draft.
 claim never uses files except [
   files.read,
   io.sync,
