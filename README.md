@@ -97,9 +97,9 @@ holds all the open visits.
 - No click or option moves the store's clock past the machine's, and no change puts it back or
   alters the limits. While it isn't ahead of the real time, a click that's within the lateness limit
   of the real time is accepted.
-- Each click that `ingest` parses is counted once, as accepted or as late, and an accepted one is
-  held for its own visitor. A line that doesn't parse stops the batch from being committed. A batch
-  is only skipped if it has the number of the one that was stored last.
+- `ingest` only skips a batch that has the number of the one that was stored last. In any other,
+  each click that it parses is counted once, as accepted or as late, and an accepted one is held for
+  its own visitor. A line that doesn't parse stops the batch from being committed.
 - When a run is sealed, each visitor's held clicks are added once to the open visits that were
   looked up for them. If those were right, the run is given the right visits, and the feed is given
   just the retractions and then the additions.
@@ -111,7 +111,8 @@ holds all the open visits.
 - A change takes the lock before it reads the manifest, saves the manifest at most once, and only
   succeeds if it has. The feed and the folder are synced before that, and a file is synced as it's
   sealed. A manifest that's read isn't used until its folder has been synced.
-- A block is only returned if the file has it at that place, with the right checksum.
+- A block is only returned if the file has it at that place, framed just as it would be written.
+  That the frame's checksum catches damage is only tested.
 
 **Where the proofs stop.** They cover each of those steps, and don't follow data through the disk.
 So it's only tested that a file reads back as it was written, that a lookup or a scan finds the

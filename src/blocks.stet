@@ -57,7 +57,7 @@ pub spec fn is_synced() -> Bool {
 pub fn BlockFile.sync(self) { @file.sync() }
 
 pub fn BlockFile.block_at(self, start: Size) -> Block {
-  // A payload is only returned if the file has its whole frame here, with the right checksum.
+  // A payload is only returned if the file has its whole frame here, checksum and all.
   claim never uses files except [files.read]
   claim every contents: List<u8> {
     if succeeds and io.holds(@file.name, contents) {

@@ -25,7 +25,8 @@ pub type Writer {
 }
   claim @appended == @written + @page.entries
 
-  // Each page goes on numbering where the last one stopped.
+  // Each page goes after the last one, and goes on numbering where that stopped.
+  claim every method { @file.size >= old @file.size }
   claim every method {
     @page.earlier - @written.size == old @page.earlier - (old @written).size
   }
@@ -36,8 +37,11 @@ pub spec fn entries_for(action: Action, visitor: Text, visits: [Visit]) -> [Entr
 
 pub fn Writer.new(folder: Path, end: End, page_size: Size = default_page_size) -> Writer {
   // Only what was never committed is cut off, and new entries go after all that was.
+  claim never uses files except [files.read, io.open_to_write, io.File.resize]
   claim before io.File.resize(_, size) { size == end.size }
-  claim if succeeds { result.file.size == end.size }
+  claim if succeeds {
+    result.file.size == end.size and result.page.earlier == end.entries
+  }
 
   file = io.open_to_write("{folder}/feed", create: end.size == 0, durable: false)
   if file.size() > end.size { file.resize(end.size) }

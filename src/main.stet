@@ -4,6 +4,7 @@ import io
 import json
 import ./audit { Mismatch }
 import ./blocks { Damaged }
+import ./compaction
 import ./feed
 import ./grouping { Click, Gap }
 import ./lateness { Lateness, Timing }
@@ -12,7 +13,6 @@ import ./manifest { Batch, WrongFolder }
 import ./snapshot { Snapshot }
 import ./store { RunSize }
 import ./traffic { Traffic }
-import ./compaction
 
 // No command moves the store's clock past the real time, whatever its options and its clicks say.
 claim before Timing.advance_to(_, time) { last Clock.now() returned now and time <= now }
