@@ -123,7 +123,8 @@ test "clicks that come too late are counted, and change no visit" with scenarios
 
 test "a click that's dated after it was collected makes no other click late" with scenarios {
   with_store(() => {
-    _ = output_of("ingest s", `{"visitor":"bo","time":"9999-12-31T23:59:59Z"}`)
+    far_ahead = `{"visitor":"bo","time":"9999-12-31T23:59:59Z"}`
+    expect values(output_of("ingest s", far_ahead)) == ["1 0 0 1"]
     expect values(ingest_clicks("bo 23:00, ann 09:00", "--as-of 2026-01-01T10:00:00Z"))
       == ["2 0 0 2"]
   })
