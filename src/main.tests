@@ -260,6 +260,10 @@ test "visits, raw clicks and campaigns are read from the archives and the runs" 
   })
 }
 
+fn contents_of(path: Str) -> List<u8> {
+  scenarios.read_file_bytes(path) else panic("the store has that file")
+}
+
 test "check names a file that's damaged anywhere" with scenarios {
   name = each("manifest", "feed", "000002.clicks", "000002.visits", "000002.final")
   quarter = each(0..=4)
@@ -267,7 +271,7 @@ test "check names a file that's damaged anywhere" with scenarios {
     _ = ingest_clicks("ann 06:00, ann 10:00")
     expect values(output_of("check s")) == ["2 0 1 1 1"]
 
-    var contents = scenarios.read_file_bytes("s/{name}") else panic("the store has that file")
+    var contents = contents_of("s/{name}")
     at = (contents.size - 1) * quarter / 4
     contents[at] ^= 1
     write_file("s/{name}", contents)
@@ -279,7 +283,7 @@ type Damage = flipped_bit | zeroed | cut_short | removed
 
 // Damages a file of the store, at a place that's so many quarters of the way through it.
 fn damage_file(name: Str, damage: Damage, quarter: Int) {
-  var contents = scenarios.read_file_bytes("s/{name}") else panic("the store has that file")
+  var contents = contents_of("s/{name}")
   at = (contents.size - 1) * quarter / 4
   match damage {
     :flipped_bit => contents[at] ^= 1
@@ -355,6 +359,17 @@ test "check notices a sound file that's from another store" with scenarios {
     write_file("s/000001.clicks", scenarios.read_file_bytes("t/000001.clicks") else [])
     expect run_command("check s")
       == failure(3, "the open visits of ann don't match the feed or the raw clicks")
+  })
+}
+
+test "a visit from another store's file is neither listed nor finalized" with scenarios {
+  command = each("list s", "compact s", "compact s --advance-to 2026-01-01T13:00:00Z")
+  with_store(() => {
+    _ = ingest_clicks("ann 09:00")
+    _ = output_of("init t")
+    _ = output_of("ingest t", clicks("bob 09:00"))
+    write_file("s/000001.visits", contents_of("t/000001.visits"))
+    expect run_command(command) == failure(3, `"s/000001.visits" is damaged`)
   })
 }
 
