@@ -314,41 +314,80 @@ fn check_right_or_reported(command: Str, expected: Str, damaged: Str) {
   expect expected.starts_with(outcome.stdout)
 }
 
+// Lets `harm` damage the named file, and then tries each command that reads the store.
+fn check_reads_after(name: Str, harm: fn()) {
+  fill_store("s")
+  commands = ["feed s", "feed s --after 4", "list s", "list s ann", "clicks s ann", "campaigns s"]
+  expected = commands.map(command => output_of(command))
+  harm()
+  for i, command in commands { check_right_or_reported(command, expected[i], name) }
+  expect run_command("check s").exit_code == 3
+}
+
+// The same, for each command that changes it.
+fn check_changes_after(name: Str, harm: fn()) {
+  (command, options) = each(("ingest", "in"), ("compact", "--advance-to 2026-01-01T13:00:00Z"))
+  write_file("in", clicks("ann 10:20, bo 10:20"))
+  _ = output_of("init t --lateness 2h")
+  for folder in ["s", "t"] { fill_store(folder) }
+  harm()
+
+  // The sound store `t` only takes the change if the damaged one did.
+  outcome = run_command("{command} s {options}")
+  if outcome.exit_code == 0 {
+    expect outcome.stdout == output_of("{command} t {options}")
+  } else {
+    expect outcome.exit_code == 3 and outcome.stderr.contains("\"s/{name}\"")
+  }
+
+  for read in ["stats", "feed", "list"] {
+    check_right_or_reported("{read} s", output_of("{read} t"), name)
+  }
+
+  expect run_command("check s").exit_code == 3
+}
+
 test "no command prints other visits from a damaged file" with scenarios {
   (name, damage, quarter) = (each(store_files), each(Damage.all), each(0, 1, 3))
-  with_store(() => {
-    fill_store("s")
-    commands = ["feed s", "feed s --after 4", "list s", "list s ann", "clicks s ann", "campaigns s"]
-    expected = commands.map(command => output_of(command))
-    damage_file(name, damage, quarter)
-    for i, command in commands { check_right_or_reported(command, expected[i], name) }
-    expect run_command("check s").exit_code == 3
-  })
+  with_store(() => check_reads_after(name, () => damage_file(name, damage, quarter)))
 }
 
 test "a change never turns a damaged file into sound ones with other visits" with scenarios {
   (name, damage) = (each(store_files), each(Damage.all))
-  (command, options) = each(("ingest", "in"), ("compact", "--advance-to 2026-01-01T13:00:00Z"))
-  with_store(() => {
-    write_file("in", clicks("ann 10:20, bo 10:20"))
-    _ = output_of("init t --lateness 2h")
-    for folder in ["s", "t"] { fill_store(folder) }
-    damage_file(name, damage, 1)
+  with_store(() => check_changes_after(name, () => damage_file(name, damage, 1)))
+}
 
-    // The sound store `t` only takes the change if the damaged one did.
-    outcome = run_command("{command} s {options}")
-    if outcome.exit_code == 0 {
-      expect outcome.stdout == output_of("{command} t {options}")
-    } else {
-      expect outcome.exit_code == 3 and outcome.stderr.contains("\"s/{name}\"")
-    }
+// Each of `store_files` has two blocks.
+type Part = whole | first_block | last_block
 
-    for read in ["stats", "feed", "list"] {
-      check_right_or_reported("{read} s", output_of("{read} t"), name)
-    }
+// Replaces part of a file with the same part of `source`, in a store whose clicks have slightly
+// different times. Every block of the result is sound.
+fn mix_up_file(name: Str, source: Str, part: Part) {
+  _ = output_of("init twin --lateness 2h")
+  for batch in ["ann 06:01, ann 10:01, bo 10:01", "ann 10:11"] {
+    _ = output_of("ingest twin", clicks(batch))
+  }
 
-    expect run_command("check s").exit_code == 3
+  (own, other) = (contents_of("s/{name}"), contents_of("twin/{source}"))
+  write_file("s/{name}", match part {
+    :whole => other
+    :first_block => other[..first_block_size(other)] + own[first_block_size(own)..]
+    :last_block => own[..first_block_size(own)] + other[first_block_size(other)..]
   })
+}
+
+fn first_block_size(contents: [u8]) -> Int {
+  blocks.framed([], 0).size + Int(contents.le64(0) else panic("the file has a block"))
+}
+
+test "no command prints other visits from sound blocks in the wrong file" with scenarios {
+  (name, source, part) = (each(store_files), each(store_files), each(Part.all))
+  with_store(() => check_reads_after(name, () => mix_up_file(name, source, part)))
+}
+
+test "a change never builds on sound blocks in the wrong file" with scenarios {
+  (name, part) = (each(store_files), each(Part.all))
+  with_store(() => check_changes_after(name, () => mix_up_file(name, name, part)))
 }
 
 test "check notices a sound file that's from another store" with scenarios {
