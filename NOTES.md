@@ -8,9 +8,6 @@
 - **Which campaign began a visit whose first clicks tie?** Here it's the one whose name sorts first,
   so that the order of arrival never matters.
 - **Is the same click twice one click or two?** Clicks have no ids, so here it's two.
-- **Is a sound file in the wrong place damage?** If one is replaced by another of the same size, as
-  when backups are mixed, `check` reports it, but the other commands read it. Holding them to rule 7
-  there would take a change to the files' format.
 
 ## Rules that must always hold
 1. Applying the feed's additions and retractions gives exactly the visits that I'd get by sorting
@@ -23,7 +20,8 @@
 5. A raw click is compacted away when its visit is finalized, and never before.
 6. A command that changes the store happens completely or not at all, even if the power fails or
    another command is running, and once it reports success the change is kept.
-7. A damaged file is reported, and never read as other visits.
+7. A damaged file is reported, and never read as other visits. A sound file in the wrong place, as
+   when backups are mixed, counts as damaged.
 
 ## Other rules
 - A pause of exactly the gap stays in the visit, and a click exactly at the lateness limit is

@@ -75,7 +75,11 @@ again stores them just once.
 | `feed` | The additions, retractions and finalizations. It only grows |
 | `manifest` | Which sealed files count, where the feed ends, the clock and the counts. Replacing it commits a change |
 
-Every block has a checksum. Commands that change a store take turns, and readers never wait.
+Commands that change a store take turns, and readers never wait.
+
+Every block has a checksum, and is tied to the manifest by a chain of digests, so a file from
+another store or backup is reported as damaged. The first builds wrote no digests. What they wrote
+is still read, without that check, but they can't read a store that this build has changed.
 
 Ten million clicks from a million visitors took 12 seconds and 50 MB of memory to ingest. A
 visitor's visits and raw clicks have to fit in memory, at about 140 bytes a click, and `check` also
@@ -111,8 +115,9 @@ holds all the open visits.
 - A change takes the lock before it reads the manifest, saves the manifest at most once, and only
   succeeds if it has. The feed and the folder are synced before that, and a file is synced as it's
   sealed. A manifest that's read isn't used until its folder has been synced.
-- A block is only returned if the file has it at that place, framed just as it would be written.
-  That the frame's checksum catches damage is only tested.
+- A block is only returned if the file has it at that place, framed just as it would be written and
+  with the digest that was asked for. That the right digest is asked for, and that it and the
+  checksum catch damage, is only tested.
 
 **Where the proofs stop.** They cover each of those steps, and don't follow data through the disk.
 So it's only tested that a file reads back as it was written, that a lookup or a scan finds the
@@ -129,11 +134,10 @@ The machine's clock is believed.
 - A kill, a power cut and a failing disk are tried at each file operation. A change has to be whole
   or absent, and a power cut mustn't take back what a reader has seen.
 - Commands are run at once, including two `init`s, and a batch beside its own retry.
-- Files are altered, cut short and removed. A command then has to print the right answer or name
-  the file, and `check` has to fail. `check` also has to notice wrong counts and visits.
+- Files are altered, cut short, removed and mixed with another store's. A command then has to print
+  the right answer or name the file, and `check` has to fail. `check` also has to notice wrong
+  counts and visits.
 - The JSON and the command line have examples.
 
-**Checked at run time:** each block's checksum as it's read, and the order of visitors and clicks
-as they're sealed. A checksum doesn't say which file a block belongs to, so if a file is replaced by
-a sound one of the same size, only `check` notices. Nothing can confirm the count of late clicks,
-since they aren't kept.
+**Checked at run time:** each block's checksum and digest as it's read, and the order of visitors
+and clicks as they're sealed. Nothing can confirm the count of late clicks, since they aren't kept.

@@ -4,9 +4,13 @@
 //
 // The second size lets a reader walk backward from the end. The checksum starts from the block's
 // position, so a block that's in the wrong place doesn't pass.
+//
+// That only shows that a block is sound. To show that it's the right one, whatever leads to a block
+// keeps its digest: the manifest has that of each file's last block, which leads to the rest.
 import bytes { Bytes }
 import crc
 import io
+import xxh
 
 const header_size = 8
 const trailer_size = 12
@@ -18,6 +22,9 @@ pub Damaged is Shown {
 }
 
 pub data Block { start: Size, end: Size, payload: List<u8> }
+
+// A saved digest is optional, since the first stores were written without them.
+pub fn digest_of(payload: [u8]) -> u64 { xxh.xxh64(payload) }
 
 // Only the first `size` bytes of the file count. A crash may have left more.
 pub type BlockFile { file: io.File, pub readonly size: Size }
@@ -56,7 +63,7 @@ pub spec fn is_synced() -> Bool {
 
 pub fn BlockFile.sync(self) { @file.sync() }
 
-pub fn BlockFile.block_at(self, start: Size) -> Block {
+pub fn BlockFile.block_at(self, start: Size, digest: u64?) -> Block {
   // A payload is only returned if the file has its whole frame here, checksum and all.
   claim never uses files except [files.read]
   claim every contents: List<u8> {
@@ -68,18 +75,24 @@ pub fn BlockFile.block_at(self, start: Size) -> Block {
   // What a crash left after the end is never read as a block.
   claim if succeeds { result.start == start and start < result.end <= @size }
 
+  // Nor is a sound block that has another digest.
+  claim if succeeds and digest is not none { digest == digest_of(result.payload) }
+
   size = @payload_size_at(start, room: @size - start)
   frame = @file.read_exact(start, header_size + size + trailer_size) else fail @damaged()
   payload = frame[header_size..header_size + size]
   if frame != framed(payload, start) { fail @damaged() }
+  if digest is some(expected) and digest_of(payload) != expected { fail @damaged() }
   Block { start, end: start + frame.size, payload }
 }
 
-pub fn BlockFile.block_before(self, end: Size) -> Block {
-  claim if succeeds { result.end == end and BlockFile.block_at returned result }
+pub fn BlockFile.block_before(self, end: Size, digest: u64?) -> Block {
+  claim if succeeds {
+    result.end == end and BlockFile.block_at(digest: digest) returned result
+  }
 
   size = @payload_size_at(end - header_size, room: end)
-  block = @block_at(end - trailer_size - size - header_size)
+  block = @block_at(end - trailer_size - size - header_size, digest)
   if block.end != end { fail @damaged() }
   block
 }

@@ -13,7 +13,7 @@ fn read_forward(size: Size) -> List<List<u8>> {
   file = BlockFile(io.open("f"), size)
   var payloads = List<List<u8>>(), at: Size = 0
   while at < size {
-    block = file.block_at(at)
+    block = file.block_at(at, digest: none)
     payloads.push(block.payload)
     at = block.end
   }
@@ -25,7 +25,7 @@ fn read_backward(size: Size) -> List<List<u8>> {
   file = BlockFile(io.open("f"), size)
   var payloads = List<List<u8>>(), at = size
   while at > 0 {
-    block = file.block_before(at)
+    block = file.block_before(at, digest: none)
     payloads.insert(0, block.payload)
     at = block.start
   }

@@ -10,10 +10,10 @@ pub type Action = add | retract | finalize
 pub data Entry { action: Action, visitor: Text, visit: Visit }
 
 // Where the feed ends. Anything after that in its file was never committed.
-pub data End { size: Size = 0, entries: Size = 0 }
+pub data End { size: Size = 0, entries: Size = 0, last_page: u64? = none }
 
 // Each block is a page. `earlier` is the number of entries before it.
-data Page is Bytes { earlier: Size, entries: List<Entry> }
+data Page is Bytes { earlier: Size, entries: List<Entry>, previous_page: u64? }
 
 // `appended` is all that this writer has been given, and `written` the part that's in its file.
 pub type Writer {
@@ -43,11 +43,14 @@ pub fn Writer.new(folder: Path, end: End, page_size: Size = default_page_size) -
     result.file.size == end.size and result.page.earlier == end.entries
   }
 
+  // Some other feed mustn't be cut short or added to.
+  if end.size > 0 { _ = page_before(open(folder, end), end) }
+
   file = io.open_to_write("{folder}/feed", create: end.size == 0, durable: false)
   if file.size() > end.size { file.resize(end.size) }
   Writer {
     file: BlockFile(file, end.size),
-    page: Page { earlier: end.entries, entries: [] },
+    page: Page { earlier: end.entries, entries: [], previous_page: end.last_page },
     page_size,
   }
 }
@@ -70,9 +73,11 @@ fn Writer.end_page(edit self) {
     any BlockFile.append(_, payload) returned _ { payload == bytes.encode(old @page) }
   }
 
-  @file.append(bytes.encode(@page))
+  encoded = bytes.encode(@page)
+  @file.append(encoded)
   @written = proof_only(@written + @page.entries)
   @page.earlier += @page.entries.size
+  @page.previous_page = blocks.digest_of(encoded)
   @page.entries.clear()
 }
 
@@ -85,7 +90,7 @@ pub fn Writer.sync(edit self) -> End {
 
   if not @page.entries.is_empty() { @end_page() }
   @file.sync()
-  End { size: @file.size, entries: @page.earlier }
+  End { size: @file.size, entries: @page.earlier, last_page: @page.previous_page }
 }
 
 // Calls `f` with the number and the contents of each entry after the first `after`.
@@ -96,26 +101,34 @@ pub fn read<E>(
   f: fn(Int, Entry) fails E | io.Error | Damaged,
 ) {
   if after >= end.entries { return }
-  file = BlockFile(io.open("{folder}/feed"), end.size)
-  var position = if after == 0 { 0 } else { start_of_page_after(file, after) }
-  while position < file.size {
-    block = file.block_at(position)
-    page = file.decode<Page>(block.payload)
+  file = open(folder, end)
+  for page_end in reverse ends_of_pages_after(file, end, after) {
+    (page, _) = page_before(file, page_end)
     for i, entry in page.entries {
       number = page.earlier + i + 1
       if number > after { f(number, entry) }
     }
-
-    position = block.end
   }
 }
 
-// Searches from the end, so a reader who keeps up doesn't pay for the feed's length.
-fn start_of_page_after(file: BlockFile, after: Size) -> Size {
-  var position = file.size
-  loop {
-    block = file.block_before(position)
-    if file.decode<Page>(block.payload).earlier <= after { return block.start }
-    position = block.start
+fn open(folder: Path, end: End) -> BlockFile { BlockFile(io.open("{folder}/feed"), end.size) }
+
+// Goes from the last page back, since each has the digest of the one before. So a reader who keeps
+// up doesn't pay for the feed's length.
+fn ends_of_pages_after(file: BlockFile, end: End, after: Size) -> List<End> {
+  var ends = List<End>(), next = end
+  while next.entries > after {
+    ends.push(next)
+    next = page_before(file, next).1
   }
+
+  ends
+}
+
+// Returns the page that ends there, and where the feed ended before it.
+fn page_before(file: BlockFile, end: End) -> (Page, End) {
+  block = file.block_before(end.size, end.last_page)
+  page = file.decode<Page>(block.payload)
+  start = End { size: block.start, entries: page.earlier, last_page: page.previous_page }
+  (page, start)
 }

@@ -1,4 +1,6 @@
 // These tests run the real main on a simulated machine.
+import bytes
+import codec
 import server/scenarios {
   CommandResult, check_all_or_nothing, check_concurrent, run_command, write_file,
 }
@@ -390,12 +392,23 @@ test "a change never builds on sound blocks in the wrong file" with scenarios {
   with_store(() => check_changes_after(name, () => mix_up_file(name, name, part)))
 }
 
+fn manifest_of(folder: Str) -> manifest.Manifest {
+  frame = contents_of("{folder}/manifest")
+  bytes.try_decode<manifest.Manifest>(frame[8..frame.size - 12]) else panic("it's one sound block")
+}
+
 test "check notices a sound file that's from another store" with scenarios {
   with_store(() => {
     _ = ingest_clicks("ann 09:00")
     _ = output_of("init t")
     _ = output_of("ingest t", clicks("ann 09:01"))
-    write_file("s/000001.clicks", scenarios.read_file_bytes("t/000001.clicks") else [])
+    write_file("s/000001.clicks", contents_of("t/000001.clicks"))
+    expect run_command("check s") == failure(3, `"s/000001.clicks" is damaged`)
+
+    // It does so even if the manifest vouches for the file.
+    var vouching = manifest_of("s")
+    vouching.runs[0].clicks = manifest_of("t").runs[0].clicks
+    write_file("s/manifest", blocks.framed(bytes.encode(vouching), 0))
     expect run_command("check s")
       == failure(3, "the open visits of ann don't match the feed or the raw clicks")
   })
@@ -409,6 +422,55 @@ test "a visit from another store's file is neither listed nor finalized" with sc
     _ = output_of("ingest t", clicks("bob 09:00"))
     write_file("s/000001.visits", contents_of("t/000001.visits"))
     expect run_command(command) == failure(3, `"s/000001.visits" is damaged`)
+  })
+}
+
+// In base64, a store with Ann's clicks at 06:00 and 10:00, as it was written before there were
+// digests.
+const store_without_digests: List<(Text, Text)> = [
+  (
+    "000002.clicks",
+    "GgAAAAAAAAADYW5uFaECY53YxkZkaXJlY3QeAKjkp1BHBjiamSoaAAAAAAAAAAsAAAAAAAAAoQL0Yej6AENhbm7P"
+      + "fHJQCwAAAAAAAAA=",
+  ),
+  (
+    "000002.final",
+    "JwAAAAAAAAADYW5uIqEEdhMkH/RhY50BHgAYlk1NRwYeABiWTU1HBkZkaXJlY3QugMMLJwAAAAAAAAALAAAAAAAA"
+      + "AKEC9GHo+gBDYW5uvQyftAsAAAAAAAAA",
+  ),
+  (
+    "000002.visits",
+    "JwAAAAAAAAADYW5uIqEEdhMkH/RhY50BHgCo5KdQRwYeAKjkp1BHBkZkaXJlY3T0QPZmJwAAAAAAAAALAAAAAAAA"
+      + "AKEC9GHo+gBDYW5uvQyftAsAAAAAAAAA",
+  ),
+  (
+    "feed",
+    "hgAAAAAAAACC6qCr7QCjA0wKcbqb6oR2EyQf9GFjnQEeABiWTU1HBh4AGJZNTUcGRmRpcmVjdENhbm7ATSmEdhMk"
+      + "H/RhY50BHgCo5KdQRwYeAKjkp1BHBkZkaXJlY3RDYW5uwE0phHYTJB/0YWOdAR4AGJZNTUcGHgAYlk1NRwZGZGly"
+      + "ZWN0Q2FubsAhMCmEweiGAAAAAAAAAA==",
+  ),
+  (
+    "manifest",
+    "kgAAAAAAAACHfxD9FLRAXVoYtHriCfcC4IKr7fz6AxiaoQLfMPz6TDAwMDAwMi5maW5hbBhag/ka2Gnm+h4AqOSn"
+      + "UEcGGwDSSWscAEgnrQGFgCqORxJN+s961gIBAQABoQPuAHYT+nCC3zD8+k0wMDAwMDIudmlzaXRzGFqC3zD8+k0w"
+      + "MDAwMDIuY2xpY2tzGE0eAKjkp1BHBiwCDaKSAAAAAAAAAA==",
+  ),
+]
+
+test "a store that has no digests is still read and changed" with scenarios {
+  with_store(() => {
+    for (name, encoded) in store_without_digests {
+      write_file("s/{name}", codec.from_base64(encoded) else panic("that's base64"))
+    }
+
+    expect values(output_of("check s")) == ["2 0 1 1 1"]
+    earlier_feed = output_of("feed s")
+    expect values(ingest_clicks("ann 10:10")) == ["1 0 0 2"]
+    _ = output_of("compact s")
+    expect output_of("feed s") == earlier_feed + output_of("feed s --after 3")
+    expect values(output_of("list s"))
+      == ["ann 06:00 06:00 1 direct true", "ann 10:00 10:10 2 direct false"]
+    expect values(output_of("check s")) == ["3 0 2 1 1"]
   })
 }
 

@@ -79,7 +79,7 @@ pub fn load(folder: Path) -> Manifest {
 
   size = opened.size()
   file = BlockFile(opened, size)
-  manifest = file.decode<Manifest>(file.block_at(0).payload)
+  manifest = file.decode<Manifest>(file.block_at(0, digest: none).payload)
 
   // Whoever saved it may not have synced it yet. Nothing may be built on it, or shown to a reader
   // of the feed, while a power cut could still take it back.

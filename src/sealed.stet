@@ -9,7 +9,7 @@ import ./blocks { BlockFile }
 const default_block_size = 16_384
 
 // What's needed to open a sealed file.
-pub data Seal is Bytes { name: Text, size: Size }
+pub data Seal is Bytes { name: Text, size: Size, index_digest: u64? }
 
 // What a sealed file holds.
 pub type Kind = clicks | visits | final
@@ -23,7 +23,7 @@ pub fn is_file_name(name: Str) -> Bool {
     and name == file_name(number, kind)
 }
 
-data IndexEntry is Bytes { last_visitor: Text, start: Size }
+data IndexEntry is Bytes { last_visitor: Text, start: Size, digest: u64? }
 
 pub type Writer {
   pub readonly name: Text,
@@ -52,7 +52,7 @@ pub fn Writer.add<Row: Bytes<bytes.Anywhere>>(edit self, visitor: Str, rows: [Ro
 
 fn Writer.end_block(edit self) {
   last_visitor = @last_visitor else panic("a block has a visitor")
-  @index.push(IndexEntry { last_visitor, start: @file.size })
+  @index.push(IndexEntry { last_visitor, start: @file.size, digest: blocks.digest_of(@block) })
   @file.append(@block)
   @block.clear()
 }
@@ -64,9 +64,10 @@ pub fn Writer.seal(take self) -> Seal {
   claim if succeeds { blocks.is_synced() }
 
   if not @block.is_empty() { @end_block() }
-  @file.append(bytes.encode(@index))
+  index = bytes.encode(@index)
+  @file.append(index)
   @file.sync()
-  Seal { name: @name, size: @file.size }
+  Seal { name: @name, size: @file.size, index_digest: blocks.digest_of(index) }
 }
 
 // A reader only moves forward, so it reads no block twice.
@@ -90,12 +91,12 @@ fn first_entry(block: [u8]) -> Entry? {
 
 pub fn Reader.new(folder: Path, seal: Seal) -> Reader {
   file = BlockFile(io.open("{folder}/{seal.name}"), seal.size)
-  index = file.decode<List<IndexEntry>>(file.block_before(seal.size).payload)
+  index = file.decode<List<IndexEntry>>(file.block_before(seal.size, seal.index_digest).payload)
   Reader { file, index }
 }
 
 fn Reader.load_block(edit self, number: Size) {
-  @block = @file.block_at(@index[number].start).payload
+  @block = @file.block_at(@index[number].start, @index[number].digest).payload
   @position = 0
   @next_block = number + 1
 }
