@@ -425,6 +425,21 @@ test "a visit from another store's file is neither listed nor finalized" with sc
   })
 }
 
+test "an old manifest doesn't make a change delete the newer files" with scenarios {
+  with_store(() => {
+    _ = ingest_clicks("ann 09:00")
+    old_manifest = contents_of("s/manifest")
+    _ = ingest_clicks("bo 09:00")
+    _ = output_of("compact s")
+    right_manifest = contents_of("s/manifest")
+
+    write_file("s/manifest", old_manifest)
+    expect run_command("compact s").exit_code == 3
+    write_file("s/manifest", right_manifest)
+    expect values(output_of("check s")) == ["2 0 2 2 0"]
+  })
+}
+
 // In base64, a store with Ann's clicks at 06:00 and 10:00, as it was written before there were
 // digests.
 const store_without_digests: List<(Text, Text)> = [
