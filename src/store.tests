@@ -219,6 +219,33 @@ test "the feed and the files agree with sorting every accepted click" (
   }
 }
 
+// Takes the steps in a new store, and returns each manifest that they commit.
+fn commits_of(steps: Steps) -> List<Manifest> {
+  io.remove_tree("s")
+  manifest.create("s", Timing(2m, 10m))
+  var expected = Model { gap: 2m, lateness: 10m }, base = 0
+  steps.map(((pause, step)) => {
+    base += pause
+    take_step(step, base, 3, edit expected)
+  })
+}
+
+test "under a manifest that doesn't fit the files, a change leaves them all as they are" (
+  elsewhere: Steps,
+  here: Steps,
+) {
+  foreign = commits_of(elsewhere)
+  earlier = commits_of(here)
+  for wrong in foreign + earlier {
+    manifest.save("s", wrong)
+    _ = audit.check("s") catch _ {
+      files = copy Fs.files
+      _ = change("s", work: (edit draft) => draft.add_click("ann", click(500), now)) catch _ {}
+      expect Fs.files == files
+    }
+  }
+}
+
 // Generated histories are too short and busy to pile up many files. Here the first batch is large,
 // so only the newer runs or archives are merged, and those have later visits of the same visitors.
 test "merging just the newest files keeps each visitor's visits" {
