@@ -8,6 +8,10 @@
 - **Which campaign began a visit whose first clicks tie?** Here it's the one whose name sorts first,
   so that the order of arrival never matters.
 - **Is the same click twice one click or two?** Clicks have no ids, so here it's two.
+- **Should an old manifest be refused even if all its files are still there?** That looks just like
+  a crash before a commit, so here the next change drops the later batches, and numbers new feed
+  entries in place of theirs. Telling the two apart would take a second record of each commit. Until
+  then, restore a whole folder, and have the feed's readers start again.
 
 ## Rules that must always hold
 1. Applying the feed's additions and retractions gives exactly the visits that I'd get by sorting
@@ -39,5 +43,8 @@
 - `--advance-to` refuses a time in the future, and leaves the clock alone for one that's behind it.
 - Only the latest numbered batch can be sent again. A lower number, or that number with other
   lines, is refused.
+- `ingest` and `compact` change nothing if a file that the manifest names is missing, or its last
+  block is damaged, even one that they don't need.
+- `feed` prints nothing if any of the entries that it would print are damaged.
 - `feed --after` refuses a number that the feed hasn't reached, since that reader has another store
   or this one was restored from a backup.

@@ -136,7 +136,7 @@ The machine's clock is believed.
 - Commands are run at once, including two `init`s, and a batch beside its own retry.
 - Files are altered, cut short, removed and mixed with another store's. A command then has to print
   the right answer or name the file, and `check` has to fail. `check` also has to notice wrong
-  counts and visits.
+  counts and visits. Under a manifest that doesn't fit the files, a change has to leave them alone.
 - The JSON and the command line have examples.
 
 **Checked at run time:** each block's checksum and digest as it's read, and the order of visitors

@@ -30,7 +30,8 @@ pub fn Snapshot.new(folder: Path) -> Snapshot {
   }
 }
 
-fn open_files(folder: Path, current: Manifest) -> Snapshot {
+// Fails unless the folder has each sealed file that this manifest names.
+pub fn open_files(folder: Path, current: Manifest) -> Snapshot {
   Snapshot {
     manifest: current,
     archives: Stack(folder, current.archives),

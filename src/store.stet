@@ -10,6 +10,7 @@ import ./lateness
 import ./manifest { Batch, Manifest, WrongFolder }
 import ./runs { OpenVisits }
 import ./sealed
+import ./snapshot
 
 // How many accepted clicks are held in memory before they're sealed as a run.
 pub type RunSize = Int where it >= 1, "must be at least 1"
@@ -64,6 +65,10 @@ pub fn change<E>(
 
   _lock = manifest.lock(folder)
   before = manifest.load(folder)
+
+  // These fail if the manifest is from another backup, which would make the real files look unused.
+  _ = snapshot.open_files(folder, before)
+  entries = feed.Writer(folder, before.feed_end)
   remove_files_except(folder, before.sealed_files())  // A crash may have left some.
 
   after = {
@@ -71,7 +76,7 @@ pub fn change<E>(
       folder,
       committed_files: before.sealed_files(),
       manifest: before,
-      feed: feed.Writer(folder, before.feed_end),
+      feed: entries,
       run_size,
     }
 
