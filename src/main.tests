@@ -200,6 +200,15 @@ test "names with half a surrogate pair are refused, and not taken for one anothe
   })
 }
 
+test "ingest doesn't delete a day's clicks that are in the store's folder" with scenarios {
+  with_store(() => {
+    write_file("s/20260101.clicks", clicks("ann 09:00"))
+    outcome = run_command("ingest s s/20260101.clicks")
+    expect scenarios.read_file("s/20260101.clicks") == clicks("ann 09:00")
+    expect outcome == failure(1, "the input is named like one of the store's files; move it out")
+  })
+}
+
 test "a numbered batch is only stored once" with scenarios {
   with_store(() => {
     expect values(ingest_clicks("ann 09:00", "--batch 7")) == ["1 0 0 1"]
