@@ -209,6 +209,20 @@ test "ingest doesn't delete a day's clicks that are in the store's folder" with 
   })
 }
 
+test "the input is kept, and is stored unless it has the place of a sealed file" with scenarios {
+  (folder, is_inside) = each(("s", true), ("./s/../s", true), (".", false))
+  (stem, extension) = (each("000001", "-00001", "20260101", "monday"), each("clicks", "final", "x"))
+  path = "{folder}/{stem}.{extension}"
+  is_refused = is_inside and stem != "monday" and extension != "x"
+  with_store(() => {
+    write_file(path, clicks("ann 09:00"))
+    outcome = run_command("ingest s {path}")
+    expect scenarios.read_file(path) == clicks("ann 09:00")
+    expect outcome.exit_code == if is_refused { 1 } else { 0 }
+    expect output_of("list s").is_empty() == is_refused
+  })
+}
+
 test "a numbered batch is only stored once" with scenarios {
   with_store(() => {
     expect values(ingest_clicks("ann 09:00", "--batch 7")) == ["1 0 0 1"]
