@@ -12,6 +12,9 @@
   a crash before a commit, so here the next change drops the later batches, and numbers new feed
   entries in place of theirs. Telling the two apart would take a second record of each commit. Until
   then, restore a whole folder, and have the feed's readers start again.
+- **May other files be kept in a store's folder?** Here they may, unless they're named like sealed
+  files, as `20260101.clicks` is. `ingest` refuses one as its FILE, but any other change deletes it
+  as left over from a crash. The alternative is to give sealed files names that nobody would choose.
 
 ## Rules that must always hold
 1. Applying the feed's additions and retractions gives exactly the visits that I'd get by sorting

@@ -75,7 +75,8 @@ again stores them just once.
 | `feed` | The additions, retractions and finalizations. It only grows |
 | `manifest` | Which sealed files count, where the feed ends, the clock and the counts. Replacing it commits a change |
 
-Commands that change a store take turns, and readers never wait.
+Commands that change a store take turns, and readers never wait. Keep your own files elsewhere: a
+change deletes any unused file that's named like a sealed one, such as `20260101.clicks`.
 
 Every block has a checksum, and is tied to the manifest by a chain of digests, so a file from
 another store or backup is reported as damaged. The first builds wrote no digests. What they wrote

@@ -99,6 +99,7 @@ const file_failure: u8 = 3
 type Refusal =
   | bad_line(number: Int, reason: json.Error)
   | batch_out_of_order(last: Int)
+  | input_in_store
   | past_the_feed(entries: Int)
   | future_clock
 
@@ -107,6 +108,7 @@ Refusal is Shown {
     match self {
       :bad_line(number, reason) => "nothing was stored, because of line {number}: {reason}"
       :batch_out_of_order(last) => "batch {last} is stored, so other clicks need a higher number"
+      :input_in_store => "the input is named like one of the store's files; move it out"
       :past_the_feed(entries) => "--after is past the feed's last entry, which is {entries}"
       :future_clock => "the store's clock can't be moved into the future"
     }
@@ -124,6 +126,7 @@ fn ingest(folder: Path, file: Path?, options: Ingest) {
   // Part of a batch is never committed.
   claim before manifest.save(_, _) { add_lines never failed }
 
+  if file is some(input) and store.may_remove(folder, input) { fail Refusal.input_in_store }
   outcome = store.change(folder, options.run_size, (edit draft) => {
     if options.batch is some(number)
         and draft.last_batch() is some(last)

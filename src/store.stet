@@ -270,6 +270,12 @@ fn tidy(folder: Path, current: Manifest) {
   }
 }
 
+// Whether a change would take this for a sealed file, and so remove it unless it's in use.
+pub fn may_remove(folder: Path, file: Path) -> Bool {
+  names = io.list_names(folder) catch io.Error { reason: :missing, .. } { return false }
+  names.any(name => sealed.is_file_name(name) and io.is_same_file("{folder}/{name}", file))
+}
+
 fn remove_files_except(folder: Path, kept: [Text]) {
   for name in io.list_names(folder) {
     if sealed.is_file_name(name) and not kept.has(name) {
