@@ -48,6 +48,14 @@ test "a damaged manifest isn't taken for an empty store" with scenarios {
   })
 }
 
+test "a store that has lost its manifest isn't taken for no store" with scenarios {
+  with_store(() => {
+    _ = ingest_clicks("ann 09:00")
+    scenarios.remove_file("s/manifest")
+    expect run_command("check s") == failure(3, `"s/manifest": no such file or folder`)
+  })
+}
+
 test "whatever fails, a store is created whole or not at all" with scenarios {
   with_machine(() => check_all_or_nothing("init s", reads: ["stats s"]))
 }
