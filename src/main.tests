@@ -333,6 +333,8 @@ const store_files: List<Text> = [
   "feed", "000002.final", "000002.clicks", "000002.visits", "000003.clicks", "000003.visits",
 ]
 
+const all_files: List<Text> = store_files + ["manifest"]
+
 fn fill_store(name: Str) {
   for batch in ["ann 06:00, ann 10:00, bo 10:00", "ann 10:10"] {
     _ = output_of("ingest {name}", clicks(batch))
@@ -381,12 +383,12 @@ fn check_changes_after(name: Str, harm: fn()) {
 }
 
 test "no command prints other visits from a damaged file" with scenarios {
-  (name, damage, quarter) = (each(store_files), each(Damage.all), each(0, 1, 3))
+  (name, damage, quarter) = (each(all_files), each(Damage.all), each(0, 1, 3))
   with_store(() => check_reads_after(name, () => damage_file(name, damage, quarter)))
 }
 
 test "a change never turns a damaged file into sound ones with other visits" with scenarios {
-  (name, damage) = (each(store_files), each(Damage.all))
+  (name, damage) = (each(all_files), each(Damage.all))
   with_store(() => check_changes_after(name, () => damage_file(name, damage, 1)))
 }
 
