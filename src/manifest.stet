@@ -74,6 +74,7 @@ pub fn load(folder: Path) -> Manifest {
   }
 
   opened = io.open("{folder}/manifest") catch io.Error { reason: :missing, .. } {
+    if is_lost(folder) { fail io.error("{folder}/manifest", :missing) }
     fail WrongFolder.no_store
   }
 
@@ -85,6 +86,12 @@ pub fn load(folder: Path) -> Manifest {
   // of the feed, while a power cut could still take it back.
   io.sync(folder)
   manifest
+}
+
+// Whether the folder has sealed files, and no manifest to go with them.
+fn is_lost(folder: Path) -> Bool {
+  names = io.list_names(folder) catch io.Error { reason: :missing, .. } { return false }
+  names.any(name => sealed.is_file_name(name)) and not names.has("manifest")
 }
 
 pub fn save(folder: Path, manifest: Manifest) {
