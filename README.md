@@ -116,6 +116,7 @@ holds all the open visits.
 - A change takes the lock before it reads the manifest, saves the manifest at most once, and only
   succeeds if it has. The feed and the folder are synced before that, and a file is synced as it's
   sealed. A manifest that's read isn't used until its folder has been synced.
+- A change never removes a sealed file that the latest manifest it read or saved still names.
 - A block is only returned if the file has it at that place, framed just as it would be written and
   with the digest that was asked for. That the right digest is asked for, and that it and the
   checksum catch damage, is only tested.
@@ -124,7 +125,7 @@ holds all the open visits.
 So it's only tested that a file reads back as it was written, that a lookup or a scan finds the
 right rows, and that merging files loses nothing. The same goes for the whole path from the clicks
 to what a reader of the feed sees, and for the totals in `stats`. The order of the syncs is proved,
-but that it's enough, that the lock is held to the end, and that only unused files are removed are
+but that it's enough, that the lock is held to the end, and that only sealed files are removed are
 tested. So is the deadline by which `ingest` finalizes a visit, though its arithmetic is proved.
 The machine's clock is believed.
 

@@ -54,6 +54,17 @@ claim never uses files except [
   blocks.BlockFile.sync,
 ]
 
+// No file is removed while the latest commit needs it.
+claim never uses io.remove except [store.remove_file, manifest.save]
+
+claim before store.remove_file(_, name) inside store.change {
+  if manifest.save called {
+    last manifest.save(_, saved) returned _ and not saved.needs(name)
+  } else {
+    last manifest.load returned committed and not committed.needs(name)
+  }
+}
+
 // Nothing is finalized while clicks are pending, and nothing else adds to the feed.
 claim never uses compaction.finalize except [store.Draft.compact]
 claim never uses feed.Writer.append except [store.Draft.seal_pending, compaction.finalize]

@@ -46,7 +46,16 @@ pub fn Manifest.new_number(edit self) -> Int {
   @last_number
 }
 
+pub spec fn Manifest.needs(self, name: Str) -> Bool {
+  (any run in @runs { run.clicks.name == name or run.visits.name == name })
+    or (any archive in @archives { archive.name == name })
+}
+
 pub fn Manifest.sealed_files(self) -> List<Text> {
+  claim every name: Text {
+    if @needs(name) { result.has(name) }
+  }
+
   seals = @runs.map(run => run.clicks) + @runs.map(run => run.visits) + @archives
   seals.map(seal => seal.name)
 }

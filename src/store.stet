@@ -32,6 +32,8 @@ pub type Draft {
   // Nothing that's done to a draft changes the limits or puts the clock back.
   claim every method { lateness.follows(@manifest.timing, old @manifest.timing) }
 
+  claim every method { @committed_files == old @committed_files }
+
   // Clicks are only counted as they're added.
   claim every method except [add_click, admit] {
     @manifest.counts.accepted == old @manifest.counts.accepted
@@ -277,9 +279,11 @@ pub fn may_remove(folder: Path, file: Path) -> Bool {
 }
 
 fn remove_files_except(folder: Path, kept: [Text]) {
+  claim before remove_file(_, name) { not kept.has(name) }
+
   for name in io.list_names(folder) {
-    if sealed.is_file_name(name) and not kept.has(name) {
-      io.remove("{folder}/{name}", durable: false)
-    }
+    if sealed.is_file_name(name) and not kept.has(name) { remove_file(folder, name) }
   }
 }
+
+fn remove_file(folder: Path, name: Str) { io.remove("{folder}/{name}", durable: false) }
