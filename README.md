@@ -110,12 +110,12 @@ holds all the open visits.
   just the retractions and then the additions.
 - Visits are only finalized once the held clicks have been sealed. If the visits and clicks that
   were read for a visitor agree, just the final visits go to the feed and the archive, and the new
-  run is given all the rest.
+  run is given all the rest. That run replaces the old ones, and the archive joins the others.
 - The feed puts the entries that it's given in its pages, in order. It's opened at its committed
   end, and nothing before that is cut off or written over.
-- A change takes the lock before it reads the manifest, saves the manifest at most once, and only
-  succeeds if it has. The feed and the folder are synced before that, and a file is synced as it's
-  sealed. A manifest that's read isn't used until its folder has been synced.
+- A change takes an exclusive lock before it reads the manifest, saves the manifest at most once,
+  and only succeeds if it has. The feed and the folder are synced before that, and a file is synced
+  as it's sealed. A manifest that's read isn't used until its folder has been synced.
 - A change never removes a sealed file that the latest manifest it read or saved still names.
 - A block is only returned if the file has it at that place, framed just as it would be written and
   with the digest that was asked for. That the right digest is asked for, and that it and the

@@ -63,6 +63,22 @@ pub fn finalize(folder: Path, edit manifest: Manifest, edit entries: feed.Writer
       and Finalizer.add.calls.size == OpenVisits.next_visitor.calls.size - 1
   }
 
+  // The new run takes the place of all the old ones, and the new archive joins the others.
+  claim if succeeds {
+    last runs.Writer.seal returned rest
+      and if rest is some(run) { manifest.runs == [run] } else { manifest.runs.is_empty() }
+  }
+
+  claim before merge_archives(_, unmerged) {
+    last sealed.Writer.is_empty returned is_empty
+      and if is_empty {
+        unmerged.archives == old manifest.archives
+      } else {
+        last sealed.Writer.seal returned seal
+          and unmerged.archives == old manifest.archives + [seal]
+      }
+  }
+
   claim never uses feed.Writer.append except [Finalizer.add]
 
   merged = replace(edit manifest.runs, [])

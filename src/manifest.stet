@@ -62,6 +62,8 @@ pub fn Manifest.sealed_files(self) -> List<Text> {
 
 // Waits until no other command is changing the store.
 pub fn lock(folder: Path) -> io.Lock {
+  claim if succeeds { io.lock(shared: false) returned _ }
+
   io.lock("{folder}/") catch io.Error { reason: :missing, .. } { fail WrongFolder.no_store }
 }
 
