@@ -5,8 +5,15 @@
   the time of the newest accepted click, so that old clicks can be replayed. A click that's dated in
   the future is accepted, but doesn't move that clock, since one wrong date would otherwise make
   every honest click late.
+- **What if the machine's clock was wrong?** It's believed. If it and a click were both a year
+  ahead, honest clicks are late for a year, since putting the store's clock back could reopen final
+  visits. The alternative is to refuse a batch that moves the clock further than some limit.
+- **Should clicks from the far future be refused?** Here they're accepted, and their visits stay
+  open. The time to ingest grows with the square of one visitor's open visits: a million take 0.6 s,
+  and four million take 10 s. With the default limits, only such clicks can pile up so many.
 - **Which campaign began a visit whose first clicks tie?** Here it's the one whose name sorts first,
-  so that the order of arrival never matters.
+  so that the order of arrival never matters. A click with no campaign then beats `email` or
+  `search`, as `direct`. The alternative is to let any named campaign win.
 - **Is the same click twice one click or two?** Clicks have no ids, so here it's two.
 - **Should an old manifest be refused even if all its files are still there?** That looks just like
   a crash before a commit, so here the next change drops the later batches, and numbers new feed

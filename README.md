@@ -55,7 +55,8 @@ For more to look at, make up some clicks:
 | `generate` | Prints made-up clicks, some of them late. `--help` lists its options |
 
 The exit code is 1 if the request is refused, 2 for a wrong command line, and 3 if a file is damaged
-or can't be read or written.
+or can't be read or written. It's 101 if the output can't be written, or 141 if that's a closed
+pipe, and a change has been committed by then.
 
 **The store's clock** is the time of the newest accepted click, or a later one from `--advance-to`.
 A click that's more than the lateness limit behind it is counted and dropped. A click that's dated
@@ -84,7 +85,8 @@ is still read, without that check, but they can't read a store that this build h
 
 Ten million clicks from a million visitors took 12 seconds and 50 MB of memory to ingest. A
 visitor's visits and raw clicks have to fit in memory, at about 140 bytes a click, and `check` also
-holds all the open visits.
+holds all the open visits. Each run repeats all the open visits of its visitors, so a visitor who
+has millions makes `ingest` slow.
 
 ## What's proved and what's tested
 

@@ -32,6 +32,7 @@ pub type Draft {
   // Nothing that's done to a draft changes the limits or puts the clock back.
   claim every method { lateness.follows(@manifest.timing, old @manifest.timing) }
 
+  // It keeps the list of the files that it mustn't remove.
   claim every method { @committed_files == old @committed_files }
 
   // Clicks are only counted as they're added.
