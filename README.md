@@ -56,7 +56,7 @@ For more to look at, make up some clicks:
 
 The exit code is 1 if the request is refused, 2 for a wrong command line, and 3 if a file is damaged
 or can't be read or written. It's 101 if the output can't be written, or 141 if that's a closed
-pipe, and a change has been committed by then.
+pipe. `ingest` and `compact` have already committed by then.
 
 **The store's clock** is the time of the newest accepted click, or a later one from `--advance-to`.
 A click that's more than the lateness limit behind it is counted and dropped. A click that's dated
@@ -80,8 +80,9 @@ Commands that change a store take turns, and readers never wait. Keep your own f
 change deletes any unused file that's named like a sealed one, such as `20260101.clicks`.
 
 Every block has a checksum, and is tied to the manifest by a chain of digests, so a file from
-another store or backup is reported as damaged. The first builds wrote no digests. What they wrote
-is still read, without that check, but they can't read a store that this build has changed.
+another store or backup is reported as damaged. An old manifest whose files are all still there
+isn't, and undoes the later changes. The first builds wrote no digests. What they wrote is still
+read, without that check, but they can't read a store that this build has changed.
 
 Ten million clicks from a million visitors took 12 seconds and 50 MB of memory to ingest. A
 visitor's visits and raw clicks have to fit in memory, at about 140 bytes a click, and `check` also
@@ -127,9 +128,9 @@ has millions makes `ingest` slow.
 So it's only tested that a file reads back as it was written, that a lookup or a scan finds the
 right rows, and that merging files loses nothing. The same goes for the whole path from the clicks
 to what a reader of the feed sees, and for the totals in `stats`. The order of the syncs is proved,
-but that it's enough, that the lock is held to the end, and that only sealed files are removed are
-tested. So is the deadline by which `ingest` finalizes a visit, though its arithmetic is proved.
-The machine's clock is believed.
+but that it's enough, that the lock is the store's and is held to the end, and that only sealed
+files are removed are tested. So is the deadline by which `ingest` finalizes a visit, though its
+arithmetic is proved. The machine's clock is believed.
 
 **Only tested,** in these ways:
 - Generated histories, with ties and clicks from the future, are compared after each step with a
