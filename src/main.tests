@@ -208,6 +208,20 @@ test "names with half a surrogate pair are refused, and not taken for one anothe
   })
 }
 
+test "logs and a report that are named by their dates stay in the store's folder" with scenarios {
+  files: List<(Text, Text)> = [
+    ("s/20260101.clicks", clicks("ann 09:00")),
+    ("s/20260102.clicks", clicks("bo 09:00")),
+    ("s/202601.final", "a report"),
+  ]
+
+  with_store(() => {
+    for (path, contents) in files { write_file(path, contents) }
+    expect values(ingest_clicks("ann 09:00")) == ["1 0 0 1"]
+    for (path, contents) in files { expect scenarios.read_file(path) == contents }
+  })
+}
+
 test "ingest doesn't delete a day's clicks that are in the store's folder" with scenarios {
   with_store(() => {
     write_file("s/20260101.clicks", clicks("ann 09:00"))
