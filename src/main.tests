@@ -5,6 +5,7 @@ import server/scenarios {
   CommandResult, check_all_or_nothing, check_concurrent, run_command, write_file,
 }
 import tasks
+import zone
 
 fn with_machine(scene: fn()) { scenarios.run(main, autostart: false, scene) }
 
@@ -519,12 +520,15 @@ const store_without_digests: List<(Text, Text)> = [
   ),
 ]
 
+fn write_store(folder: Str, files: [(Text, Text)]) {
+  for (name, encoded) in files {
+    write_file("{folder}/{name}", codec.from_base64(encoded) else panic("that's base64"))
+  }
+}
+
 test "a store that has no digests is still read and changed" with scenarios {
   with_store(() => {
-    for (name, encoded) in store_without_digests {
-      write_file("s/{name}", codec.from_base64(encoded) else panic("that's base64"))
-    }
-
+    write_store("s", store_without_digests)
     expect values(output_of("check s")) == ["2 0 1 1 1"]
     earlier_feed = output_of("feed s")
     expect values(ingest_clicks("ann 10:10")) == ["1 0 0 2"]
@@ -533,6 +537,66 @@ test "a store that has no digests is still read and changed" with scenarios {
     expect values(output_of("list s"))
       == ["ann 06:00 06:00 1 direct true", "ann 10:00 10:10 2 direct false"]
     expect values(output_of("check s")) == ["3 0 2 1 1"]
+  })
+}
+
+table DateStyle | pattern: Str {
+  day           | "%Y%m%d"
+  short_day     | "%y%m%d"
+  day_first     | "%d%m%y"
+  dashed_day    | "%Y-%m-%d"
+  month         | "%Y%m"
+  month_first   | "%m%Y"
+}
+
+type Day = Int where 0 <= it < 36_525  // from 2000-01-01
+type Ending = clicks | visits | final | jsonl
+data DatedFile { day: Day, style: DateStyle, ending: Ending }
+
+fn DatedFile.path(self) -> Text {
+  date = Moment.from_seconds(946_684_800) + 24h * @day
+  "s/{zone.format(@style.pattern, date)}.{@ending.name}"
+}
+
+table Use | arguments: Str {
+  init    | "init STORE"
+  ingest  | "ingest STORE FILE --run-size 1"
+  batch   | "ingest STORE FILE --batch 1"
+  refused | "ingest STORE bad --run-size 1"
+  compact | "compact STORE --advance-to 2026-01-01T13:00:00Z"
+  list    | "list STORE"
+  check   | "check STORE"
+}
+
+type Uses = List<Use> where it.size <= 6
+type Beginning = new_store | old_store | no_store
+
+test "a file that's named by a date is kept, and makes no difference to any command" (
+  input: DatedFile,
+  others: List<DatedFile>,
+  beginning: Beginning,
+  commands: Uses,
+) with scenarios {
+  log = clicks("ann 10:10, bo 12:00")
+  paths = others.map(file => file.path()) + [input.path()]
+  with_machine(() => {
+    // The folder `t` has none of those files.
+    for folder in ["s", "t"] {
+      match beginning {
+        :new_store => _ = output_of("init {folder} --lateness 2h")
+        :old_store => write_store(folder, store_without_digests)
+        :no_store => {}
+      }
+    }
+
+    write_file("bad", log + "not json")
+    write_file("t/log", log)
+    for path in paths { write_file(path, log) }
+    for command in commands {
+      expect run_command(command.arguments.replace("STORE", "s").replace("FILE", input.path()))
+        == run_command(command.arguments.replace("STORE", "t").replace("FILE", "t/log"))
+      for path in paths { expect scenarios.read_file(path) == log }
+    }
   })
 }
 
