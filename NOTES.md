@@ -19,9 +19,6 @@
   a crash before a commit, so here the next change drops the later batches, and numbers new feed
   entries in place of theirs. Telling the two apart would take a second record of each commit. Until
   then, restore a whole folder, and have the feed's readers start again.
-- **May other files be kept in a store's folder?** Here they may, unless they're named like sealed
-  files, as `20260101.clicks` is. `ingest` refuses one as its FILE, but any other change deletes it
-  as left over from a crash. The alternative is to give sealed files names that nobody would choose.
 
 ## Rules that must always hold
 1. Applying the feed's additions and retractions gives exactly the visits that I'd get by sorting
@@ -36,6 +33,8 @@
    another command is running, and once it reports success the change is kept.
 7. A damaged file is reported, and never read as other visits. A sound file in the wrong place, as
    when backups are mixed, counts as damaged.
+8. No command removes or alters a file whose name isn't one of those that the store keeps for
+   itself. What the store has replaced, or a crash leaves behind, is cleared away.
 
 ## Other rules
 - A pause of exactly the gap stays in the visit, and a click exactly at the lateness limit is
@@ -55,6 +54,8 @@
   lines, is refused.
 - `ingest` and `compact` change nothing if a file that the manifest names is missing, or its last
   block is damaged, even one that they don't need.
+- A folder with no manifest is a damaged store (exit 3) if it has a sealed file, and otherwise no
+  store (exit 1). A name without `sealed-` only counts as one if there's a `feed` beside it.
 - `feed` prints nothing if any of the entries that it would print are damaged.
 - `feed --after` refuses a number that the feed hasn't reached, since that reader has another store
   or this one was restored from a backup.

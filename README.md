@@ -71,13 +71,22 @@ again stores them just once.
 
 | File | What it holds |
 |-|-|
-| `N.clicks`, `N.visits` | A sealed run: raw clicks sorted by visitor and time, and those visitors' open visits. A late click's neighbors are looked up in the newest run that has its visitor |
-| `N.final` | A sealed archive of final visits |
+| `sealed-N.clicks`, `sealed-N.visits` | A sealed run: raw clicks sorted by visitor and time, and those visitors' open visits. A late click's neighbors are looked up in the newest run that has its visitor |
+| `sealed-N.final` | A sealed archive of final visits |
 | `feed` | The additions, retractions and finalizations. It only grows |
 | `manifest` | Which sealed files count, where the feed ends, the clock and the counts. Replacing it commits a change |
+| `.manifest.X.saving~` | A manifest that's being saved |
 
-Commands that change a store take turns, and readers never wait. Keep your own files elsewhere: a
-change deletes any unused file that's named like a sealed one, such as `20260101.clicks`.
+**Those are all the names that the store keeps for itself,** where N is six or more digits, and X is
+sixteen hexadecimal ones. A change clears away the unused ones, so `ingest` refuses a FILE there
+that has a sealed file's name. Any other file in the folder is yours, such as `20260101.clicks` or
+`202601.final`, and no command removes or alters it.
+
+Earlier builds left out `sealed-`, so a name such as `000012.clicks` can't settle whose a file is.
+**It's only the store's if it's the very file that the manifest lists,** and then it's removed once
+it has been replaced. So what a crash of an earlier build left behind stays, for you to remove.
+
+Commands that change a store take turns, and readers never wait.
 
 Every block has a checksum, and is tied to the manifest by a chain of digests, so a file from
 another store or backup is reported as damaged. An old manifest whose files are all still there
@@ -119,7 +128,9 @@ has millions makes `ingest` slow.
 - A change takes an exclusive lock before it reads the manifest, saves the manifest at most once,
   and only succeeds if it has. The feed and the folder are synced before that, and a file is synced
   as it's sealed. A manifest that's read isn't used until its folder has been synced.
-- A change never removes a sealed file that the latest manifest it read or saved still names.
+- A change never removes a sealed file that the latest manifest it read or saved still names. Apart
+  from an unfinished manifest, it only removes a file whose name begins with `sealed-`, or one that
+  it has just matched to a seal. That the match is right, and the seal the manifest's, is only tested.
 - A block is only returned if the file has it at that place, framed just as it would be written and
   with the digest that was asked for. That the right digest is asked for, and that it and the
   checksum catch damage, is only tested.
@@ -142,6 +153,8 @@ arithmetic is proved. The machine's clock is believed.
 - Files are altered, cut short, removed and mixed with another store's. A command then has to print
   the right answer or name the file, and `check` has to fail. `check` also has to notice wrong
   counts and visits. Under a manifest that doesn't fit the files, a change has to leave them alone.
+- Files that are named by generated dates are put in a new store, an old one and a bare folder. They
+  have to stay as they were, and change no command's answer.
 - The JSON and the command line have examples.
 
 **Checked at run time:** each block's checksum and digest as it's read, and the order of visitors

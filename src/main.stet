@@ -13,6 +13,7 @@ import ./manifest { Batch, WrongFolder }
 import ./snapshot { Snapshot }
 import ./store { RunSize }
 import ./traffic { Traffic }
+import ./sealed
 
 // No command moves the store's clock past the real time, whatever its options and its clicks say.
 claim before Timing.advance_to(_, time) { last Clock.now() returned now and time <= now }
@@ -63,6 +64,12 @@ claim before store.remove_file(_, name) inside store.change {
   } else {
     last manifest.load returned committed and not committed.needs(name)
   }
+}
+
+// Nor is a user's file. One that's removed has the store's prefix, or was seen to match its seal.
+claim before store.remove_file(folder, name) {
+  name.starts_with("sealed-")
+    or (last sealed.is_present(folder, seal) returned true and seal.name == name)
 }
 
 // Nothing is finalized while clicks are pending, and nothing else adds to the feed.

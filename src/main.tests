@@ -228,21 +228,26 @@ test "ingest doesn't delete a day's clicks that are in the store's folder" with 
     write_file("s/20260101.clicks", clicks("ann 09:00"))
     outcome = run_command("ingest s s/20260101.clicks")
     expect scenarios.read_file("s/20260101.clicks") == clicks("ann 09:00")
-    expect outcome == failure(1, "the input is named like one of the store's files; move it out")
+    expect (outcome.exit_code, values(outcome.stdout)) == (0, ["1 0 0 1"])
   })
 }
 
 test "the input is kept, and is stored unless it has the place of a sealed file" with scenarios {
   (folder, is_inside) = each(("s", true), ("./s/../s", true), (".", false))
-  (stem, extension) = (each("000001", "-00001", "20260101", "monday"), each("clicks", "final", "x"))
+  stem =
+    each("sealed-000001", "sealed-1", "sealed--00001", "000001", "-00001", "20260101", "monday")
+  extension = each("clicks", "final", "x")
   path = "{folder}/{stem}.{extension}"
-  is_refused = is_inside and stem != "monday" and extension != "x"
+  is_refused = is_inside and stem == "sealed-000001" and extension != "x"
   with_store(() => {
     write_file(path, clicks("ann 09:00"))
     outcome = run_command("ingest s {path}")
     expect scenarios.read_file(path) == clicks("ann 09:00")
     expect outcome.exit_code == if is_refused { 1 } else { 0 }
     expect output_of("list s").is_empty() == is_refused
+    if is_refused {
+      expect outcome == failure(1, "the input is named like one of the store's files; move it out")
+    }
   })
 }
 
@@ -313,7 +318,8 @@ fn contents_of(path: Str) -> List<u8> {
 }
 
 test "check names a file that's damaged anywhere" with scenarios {
-  name = each("manifest", "feed", "000002.clicks", "000002.visits", "000002.final")
+  name =
+    each("manifest", "feed", "sealed-000002.clicks", "sealed-000002.visits", "sealed-000002.final")
   quarter = each(0..=4)
   with_store(() => {
     _ = ingest_clicks("ann 06:00, ann 10:00")
@@ -345,7 +351,8 @@ fn damage_file(name: Str, damage: Damage, quarter: Int) {
 
 // The store has an archive, and two runs of which the newer has a longer visit of Ann's.
 const store_files: List<Text> = [
-  "feed", "000002.final", "000002.clicks", "000002.visits", "000003.clicks", "000003.visits",
+  "feed", "sealed-000002.final", "sealed-000002.clicks", "sealed-000002.visits",
+  "sealed-000003.clicks", "sealed-000003.visits",
 ]
 
 const all_files: List<Text> = store_files + ["manifest"]
@@ -450,8 +457,8 @@ test "check notices a sound file that's from another store" with scenarios {
     _ = ingest_clicks("ann 09:00")
     _ = output_of("init t")
     _ = output_of("ingest t", clicks("ann 09:01"))
-    write_file("s/000001.clicks", contents_of("t/000001.clicks"))
-    expect run_command("check s") == failure(3, `"s/000001.clicks" is damaged`)
+    write_file("s/sealed-000001.clicks", contents_of("t/sealed-000001.clicks"))
+    expect run_command("check s") == failure(3, `"s/sealed-000001.clicks" is damaged`)
 
     // It does so even if the manifest vouches for the file.
     var vouching = manifest_of("s")
@@ -468,8 +475,8 @@ test "a visit from another store's file is neither listed nor finalized" with sc
     _ = ingest_clicks("ann 09:00")
     _ = output_of("init t")
     _ = output_of("ingest t", clicks("bob 09:00"))
-    write_file("s/000001.visits", contents_of("t/000001.visits"))
-    expect run_command(command) == failure(3, `"s/000001.visits" is damaged`)
+    write_file("s/sealed-000001.visits", contents_of("t/sealed-000001.visits"))
+    expect run_command(command) == failure(3, `"s/sealed-000001.visits" is damaged`)
   })
 }
 
@@ -537,6 +544,30 @@ test "a store that has no digests is still read and changed" with scenarios {
     expect values(output_of("list s"))
       == ["ann 06:00 06:00 1 direct true", "ann 10:00 10:10 2 direct false"]
     expect values(output_of("check s")) == ["3 0 2 1 1"]
+  })
+}
+
+test "an old store that has lost its manifest isn't taken for no store" with scenarios {
+  with_machine(() => {
+    write_store("s", store_without_digests)
+    scenarios.remove_file("s/manifest")
+    expect run_command("check s") == failure(3, `"s/manifest": no such file or folder`)
+  })
+}
+
+fn names_in_store() -> List<Text> {
+  paths = scenarios.main_host().edit_disk(disk => disk.files.keys())
+  paths.filter_map(path => Text(try path.strip_prefix("s/"))).sorted()
+}
+
+test "whatever fails, the next change clears away what's left, with old names too" with scenarios {
+  with_machine(() => {
+    write_store("s", store_without_digests)
+    write_file("s/260101.clicks", clicks("ann 10:10"))
+    simulate(() => _ = run_command("compact s"))
+    _ = output_of("ingest s s/260101.clicks")
+    expect names_in_store()
+      == (manifest_of("s").sealed_files() + ["260101.clicks", "feed", "manifest"]).sorted()
   })
 }
 

@@ -26,7 +26,9 @@ pub spec fn Counts.received(self) -> Int { @accepted + @late }
 pub data Batch { number: Size, checksum: u64 }
 
 // `archives` hold the final visits. Like `runs`, they go from the oldest to the newest.
-// `last_number` is the last that a sealed file was given.
+// `last_number` is the last that a sealed file was given. `replaced` has the files that this
+// commit stopped using, if an earlier build named them. Their names don't show that they're the
+// store's, so without it a crash could leave them there for good.
 pub data Manifest {
   timing: Timing,
   counts: Counts = Counts {},
@@ -35,6 +37,7 @@ pub data Manifest {
   archives: List<Seal> = [],
   last_number: Int = 0,
   last_batch: Batch? = none,
+  replaced: List<Seal> = [],
 }
 
 pub Manifest is Bytes { is_saved = true }
@@ -56,8 +59,11 @@ pub fn Manifest.sealed_files(self) -> List<Text> {
     if @needs(name) { result.has(name) }
   }
 
-  seals = @runs.map(run => run.clicks) + @runs.map(run => run.visits) + @archives
-  seals.map(seal => seal.name)
+  @seals().map(seal => seal.name)
+}
+
+pub fn Manifest.seals(self) -> List<Seal> {
+  @runs.map(run => run.clicks) + @runs.map(run => run.visits) + @archives
 }
 
 // Waits until no other command is changing the store.
@@ -99,10 +105,12 @@ pub fn load(folder: Path) -> Manifest {
   manifest
 }
 
-// Whether the folder has sealed files, and no manifest to go with them.
+// Whether the folder has sealed files, and no manifest to go with them. An earlier build's names
+// could be anyone's, so they only count beside a feed.
 fn is_lost(folder: Path) -> Bool {
   names = io.list_names(folder) catch io.Error { reason: :missing, .. } { return false }
-  names.any(name => sealed.is_file_name(name)) and not names.has("manifest")
+  has_old_files = names.has("feed") and names.any(name => sealed.is_numbered(name))
+  (has_old_files or names.any(name => sealed.is_file_name(name))) and not names.has("manifest")
 }
 
 pub fn save(folder: Path, manifest: Manifest) {

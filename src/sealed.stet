@@ -14,13 +14,23 @@ pub data Seal is Bytes { name: Text, size: Size, index_digest: u64? }
 // What a sealed file holds.
 pub type Kind = clicks | visits | final
 
-pub fn file_name(number: Int, kind: Kind) -> Text { "{number.zero_pad(6)}.{kind.name}" }
+// Earlier builds left this out, and so their names look like a user's `20260101.clicks`.
+const prefix = "sealed-"
 
+pub fn file_name(number: Int, kind: Kind) -> Text { "{prefix}{number.zero_pad(6)}.{kind.name}" }
+
+// Whether this is one of the names that a store keeps for its sealed files.
 pub fn is_file_name(name: Str) -> Bool {
+  numbered = name.strip_prefix(prefix) else return false
+  is_numbered(numbered)
+}
+
+// Whether this is such a name without its prefix. That doesn't say whose the file is.
+pub fn is_numbered(name: Str) -> Bool {
   (digits, some(extension)) = name.cut('.') else return false
-  digits.to_int() is some(number)
-    and Kind.from_name(extension) is some(kind)
-    and name == file_name(number, kind)
+  digits.size >= 6
+    and digits.bytes.all(byte => byte.is_digit())
+    and Kind.from_name(extension) is not none
 }
 
 data IndexEntry is Bytes { last_visitor: Text, start: Size, digest: u64? }
@@ -93,6 +103,14 @@ pub fn Reader.new(folder: Path, seal: Seal) -> Reader {
   file = BlockFile(io.open("{folder}/{seal.name}"), seal.size)
   index = file.decode<List<IndexEntry>>(file.block_before(seal.size, seal.index_digest).payload)
   Reader { file, index }
+}
+
+// Whether the folder has the very file that was sealed, and not just something with its name.
+pub fn is_present(folder: Path, seal: Seal) -> Bool {
+  found = io.list(folder).first_where(entry => entry.name == seal.name) else return false
+  if found.stat.kind is not :file or found.stat.size != seal.size { return false }
+  _ = Reader(folder, seal) catch blocks.Damaged(_) { return false }
+  true
 }
 
 fn Reader.load_block(edit self, number: Size) {

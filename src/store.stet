@@ -20,7 +20,7 @@ pub const default_run_size = 250_000
 // A change in progress. `pending` has each visitor's clicks that aren't in a run yet.
 pub type Draft {
   folder: Path,
-  committed_files: List<Text>,
+  committed: Manifest,
   manifest: Manifest,
   feed: feed.Writer,
   run_size: RunSize,
@@ -32,8 +32,8 @@ pub type Draft {
   // Nothing that's done to a draft changes the limits or puts the clock back.
   claim every method { lateness.follows(@manifest.timing, old @manifest.timing) }
 
-  // It keeps the list of the files that it mustn't remove.
-  claim every method { @committed_files == old @committed_files }
+  // It keeps the latest commit, whose files it mustn't remove.
+  claim every method { @committed == old @committed }
 
   // Clicks are only counted as they're added.
   claim every method except [add_click, admit] {
@@ -72,16 +72,10 @@ pub fn change<E>(
   // These fail if the manifest is from another backup, which would make the real files look unused.
   _ = snapshot.open_files(folder, before)
   entries = feed.Writer(folder, before.feed_end)
-  remove_files_except(folder, before.sealed_files())  // A crash may have left some.
+  remove_unused(folder, before)  // A crash may have left some.
 
   after = {
-    var draft = Draft {
-      folder,
-      committed_files: before.sealed_files(),
-      manifest: before,
-      feed: entries,
-      run_size,
-    }
+    var draft = Draft { folder, committed: before, manifest: before, feed: entries, run_size }
 
     work(edit draft)
     draft.finish()
@@ -158,7 +152,7 @@ fn Draft.flush(edit self) {
   }
 
   // A long change shouldn't fill the disk with files that it has both written and replaced.
-  remove_files_except(@folder, @committed_files + @manifest.sealed_files())
+  remove_files_except(@folder, @committed.sealed_files() + @manifest.sealed_files())
 }
 
 // Seals the pending clicks as a run, and corrects the feed for each visit that they change.
@@ -261,6 +255,9 @@ fn Draft.finish(take self) -> Manifest {
   }
 
   @flush()
+  kept = @manifest.sealed_files()
+  @manifest.replaced = @committed.seals()
+    .filter(seal => not sealed.is_file_name(seal.name) and not kept.has(seal.name))
   @manifest.feed_end = @feed.sync()
   io.sync(@folder)
   @manifest
@@ -268,15 +265,25 @@ fn Draft.finish(take self) -> Manifest {
 
 // A failure here mustn't be taken for the change's, and the next change tries again.
 fn tidy(folder: Path, current: Manifest) {
-  remove_files_except(folder, current.sealed_files()) catch e {
-    Log.line("visits: couldn't remove unused files: {e}")
-  }
+  remove_unused(folder, current) catch e { Log.line("visits: couldn't remove unused files: {e}") }
 }
 
 // Whether a change would take this for a sealed file, and so remove it unless it's in use.
 pub fn may_remove(folder: Path, file: Path) -> Bool {
   names = io.list_names(folder) catch io.Error { reason: :missing, .. } { return false }
   names.any(name => sealed.is_file_name(name) and io.is_same_file("{folder}/{name}", file))
+}
+
+fn remove_unused(folder: Path, current: Manifest) {
+  kept = current.sealed_files()
+  remove_files_except(folder, kept)
+
+  // One of these may have been removed already, and the user may have taken its name since.
+  for seal in current.replaced {
+    if not kept.has(seal.name) and sealed.is_present(folder, seal) {
+      remove_file(folder, seal.name)
+    }
+  }
 }
 
 fn remove_files_except(folder: Path, kept: [Text]) {

@@ -36,7 +36,7 @@ test "a late click joins two visits from different runs" {
 test "many runs are merged into one, which keeps their clicks and their latest visits" {
   manifest.create("s", Timing(30m, 24h))
   for at in reverse 0..9 { _ = ingest([click(10 * at)]) }
-  expect io.list_names("s") == ["000010.clicks", "000010.visits", "feed", "manifest"]
+  expect io.list_names("s") == ["feed", "manifest", "sealed-000010.clicks", "sealed-000010.visits"]
 
   var raw = runs.RawClicks("s", manifest.load("s").runs)
   expect raw.of("ann") == List.filled_by(9, at => click(10 * at))
@@ -49,7 +49,7 @@ test "a long change removes the files that it has replaced, and keeps the commit
   _ = change("s", 1, (edit draft) => {
     for at in 1..9 { draft.add_click("ann", click(at), now) }
     expect io.list_names("s").filter(name => name.ends_with(".clicks"))
-      == ["000001.clicks", "000010.clicks"]
+      == ["sealed-000001.clicks", "sealed-000010.clicks"]
   })
 }
 
@@ -65,6 +65,34 @@ test "a change that fails leaves nothing, and other people's files are left alon
 
   expect io.list_names("s") == ["1.clicks", "feed", "manifest"]
   expect ingest([click(10)]) == [(:add, visit(10, 10, 1))]
+}
+
+type Successor = report | same_size | other_run | folder
+
+test "an old file that's named like a month is removed, but not what takes its name next" {
+  manifest.create("s", Timing(30m, 24h))
+  _ = ingest([click(0)])
+  _ = ingest([click(1)])
+  var earlier = manifest.load("s")
+  other_run = io.read("s/sealed-000002.clicks")
+  io.rename("s/sealed-000001.clicks", "s/202601.clicks")
+  earlier.runs[0].clicks.name = "202601.clicks"
+  manifest.save("s", earlier)
+  expect other_run.size == earlier.runs[0].clicks.size
+
+  _ = change("s", work: (edit draft) => draft.compact())
+  expect not io.exists("s/202601.clicks")
+
+  match each(Successor.all) {
+    :report => io.save("s/202601.clicks", "a report")
+    :same_size => io.save("s/202601.clicks", "x".repeat(other_run.size))
+    :other_run => io.save("s/202601.clicks", other_run)
+    :folder => io.make_folders("s/202601.clicks")
+  }
+
+  saved = io.stat("s/202601.clicks")
+  _ = ingest([click(2)])
+  expect io.stat("s/202601.clicks") == saved
 }
 
 test "an overdue visit is finalized without being asked, and its raw clicks go" {
@@ -101,7 +129,7 @@ test "a click that's still in memory is in its visit before that's finalized" {
   })
 
   expect replay_feed() == Replayed { open: [], final: [("ann", visit(0, 10, 2))] }
-  expect io.list_names("s") == ["000003.final", "feed", "manifest"]
+  expect io.list_names("s") == ["feed", "manifest", "sealed-000003.final"]
 }
 
 test "many archives are merged, with each visitor's visits in order" {
