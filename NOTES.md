@@ -1,24 +1,7 @@
 # Notes
 
 ## Open questions about the spec
-- **What is lateness measured against?** The spec doesn't say. Here it's the store's clock, which is
-  the time of the newest accepted click, so that old clicks can be replayed. A click that's dated in
-  the future is accepted, but doesn't move that clock, since one wrong date would otherwise make
-  every honest click late.
-- **What if the machine's clock was wrong?** It's believed. If it and a click were both a year
-  ahead, honest clicks are late for a year, since putting the store's clock back could reopen final
-  visits. The alternative is to refuse a batch that moves the clock further than some limit.
-- **Should clicks from the far future be refused?** Here they're accepted, and their visits stay
-  open. The time to ingest grows with the square of one visitor's open visits: a million take 0.6 s,
-  and four million take 10 s. With the default limits, only such clicks can pile up so many.
-- **Which campaign began a visit whose first clicks tie?** Here it's the one whose name sorts first,
-  so that the order of arrival never matters. A click with no campaign then beats `email` or
-  `search`, as `direct`. The alternative is to let any named campaign win.
-- **Is the same click twice one click or two?** Clicks have no ids, so here it's two.
-- **Should an old manifest be refused even if all its files are still there?** That looks just like
-  a crash before a commit, so here the next change drops the later batches, and numbers new feed
-  entries in place of theirs. Telling the two apart would take a second record of each commit. Until
-  then, restore a whole folder, and have the feed's readers start again.
+None.
 
 ## Rules that must always hold
 1. Applying the feed's additions and retractions gives exactly the visits that I'd get by sorting
@@ -35,8 +18,25 @@
    when backups are mixed, counts as damaged.
 8. No command removes or alters a file whose name isn't one of those that the store keeps for
    itself. What the store has replaced, or a crash leaves behind, is cleared away.
+9. A visit's credit doesn't depend on the order or the batches that its clicks came in.
+10. A final visit never changes, and an open one changes only through the feed.
 
 ## Other rules
+- Lateness is measured against the store's clock, so that old clicks can be replayed.
+- The machine's clock is believed. If it and a click were both a year ahead, honest clicks are late
+  for a year, since putting the store's clock back could reopen final visits.
+- Clicks from the far future are accepted, and their visits stay open. The time to ingest grows with
+  the square of one visitor's open visits: a million take 0.6 s, and four million take 10 s.
+- The same click twice is two clicks.
+- An old manifest whose files are all still there isn't detected, since that looks just like a crash
+  before a commit. The next change drops the later batches, and reuses their feed numbers.
+- Among the clicks at a visit's first instant, any named campaign beats `direct`, and among named
+  ones the one that sorts first wins. Only that exact spelling is `direct`, so `Direct` is a named
+  campaign. A direct click that's strictly earlier still begins the visit.
+- A store from before that rule keeps its credits, and passes `check`, until its next successful
+  `compact`, or `ingest` of a new batch, even an empty one. That first corrects each open visit that
+  the rule credits differently, by a retraction and an addition, which count in its `feed_entries`.
+  Final visits keep their credit, and sending the last batch again corrects nothing.
 - A pause of exactly the gap stays in the visit, and a click exactly at the lateness limit is
   accepted. Times are kept to the microsecond.
 - Each click is judged as it's read, so an earlier line of a batch can make a later one too late.

@@ -90,8 +90,9 @@ Commands that change a store take turns, and readers never wait.
 
 Every block has a checksum, and is tied to the manifest by a chain of digests, so a file from
 another store or backup is reported as damaged. An old manifest whose files are all still there
-isn't, and undoes the later changes. The first builds wrote no digests. What they wrote is still
-read, without that check, but they can't read a store that this build has changed.
+isn't, and undoes the later changes. So **restore a whole folder,** and have the feed's readers start
+again. The first builds wrote no digests. What they wrote is still read, without that check, but no
+earlier build can read a store that this one has changed.
 
 Ten million clicks from a million visitors took 12 seconds and 50 MB of memory to ingest. A
 visitor's visits and raw clicks have to fit in memory, at about 140 bytes a click, and `check` also
