@@ -5,6 +5,9 @@ clicks with no pause longer than the *gap*, credited to the campaign that began 
 click extends a visit or joins two, the store's feed retracts the old visits and adds the new one.
 Once no acceptable click could touch a visit, it's finalized and its raw clicks are dropped.
 
+If several clicks share a visit's first instant, any named campaign beats `direct`, and among named
+ones the one that sorts first wins.
+
 ## Try it
 
 Build it with `stet build -o tmp/visits`, and go to the folder tmp/. Then:

@@ -2,8 +2,8 @@
 import bytes
 import xxh
 import ./feed
-import ./grouping { Visit }
-import ./manifest { Counts }
+import ./grouping { Click, Gap, Visit }
+import ./manifest { Counts, TieRule }
 import ./snapshot { Snapshot }
 
 pub type Mismatch = feed_entry(Int) | open_visits(Text) | final_visits | counts
@@ -40,15 +40,33 @@ fn replay_feed(folder: Path, end: feed.End) -> Replay {
   replay
 }
 
+// Returns the open visits that a store with this rule should have for a visitor's sorted clicks.
+fn expected_visits(clicks: [Click], gap: Gap, rule: TieRule) -> List<Visit> {
+  visits = grouping.group_sorted(clicks, gap)
+  match rule {
+    :named_first => visits
+    :by_spelling => visits.map(visit => credited_by_spelling(visit, clicks))
+  }
+}
+
+fn credited_by_spelling(take visit: Visit, clicks: [Click]) -> Visit {
+  for click in clicks[clicks.partition_point(it => it.time < visit.start)..] {
+    if click.time > visit.start { break }
+    if click.campaign < visit.campaign { visit.campaign = click.campaign }
+  }
+
+  visit
+}
+
 // Fails at the first mismatch, and otherwise returns the counts that it has confirmed.
 pub fn check(folder: Path) -> Counts {
   var stored = Snapshot(folder)
-  manifest.Manifest { timing, counts, feed_end, .. } = copy stored.manifest
+  manifest.Manifest { timing, counts, feed_end, tie_rule, .. } = copy stored.manifest
   var replay = replay_feed(folder, feed_end), found = Counts { late: counts.late }
   while stored.next_visitor() is some(visitor) {
     history = stored.history_of(visitor)
     clicks = stored.raw_clicks_of(visitor)
-    if history.open != grouping.group_sorted(clicks, timing.gap)
+    if history.open != expected_visits(clicks, timing.gap, tie_rule)
         or not history.open.all(visit => replay.open.has((visitor, visit))) {
       fail Mismatch.open_visits(visitor)
     }

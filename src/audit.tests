@@ -71,3 +71,17 @@ test "a feed that retracts or adds the wrong visit is noticed" {
     expect check("s") fails Mismatch.counts
   }
 }
+
+test "a tie that isn't credited by the store's own rule is noticed" {
+  manifest.create("s", Timing(30m, 60m))
+  outcome = store.change(
+    "s",
+    work: (edit draft) => for campaign in ["direct", "email"] {
+      draft.add_click("ann", click(0, campaign), minute(1000))
+    },
+  )
+
+  expect check("s") succeeds
+  manifest.save("s", Manifest { ..outcome.after, tie_rule: :by_spelling })
+  expect check("s") fails Mismatch.open_visits("ann")
+}

@@ -3,6 +3,9 @@ import bytes { Bytes }
 
 part proofs/grouping
 
+// The campaign of a click that names none.
+pub const direct = "direct"
+
 pub data Click { time: Moment, campaign: Text }
 
 // A string of clicks with no long pause. `start` and `end` are the times of its first and last
@@ -44,12 +47,17 @@ pub spec fn sums_up(visit: Visit, clicks: [Click], gap: Gap) -> Bool {
       click.time == visit.start and click.campaign == visit.campaign
     })
     and (every click in clicks {
-      click.time != visit.start or visit.campaign <= click.campaign
+      click.time != visit.start or not wins_tie(click.campaign, visit.campaign)
     })
     and (any click in clicks { click.time == visit.end })
     and (every time: Moment {
       if visit.start <= time < visit.end { is_followed(time, clicks, gap) }
     })
+}
+
+// Any named campaign beats `direct`, and of two named ones, the one that sorts first wins.
+pub spec fn wins_tie(campaign: Str, other: Str) -> Bool {
+  campaign != direct and (other == direct or campaign < other)
 }
 
 pub spec fn is_followed(time: Moment, clicks: [Click], gap: Gap) -> Bool {
@@ -62,9 +70,10 @@ fn Visit.of(click: Click) -> Visit {
   Visit { start: click.time, end: click.time, clicks: 1, campaign: click.campaign }
 }
 
-// A tie goes to the campaign that sorts first, so that the order of arrival doesn't matter.
+// A tie is settled by the campaigns alone, so that the order of arrival doesn't matter.
 fn Visit.began_before(self, other: Visit) -> Bool {
-  @start < other.start or (@start == other.start and @campaign <= other.campaign)
+  if @start != other.start { return @start < other.start }
+  other.campaign == direct or (@campaign != direct and @campaign <= other.campaign)
 }
 
 fn Visit.joined_with(self, other: Visit) -> Visit {
@@ -160,7 +169,9 @@ pub fn group_sorted(clicks: [Click], gap: Gap) -> List<Visit> {
 
     spec before = visits
     if edit visits.last() is some(last) and click.time - last.end <= gap {
-      if click.time == last.start and click.campaign < last.campaign {
+      if click.time == last.start
+          and click.campaign != direct
+          and (last.campaign == direct or click.campaign < last.campaign) {
         last.campaign = click.campaign
       }
 

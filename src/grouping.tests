@@ -23,6 +23,13 @@ test "a tie for the first click goes to the campaign that sorts first" {
   expect add_clicks([visit(0, 0, 1, "ads")], [click(0, "email")], 30m) == [visit(0, 0, 2, "ads")]
 }
 
+test "any named campaign wins a tie with direct, but not against an earlier click" {
+  named = each("ads", "search", "Direct", "directory")
+  expect add_clicks([visit(0, 0, 1)], [click(0, named)], 30m) == [visit(0, 0, 2, named)]
+  expect add_clicks([visit(0, 0, 1, named)], [click(0)], 30m) == [visit(0, 0, 2, named)]
+  expect add_clicks([visit(1, 1, 1, named)], [click(0)], 30m) == [visit(0, 1, 2)]
+}
+
 test "any batches give the visits that sorting gives" (batches: List<List<Drawn>>, gap: Minutes) {
   var visits = List<Visit>(), seen = List<Click>()
   for batch in batches {

@@ -8,8 +8,6 @@ import ./manifest { Counts, Manifest }
 import ./snapshot { Credit }
 import ./store { Outcome }
 
-const no_campaign = "direct"
-
 pub type Visitor = Text where not it.is_empty(), "can't be empty"
 
 data ClickLine is Json { visitor: Visitor, time: Moment, campaign: Text? }
@@ -19,7 +17,7 @@ data ClickLine is Json { visitor: Visitor, time: Moment, campaign: Text? }
 pub fn parse_click(line: [u8]) -> (Text, Click) {
   ClickLine { visitor, time: clicked, campaign } =
     json.decode_strict<ClickLine>(line, ignores_unknown_names: true)
-  named = if campaign is some(name) and not name.is_empty() { name } else { no_campaign }
+  named = if campaign is some(name) and not name.is_empty() { name } else { grouping.direct }
   (visitor, Click { time: clicked, campaign: named })
 }
 

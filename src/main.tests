@@ -123,6 +123,39 @@ test "late clicks extend and join visits, and the feed retracts the old ones" wi
   })
 }
 
+test "a named campaign wins a tie with direct, however that's written" with scenarios {
+  with_store(() => {
+    empty = `{"visitor":"bo","time":"2026-01-01T09:00:00Z","campaign":""}`
+    write_file(
+      "s/20260101.clicks",
+      clicks("ann 09:00, ann 09:00 email, bo 09:00 search")
+        + "{empty}\n"
+        + clicks("bo 09:00 email, cy 09:00 direct, dee 09:01 email, dee 09:00"),
+    )
+    write_file("s/20260102.clicks", clicks("ann 23:00 search"))
+    expect values(output_of("ingest s s/20260101.clicks")) == ["8 0 0 4"]
+    expect values(output_of("clicks s bo"))
+      == ["bo 09:00 search", "bo 09:00 direct", "bo 09:00 email"]
+    expect values(ingest_clicks("cy 09:00 search")) == ["1 0 0 2"]
+    expect values(output_of("compact s --advance-to 2026-01-01T13:00:00Z")) == ["0 0 4 4"]
+    expect values(output_of("ingest s s/20260102.clicks")) == ["1 0 0 1"]
+    expect values(output_of("feed s")) == [
+      "1 add ann 09:00 09:00 2 email",
+      "2 add bo 09:00 09:00 3 email",
+      "3 add cy 09:00 09:00 1 direct",
+      "4 add dee 09:00 09:01 2 direct",
+      "5 retract cy 09:00 09:00 1 direct",
+      "6 add cy 09:00 09:00 2 search",
+      "7 finalize ann 09:00 09:00 2 email",
+      "8 finalize bo 09:00 09:00 3 email",
+      "9 finalize cy 09:00 09:00 2 search",
+      "10 finalize dee 09:00 09:01 2 direct",
+      "11 add ann 23:00 23:00 1 search",
+    ]
+    expect values(output_of("campaigns s")) == ["direct 1 2 1", "email 2 5 2", "search 2 3 1"]
+  })
+}
+
 test "clicks that come too late are counted, and change no visit" with scenarios {
   with_store(() => {
     _ = ingest_clicks("ann 12:00")
@@ -220,6 +253,13 @@ test "logs and a report that are named by their dates stay in the store's folder
     for (path, contents) in files { write_file(path, contents) }
     expect values(ingest_clicks("ann 09:00")) == ["1 0 0 1"]
     for (path, contents) in files { expect scenarios.read_file(path) == contents }
+  })
+}
+
+test "a folder that only has a day's clicks is no store" with scenarios {
+  with_machine(() => {
+    write_file("logs/20260101.clicks", clicks("ann 09:00 search"))
+    expect run_command("list logs") == failure(1, "no store is there; init creates one")
   })
 }
 
@@ -628,6 +668,81 @@ test "a file that's named by a date is kept, and makes no difference to any comm
         == run_command(command.arguments.replace("STORE", "t").replace("FILE", "t/log"))
       for path in paths { expect scenarios.read_file(path) == log }
     }
+  })
+}
+
+// In base64, a store as it was written when ties went by spelling alone. Its first batch was
+// "ann 06:00, ann 06:00 email, ann 10:00, ann 10:00 search, bo 10:00, bo 10:01 email", and then
+// came "ann 10:00 email" as batch 7.
+const store_with_old_ties: List<(Text, Text)> = [
+  (
+    "000002.clicks",
+    "UAAAAAAAAAADYW5uJKICY53YxkZkaXJlY3QeAKjkp1BHBkZzZWFyY2geAKjkp1BHBgJibyOiAmOd2MZGZGlyZWN0"
+      + "HgCo5KdQRwZFZW1haWweAC94q1BHBnGQ1BxQAAAAAAAAABUAAAAAAAAAoQP0Yfms6PoAHzPg8mYgOv2PQmJvNGke"
+      + "nRUAAAAAAAAA",
+  ),
+  (
+    "000002.final",
+    "JwAAAAAAAAADYW5uIqEEdhMkH/RhY50CHgAYlk1NRwYeABiWTU1HBkZkaXJlY3RNsf/AJwAAAAAAAAAWAAAAAAAA"
+      + "AKED9GH5rOj6AB/DcCgkNC2jBkNhbm4vrkj6FgAAAAAAAAA=",
+  ),
+  (
+    "000002.visits",
+    "TQAAAAAAAAADYW5uIqEEdhMkH/RhY50CHgCo5KdQRwYeAKjkp1BHBkZkaXJlY3QCYm8ioQR2EyQf9GFjnQIeAC94"
+      + "q1BHBh4AqOSnUEcGRmRpcmVjdHaerStNAAAAAAAAABUAAAAAAAAAoQP0Yfms6PoAH0D/YCG5RMtIQmJvZkMzFRUA"
+      + "AAAAAAAA",
+  ),
+  (
+    "000003.clicks",
+    "GQAAAAAAAAADYW5uFKECY53YxkVlbWFpbB4AqOSnUEcGq4s3WhkAAAAAAAAAFgAAAAAAAAChA/Rh+azo+gAfPMdu"
+      + "u/G2xchDYW5uNtq3uhYAAAAAAAAA",
+  ),
+  (
+    "000003.visits",
+    "JwAAAAAAAAADYW5uIqEEdhMkH/RhY50DHgCo5KdQRwYeAKjkp1BHBkZkaXJlY3QZs4UXJwAAAAAAAAAWAAAAAAAA"
+      + "AKED9GH5rOj6AB8kaKrolnsDVUNhbm5J3o+rFgAAAAAAAAA=",
+  ),
+  (
+    "feed",
+    "sAAAAAAAAACD6qDk5KvtAOCkA0wKcbqb6oR2EyQf9GFjnQIeABiWTU1HBh4AGJZNTUcGRmRpcmVjdENhbm7ATSmE"
+      + "dhMkH/RhY50CHgCo5KdQRwYeAKjkp1BHBkZkaXJlY3RDYW5uwE0phHYTJB/0YWOdAh4AL3irUEcGHgCo5KdQRwZG"
+      + "ZGlyZWN0QmJvwE0phHYTJB/0YWOdAh4AGJZNTUcGHgAYlk1NRwZGZGlyZWN0Q2FubsAhMALwDuuwAAAAAAAAAGkA"
+      + "AAAAAAAAg+qg5OSr7QQfGbliayVdBTuiA0wKcbqb6oR2EyQf9GFjnQIeAKjkp1BHBh4AqOSnUEcGRmRpcmVjdENh"
+      + "bm7AcNqEdhMkH/RhY50DHgCo5KdQRwYeAKjkp1BHBkZkaXJlY3RDYW5uwE0p6gT4f2kAAAAAAAAA",
+  ),
+  (
+    "manifest",
+    "FQEAAAAAAACHfxD9FLRAXVoYtHriCfcDgnZrh6sHHz/pbs2qHMRugyOYq+38+h8NHxQ9FwTbZwYZQQGhA98wnnL8"
+      + "+kwwMDAwMDIuZmluYWwfp/shKk1feBIYZYP5Gthp5voeAC94q1BHBhsA0klrHABIJ60BhYAqjkcSTfrPetYHAQIA"
+      + "BaID7gB2E/pwg98wnnL8+k0wMDAwMDIudmlzaXRzH/9S6xsmZKx8GIqD3zCecvz6TTAwMDAwMi5jbGlja3MfO09w"
+      + "T2ZL6WgYjR4AqOSnUEcGg98wnnL8+k0wMDAwMDMudmlzaXRzHwojxJ3SdxOqGGWD3zCecvz6TTAwMDAwMy5jbGlj"
+      + "a3Mfp+hLWJxjOl0YVx4AqOSnUEcGjk1kLxUBAAAAAAAA",
+  ),
+]
+
+const old_visits: List<Text> = [
+  "ann 06:00 06:00 2 direct true",
+  "ann 10:00 10:00 3 direct false",
+  "bo 10:00 10:01 2 direct false",
+]
+
+fn with_old_ties(scene: fn()) {
+  with_machine(() => {
+    write_store("s", store_with_old_ties)
+    scene()
+  })
+}
+
+test "a store whose ties went by spelling is read as it is, and passes check" with scenarios {
+  with_old_ties(() => {
+    expect values(output_of("list s")) == old_visits
+    expect values(output_of("check s")) == ["7 0 5 2 1"]
+
+    // Those credits would be wrong in a newer store.
+    newer = manifest.Manifest { ..manifest_of("s"), tie_rule: :named_first }
+    write_file("s/manifest", blocks.framed(bytes.encode(newer), 0))
+    expect run_command("check s")
+      == failure(3, "the open visits of ann don't match the feed or the raw clicks")
   })
 }
 

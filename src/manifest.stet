@@ -25,6 +25,10 @@ pub spec fn Counts.received(self) -> Int { @accepted + @late }
 // The number that a sender gave a batch, and a checksum of its lines.
 pub data Batch { number: Size, checksum: u64 }
 
+// How the open visits were credited where their first clicks tie. Earlier builds went by spelling
+// alone, so `direct` could beat a named campaign.
+pub type TieRule = by_spelling | named_first
+
 // `archives` hold the final visits. Like `runs`, they go from the oldest to the newest.
 // `last_number` is the last that a sealed file was given. `replaced` has the files that this
 // commit stopped using, if an earlier build named them. Their names don't show that they're the
@@ -38,6 +42,7 @@ pub data Manifest {
   last_number: Int = 0,
   last_batch: Batch? = none,
   replaced: List<Seal> = [],
+  tie_rule: TieRule = :by_spelling,
 }
 
 pub Manifest is Bytes { is_saved = true }
@@ -80,7 +85,7 @@ pub fn create(folder: Path, timing: Timing) {
     fail WrongFolder.not_empty
   }
 
-  save(folder, Manifest { timing })
+  save(folder, Manifest { timing, tie_rule: :named_first })
 }
 
 pub fn load(folder: Path) -> Manifest {

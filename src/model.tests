@@ -13,14 +13,15 @@ pub fn visit(start: Int, end: Int, clicks: Int, campaign: Str = "direct") -> Vis
 // Generated clicks have few times and campaigns, so that they often tie and touch.
 pub type Minute = Int where 0 <= it <= 40
 pub type Minutes = Int where 0 <= it <= 8
-pub type Campaign = ads | email | search
+pub type Campaign = ads | direct | email | search
 pub data Drawn { at: Minute, campaign: Campaign }
 
 pub fn Drawn.click(self) -> Click { click(@at, @campaign.name) }
 
-// Sorts all of a visitor's clicks, and cuts the list at each long pause.
+// Sorts all of a visitor's clicks, with direct ones last in a tie, and cuts the list at each long
+// pause.
 pub fn visits_by_sorting(clicks: [Click], gap: Duration) -> List<Visit> {
-  sorted = clicks.sorted_by(it => (it.time, it.campaign[..]))
+  sorted = clicks.sorted_by(it => (it.time, it.campaign == "direct", it.campaign[..]))
   var visits = List<Visit>(), first = 0
   for i, last in sorted {
     if i + 1 < sorted.size and sorted[i + 1].time <= last.time + gap { continue }

@@ -39,7 +39,7 @@ def by_sorting(lines):
 
     visits = set()
     for visitor, clicks in accepted.items():
-        clicks.sort()
+        clicks.sort(key=lambda click: (click[0], click[1] == "direct", click[1]))
         first = 0
         for i, (at, _) in enumerate(clicks):
             if i + 1 == len(clicks) or clicks[i + 1][0] - at > GAP:

@@ -24,8 +24,8 @@ spec fn is_alone(visit: Visit, click: Click) -> Bool {
 }
 
 spec fn is_extension(visit: Visit, only: Visit, click: Click, gap: Gap) -> Bool {
-  is_first =
-    click.time < only.start or (click.time == only.start and click.campaign < only.campaign)
+  is_first = click.time < only.start
+    or (click.time == only.start and wins_tie(click.campaign, only.campaign))
   only.start - click.time <= gap
     and click.time - only.end <= gap
     and visit.start == min(only.start, click.time)
