@@ -6,7 +6,9 @@ click extends a visit or joins two, the store's feed retracts the old visits and
 Once no acceptable click could touch a visit, it's finalized and its raw clicks are dropped.
 
 If several clicks share a visit's first instant, any named campaign beats `direct`, and among named
-ones the one that sorts first wins.
+ones the one that sorts first wins. Earlier builds went by spelling alone. In a store that they
+wrote, the next `compact`, or `ingest` of a new batch, first corrects the open visits through the
+feed, which takes about as long as a compaction. Final visits keep their credit.
 
 ## Try it
 

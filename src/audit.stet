@@ -41,21 +41,25 @@ fn replay_feed(folder: Path, end: feed.End) -> Replay {
 }
 
 // Returns the open visits that a store with this rule should have for a visitor's sorted clicks.
-fn expected_visits(clicks: [Click], gap: Gap, rule: TieRule) -> List<Visit> {
+pub fn expected_visits(clicks: [Click], gap: Gap, rule: TieRule) -> List<Visit> {
+  claim grouping.differ_only_in_credit(result, grouping.group_sorted(clicks, gap))
+
   visits = grouping.group_sorted(clicks, gap)
   match rule {
     :named_first => visits
-    :by_spelling => visits.map(visit => credited_by_spelling(visit, clicks))
+    :by_spelling =>
+      visits.map(visit => Visit { ..visit, campaign: first_by_spelling(visit, clicks) })
   }
 }
 
-fn credited_by_spelling(take visit: Visit, clicks: [Click]) -> Visit {
+fn first_by_spelling(visit: Visit, clicks: [Click]) -> Text {
+  var campaign = visit.campaign
   for click in clicks[clicks.partition_point(it => it.time < visit.start)..] {
     if click.time > visit.start { break }
-    if click.campaign < visit.campaign { visit.campaign = click.campaign }
+    if click.campaign < campaign { campaign = click.campaign }
   }
 
-  visit
+  campaign
 }
 
 // Fails at the first mismatch, and otherwise returns the counts that it has confirmed.

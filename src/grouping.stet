@@ -64,6 +64,12 @@ pub spec fn is_followed(time: Moment, clicks: [Click], gap: Gap) -> Bool {
   any click in clicks { time < click.time and click.time - time <= gap }
 }
 
+pub spec fn differ_only_in_credit(these: [Visit], those: [Visit]) -> Bool {
+  these.size == those.size and every i, visit in these {
+    visit.start == those[i].start and visit.end == those[i].end and visit.clicks == those[i].clicks
+  }
+}
+
 pub spec fn clicks_in(visits: [Visit]) -> Int { visits.sum(visit => visit.clicks) }
 
 fn Visit.of(click: Click) -> Visit {

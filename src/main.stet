@@ -14,6 +14,7 @@ import ./snapshot { Snapshot }
 import ./store { RunSize }
 import ./traffic { Traffic }
 import ./sealed
+import ./recredit
 
 // No command moves the store's clock past the real time, whatever its options and its clicks say.
 claim before Timing.advance_to(_, time) { last Clock.now() returned now and time <= now }
@@ -74,7 +75,13 @@ claim before store.remove_file(folder, name) {
 
 // Nothing is finalized while clicks are pending, and nothing else adds to the feed.
 claim never uses compaction.finalize except [store.Draft.compact]
-claim never uses feed.Writer.append except [store.Draft.seal_pending, compaction.finalize]
+claim never uses recredit.open_visits except [store.Draft.correct_credits]
+
+claim never uses feed.Writer.append except [
+  store.Draft.seal_pending,
+  compaction.finalize,
+  recredit.open_visits,
+]
 
 // Groups clicks into visits, and corrects the visits when clicks come late.
 type Command =
@@ -156,7 +163,7 @@ fn ingest(folder: Path, file: Path?, options: Ingest) {
     }
 
     checksum = add_lines(edit draft, file, options.as_of)
-    if options.batch is some(number) { draft.record_batch(Batch { number, checksum }) }
+    draft.record_batch(options.batch.map(number => Batch { number, checksum }))
   })
 
   Console.print(lines.outcome(outcome))

@@ -600,12 +600,16 @@ fn names_in_store() -> List<Text> {
   paths.filter_map(path => Text(try path.strip_prefix("s/"))).sorted()
 }
 
-test "whatever fails, the next change clears away what's left, with old names too" with scenarios {
+test "whatever fails, a later change clears away what's left, with old names too" with scenarios {
   with_machine(() => {
     write_store("s", store_without_digests)
     write_file("s/260101.clicks", clicks("ann 10:10"))
     simulate(() => _ = run_command("compact s"))
     _ = output_of("ingest s s/260101.clicks")
+
+    // The power may be cut after that too, and bring back the files that it replaced. An empty
+    // batch replaces none.
+    _ = output_of("ingest s")
     expect names_in_store()
       == (manifest_of("s").sealed_files() + ["260101.clicks", "feed", "manifest"]).sorted()
   })
@@ -743,6 +747,87 @@ test "a store whose ties went by spelling is read as it is, and passes check" wi
     write_file("s/manifest", blocks.framed(bytes.encode(newer), 0))
     expect run_command("check s")
       == failure(3, "the open visits of ann don't match the feed or the raw clicks")
+  })
+}
+
+const tie_corrections: List<Text> = [
+  "7 retract ann 10:00 10:00 3 direct",
+  "8 add ann 10:00 10:00 3 email",
+]
+
+test "an old store's open ties are corrected once, by a compaction or any new batch"
+    with scenarios {
+  command = each("compact s", "ingest s", "ingest s late", "ingest s --batch 8")
+  with_old_ties(() => {
+    write_file("late", clicks("cy 01:00"))
+    earlier_feed = output_of("feed s")
+    for entries in [2, 0] {
+      expect json.parse(output_of(command)).at("feed_entries").int() == entries
+      expect output_of("feed s").starts_with(earlier_feed)
+      expect values(output_of("feed s --after 6")) == tie_corrections
+      expect values(output_of("list s"))
+        == [old_visits[0], "ann 10:00 10:00 3 email false", old_visits[2]]
+      _ = output_of("check s")
+    }
+  })
+}
+
+test "an old tie is corrected before its visit is finalized" with scenarios {
+  command = each("compact s --advance-to 2026-01-01T14:00:00Z", "ingest s in --run-size 1")
+  with_old_ties(() => {
+    write_file("in", clicks("cy 14:00"))
+    _ = output_of(command)
+    expect values(output_of("feed s --after 6"))[..2] == tie_corrections
+    expect values(output_of("list s ann")) == [old_visits[0], "ann 10:00 10:00 3 email true"]
+    _ = output_of("check s")
+  })
+}
+
+test "a new click in an old tie doesn't beat a campaign that had lost to direct" with scenarios {
+  with_old_ties(() => {
+    _ = ingest_clicks("ann 10:00 social")
+    expect values(output_of("list s ann")) == [old_visits[0], "ann 10:00 10:00 4 email false"]
+  })
+}
+
+test "a retry or a refused batch leaves old ties for the next change" with scenarios {
+  (options, extra, exit_code) = each(("--batch 7", "", 0), ("--batch 6", "", 1), ("", "bad", 1))
+  with_old_ties(() => {
+    before = reads.map(command => output_of(command))
+    outcome = run_command("ingest s {options}", input: clicks("ann 10:00 email") + extra)
+    expect outcome.exit_code == exit_code
+    expect reads.map(command => output_of(command)) == before
+    _ = output_of("compact s")
+    expect values(output_of("feed s --after 6")) == tie_corrections
+  })
+}
+
+test "another store's clicks aren't taken for a correction" with scenarios {
+  with_machine(() => {
+    write_store("s", store_without_digests)
+    _ = output_of("init t")
+    _ = output_of("ingest t", clicks("ann 10:00 social"))
+    var vouching = manifest_of("s")
+    vouching.runs[0].clicks = manifest_of("t").runs[0].clicks
+    write_file("s/sealed-000001.clicks", contents_of("t/sealed-000001.clicks"))
+    write_file("s/manifest", blocks.framed(bytes.encode(vouching), 0))
+    expect run_command("compact s")
+      == failure(3, "the open visits of ann don't match the feed or the raw clicks")
+  })
+}
+
+test "whatever fails, old ties are corrected along with the batch or not at all" with scenarios {
+  with_old_ties(() => {
+    write_file("in", clicks("bo 10:10"))
+    check_all_or_nothing("ingest s in", reads: reads)
+  })
+}
+
+test "a command that corrects old ties can run beside another" (other: Concurrent) with scenarios {
+  with_old_ties(() => {
+    write_file("joining", clicks("ann 09:30"))
+    write_file("later", clicks("bo 14:00"))
+    check_concurrent(other.arguments, "compact s", reads: reads)
   })
 }
 

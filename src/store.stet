@@ -8,6 +8,7 @@ import ./feed
 import ./grouping { Click, Gap, Visit }
 import ./lateness
 import ./manifest { Batch, Manifest, WrongFolder }
+import ./recredit
 import ./runs { OpenVisits }
 import ./sealed
 import ./snapshot
@@ -18,6 +19,7 @@ pub type RunSize = Int where it >= 1, "must be at least 1"
 pub const default_run_size = 250_000
 
 // A change in progress. `pending` has each visitor's clicks that aren't in a run yet.
+// `has_new_batch` tells a batch that had no acceptable clicks from a retry.
 pub type Draft {
   folder: Path,
   committed: Manifest,
@@ -26,6 +28,7 @@ pub type Draft {
   run_size: RunSize,
   pending: Map<Text, List<Click>> = Map(),
   pending_count: Int = 0,
+  has_new_batch: Bool = false,
 }
   claim @pending_count == @pending.values().sum(clicks => clicks.size)
 
@@ -34,6 +37,11 @@ pub type Draft {
 
   // It keeps the latest commit, whose files it mustn't remove.
   claim every method { @committed == old @committed }
+
+  // Credits that have been corrected stay so.
+  claim every method {
+    if old @manifest.tie_rule is :named_first { @manifest.tie_rule is :named_first }
+  }
 
   // Clicks are only counted as they're added.
   claim every method except [add_click, admit] {
@@ -126,10 +134,14 @@ spec fn Draft.pending_of(self, visitor: Str) -> [Click] { @pending.get(visitor) 
 // Returns the latest batch that was stored with a number.
 pub fn Draft.last_batch(self) -> Batch? { @manifest.last_batch }
 
-pub fn Draft.record_batch(edit self, batch: Batch) {
-  require if @manifest.last_batch is some(last) { last.number < batch.number }
+// Notes that a new batch has been added. `numbered` is none if its sender gave it no number.
+pub fn Draft.record_batch(edit self, numbered: Batch?) {
+  require if numbered is some(batch) and @manifest.last_batch is some(last) {
+    last.number < batch.number
+  }
 
-  @manifest.last_batch = batch
+  @has_new_batch = true
+  @manifest.last_batch = numbered else @manifest.last_batch
 }
 
 // Moves the store's clock forward, as when no clicks have come for a while.
@@ -138,12 +150,15 @@ pub fn Draft.advance_to(edit self, time: Moment) { @manifest.timing.advance_to(t
 // Finalizes every visit that can be, without waiting until one is overdue.
 pub fn Draft.compact(edit self) {
   claim before compaction.finalize(_, _, _) { Draft.seal_pending returned _ }
+  claim before compaction.finalize(_, current, _) { current.tie_rule is :named_first }
 
+  @correct_credits()
   @seal_pending()  // These clicks may belong to a visit that looks final without them.
   compaction.finalize(@folder, edit @manifest, edit @feed)
 }
 
 fn Draft.flush(edit self) {
+  if @pending_count > 0 or @has_new_batch { @correct_credits() }
   @seal_pending()
   if compaction.is_due(@manifest) {
     @compact()
@@ -155,8 +170,20 @@ fn Draft.flush(edit self) {
   remove_files_except(@folder, @committed.sealed_files() + @manifest.sealed_files())
 }
 
+// Corrects the open visits, if an earlier build credited them by another rule.
+fn Draft.correct_credits(edit self) {
+  claim if succeeds { @manifest.tie_rule is :named_first }
+
+  if @manifest.tie_rule is :by_spelling {
+    recredit.open_visits(@folder, edit @manifest, edit @feed)
+  }
+}
+
 // Seals the pending clicks as a run, and corrects the feed for each visit that they change.
 fn Draft.seal_pending(edit self) {
+  // No click is added to visits that are still credited by an earlier build's rule.
+  proved require @pending_count == 0 or @manifest.tie_rule is :named_first
+
   // Each visitor's pending clicks are added once, to the open visits that the runs have for them.
   claim before OpenVisits.new(_, searched) { searched == old @manifest.runs }
   claim before add_to_run(visitor, clicks, before, gap, _, _) {
