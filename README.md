@@ -109,6 +109,8 @@ has millions makes `ingest` slow.
 **Proved,** for one visitor's clicks and visits in memory:
 - In whatever order and batches the clicks come, the visits are exactly those that sorting them all
   gives. That still holds once final visits have been set aside and their clicks dropped.
+- A visit that has a named campaign's click only goes to `direct` if a direct click in it is strictly
+  earlier.
 - Every click is in just one visit, and the visits' counts add up to the number of clicks.
 - The corrections retract just the visits that are gone and add just the new ones, so applying them
   to the old visits gives the new ones.
@@ -129,6 +131,9 @@ has millions makes `ingest` slow.
 - Visits are only finalized once the held clicks have been sealed. If the visits and clicks that
   were read for a visitor agree, just the final visits go to the feed and the archive, and the new
   run is given all the rest. That run replaces the old ones, and the archive joins the others.
+- An older store's credits are corrected before any click is added to its visits, or any is
+  finalized. Each visitor's visits become those that their raw clicks make, which differ only in
+  credit, and the feed is given just the retractions and then the additions. The archives stay.
 - The feed puts the entries that it's given in its pages, in order. It's opened at its committed
   end, and nothing before that is cut off or written over.
 - A change takes an exclusive lock before it reads the manifest, saves the manifest at most once,
@@ -161,7 +166,10 @@ arithmetic is proved. The machine's clock is believed.
   counts and visits. Under a manifest that doesn't fit the files, a change has to leave them alone.
 - Files that are named by generated dates are put in a new store, an old one and a bare folder. They
   have to stay as they were, and change no command's answer.
+- Stores with the old rule for ties, both generated and written by an earlier build, have to pass
+  `check`, and be corrected just once, even by an empty batch, and not by a retry.
 - The JSON and the command line have examples.
 
-**Checked at run time:** each block's checksum and digest as it's read, and the order of visitors
-and clicks as they're sealed. Nothing can confirm the count of late clicks, since they aren't kept.
+**Checked at run time:** each block's checksum and digest as it's read, the order of visitors and
+clicks as they're sealed, and that an older store's visits fit its raw clicks before they're
+corrected. Nothing can confirm the count of late clicks, since they aren't kept.

@@ -210,3 +210,17 @@ pub proof fn counts_each_click_once(visits: [Visit], clicks: [Click], gap: Gap) 
 
   covered_clicks_add_up(visits, clicks, gap)
 }
+
+// No campaign loses a visit to `direct` unless a direct click came strictly before all of its own.
+pub proof fn direct_only_wins_alone(visits: [Visit], clicks: [Click], gap: Gap) {
+  require is_grouping(visits, clicks, gap)
+  claim every visit in visits {
+    every click in clicks {
+      if visit.campaign == "direct" and click.campaign != "direct" and covers(visit, click) {
+        any first in clicks {
+          first.campaign == "direct" and covers(visit, first) and first.time < click.time
+        }
+      }
+    }
+  }
+}
