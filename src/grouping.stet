@@ -150,6 +150,8 @@ fn absorb(edit visits: List<Visit>, click: Click, gap: Gap) {
   var visit = Visit.of(click)
   while visits.last() is some(neighbor) and click.time - neighbor.end <= gap {
     invariant clicks_in(visits) + visit.clicks == clicks_in(old visits) + 1
+
+    // `visit` is what the click makes with the neighbors that have been taken off.
     invariant if are_apart(old visits, gap) {
       is_union(visit, (old visits)[visits.size..], click, gap)
     }

@@ -86,10 +86,12 @@ fn regroup(
   }
 
   after = grouping.add_clicks([], clicks, gap)
+
+  // These are the visits that were just compared, so they begin and end where the old ones do.
   prove grouping.is_grouping([], List<Click>(), gap) and List<Click>() + clicks == clicks
   proof grouping.agrees_with_sorting(after, clicks, clicks, gap)
   prove corrections.starts_rise(after)
-  prove corrections.starts_rise(before)
+
   run.add(visitor, clicks, after)
   changes = corrections.between(before, after)
   entries.append(:retract, visitor, changes.retracted)

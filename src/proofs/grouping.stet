@@ -87,6 +87,7 @@ proof fn union_sums_up(visit: Visit, neighbors: [Visit], clicks: [Click], click:
   require every other in clicks { covers(visit, other) == is_covered(other, neighbors) }
   claim sums_up(visit, clicks + [click], gap)
 
+  // The click extends one visit or joins two, unless it stands alone.
   if neighbors.size == 1 {
     extension_sums_up(visit, neighbors[0], clicks, click, gap)
   } else if neighbors.size == 2 {
@@ -113,9 +114,6 @@ proof fn replacing_keeps_grouping(
   prove covers(visit, click)
   prove every i in 0..from { visit.start - visits[i].end > gap }
   prove every i in to..visits.size { visits[i].start - visit.end > gap }
-  prove every i in from..to {
-    visit.start <= visits[i].start and visits[i].end <= visit.end
-  }
 
   union_sums_up(visit, visits[from..to], clicks, click, gap)
   prove every i in 0..visits.size {

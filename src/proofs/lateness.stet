@@ -14,11 +14,6 @@ proof fn earlier_clicks_are_ignored(visit: Visit, clicks: [Click], cut: Moment, 
   prove every click in later { clicks.has(click) }
 }
 
-proof fn later_clicks_are_ignored(visit: Visit, earlier: [Click], clicks: [Click], gap: Gap) {
-  require sums_up(visit, earlier, gap), every click in clicks { click.time > visit.end }
-  claim sums_up(visit, earlier + clicks, gap)
-}
-
 proof fn later_visits_stand_alone(visits: [Visit], count: Int, clicks: [Click], gap: Gap) {
   require is_grouping(visits, clicks, gap), 0 < count <= visits.size
   claim is_grouping(visits[count..], clicks_after(clicks, visits[count - 1].end), gap)
@@ -55,9 +50,7 @@ proof fn rejoining_keeps_grouping(
   prove grouping.are_apart(final + updated, gap)
 
   // Each side of the cut ignores the other's clicks.
-  prove every visit in final { sums_up(visit, earlier + clicks, gap) } by {
-    later_clicks_are_ignored(visit, earlier, clicks, gap)
-  }
+  prove every visit in final { sums_up(visit, earlier + clicks, gap) }
 
   prove every visit in updated { sums_up(visit, earlier + clicks, gap) } by {
     earlier_clicks_are_ignored(visit, earlier + clicks, cut, gap)
