@@ -87,17 +87,18 @@ sixteen hexadecimal ones. A change clears away the unused ones, so `ingest` refu
 that has a sealed file's name. Any other file in the folder is yours, such as `20260101.clicks` or
 `202601.final`, and no command removes or alters it.
 
-Earlier builds left out `sealed-`, so a name such as `000012.clicks` can't settle whose a file is.
-**It's only the store's if it's the very file that the manifest lists,** and then it's removed once
-it has been replaced. So what a crash of an earlier build left behind stays, for you to remove.
+The one exception is for earlier builds, which left out `sealed-`, so a name such as `000012.clicks`
+can't settle whose a file is. **It's only the store's if it's the very file that the manifest
+lists,** and then it's removed once it has been replaced. So what a crash of an earlier build left
+behind stays, for you to remove.
 
 Commands that change a store take turns, and readers never wait.
 
 Every block has a checksum, and is tied to the manifest by a chain of digests, so a file from
 another store or backup is reported as damaged. An old manifest whose files are all still there
-isn't, and undoes the later changes. So **restore a whole folder,** and have the feed's readers start
-again. The first builds wrote no digests. What they wrote is still read, without that check, but no
-earlier build can read a store that this one has changed.
+isn't, and undoes the later changes. So **restore a whole folder,** and have the feed's readers
+start again. The first builds wrote no digests. What they wrote is still read, without that check,
+but no earlier build can read a store that this one has changed.
 
 Ten million clicks from a million visitors took 12 seconds and 50 MB of memory to ingest. A
 visitor's visits and raw clicks have to fit in memory, at about 140 bytes a click, and `check` also
@@ -109,8 +110,8 @@ has millions makes `ingest` slow.
 **Proved,** for one visitor's clicks and visits in memory:
 - In whatever order and batches the clicks come, the visits are exactly those that sorting them all
   gives. That still holds once final visits have been set aside and their clicks dropped.
-- A visit that has a named campaign's click only goes to `direct` if a direct click in it is strictly
-  earlier.
+- A visit that has a named campaign's click only goes to `direct` if a direct click in it is
+  strictly earlier.
 - Every click is in just one visit, and the visits' counts add up to the number of clicks.
 - The corrections retract just the visits that are gone and add just the new ones, so applying them
   to the old visits gives the new ones.
@@ -132,8 +133,9 @@ has millions makes `ingest` slow.
   were read for a visitor agree, just the final visits go to the feed and the archive, and the new
   run is given all the rest. That run replaces the old ones, and the archive joins the others.
 - An older store's credits are corrected before any click is added to its visits, or any is
-  finalized. Each visitor's visits become those that their raw clicks make, which differ only in
-  credit, and the feed is given just the retractions and then the additions. The archives stay.
+  finalized. Each visitor's visits become those that their raw clicks make, and the feed is given
+  just the retractions and then the additions. The archives stay. That only credits change is
+  checked for each visitor as it runs.
 - The feed puts the entries that it's given in its pages, in order. It's opened at its committed
   end, and nothing before that is cut off or written over.
 - A change takes an exclusive lock before it reads the manifest, saves the manifest at most once,
@@ -141,7 +143,8 @@ has millions makes `ingest` slow.
   as it's sealed. A manifest that's read isn't used until its folder has been synced.
 - A change never removes a sealed file that the latest manifest it read or saved still names. Apart
   from an unfinished manifest, it only removes a file whose name begins with `sealed-`, or one that
-  it has just matched to a seal. That the match is right, and the seal the manifest's, is only tested.
+  it has just matched to a seal. That the match is right, and the seal the manifest's, is only
+  tested.
 - A block is only returned if the file has it at that place, framed just as it would be written and
   with the digest that was asked for. That the right digest is asked for, and that it and the
   checksum catch damage, is only tested.

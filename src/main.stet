@@ -10,11 +10,11 @@ import ./grouping { Click, Gap }
 import ./lateness { Lateness, Timing }
 import ./lines
 import ./manifest { Batch, WrongFolder }
+import ./recredit
+import ./sealed
 import ./snapshot { Snapshot }
 import ./store { RunSize }
 import ./traffic { Traffic }
-import ./sealed
-import ./recredit
 
 // No command moves the store's clock past the real time, whatever its options and its clicks say.
 claim before Timing.advance_to(_, time) { last Clock.now() returned now and time <= now }
@@ -73,8 +73,10 @@ claim before store.remove_file(folder, name) {
     or (last sealed.is_present(folder, seal) returned true and seal.name == name)
 }
 
-// Nothing is finalized while clicks are pending, and nothing else adds to the feed.
+// Nothing is finalized while clicks are pending.
 claim never uses compaction.finalize except [store.Draft.compact]
+
+// The feed only grows as clicks are sealed, visits are finalized and old credits are corrected.
 claim never uses recredit.open_visits except [store.Draft.correct_credits]
 
 claim never uses feed.Writer.append except [
