@@ -1,7 +1,11 @@
 # Notes
 
 ## Open questions about the spec
-None.
+- Should waiting for another command count against a source? "The real time" is still when `ingest`
+  reads a click, which is after its turn has come. So a click that was dated in the future when it
+  was sent may be in the past by then, move its source's clock, and make a later line late. That's
+  the one way in which another source's timing can matter to rule 11. It only affects a click that's
+  by then beyond the lateness limit of the real time, and `--as-of` rules it out.
 
 ## Rules that must always hold
 1. Applying the feed's additions and retractions gives exactly the visits that I'd get by sorting
@@ -20,11 +24,18 @@ None.
    itself. What the store has replaced, or a crash leaves behind, is cleared away.
 9. A visit's credit doesn't depend on the order or the batches that its clicks came in.
 10. A final visit never changes, and an open one changes only through the feed.
+11. Once a source is active, which of its clicks are accepted doesn't depend on what the others
+    send, or when.
+12. No source, even one that's added or brought back later, can get a click accepted that touches a
+    final visit. The store's clock never goes back.
+13. A batch that's sent again is stored just once, whatever other sources have sent in between or at
+    the same time.
 
 ## Other rules
-- Lateness is measured against the store's clock, so that old clicks can be replayed.
+- Lateness is measured against the clock of the click's own source, so that old clicks can be
+  replayed. Visits are finalized by the store's clock, which is the earliest of the active sources'.
 - The machine's clock is believed. If it and a click were both a year ahead, honest clicks are late
-  for a year, since putting the store's clock back could reopen final visits.
+  for a year, since putting their source's clock back could reopen final visits.
 - Clicks from the far future are accepted, and their visits stay open. The time to ingest grows with
   the square of one visitor's open visits: a million take 0.6 s, and four million take 10 s.
 - The same click twice is two clicks.
@@ -34,9 +45,10 @@ None.
   ones the one that sorts first wins. Only that exact spelling is `direct`, so `Direct` is a named
   campaign. A direct click that's strictly earlier still begins the visit.
 - A store from before that rule keeps its credits, and passes `check`, until its next successful
-  `compact`, or `ingest` of a new batch, even an empty one. That first corrects each open visit that
-  the rule credits differently, by a retraction and an addition, which count in its `feed_entries`.
-  Final visits keep their credit, and sending the last batch again corrects nothing.
+  `compact`, `retire-source`, or `ingest` of a new batch, even an empty one. That first corrects
+  each open visit that the rule credits differently, by a retraction and an addition, which count in
+  its `feed_entries`. Final visits keep their credit. Sending the last batch again corrects nothing,
+  and nor does `add-source`.
 - A pause of exactly the gap stays in the visit, and a click exactly at the lateness limit is
   accepted. Times are kept to the microsecond.
 - Each click is judged as it's read, so an earlier line of a batch can make a later one too late.
@@ -47,13 +59,16 @@ None.
 - Only the number of late clicks is kept.
 - The feed gives each run's net change. A visit that a hundred clicks extend in one run is retracted
   once, and a visitor's retractions come before the additions that replace them.
-- `ingest` finalizes a visit at the latest when the clock is a quarter of the gap plus a quarter of
-  the lateness limit past the time when it could have. Until then it's listed as open.
-- `--advance-to` refuses a time in the future, and leaves the clock alone for one that's behind it.
-- Only the latest numbered batch can be sent again. A lower number, or that number with other
-  lines, is refused.
-- `ingest` and `compact` change nothing if a file that the manifest names is missing, or its last
-  block is damaged, even one that they don't need.
+- `ingest` finalizes a visit at the latest when the store's clock is a quarter of the gap plus a
+  quarter of the lateness limit past the time when it could have. Until then it's listed as open.
+- `--advance-to` refuses a time in the future, and leaves alone a clock that's already past it.
+- Only a source's latest numbered batch can be sent again. A lower number, or that number with other
+  lines, is refused. A retired source is told that it's retired, whatever else is wrong with the
+  lines or their number.
+- `default` is a name like any other. A store that was made with `--sources` only has it if it's
+  listed or added, and it can be retired.
+- No command changes a store if a file that the manifest names is missing, or its last block is
+  damaged, even one that it doesn't need.
 - A folder with no manifest is a damaged store (exit 3) if it has a sealed file, and otherwise no
   store (exit 1). A name without `sealed-` only counts as one if there's a `feed` beside it.
 - `feed` prints nothing if any of the entries that it would print are damaged.
