@@ -65,12 +65,12 @@ fn first_by_spelling(visit: Visit, clicks: [Click]) -> Text {
 // Fails at the first mismatch, and otherwise returns the counts that it has confirmed.
 pub fn check(folder: Path) -> Counts {
   var stored = Snapshot(folder)
-  manifest.Manifest { timing, counts, feed_end, tie_rule, .. } = copy stored.manifest
+  manifest.Manifest { sources, counts, feed_end, tie_rule, .. } = copy stored.manifest
   var replay = replay_feed(folder, feed_end), found = Counts { late: counts.late }
   while stored.next_visitor() is some(visitor) {
     history = stored.history_of(visitor)
     clicks = stored.raw_clicks_of(visitor)
-    if history.open != expected_visits(clicks, timing.gap, tie_rule)
+    if history.open != expected_visits(clicks, sources.gap, tie_rule)
         or not history.open.all(visit => replay.open.has((visitor, visit))) {
       fail Mismatch.open_visits(visitor)
     }

@@ -1,5 +1,5 @@
 import system { FakeDisk }
-import ./lateness { Timing }
+import ./sources { Sources }
 import ./manifest { Manifest }
 import ./model { click, minute, visit }
 import ./sealed
@@ -9,11 +9,13 @@ with Fs, Disk, FileInfo, FileControl = FakeDisk.new()
 
 // Makes a store in which Ann has a final visit and an open one, and returns its manifest.
 fn make_store() -> Manifest {
-  manifest.create("s", Timing(30m, 60m))
+  manifest.create("s", Sources.only_default(30m, 60m))
   outcome = store.change(
     "s",
     1,
-    (edit draft) => for at in [0, 10, 200, 220] { draft.add_click("ann", click(at), minute(1000)) },
+    (edit draft) => for at in [0, 10, 200, 220] {
+      draft.add_click("default", "ann", click(at), minute(1000))
+    },
   )
 
   outcome.after
@@ -73,11 +75,11 @@ test "a feed that retracts or adds the wrong visit is noticed" {
 }
 
 test "a tie that isn't credited by the store's own rule is noticed" {
-  manifest.create("s", Timing(30m, 60m))
+  manifest.create("s", Sources.only_default(30m, 60m))
   outcome = store.change(
     "s",
     work: (edit draft) => for campaign in ["direct", "email"] {
-      draft.add_click("ann", click(0, campaign), minute(1000))
+      draft.add_click("default", "ann", click(0, campaign), minute(1000))
     },
   )
 

@@ -37,11 +37,12 @@ pub fn is_due(manifest: Manifest) -> Bool {
   // Finalizing is only put off while no run could have an overdue visit.
   claim every run in manifest.runs {
     every end: Moment {
-      if run.earliest_end <= end and manifest.timing.is_overdue(end) { result }
+      if run.earliest_end <= end and manifest.sources.timing().is_overdue(end) { result }
     }
   }
 
-  manifest.runs.any(run => manifest.timing.is_overdue(run.earliest_end))
+  timing = manifest.sources.timing()
+  manifest.runs.any(run => timing.is_overdue(run.earliest_end))
 }
 
 // Moves every visit that can't change any more to a new archive, and drops its raw clicks. What's
@@ -51,8 +52,8 @@ pub fn finalize(folder: Path, edit manifest: Manifest, edit entries: feed.Writer
   // runs have for them, and is judged by the store's own clock.
   claim before OpenVisits.new(_, merged) { merged == old manifest.runs }
   claim before RawClicks.new(_, merged) { merged == old manifest.runs }
-  claim before Finalizer.add(_, visitor, visits, clicks, timing, _, _) {
-    timing == old manifest.timing
+  claim before Finalizer.add(_, visitor, visits, clicks, judge, _, _) {
+    judge == (old manifest.sources).timing()
       and (last OpenVisits.next_visitor returned some(next) and next == visitor)
       and last OpenVisits.of(_, visitor) returned visits
       and last RawClicks.of(_, visitor) returned clicks
@@ -84,6 +85,7 @@ pub fn finalize(folder: Path, edit manifest: Manifest, edit entries: feed.Writer
   merged = replace(edit manifest.runs, [])
   var open = OpenVisits(folder, merged), raw = RawClicks(folder, merged)
   number = manifest.new_number()
+  timing = manifest.sources.timing()
   var finalizer = Finalizer {
     run: runs.Writer(folder, number),
     archive: sealed.Writer(folder, sealed.file_name(number, :final)),
@@ -94,7 +96,7 @@ pub fn finalize(folder: Path, edit manifest: Manifest, edit entries: feed.Writer
       visitor,
       open.of(visitor),
       raw.of(visitor),
-      manifest.timing,
+      timing,
       edit entries,
       edit manifest.counts,
     )

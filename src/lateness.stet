@@ -4,10 +4,10 @@ import ./grouping { Click, Gap, Visit, clicks_in, covers, is_covered, is_groupin
 
 part proofs/lateness
 
-// How far behind the store's clock a click may be.
+// How far behind its source's clock a click may be.
 pub type Lateness = Duration where it >= 0s, "can't be negative"
 
-// `clock` is the store's idea of the present, and is none until something has set it.
+// The limits, with a source's clock or the store's. That's none until something has set it.
 pub type Timing {
   pub readonly gap: Gap,
   pub readonly lateness: Lateness,
@@ -29,7 +29,9 @@ pub spec fn touches(time: Moment, visit: Visit, gap: Duration) -> Bool {
   visit.start - time <= gap and time - visit.end <= gap
 }
 
-pub fn Timing.new(gap: Gap, lateness: Lateness) -> Timing { Timing { gap, lateness, clock: none } }
+pub fn Timing.new(gap: Gap, lateness: Lateness, clock: Moment? = none) -> Timing {
+  Timing { gap, lateness, clock }
+}
 
 pub fn Timing.is_too_late(self, time: Moment) -> Bool {
   // The other claims lean on this, so it's held to what a sender is promised: a click that's within

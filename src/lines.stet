@@ -70,7 +70,7 @@ data StatsLine is Json {
 }
 
 pub fn stats(manifest: Manifest) -> Text {
-  timing = manifest.timing
+  timing = manifest.sources.timing()
   json.encode(StatsLine {
     gap_seconds: timing.gap,
     lateness_seconds: timing.lateness,

@@ -9,15 +9,16 @@ import ./feed
 import ./grouping { Click, Gap }
 import ./lateness { Lateness, Timing }
 import ./lines
-import ./manifest { Batch, WrongFolder }
+import ./manifest { WrongFolder }
 import ./recredit
 import ./sealed
 import ./snapshot { Snapshot }
+import ./sources { Batch, Sources, WrongSource }
 import ./store { RunSize }
 import ./traffic { Traffic }
 
 // No command moves the store's clock past the real time, whatever its options and its clicks say.
-claim before Timing.advance_to(_, time) { last Clock.now() returned now and time <= now }
+claim before Sources.advance_to(_, time) { last Clock.now() returned now and time <= now }
 claim before Timing.admit(_, _, as_of) { last Clock.now() returned now and as_of <= now }
 
 // A change is committed by one save of the manifest, once the command has waited its turn.
@@ -156,7 +157,7 @@ fn ingest(folder: Path, file: Path?, options: Ingest) {
   if file is some(input) and store.may_remove(folder, input) { fail Refusal.input_in_store }
   outcome = store.change(folder, options.run_size, (edit draft) => {
     if options.batch is some(number)
-        and draft.last_batch() is some(last)
+        and draft.last_batch(sources.default_name) is some(last)
         and number <= last.number {
       // This may be a retry by a sender who never heard that the batch was stored.
       checksum = read_clicks(file, (_, _) => {})
@@ -165,7 +166,10 @@ fn ingest(folder: Path, file: Path?, options: Ingest) {
     }
 
     checksum = add_lines(edit draft, file, options.as_of)
-    draft.record_batch(options.batch.map(number => Batch { number, checksum }))
+    draft.record_batch(sources.default_name, options.batch.map(number => Batch {
+      number,
+      checksum,
+    }))
   })
 
   Console.print(lines.outcome(outcome))
@@ -174,7 +178,7 @@ fn ingest(folder: Path, file: Path?, options: Ingest) {
 // Adds each line's click to the draft, and returns a checksum of the lines.
 fn add_lines(edit draft: store.Draft, file: Path?, as_of: Moment?) -> u64 {
   // Each click that's read is added as it is, and is counted once. A bad line isn't skipped.
-  claim before store.Draft.add_click(_, visitor, click, _) {
+  claim before store.Draft.add_click(_, _, visitor, click, _) {
     last lines.parse_click returned (named, parsed) and named == visitor and parsed == click
   }
 
@@ -188,7 +192,7 @@ fn add_lines(edit draft: store.Draft, file: Path?, as_of: Moment?) -> u64 {
 
   read_clicks(file, (visitor, click) => {
     now = Clock.now()
-    draft.add_click(visitor, click, min(as_of else now, now))
+    draft.add_click(sources.default_name, visitor, click, min(as_of else now, now))
   })
 }
 
@@ -250,7 +254,8 @@ fn print_campaigns(folder: Path) {
 
 fn run(command: Command) {
   match command {
-    :init(folder, limits) => manifest.create(folder.path(), Timing(limits.gap, limits.lateness))
+    :init(folder, limits) =>
+      manifest.create(folder.path(), Sources.only_default(limits.gap, limits.lateness))
     :ingest(folder, file, options) => ingest(folder.path(), file?.path(), options)
     :compact(folder, options) => compact(folder.path(), options.advance_to)
     :feed(folder, options) => print_feed(folder.path(), options.after)
@@ -271,6 +276,7 @@ fn main() -> u8 {
       Refusal(refusal) => io.report(refused, "visits: {refusal}")
       WrongFolder(:no_store) => io.report(refused, "visits: no store is there; init creates one")
       WrongFolder(:not_empty) => io.report(refused, "visits: a new store needs an empty folder")
+      WrongSource(wrong) => io.report(refused, "visits: {wrong}")
       Damaged(damage) => io.report(file_failure, "visits: {damage}")
       Mismatch(mismatch) => io.report(file_failure, "visits: {mismatch}")
       io.Error(failure) => io.report(file_failure, "visits: {failure}")

@@ -831,6 +831,43 @@ test "a command that corrects old ties can run beside another" (other: Concurren
   })
 }
 
+// In base64, a store as it was written before there were sources. Its batch 7 was
+// "ann 10:00, bo 07:00, cy 07:00", of which the last two were late.
+const store_without_sources: List<(Text, Text)> = [
+  (
+    "feed",
+    "OQAAAAAAAACD6qDk5KvtAOChA0wKcbqb6oR2EyQf9GFjnQEeAKjkp1BHBh4AqOSnUEcGRmRpcmVjdENhbm7ATSky"
+      + "DABWOQAAAAAAAAA=",
+  ),
+  (
+    "manifest",
+    "wwAAAAAAAACJfxD9FLRAXVqmXR2gGLR64gn3AYJ2a4erBx+GrdirTWy2L4MjmKvt/PofifxJn1JtKpABGE1gwLhZ"
+      + "YIP5Gthp5voeAKjkp1BHBhsA0klrHABIJ60BhYAqjkcSTfrPetYBAAECAaED7gB2E/pwg98wnnL8+lRzZWFsZWQt"
+      + "MDAwMDAxLnZpc2l0cx+ExgsZ0Upk9Rhlg98wnnL8+lRzZWFsZWQtMDAwMDAxLmNsaWNrcx866YSQa8RAixhYHgCo"
+      + "5KdQRwYWuXySwwAAAAAAAAA=",
+  ),
+  (
+    "sealed-000001.clicks",
+    "GgAAAAAAAAADYW5uFaECY53YxkZkaXJlY3QeAKjkp1BHBjiamSoaAAAAAAAAABYAAAAAAAAAoQP0Yfms6PoAH7nf"
+      + "inVQWPwdQ2FubsgdbvMWAAAAAAAAAA==",
+  ),
+  (
+    "sealed-000001.visits",
+    "JwAAAAAAAAADYW5uIqEEdhMkH/RhY50BHgCo5KdQRwYeAKjkp1BHBkZkaXJlY3T0QPZmJwAAAAAAAAAWAAAAAAAA"
+      + "AKED9GH5rOj6AB+G00gDHGJFwENhbm5bRvXVFgAAAAAAAAA=",
+  ),
+]
+
+test "a store from before sources keeps its clock, its counts and its last batch" with scenarios {
+  with_machine(() => {
+    write_store("s", store_without_sources)
+    expect values(output_of("stats s")) == ["1800 7200 10:00 1 2 1 1 0 1 1 0"]
+    expect values(ingest_clicks("ann 10:00, bo 07:00, cy 07:00", "--batch 7")) == ["0 0 0 0"]
+    expect values(ingest_clicks("bo 08:00, cy 07:59", "--batch 8")) == ["1 1 0 1"]
+    expect values(output_of("check s")) == ["2 3 2 2 0"]
+  })
+}
+
 test "made-up clicks give the same visits in runs of any size" with scenarios {
   with_store(() => {
     write_file("in", output_of("generate --clicks 200 --visitors 5 --span 12h --max-delay 4h"))

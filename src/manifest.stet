@@ -9,6 +9,7 @@ import ./feed
 import ./lateness { Timing }
 import ./runs { Run }
 import ./sealed { Seal }
+import ./sources { Batch, Source, Sources }
 
 pub data Counts {
   accepted: Int = 0,
@@ -22,9 +23,6 @@ pub Counts is Json
 
 pub spec fn Counts.received(self) -> Int { @accepted + @late }
 
-// The number that a sender gave a batch, and a checksum of its lines.
-pub data Batch { number: Size, checksum: u64 }
-
 // How the open visits were credited where their first clicks tie. Earlier builds went by spelling
 // alone, so `direct` could beat a named campaign.
 pub type TieRule = by_spelling | named_first
@@ -34,6 +32,44 @@ pub type TieRule = by_spelling | named_first
 // commit stopped using, if an earlier build named them. Their names don't show that they're the
 // store's, so without it a crash could leave them there for good.
 pub data Manifest {
+  sources: Sources,
+  counts: Counts = Counts {},
+  feed_end: feed.End = feed.End {},
+  runs: List<Run> = [],
+  archives: List<Seal> = [],
+  last_number: Int = 0,
+  replaced: List<Seal> = [],
+  tie_rule: TieRule = :by_spelling,
+}
+
+pub Manifest is Bytes {
+  is_saved = true
+  version = 2
+
+  // An earlier store's clock, counts and last batch become the default source's.
+  fn upgrade(take earlier: ManifestV1) -> Manifest {
+    source = Source {
+      clock: earlier.timing.clock,
+      accepted: earlier.counts.accepted,
+      late: earlier.counts.late,
+      last_batch: earlier.last_batch,
+    }
+
+    Manifest {
+      sources: Sources.only_default(earlier.timing.gap, earlier.timing.lateness, source),
+      counts: earlier.counts,
+      feed_end: earlier.feed_end,
+      runs: earlier.runs,
+      archives: earlier.archives,
+      last_number: earlier.last_number,
+      replaced: earlier.replaced,
+      tie_rule: earlier.tie_rule,
+    }
+  }
+}
+
+// A manifest as it was saved before there were sources.
+data ManifestV1 {
   timing: Timing,
   counts: Counts = Counts {},
   feed_end: feed.End = feed.End {},
@@ -45,7 +81,7 @@ pub data Manifest {
   tie_rule: TieRule = :by_spelling,
 }
 
-pub Manifest is Bytes { is_saved = true }
+pub ManifestV1 is Bytes
 
 pub type WrongFolder = no_store | not_empty
 
@@ -78,14 +114,14 @@ pub fn lock(folder: Path) -> io.Lock {
   io.lock("{folder}/") catch io.Error { reason: :missing, .. } { fail WrongFolder.no_store }
 }
 
-pub fn create(folder: Path, timing: Timing) {
+pub fn create(folder: Path, take first: Sources) {
   io.make_folders(folder)
   _lock = lock(folder)
   if not io.list_names(folder).all(name => file_trees.is_unfinished(name)) {
     fail WrongFolder.not_empty
   }
 
-  save(folder, Manifest { timing, tie_rule: :named_first })
+  save(folder, Manifest { sources: first, tie_rule: :named_first })
 }
 
 pub fn load(folder: Path) -> Manifest {

@@ -12,7 +12,7 @@ pub fn open_visits(folder: Path, edit manifest: Manifest, edit entries: feed.Wri
   claim before OpenVisits.new(_, merged) { merged == old manifest.runs }
   claim before RawClicks.new(_, merged) { merged == old manifest.runs }
   claim before regroup(visitor, clicks, before, gap, _, _) {
-    gap == old manifest.timing.gap
+    gap == old manifest.sources.gap
       and (last OpenVisits.next_visitor returned some(next) and next == visitor)
       and last OpenVisits.of(_, visitor) returned before
       and last RawClicks.of(_, visitor) returned clicks
@@ -23,7 +23,7 @@ pub fn open_visits(folder: Path, edit manifest: Manifest, edit entries: feed.Wri
       and regroup.calls.size == OpenVisits.next_visitor.calls.size - 1
   }
 
-  // The new run takes the place of the old ones. The archives, the counts and the clock stay.
+  // The new run takes the place of the old ones. The archives, the counts and the clocks stay.
   claim if succeeds {
     last runs.Writer.seal returned sealed
       and manifest.tie_rule is :named_first
@@ -32,7 +32,7 @@ pub fn open_visits(folder: Path, edit manifest: Manifest, edit entries: feed.Wri
 
   claim manifest.archives == old manifest.archives
     and manifest.counts == old manifest.counts
-    and manifest.timing == old manifest.timing
+    and identical(manifest.sources, old manifest.sources)
 
   claim never uses feed.Writer.append except [regroup]
 
@@ -44,7 +44,7 @@ pub fn open_visits(folder: Path, edit manifest: Manifest, edit entries: feed.Wri
       visitor,
       raw.of(visitor),
       open.of(visitor),
-      manifest.timing.gap,
+      manifest.sources.gap,
       edit writer,
       edit entries,
     )

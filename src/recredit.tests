@@ -1,5 +1,5 @@
 import system { FakeDisk }
-import ./lateness { Timing }
+import ./sources { Sources }
 import ./model { Drawn, Minutes, Visitor, visits_by_sorting }
 import ./store
 
@@ -23,8 +23,9 @@ fn old_visits(clicks: [Click], gap: Gap) -> List<Visit> {
 
 // Writes a store by the old rule, with a run for each batch.
 fn write_old_store(batches: [Batch], gap: Gap) {
-  manifest.create("s", Timing(gap, 24h))
-  var stored = Manifest { timing: Timing(gap, 24h) }, entries = feed.Writer("s", feed.End {})
+  manifest.create("s", Sources.only_default(gap, 24h))
+  var stored = Manifest { sources: Sources.only_default(gap, 24h) }
+  var entries = feed.Writer("s", feed.End {})
   for at in 0..batches.size {
     var writer = runs.Writer("s", stored.new_number())
     for visitor in Visitor.all {
@@ -71,7 +72,7 @@ test "just the visits that the rules credit differently are corrected" (
     }
   }
 
-  outcome = store.change("s", work: (edit draft) => draft.record_batch(none))
+  outcome = store.change("s", work: (edit draft) => draft.record_batch("default", none))
   feed.read("s", outcome.after.feed_end, outcome.before.feed_end.entries, (_, it) => found.push(it))
   expect found == expected
   expect outcome.after.tie_rule == :named_first and audit.check("s") == counts

@@ -7,11 +7,12 @@ import ./corrections
 import ./feed
 import ./grouping { Click, Gap, Visit }
 import ./lateness
-import ./manifest { Batch, Manifest, WrongFolder }
+import ./manifest { Manifest, WrongFolder }
 import ./recredit
 import ./runs { OpenVisits }
 import ./sealed
 import ./snapshot
+import ./sources { Batch }
 
 // How many accepted clicks are held in memory before they're sealed as a run.
 pub type RunSize = Int where it >= 1, "must be at least 1"
@@ -32,8 +33,10 @@ pub type Draft {
 }
   claim @pending_count == @pending.values().sum(clicks => clicks.size)
 
-  // Nothing that's done to a draft changes the limits or puts the clock back.
-  claim every method { lateness.follows(@manifest.timing, old @manifest.timing) }
+  // Nothing that's done to a draft changes the limits or puts the store's clock back.
+  claim every method {
+    lateness.follows(@manifest.sources.timing(), (old @manifest.sources).timing())
+  }
 
   // It keeps the latest commit, whose files it mustn't remove.
   claim every method { @committed == old @committed }
@@ -69,7 +72,9 @@ pub fn change<E>(
 
   // What's saved is the finished draft, and it has the old limits and a clock that's no earlier.
   claim before manifest.save(_, saved) { last Draft.finish returned saved }
-  claim if succeeds { lateness.follows(result.after.timing, result.before.timing) }
+  claim if succeeds {
+    lateness.follows(result.after.sources.timing(), result.before.sources.timing())
+  }
 
   // Success is only reported once the manifest is saved.
   claim if succeeds { manifest.save(folder, result.after) returned _ }
@@ -98,28 +103,32 @@ pub fn change<E>(
 }
 
 // Accepts a click, or counts it as too late. `now` is the real time.
-pub fn Draft.add_click(edit self, visitor: Str, take click: Click, now: Moment) {
-  claim Draft.admit(visitor: visitor, click: old click, now: now) returned _
-  claim @received() == (old self).received() + 1
+pub fn Draft.add_click(edit self, source: Str, visitor: Str, take click: Click, now: Moment) {
+  claim if succeeds {
+    Draft.admit(source: source, visitor: visitor, click: old click, now: now) returned _
+      and @received() == (old self).received() + 1
+  }
 
-  @admit(visitor, click, now)
+  @admit(source, visitor, click, now)
   if @pending_count >= @run_size { @flush() }
 }
 
-fn Draft.admit(edit self, visitor: Str, take click: Click, now: Moment) {
-  spec is_late = (old @manifest.timing).is_too_late((old click).time)
+fn Draft.admit(edit self, source: Str, visitor: Str, take click: Click, now: Moment) {
+  spec is_late = (old @manifest.sources).is_too_late(source, (old click).time)
 
   // The click is counted once, as late or as accepted.
-  claim @manifest.counts.late == old @manifest.counts.late + if is_late { 1 } else { 0 }
-  claim @manifest.counts.accepted == old @manifest.counts.accepted + if is_late { 0 } else { 1 }
+  claim if succeeds {
+    @manifest.counts.late == old @manifest.counts.late + (if is_late { 1 } else { 0 })
+      and @manifest.counts.accepted == old @manifest.counts.accepted + if is_late { 0 } else { 1 }
+  }
 
   // Unless it's late, it joins its visitor's pending clicks. No other click moves.
   claim every name: Text {
-    added: [Click] = if name == visitor and not is_late { [old click] } else { [] }
+    added: [Click] = if succeeds and name == visitor and not is_late { [old click] } else { [] }
     @pending_of(name) == (old self).pending_of(name) + added
   }
 
-  if not @manifest.timing.admit(click.time, now) {
+  if not @manifest.sources.admit(source, click.time, now) {
     @manifest.counts.late += 1
     return
   }
@@ -131,21 +140,17 @@ fn Draft.admit(edit self, visitor: Str, take click: Click, now: Moment) {
 
 spec fn Draft.pending_of(self, visitor: Str) -> [Click] { @pending.get(visitor) else [] }
 
-// Returns the latest batch that was stored with a number.
-pub fn Draft.last_batch(self) -> Batch? { @manifest.last_batch }
+// Returns the latest batch that a source stored with a number.
+pub fn Draft.last_batch(self, source: Str) -> Batch? { @manifest.sources.get(source).last_batch }
 
 // Notes that a new batch has been added. `numbered` is none if its sender gave it no number.
-pub fn Draft.record_batch(edit self, numbered: Batch?) {
-  require if numbered is some(batch) and @manifest.last_batch is some(last) {
-    last.number < batch.number
-  }
-
+pub fn Draft.record_batch(edit self, source: Str, numbered: Batch?) {
+  @manifest.sources.record_batch(source, numbered)
   @has_new_batch = true
-  @manifest.last_batch = numbered else @manifest.last_batch
 }
 
 // Moves the store's clock forward, as when no clicks have come for a while.
-pub fn Draft.advance_to(edit self, time: Moment) { @manifest.timing.advance_to(time) }
+pub fn Draft.advance_to(edit self, time: Moment) { @manifest.sources.advance_to(time) }
 
 // Finalizes every visit that can be, without waiting until one is overdue.
 pub fn Draft.compact(edit self) {
@@ -188,7 +193,7 @@ fn Draft.seal_pending(edit self) {
   claim before OpenVisits.new(_, searched) { searched == old @manifest.runs }
   claim before add_to_run(visitor, clicks, before, gap, _, _) {
     is_permutation(clicks, (old self).pending_of(visitor))
-      and gap == old @manifest.timing.gap
+      and gap == old @manifest.sources.gap
       and last OpenVisits.of(_, visitor) returned before
   }
 
@@ -228,7 +233,7 @@ fn Draft.seal_pending(edit self) {
     entry.value.sort_by(click => click.time)
     MapEntry { key: visitor, value: clicks } = entry
     before = open.of(visitor)
-    after = add_to_run(visitor, clicks, before, @manifest.timing.gap, edit writer, edit @feed)
+    after = add_to_run(visitor, clicks, before, @manifest.sources.gap, edit writer, edit @feed)
     @manifest.counts.open_visits += after.size - before.size
   }
 
@@ -276,7 +281,10 @@ fn Draft.finish(take self) -> Manifest {
   // No click is left in memory, and the counts, the clock and the feed's end are the draft's.
   claim if succeeds { Draft.seal_pending returned _ }
   claim if succeeds { result.counts.received() == (old self).received() }
-  claim if succeeds { lateness.follows(result.timing, old @manifest.timing) }
+  claim if succeeds {
+    lateness.follows(result.sources.timing(), (old @manifest.sources).timing())
+  }
+
   claim if succeeds {
     last feed.Writer.sync returned end and end == result.feed_end
   }

@@ -1,7 +1,7 @@
 import system { FakeDisk }
 import ./audit
 import ./grouping { Visit }
-import ./lateness { Timing }
+import ./sources { Sources }
 import ./snapshot { Snapshot }
 import ./model { Drawn, Minutes, Model, Visitor, click, minute, visit }
 
@@ -17,12 +17,15 @@ fn feed_after(after: Size) -> List<feed.Entry> {
 
 // Adds a batch of Ann's clicks, and returns what the feed says about it.
 fn ingest(clicks: [Click]) -> List<(feed.Action, Visit)> {
-  outcome = change("s", work: (edit draft) => for it in clicks { draft.add_click("ann", it, now) })
+  outcome = change(
+    "s",
+    work: (edit draft) => for it in clicks { draft.add_click("default", "ann", it, now) },
+  )
   feed_after(outcome.before.feed_end.entries).map(entry => (entry.action, entry.visit))
 }
 
 test "a late click joins two visits from different runs" {
-  manifest.create("s", Timing(30m, 24h))
+  manifest.create("s", Sources.only_default(30m, 24h))
   expect ingest([click(0, "email")]) == [(:add, visit(0, 0, 1, "email"))]
   expect ingest([click(50), click(200)]) == [(:add, visit(50, 50, 1)), (:add, visit(200, 200, 1))]
   expect ingest([click(25, "ads")]) == [
@@ -34,7 +37,7 @@ test "a late click joins two visits from different runs" {
 }
 
 test "many runs are merged into one, which keeps their clicks and their latest visits" {
-  manifest.create("s", Timing(30m, 24h))
+  manifest.create("s", Sources.only_default(30m, 24h))
   for at in reverse 0..9 { _ = ingest([click(10 * at)]) }
   expect io.list_names("s") == ["feed", "manifest", "sealed-000010.clicks", "sealed-000010.visits"]
 
@@ -44,10 +47,10 @@ test "many runs are merged into one, which keeps their clicks and their latest v
 }
 
 test "a long change removes the files that it has replaced, and keeps the committed ones" {
-  manifest.create("s", Timing(30m, 24h))
+  manifest.create("s", Sources.only_default(30m, 24h))
   _ = ingest([click(0)])
   _ = change("s", 1, (edit draft) => {
-    for at in 1..9 { draft.add_click("ann", click(at), now) }
+    for at in 1..9 { draft.add_click("default", "ann", click(at), now) }
     expect io.list_names("s").filter(name => name.ends_with(".clicks"))
       == ["sealed-000001.clicks", "sealed-000010.clicks"]
   })
@@ -56,10 +59,10 @@ test "a long change removes the files that it has replaced, and keeps the commit
 type Abandoned {}
 
 test "a change that fails leaves nothing, and other people's files are left alone" {
-  manifest.create("s", Timing(30m, 24h))
+  manifest.create("s", Sources.only_default(30m, 24h))
   io.save("s/1.clicks", "not the store's")
   expect change("s", 1, (edit draft) => {
-    draft.add_click("ann", click(0), now)
+    draft.add_click("default", "ann", click(0), now)
     fail Abandoned {}
   }) fails Abandoned {}
 
@@ -70,7 +73,7 @@ test "a change that fails leaves nothing, and other people's files are left alon
 type Successor = report | same_size | other_run | folder
 
 test "an old file that's named like a month is removed, but not what takes its name next" {
-  manifest.create("s", Timing(30m, 24h))
+  manifest.create("s", Sources.only_default(30m, 24h))
   _ = ingest([click(0)])
   _ = ingest([click(1)])
   var earlier = manifest.load("s")
@@ -96,7 +99,7 @@ test "an old file that's named like a month is removed, but not what takes its n
 }
 
 test "an overdue visit is finalized without being asked, and its raw clicks go" {
-  manifest.create("s", Timing(30m, 90m))
+  manifest.create("s", Sources.only_default(30m, 90m))
   _ = ingest([click(0), click(10), click(160)])
   expect manifest.load("s").counts.final_visits == 0
 
@@ -108,11 +111,11 @@ test "an overdue visit is finalized without being asked, and its raw clicks go" 
 test "an overdue visit is finalized, whichever visitor and run it's in" {
   (early, other) = each(("ann", "bo"), ("bo", "ann"))
   (is_first, run_size) = (each(true, false), each(1, 2))
-  manifest.create("s", Timing(30m, 90m))
+  manifest.create("s", Sources.only_default(30m, 90m))
   _ = change("s", run_size, (edit draft) => {
-    if is_first { draft.add_click(early, click(0), now) }
-    draft.add_click(other, click(80), now)
-    if not is_first { draft.add_click(early, click(0), now) }
+    if is_first { draft.add_click("default", early, click(0), now) }
+    draft.add_click("default", other, click(80), now)
+    if not is_first { draft.add_click("default", early, click(0), now) }
   })
 
   _ = ingest([click(151)])
@@ -120,10 +123,10 @@ test "an overdue visit is finalized, whichever visitor and run it's in" {
 }
 
 test "a click that's still in memory is in its visit before that's finalized" {
-  manifest.create("s", Timing(30m, 90m))
+  manifest.create("s", Sources.only_default(30m, 90m))
   _ = ingest([click(0)])
   _ = change("s", work: (edit draft) => {
-    draft.add_click("ann", click(10), now)
+    draft.add_click("default", "ann", click(10), now)
     draft.advance_to(minute(500))
     draft.compact()
   })
@@ -133,7 +136,7 @@ test "a click that's still in memory is in its visit before that's finalized" {
 }
 
 test "many archives are merged, with each visitor's visits in order" {
-  manifest.create("s", Timing(30m, 90m))
+  manifest.create("s", Sources.only_default(30m, 90m))
   for i in 0..30 { _ = ingest([click(200 * i)]) }
   archives = manifest.load("s").archives
   var stack = sealed.Stack("s", archives)
@@ -199,7 +202,7 @@ fn take_step(step: Step, base: Int, run_size: SmallRun, edit expected: Model) ->
     :ingest(batch, as_of) => for (visitor, drawn) in batch {
       arrived = click(base + drawn.at, drawn.campaign.name)
       collected = as_of.map(at => minute(base + at)) else now
-      draft.add_click(visitor.name, arrived, collected)
+      draft.add_click("default", visitor.name, arrived, collected)
       expected.add_click(visitor.name, arrived, collected)
     }
     :advance => {
@@ -239,7 +242,7 @@ test "the feed and the files agree with sorting every accepted click" (
   lateness: model.Minute,
   run_size: SmallRun,
 ) {
-  manifest.create("s", Timing(1m * gap, 1m * lateness))
+  manifest.create("s", Sources.only_default(1m * gap, 1m * lateness))
   var expected = Model { gap: 1m * gap, lateness: 1m * lateness }, base = 0
   for (pause, step) in steps {
     base += pause
@@ -250,7 +253,7 @@ test "the feed and the files agree with sorting every accepted click" (
 // Takes the steps in a new store, and returns each manifest that they commit.
 fn commits_of(steps: Steps) -> List<Manifest> {
   io.remove_tree("s")
-  manifest.create("s", Timing(2m, 10m))
+  manifest.create("s", Sources.only_default(2m, 10m))
   var expected = Model { gap: 2m, lateness: 10m }, base = 0
   steps.map(((pause, step)) => {
     base += pause
@@ -268,7 +271,10 @@ test "under a manifest that doesn't fit the files, a change leaves them all as t
     manifest.save("s", wrong)
     _ = audit.check("s") catch _ {
       files = copy Fs.files
-      _ = change("s", work: (edit draft) => draft.add_click("ann", click(500), now)) catch _ {}
+      _ = change(
+        "s",
+        work: (edit draft) => draft.add_click("default", "ann", click(500), now),
+      ) catch _ {}
       expect Fs.files == files
     }
   }
@@ -279,11 +285,11 @@ test "under a manifest that doesn't fit the files, a change leaves them all as t
 test "merging just the newest files keeps each visitor's visits" {
   (gap, lateness) = each((5m, 24h), (0m, 0m))
   var expected = Model { gap, lateness }
-  manifest.create("s", Timing(gap, lateness))
+  manifest.create("s", Sources.only_default(gap, lateness))
   oldest = change(
     "s",
     work: (edit draft) => for at in 0..150 {
-      draft.add_click(Visitor.all[at % 3].name, click(at), now)
+      draft.add_click("default", Visitor.all[at % 3].name, click(at), now)
       expected.add_click(Visitor.all[at % 3].name, click(at), now)
     },
   ).after

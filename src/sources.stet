@@ -1,0 +1,98 @@
+// Each source of clicks has its own clock, counts and batch numbers. The store's clock isn't kept,
+// since it's always the earliest of the active sources'.
+import bytes { Bytes }
+import ./grouping { Gap }
+import ./lateness { Lateness, Timing }
+
+// The source of a store that names none, and of a batch that names none.
+pub const default_name = "default"
+
+// The number that a sender gave a batch, and a checksum of its lines.
+pub data Batch { number: Size, checksum: u64 }
+
+// `clock` is the source's idea of the present, and is none until something has set it.
+pub data Source {
+  active: Bool = true,
+  clock: Moment? = none,
+  accepted: Int = 0,
+  late: Int = 0,
+  last_batch: Batch? = none,
+}
+
+pub type Sources {
+  pub readonly gap: Gap,
+  pub readonly lateness: Lateness,
+  pub readonly by_name: Map<Text, Source>,
+}
+  claim any _, source in @by_name { source.active }
+
+  // The limits are fixed, and the store's clock never goes back.
+  claim every method { lateness.follows(@timing(), (old self).timing()) }
+
+pub Sources is Bytes
+
+pub type WrongSource = unknown(Text)
+
+pub WrongSource is Shown {
+  fn text(self) -> LogLine {
+    match self {
+      :unknown(name) => "the store has no source named {name}"
+    }
+  }
+}
+
+// Returns a store's sources when it has just the default one.
+pub fn Sources.only_default(gap: Gap, limit: Lateness, source: Source = Source {}) -> Sources {
+  var by_name = Map<Text, Source>()
+  by_name[default_name] = Source { ..source, active: true }
+  Sources { gap, lateness: limit, by_name }
+}
+
+// A clock that isn't set is behind any that is.
+fn is_behind(clock: Moment?, other: Moment?) -> Bool {
+  other is some(time) and (if clock is some(own) { own < time } else { true })
+}
+
+// Returns the limits with the store's clock, by which visits are finalized.
+pub fn Sources.timing(self) -> Timing {
+  var earliest: Moment? = none, is_first = true
+  for _, source in @by_name {
+    if source.active and (is_first or is_behind(source.clock, earliest)) {
+      earliest = source.clock
+      is_first = false
+    }
+  }
+
+  Timing(@gap, @lateness, earliest)
+}
+
+pub fn Sources.get(self, name: Str) -> Source {
+  @by_name.get(name) else fail WrongSource.unknown(name)
+}
+
+pub spec fn Sources.is_too_late(self, name: Str, time: Moment) -> Bool {
+  Timing(@gap, @lateness, @by_name.get(name)?.clock).is_too_late(time)
+}
+
+// Counts a source's click, and returns whether it's accepted. `now` is the real time.
+pub fn Sources.admit(edit self, name: Str, time: Moment, now: Moment) -> Bool {
+  edit source = @by_name.get(name) else fail WrongSource.unknown(name)
+  var timing = Timing(@gap, @lateness, source.clock)
+  is_accepted = timing.admit(time, now)
+  source.clock = timing.clock
+  if is_accepted { source.accepted += 1 } else { source.late += 1 }
+  is_accepted
+}
+
+pub fn Sources.record_batch(edit self, name: Str, numbered: Batch?) {
+  require if numbered is some(batch) and @by_name.get(name)?.last_batch is some(last) {
+    last.number < batch.number
+  }
+
+  edit source = @by_name.get(name) else fail WrongSource.unknown(name)
+  source.last_batch = numbered else source.last_batch
+}
+
+pub fn Sources.advance_to(edit self, time: Moment) {
+  for _, edit source in @by_name { source.clock = max(source.clock else time, time) }
+}
