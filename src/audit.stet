@@ -6,7 +6,7 @@ import ./grouping { Click, Gap, Visit }
 import ./manifest { Counts, TieRule }
 import ./snapshot { Snapshot }
 
-pub type Mismatch = feed_entry(Int) | open_visits(Text) | final_visits | counts
+pub type Mismatch = feed_entry(Int) | open_visits(Text) | final_visits | counts | source_counts
 
 pub Mismatch is Shown {
   fn text(self) -> LogLine {
@@ -15,6 +15,7 @@ pub Mismatch is Shown {
       :open_visits(visitor) => "the open visits of {visitor} don't match the feed or the raw clicks"
       :final_visits => "the archives don't hold the visits that the feed finalized"
       :counts => "the store's counts don't match its contents"
+      :source_counts => "the sources' counts don't add up to the store's"
     }
   }
 }
@@ -84,5 +85,11 @@ pub fn check(folder: Path) -> Counts {
 
   if replay.final_hash != 0 { fail Mismatch.final_visits }
   if found != counts or replay.open.size != counts.open_visits { fail Mismatch.counts }
+  each_source = sources.by_name.values()
+  if each_source.sum(source => source.accepted) != counts.accepted
+      or each_source.sum(source => source.late) != counts.late {
+    fail Mismatch.source_counts
+  }
+
   counts
 }

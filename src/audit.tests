@@ -1,5 +1,5 @@
 import system { FakeDisk }
-import ./sources { Sources }
+import ./sources { Source, Sources }
 import ./manifest { Manifest }
 import ./model { click, minute, visit }
 import ./sealed
@@ -50,6 +50,13 @@ test "a wrong count is noticed" {
 
   manifest.save("s", stored)
   expect check("s") fails Mismatch.counts
+}
+
+test "sources whose counts don't add up to the store's are noticed" {
+  (accepted, late) = each((3, 0), (5, 0), (4, 1), (3, 1))
+  miscounted = Sources.only_default(30m, 60m, Source { accepted, late })
+  manifest.save("s", Manifest { ..make_store(), sources: miscounted })
+  expect check("s") fails Mismatch.source_counts
 }
 
 test "a final visit that's archived for the wrong visitor, or altered, is noticed" {

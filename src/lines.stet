@@ -6,6 +6,7 @@ import ./feed
 import ./grouping { Click, Visit }
 import ./manifest { Counts, Manifest }
 import ./snapshot { Credit }
+import ./sources { Source }
 import ./store { Outcome }
 
 pub type Visitor = Text where not it.is_empty(), "can't be empty"
@@ -79,5 +80,26 @@ pub fn stats(manifest: Manifest) -> Text {
     feed_entries: manifest.feed_end.entries,
     runs: manifest.runs.size,
     archives: manifest.archives.size,
+  })
+}
+
+data SourceLine is Json {
+  source: Text,
+  active: Bool,
+  clock: Moment?,
+  accepted: Int,
+  late: Int,
+  last_batch: Size?,
+}
+
+pub fn source(name: Str, state: Source) -> Text {
+  Source { active, clock, accepted, late, last_batch } = state
+  json.encode(SourceLine {
+    source: name,
+    active,
+    clock,
+    accepted,
+    late,
+    last_batch: last_batch?.number,
   })
 }

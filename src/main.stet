@@ -96,6 +96,7 @@ type Command =
   | clicks(store: cli.File, visitor: lines.Visitor)  // print a visitor's raw clicks
   | campaigns(store: cli.File)  // print the visits that each campaign began
   | stats(store: cli.File)  // print the store's settings and counts
+  | sources(store: cli.File)  // print each source's clock and counts
   | check(store: cli.File)  // read the whole store, and check that it's consistent
   | generate(Traffic)  // print made-up clicks, some of them late
 
@@ -252,6 +253,11 @@ fn print_campaigns(folder: Path) {
   }
 }
 
+fn print_sources(folder: Path) {
+  by_name = manifest.load(folder).sources.by_name
+  for name in by_name.keys().sorted() { Console.print(lines.source(name, by_name[name])) }
+}
+
 fn run(command: Command) {
   match command {
     :init(folder, limits) =>
@@ -263,6 +269,7 @@ fn run(command: Command) {
     :clicks(folder, visitor) => print_clicks(folder.path(), visitor)
     :campaigns(folder) => print_campaigns(folder.path())
     :stats(folder) => Console.print(lines.stats(manifest.load(folder.path())))
+    :sources(folder) => print_sources(folder.path())
     :check(folder) => Console.print(lines.counts(audit.check(folder.path())))
     :generate(shop) =>
       shop.each_click((visitor, click) => Console.print(lines.click(visitor, click)))

@@ -862,9 +862,22 @@ test "a store from before sources keeps its clock, its counts and its last batch
   with_machine(() => {
     write_store("s", store_without_sources)
     expect values(output_of("stats s")) == ["1800 7200 10:00 1 2 1 1 0 1 1 0"]
+    expect values(output_of("sources s")) == ["default true 10:00 1 2 7"]
     expect values(ingest_clicks("ann 10:00, bo 07:00, cy 07:00", "--batch 7")) == ["0 0 0 0"]
     expect values(ingest_clicks("bo 08:00, cy 07:59", "--batch 8")) == ["1 1 0 1"]
+    expect values(output_of("sources s")) == ["default true 10:00 2 3 8"]
     expect values(output_of("check s")) == ["2 3 2 2 0"]
+  })
+}
+
+test "sources leaves out a clock and a last batch until there is one" with scenarios {
+  with_store(() => {
+    expect output_of("sources s").trim()
+      == `{"source":"default","active":true,"accepted":0,"late":0}`
+    _ = ingest_clicks("ann 09:00, bo 06:00", "--batch 0")
+    expect output_of("sources s").trim()
+      == `{"source":"default","active":true,"clock":"2026-01-01T09:00:00.000Z",`
+        + `"accepted":1,"late":1,"last_batch":0}`
   })
 }
 
@@ -882,7 +895,7 @@ test "made-up clicks give the same visits in runs of any size" with scenarios {
   })
 }
 
-const reads: List<Text> = ["stats s", "feed s", "list s", "clicks s ann", "check s"]
+const reads: List<Text> = ["stats s", "sources s", "feed s", "list s", "clicks s ann", "check s"]
 
 test "whatever fails, a batch is stored whole or not at all" with scenarios {
   with_store(() => {

@@ -1,5 +1,5 @@
 import system { FakeDisk }
-import ./sources { Sources }
+import ./sources { Source, Sources }
 import ./model { Drawn, Minutes, Visitor, visits_by_sorting }
 import ./store
 
@@ -43,6 +43,7 @@ fn write_old_store(batches: [Batch], gap: Gap) {
 
   stored.feed_end = entries.sync()
   accepted = batches.sum(batch => batch.size)
+  stored.sources = Sources.only_default(gap, 24h, Source { accepted })
   stored.counts = manifest.Counts {
     accepted,
     raw_clicks: accepted,
