@@ -9,7 +9,7 @@ with Fs, Disk, FileInfo, FileControl = FakeDisk.new()
 
 // Makes a store in which Ann has a final visit and an open one, and returns its manifest.
 fn make_store() -> Manifest {
-  manifest.create("s", Sources.only_default(30m, 60m))
+  manifest.create("s", Sources(30m, 60m))
   outcome = store.change(
     "s",
     1,
@@ -82,7 +82,7 @@ test "a feed that retracts or adds the wrong visit is noticed" {
 }
 
 test "a tie that isn't credited by the store's own rule is noticed" {
-  manifest.create("s", Sources.only_default(30m, 60m))
+  manifest.create("s", Sources(30m, 60m))
   outcome = store.change(
     "s",
     work: (edit draft) => for campaign in ["direct", "email"] {

@@ -17,8 +17,8 @@ import ./sources { Batch, Sources, WrongSource }
 import ./store { RunSize }
 import ./traffic { Traffic }
 
-// No command moves the store's clock past the real time, whatever its options and its clicks say.
-claim before Sources.advance_to(_, time) { last Clock.now() returned now and time <= now }
+// No command moves a source's clock past the real time, whatever its options and its clicks say.
+claim before Sources.advance_to(_, time, _) { last Clock.now() returned now and time <= now }
 claim before Timing.admit(_, _, as_of) { last Clock.now() returned now and as_of <= now }
 
 // A change is committed by one save of the manifest, once the command has waited its turn.
@@ -101,19 +101,22 @@ type Command =
   | generate(Traffic)  // print made-up clicks, some of them late
 
 data Init {
-  gap: Gap = 30m,            // the longest pause within a visit
-  lateness: Lateness = 24h,  // how far behind the store's clock a click may be
+  gap: Gap = 30m,  // the longest pause within a visit
+  lateness: Lateness = 24h,  // how far behind its source's clock a click may be
+  sources: sources.NameList = sources.default_name,  // who sends clicks, such as web,app
 }
 
 data Ingest {
+  source: sources.Name = sources.default_name,  // whose batch it is
   batch: Size?,  // a rising number that makes the command safe to repeat
   as_of: Moment?,  // when the clicks were collected, if not just now
   run_size: RunSize = store.default_run_size,  // how many clicks to seal in each run
 }
 
 data Compact {
-  advance_to: Moment?,  // first move the store's clock forward to this time
-}
+  advance_to: Moment?,    // first move the active sources' clocks forward to this time
+  source: sources.Name?,  // move only this source's clock
+} where source is none or advance_to is not none, "--source needs --advance-to"
 
 data Feed {
   after: Size = 0,  // the number of the last entry that you already have
@@ -157,30 +160,29 @@ fn ingest(folder: Path, file: Path?, options: Ingest) {
 
   if file is some(input) and store.may_remove(folder, input) { fail Refusal.input_in_store }
   outcome = store.change(folder, options.run_size, (edit draft) => {
-    if options.batch is some(number)
-        and draft.last_batch(sources.default_name) is some(last)
-        and number <= last.number {
+    last_batch = draft.last_batch(options.source)
+    if options.batch is some(number) and last_batch is some(last) and number <= last.number {
       // This may be a retry by a sender who never heard that the batch was stored.
       checksum = read_clicks(file, (_, _) => {})
       if last != Batch { number, checksum } { fail Refusal.batch_out_of_order(last.number) }
       return
     }
 
-    checksum = add_lines(edit draft, file, options.as_of)
-    draft.record_batch(sources.default_name, options.batch.map(number => Batch {
-      number,
-      checksum,
-    }))
+    checksum = add_lines(edit draft, options.source, file, options.as_of)
+    draft.record_batch(options.source, options.batch.map(number => Batch { number, checksum }))
   })
 
   Console.print(lines.outcome(outcome))
 }
 
 // Adds each line's click to the draft, and returns a checksum of the lines.
-fn add_lines(edit draft: store.Draft, file: Path?, as_of: Moment?) -> u64 {
+fn add_lines(edit draft: store.Draft, source: Str, file: Path?, as_of: Moment?) -> u64 {
   // Each click that's read is added as it is, and is counted once. A bad line isn't skipped.
-  claim before store.Draft.add_click(_, _, visitor, click, _) {
-    last lines.parse_click returned (named, parsed) and named == visitor and parsed == click
+  claim before store.Draft.add_click(_, sender, visitor, click, _) {
+    sender == source
+      and last lines.parse_click returned (named, parsed)
+      and named == visitor
+      and parsed == click
   }
 
   claim if succeeds {
@@ -193,7 +195,7 @@ fn add_lines(edit draft: store.Draft, file: Path?, as_of: Moment?) -> u64 {
 
   read_clicks(file, (visitor, click) => {
     now = Clock.now()
-    draft.add_click(sources.default_name, visitor, click, min(as_of else now, now))
+    draft.add_click(source, visitor, click, min(as_of else now, now))
   })
 }
 
@@ -211,11 +213,11 @@ fn read_clicks<E>(file: Path?, f: fn(Str, Click) fails E | io.Error | Refusal) -
   checksum
 }
 
-fn compact(folder: Path, advance_to: Moment?) {
+fn compact(folder: Path, options: Compact) {
   // The clock can't be put back, so a slip in the year would make every click late for good.
-  if advance_to is some(time) and time > Clock.now() { fail Refusal.future_clock }
+  if options.advance_to is some(time) and time > Clock.now() { fail Refusal.future_clock }
   outcome = store.change(folder, work: (edit draft) => {
-    if advance_to is some(time) { draft.advance_to(time) }
+    if options.advance_to is some(time) { draft.advance_to(time, options.source) }
     draft.compact()
   })
 
@@ -260,10 +262,12 @@ fn print_sources(folder: Path) {
 
 fn run(command: Command) {
   match command {
-    :init(folder, limits) =>
-      manifest.create(folder.path(), Sources.only_default(limits.gap, limits.lateness))
+    :init(folder, options) => manifest.create(
+      folder.path(),
+      Sources(options.gap, options.lateness, sources.names_in(options.sources)),
+    )
     :ingest(folder, file, options) => ingest(folder.path(), file?.path(), options)
-    :compact(folder, options) => compact(folder.path(), options.advance_to)
+    :compact(folder, options) => compact(folder.path(), options)
     :feed(folder, options) => print_feed(folder.path(), options.after)
     :list(folder, visitor) => print_visits(folder.path(), visitor)
     :clicks(folder, visitor) => print_clicks(folder.path(), visitor)

@@ -881,6 +881,107 @@ test "sources leaves out a clock and a last batch until there is one" with scena
   })
 }
 
+// Creates the same store as `with_store`, for the sources web and app.
+fn with_two_sources(scene: fn()) {
+  with_machine(() => {
+    _ = output_of("init s --lateness 2h --sources web,app")
+    scene()
+  })
+}
+
+// The command has to be refused, and to leave the store as it was.
+fn check_refused(command: Str, input: Str, message: Str) {
+  before = reads.map(read => output_of(read))
+  expect run_command(command, input: input) == failure(1, message)
+  expect reads.map(read => output_of(read)) == before
+}
+
+test "a bad name, a bad list or a --source with nothing to move is a wrong command line"
+    with scenarios {
+  command = each(
+    "init t --sources=",
+    "init t --sources web,",
+    "init t --sources web,app,web",
+    "init t --sources web,.app",
+    "ingest s --source=",
+    "ingest s --source web,app",
+    "compact s --advance-to 2026-01-01T09:00:00Z --source _web",
+    "compact s --source web",
+  )
+
+  with_two_sources(() => {
+    expect run_command(command).exit_code == 2
+    expect run_command("stats t").exit_code == 1
+  })
+}
+
+test "sources are told apart and sorted byte by byte" with scenarios {
+  with_machine(() => {
+    _ = output_of("init s --sources web,a_b,Web,a.b,9,a-b,10")
+    expect values(output_of("sources s"))
+      == ["10", "9", "Web", "a-b", "a.b", "a_b", "web"].map(name => "{name} true 0 0")
+  })
+}
+
+test "a click is only late by its own source's clock" with scenarios {
+  with_two_sources(() => {
+    expect values(ingest_clicks("ann 09:00, bo 15:00, cy 12:59", "--source web")) == ["2 1 0 2"]
+    expect not output_of("stats s").contains("clock")
+    expect values(ingest_clicks("ann 09:25, cy 07:25, cy 07:24", "--source app")) == ["2 1 0 3"]
+    expect values(output_of("list s ann")) == ["ann 09:00 09:25 2 direct false"]
+    expect values(output_of("stats s")) == ["1800 7200 09:25 4 2 4 3 0 5 2 0"]
+
+    // Ann's visit is finalized as the slower source passes it.
+    expect values(
+      ingest_clicks("dee 23:00, dee 13:00", "--source app --as-of 2026-01-01T14:00:00Z")
+    ) == ["2 0 2 4"]
+    expect values(output_of("sources s")) == ["app true 13:00 4 1", "web true 15:00 2 1"]
+  })
+}
+
+test "each source has its own batch numbers" with scenarios {
+  with_two_sources(() => {
+    expect values(ingest_clicks("ann 09:00", "--source web --batch 7")) == ["1 0 0 1"]
+    for number in [1, 7, 8] {
+      expect values(ingest_clicks("ann 09:00", "--source app --batch {number}")) == ["1 0 0 2"]
+      expect values(ingest_clicks("ann 09:00", "--source web --batch 7")) == ["0 0 0 0"]
+    }
+
+    check_refused(
+      "ingest s --source app --batch 7",
+      clicks("ann 09:00"),
+      "batch 8 is stored, so other clicks need a higher number",
+    )
+  })
+}
+
+test "--advance-to moves the clocks that are unset or behind, or just one" with scenarios {
+  with_two_sources(() => {
+    _ = ingest_clicks("ann 09:00", "--source web")
+    expect values(output_of("compact s --advance-to 2026-01-01T15:00:00Z --source web"))
+      == ["0 0 0 0"]
+    expect values(output_of("sources s")) == ["app true 0 0", "web true 15:00 1 0"]
+    expect values(output_of("compact s --advance-to 2026-01-01T12:00:00Z")) == ["0 0 1 1"]
+    expect values(output_of("sources s")) == ["app true 12:00 0 0", "web true 15:00 1 0"]
+    check_refused(
+      "compact s --advance-to 2062-01-01T00:00:00Z --source app",
+      "",
+      "the store's clock can't be moved into the future",
+    )
+  })
+}
+
+test "an unknown source is refused, even for an empty batch" with scenarios {
+  (command, name) = each(
+    ("ingest s", "default"),
+    ("ingest s --source Web --batch 1", "Web"),
+    ("compact s --advance-to 2026-01-01T15:00:00Z --source shop", "shop"),
+  )
+
+  input = each("", clicks("ann 09:00"), "not json")
+  with_two_sources(() => check_refused(command, input, "the store has no source named {name}"))
+}
+
 test "made-up clicks give the same visits in runs of any size" with scenarios {
   with_store(() => {
     write_file("in", output_of("generate --clicks 200 --visitors 5 --span 12h --max-delay 4h"))

@@ -23,8 +23,8 @@ fn old_visits(clicks: [Click], gap: Gap) -> List<Visit> {
 
 // Writes a store by the old rule, with a run for each batch.
 fn write_old_store(batches: [Batch], gap: Gap) {
-  manifest.create("s", Sources.only_default(gap, 24h))
-  var stored = Manifest { sources: Sources.only_default(gap, 24h) }
+  manifest.create("s", Sources(gap, 24h))
+  var stored = Manifest { sources: Sources(gap, 24h) }
   var entries = feed.Writer("s", feed.End {})
   for at in 0..batches.size {
     var writer = runs.Writer("s", stored.new_number())

@@ -7,6 +7,26 @@ import ./lateness { Lateness, Timing }
 // The source of a store that names none, and of a batch that names none.
 pub const default_name = "default"
 
+pub type Name = Text
+  where is_name(it),
+    "has to be 1 to 64 letters, digits, dots, hyphens or underscores, and begin with a letter or digit"
+
+pub type NameList = Text
+  where is_name_list(it), "has to be valid names with commas between them, and none of them twice"
+
+fn is_name(text: Str) -> Bool {
+  1 <= text.size <= 64
+    and (text[0].is_letter() or text[0].is_digit())
+    and text.bytes.all(byte => byte.is_letter() or byte.is_digit() or byte is '.' | '-' | '_')
+}
+
+pub fn names_in(list: Str) -> List<Text> { list.split(',').map(name => Text(name)) }
+
+fn is_name_list(text: Str) -> Bool {
+  names = names_in(text)
+  names.all(name => is_name(name)) and Set.of(names).size == names.size
+}
+
 // The number that a sender gave a batch, and a checksum of its lines.
 pub data Batch { number: Size, checksum: u64 }
 
@@ -41,8 +61,16 @@ pub WrongSource is Shown {
   }
 }
 
-// Returns a store's sources when it has just the default one.
-pub fn Sources.only_default(gap: Gap, limit: Lateness, source: Source = Source {}) -> Sources {
+pub fn Sources.new(gap: Gap, limit: Lateness, names: [Text] = [default_name]) -> Sources {
+  require not names.is_empty()
+
+  var by_name = Map<Text, Source>()
+  for name in names { by_name[name] = Source {} }
+  Sources { gap, lateness: limit, by_name }
+}
+
+// Returns the sources of a store from before there were any.
+pub fn Sources.only_default(gap: Gap, limit: Lateness, source: Source) -> Sources {
   var by_name = Map<Text, Source>()
   by_name[default_name] = Source { ..source, active: true }
   Sources { gap, lateness: limit, by_name }
@@ -93,6 +121,10 @@ pub fn Sources.record_batch(edit self, name: Str, numbered: Batch?) {
   source.last_batch = numbered else source.last_batch
 }
 
-pub fn Sources.advance_to(edit self, time: Moment) {
-  for _, edit source in @by_name { source.clock = max(source.clock else time, time) }
+// Moves one source's clock forward, or else every source's.
+pub fn Sources.advance_to(edit self, time: Moment, only: Str? = none) {
+  if only is some(name) { _ = @get(name) }
+  for name, edit source in @by_name {
+    if (only is none or only == name) and is_behind(source.clock, time) { source.clock = time }
+  }
 }

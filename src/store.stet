@@ -149,8 +149,11 @@ pub fn Draft.record_batch(edit self, source: Str, numbered: Batch?) {
   @has_new_batch = true
 }
 
-// Moves the store's clock forward, as when no clicks have come for a while.
-pub fn Draft.advance_to(edit self, time: Moment) { @manifest.sources.advance_to(time) }
+// Moves one source's clock forward, or else every source's, as when no clicks have come for a
+// while.
+pub fn Draft.advance_to(edit self, time: Moment, only: Str? = none) {
+  @manifest.sources.advance_to(time, only)
+}
 
 // Finalizes every visit that can be, without waiting until one is overdue.
 pub fn Draft.compact(edit self) {

@@ -25,7 +25,7 @@ fn ingest(clicks: [Click]) -> List<(feed.Action, Visit)> {
 }
 
 test "a late click joins two visits from different runs" {
-  manifest.create("s", Sources.only_default(30m, 24h))
+  manifest.create("s", Sources(30m, 24h))
   expect ingest([click(0, "email")]) == [(:add, visit(0, 0, 1, "email"))]
   expect ingest([click(50), click(200)]) == [(:add, visit(50, 50, 1)), (:add, visit(200, 200, 1))]
   expect ingest([click(25, "ads")]) == [
@@ -37,7 +37,7 @@ test "a late click joins two visits from different runs" {
 }
 
 test "many runs are merged into one, which keeps their clicks and their latest visits" {
-  manifest.create("s", Sources.only_default(30m, 24h))
+  manifest.create("s", Sources(30m, 24h))
   for at in reverse 0..9 { _ = ingest([click(10 * at)]) }
   expect io.list_names("s") == ["feed", "manifest", "sealed-000010.clicks", "sealed-000010.visits"]
 
@@ -47,7 +47,7 @@ test "many runs are merged into one, which keeps their clicks and their latest v
 }
 
 test "a long change removes the files that it has replaced, and keeps the committed ones" {
-  manifest.create("s", Sources.only_default(30m, 24h))
+  manifest.create("s", Sources(30m, 24h))
   _ = ingest([click(0)])
   _ = change("s", 1, (edit draft) => {
     for at in 1..9 { draft.add_click("default", "ann", click(at), now) }
@@ -59,7 +59,7 @@ test "a long change removes the files that it has replaced, and keeps the commit
 type Abandoned {}
 
 test "a change that fails leaves nothing, and other people's files are left alone" {
-  manifest.create("s", Sources.only_default(30m, 24h))
+  manifest.create("s", Sources(30m, 24h))
   io.save("s/1.clicks", "not the store's")
   expect change("s", 1, (edit draft) => {
     draft.add_click("default", "ann", click(0), now)
@@ -73,7 +73,7 @@ test "a change that fails leaves nothing, and other people's files are left alon
 type Successor = report | same_size | other_run | folder
 
 test "an old file that's named like a month is removed, but not what takes its name next" {
-  manifest.create("s", Sources.only_default(30m, 24h))
+  manifest.create("s", Sources(30m, 24h))
   _ = ingest([click(0)])
   _ = ingest([click(1)])
   var earlier = manifest.load("s")
@@ -99,7 +99,7 @@ test "an old file that's named like a month is removed, but not what takes its n
 }
 
 test "an overdue visit is finalized without being asked, and its raw clicks go" {
-  manifest.create("s", Sources.only_default(30m, 90m))
+  manifest.create("s", Sources(30m, 90m))
   _ = ingest([click(0), click(10), click(160)])
   expect manifest.load("s").counts.final_visits == 0
 
@@ -111,7 +111,7 @@ test "an overdue visit is finalized without being asked, and its raw clicks go" 
 test "an overdue visit is finalized, whichever visitor and run it's in" {
   (early, other) = each(("ann", "bo"), ("bo", "ann"))
   (is_first, run_size) = (each(true, false), each(1, 2))
-  manifest.create("s", Sources.only_default(30m, 90m))
+  manifest.create("s", Sources(30m, 90m))
   _ = change("s", run_size, (edit draft) => {
     if is_first { draft.add_click("default", early, click(0), now) }
     draft.add_click("default", other, click(80), now)
@@ -123,7 +123,7 @@ test "an overdue visit is finalized, whichever visitor and run it's in" {
 }
 
 test "a click that's still in memory is in its visit before that's finalized" {
-  manifest.create("s", Sources.only_default(30m, 90m))
+  manifest.create("s", Sources(30m, 90m))
   _ = ingest([click(0)])
   _ = change("s", work: (edit draft) => {
     draft.add_click("default", "ann", click(10), now)
@@ -136,7 +136,7 @@ test "a click that's still in memory is in its visit before that's finalized" {
 }
 
 test "many archives are merged, with each visitor's visits in order" {
-  manifest.create("s", Sources.only_default(30m, 90m))
+  manifest.create("s", Sources(30m, 90m))
   for i in 0..30 { _ = ingest([click(200 * i)]) }
   archives = manifest.load("s").archives
   var stack = sealed.Stack("s", archives)
@@ -242,7 +242,7 @@ test "the feed and the files agree with sorting every accepted click" (
   lateness: model.Minute,
   run_size: SmallRun,
 ) {
-  manifest.create("s", Sources.only_default(1m * gap, 1m * lateness))
+  manifest.create("s", Sources(1m * gap, 1m * lateness))
   var expected = Model { gap: 1m * gap, lateness: 1m * lateness }, base = 0
   for (pause, step) in steps {
     base += pause
@@ -253,7 +253,7 @@ test "the feed and the files agree with sorting every accepted click" (
 // Takes the steps in a new store, and returns each manifest that they commit.
 fn commits_of(steps: Steps) -> List<Manifest> {
   io.remove_tree("s")
-  manifest.create("s", Sources.only_default(2m, 10m))
+  manifest.create("s", Sources(2m, 10m))
   var expected = Model { gap: 2m, lateness: 10m }, base = 0
   steps.map(((pause, step)) => {
     base += pause
@@ -285,7 +285,7 @@ test "under a manifest that doesn't fit the files, a change leaves them all as t
 test "merging just the newest files keeps each visitor's visits" {
   (gap, lateness) = each((5m, 24h), (0m, 0m))
   var expected = Model { gap, lateness }
-  manifest.create("s", Sources.only_default(gap, lateness))
+  manifest.create("s", Sources(gap, lateness))
   oldest = change(
     "s",
     work: (edit draft) => for at in 0..150 {
