@@ -91,6 +91,8 @@ type Command =
   | init(store: cli.File, Init)  // create a store in an empty folder
   | ingest(store: cli.File, file: cli.File?, Ingest)  // add clicks from a file or standard input
   | compact(store: cli.File, Compact)  // finalize every visit that can't change any more
+  | add_source(store: cli.File, name: sources.Name)  // add a source, or bring back a retired one
+  | retire_source(store: cli.File, name: sources.Name)  // stop waiting for a source, and compact
   | feed(store: cli.File, Feed)  // print the feed of corrections
   | list(store: cli.File, visitor: Text?)  // print all the visits, or one visitor's
   | clicks(store: cli.File, visitor: lines.Visitor)  // print a visitor's raw clicks
@@ -148,11 +150,13 @@ Refusal is Shown {
 }
 
 fn ingest(folder: Path, file: Path?, options: Ingest) {
-  // The lines are added once, unless their number is that of the batch that was stored last.
+  // The lines are added once, unless their number is that of the source's last batch.
   claim add_lines.calls.size <= 1
   claim if succeeds {
     add_lines returned _
-      or (last store.Draft.last_batch returned some(last) and options.batch == last.number)
+      or (last store.Draft.source(_, options.source) returned sender
+        and sender.last_batch is some(last)
+        and options.batch == last.number)
   }
 
   // Part of a batch is never committed.
@@ -160,8 +164,13 @@ fn ingest(folder: Path, file: Path?, options: Ingest) {
 
   if file is some(input) and store.may_remove(folder, input) { fail Refusal.input_in_store }
   outcome = store.change(folder, options.run_size, (edit draft) => {
-    last_batch = draft.last_batch(options.source)
-    if options.batch is some(number) and last_batch is some(last) and number <= last.number {
+    sender = draft.source(options.source)
+    if not sender.active {
+      if options.batch is some(number) and repeats(file, number, sender.last_batch) { return }
+      fail WrongSource.retired(options.source)
+    }
+
+    if options.batch is some(number) and sender.last_batch is some(last) and number <= last.number {
       // This may be a retry by a sender who never heard that the batch was stored.
       checksum = read_clicks(file, (_, _) => {})
       if last != Batch { number, checksum } { fail Refusal.batch_out_of_order(last.number) }
@@ -173,6 +182,14 @@ fn ingest(folder: Path, file: Path?, options: Ingest) {
   })
 
   Console.print(lines.outcome(outcome))
+}
+
+// Whether these lines, with this number, are a batch that has been stored. No such batch has a bad
+// line.
+fn repeats(file: Path?, number: Size, stored: Batch?) -> Bool {
+  if stored?.number != number { return false }
+  checksum = read_clicks(file, (_, _) => {}) catch Refusal(_) { return false }
+  stored == Batch { number, checksum }
 }
 
 // Adds each line's click to the draft, and returns a checksum of the lines.
@@ -224,6 +241,19 @@ fn compact(folder: Path, options: Compact) {
   Console.print(lines.outcome(outcome))
 }
 
+fn add_source(folder: Path, name: Str) {
+  _ = store.change(folder, work: (edit draft) => draft.add_source(name))
+}
+
+fn retire_source(folder: Path, name: Str) {
+  outcome = store.change(folder, work: (edit draft) => {
+    draft.retire_source(name)
+    draft.compact()
+  })
+
+  Console.print(lines.outcome(outcome))
+}
+
 fn print_feed(folder: Path, after: Size) {
   end = manifest.load(folder).feed_end
   if after > end.entries { fail Refusal.past_the_feed(end.entries) }
@@ -268,6 +298,8 @@ fn run(command: Command) {
     )
     :ingest(folder, file, options) => ingest(folder.path(), file?.path(), options)
     :compact(folder, options) => compact(folder.path(), options)
+    :add_source(folder, name) => add_source(folder.path(), name)
+    :retire_source(folder, name) => retire_source(folder.path(), name)
     :feed(folder, options) => print_feed(folder.path(), options.after)
     :list(folder, visitor) => print_visits(folder.path(), visitor)
     :clicks(folder, visitor) => print_clicks(folder.path(), visitor)

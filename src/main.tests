@@ -802,6 +802,16 @@ test "a retry or a refused batch leaves old ties for the next change" with scena
   })
 }
 
+test "retiring a source corrects old ties, and adding one doesn't" with scenarios {
+  with_old_ties(() => {
+    for name in ["default", "web"] { _ = output_of("add-source s {name}") }
+    expect values(output_of("sources s")) == ["default true 10:01 7 0 7", "web true 10:01 0 0"]
+    expect output_of("feed s --after 6") == ""
+    expect values(output_of("retire-source s default")) == ["0 0 0 2"]
+    expect values(output_of("feed s --after 6")) == tie_corrections
+  })
+}
+
 test "another store's clicks aren't taken for a correction" with scenarios {
   with_machine(() => {
     write_store("s", store_without_digests)
@@ -907,6 +917,8 @@ test "a bad name, a bad list or a --source with nothing to move is a wrong comma
     "ingest s --source web,app",
     "compact s --advance-to 2026-01-01T09:00:00Z --source _web",
     "compact s --source web",
+    "add-source s shop/eu",
+    "retire-source s web,app",
   )
 
   with_two_sources(() => {
@@ -976,10 +988,100 @@ test "an unknown source is refused, even for an empty batch" with scenarios {
     ("ingest s", "default"),
     ("ingest s --source Web --batch 1", "Web"),
     ("compact s --advance-to 2026-01-01T15:00:00Z --source shop", "shop"),
+    ("retire-source s shop", "shop"),
   )
 
   input = each("", clicks("ann 09:00"), "not json")
   with_two_sources(() => check_refused(command, input, "the store has no source named {name}"))
+}
+
+test "a source is retired and brought back, and can't reach what was finalized" with scenarios {
+  with_two_sources(() => {
+    web = "ann 09:00 email, ann 09:50 search, bo 15:00 ads, cy 12:59"
+    expect values(ingest_clicks(web, "--source web --batch 7")) == ["3 1 0 3"]
+    expect values(ingest_clicks("ann 09:25", "--source app --batch 1")) == ["1 0 0 3"]
+    expect output_of("retire-source s app").trim()
+      == `{"accepted":0,"late":0,"finalized":1,"feed_entries":1}`
+    expect values(output_of("sources s")) == ["app false 09:25 1 0 1", "web true 15:00 3 1 7"]
+
+    expect output_of("add-source s app") == ""
+    expect values(ingest_clicks("ann 10:00, bo 14:45 email", "--source app --batch 2"))
+      == ["1 1 0 2"]
+    check_refused("ingest s", clicks("dee 15:00"), "the store has no source named default")
+    expect values(output_of("sources s")) == ["app true 15:00 2 1 2", "web true 15:00 3 1 7"]
+    expect values(output_of("list s"))
+      == ["ann 09:00 09:50 3 email true", "bo 14:45 15:00 2 email false"]
+  })
+}
+
+test "a source joins at the store's clock, unless its own is later" with scenarios {
+  with_two_sources(() => {
+    _ = ingest_clicks("ann 15:00", "--source web")
+    _ = output_of("add-source s early")
+    expect values(output_of("sources s"))
+      == ["app true 0 0", "early true 0 0", "web true 15:00 1 0"]
+
+    for command in [
+      "retire-source s early",
+      "retire-source s web",
+      "compact s --advance-to 2026-01-01T09:00:00Z",
+    ] {
+      _ = output_of(command)
+    }
+
+    expect values(output_of("sources s"))
+      == ["app true 09:00 0 0", "early false 0 0", "web false 15:00 1 0"]
+    for name in ["web", "early", "new"] { _ = output_of("add-source s {name}") }
+    expect values(output_of("sources s"))
+      == ["app true 09:00 0 0", "early true 09:00 0 0", "new true 09:00 0 0", "web true 15:00 1 0"]
+  })
+}
+
+test "adding an active source changes nothing, and retiring one again only compacts"
+    with scenarios {
+  with_two_sources(() => {
+    _ = output_of("retire-source s app")
+    _ = ingest_clicks("ann 09:00, bo 11:31", "--source web")
+    before = reads.map(read => output_of(read))
+    expect output_of("add-source s web") == ""
+    expect reads.map(read => output_of(read)) == before
+
+    expect values(output_of("retire-source s app")) == ["0 0 1 1"]
+    expect values(output_of("sources s")) == ["app false 0 0", "web true 11:31 2 0"]
+  })
+}
+
+test "the last active source can't be retired" with scenarios {
+  with_two_sources(() => {
+    _ = output_of("retire-source s app")
+    _ = ingest_clicks("ann 09:00, bo 11:31", "--source web")
+    check_refused(
+      "retire-source s web",
+      "",
+      "the source web is the last active one, so it can't be retired",
+    )
+  })
+}
+
+test "a retired source can only send its last batch again" with scenarios {
+  (command, input) = each(
+    ("ingest s", ""),
+    ("ingest s", clicks("ann 09:00")),
+    ("ingest s --batch 8", clicks("ann 09:00")),
+    ("ingest s --batch 6", clicks("ann 09:00")),
+    ("ingest s --batch 7", clicks("ann 09:01")),
+    ("ingest s --batch 7", "not json"),
+    ("compact s --advance-to 2026-01-01T08:00:00Z", ""),
+  )
+
+  with_two_sources(() => {
+    _ = ingest_clicks("ann 09:00", "--source app --batch 7")
+    _ = output_of("retire-source s app")
+    message = "the source app is retired; add-source brings it back"
+    check_refused("{command} --source app", input, message)
+    expect values(ingest_clicks("ann 09:00", "--source app --batch 7")) == ["0 0 0 0"]
+    expect values(output_of("sources s")) == ["app false 09:00 1 0 7", "web true 0 0"]
+  })
 }
 
 test "made-up clicks give the same visits in runs of any size" with scenarios {

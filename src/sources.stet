@@ -30,7 +30,8 @@ fn is_name_list(text: Str) -> Bool {
 // The number that a sender gave a batch, and a checksum of its lines.
 pub data Batch { number: Size, checksum: u64 }
 
-// `clock` is the source's idea of the present, and is none until something has set it.
+// `clock` is the source's idea of the present, and is none until something has set it. A source
+// that isn't active has been retired.
 pub data Source {
   active: Bool = true,
   clock: Moment? = none,
@@ -51,12 +52,14 @@ pub type Sources {
 
 pub Sources is Bytes
 
-pub type WrongSource = unknown(Text)
+pub type WrongSource = unknown(Text) | retired(Text) | last_active(Text)
 
 pub WrongSource is Shown {
   fn text(self) -> LogLine {
     match self {
       :unknown(name) => "the store has no source named {name}"
+      :retired(name) => "the source {name} is retired; add-source brings it back"
+      :last_active(name) => "the source {name} is the last active one, so it can't be retired"
     }
   }
 }
@@ -105,6 +108,7 @@ pub spec fn Sources.is_too_late(self, name: Str, time: Moment) -> Bool {
 // Counts a source's click, and returns whether it's accepted. `now` is the real time.
 pub fn Sources.admit(edit self, name: Str, time: Moment, now: Moment) -> Bool {
   edit source = @by_name.get(name) else fail WrongSource.unknown(name)
+  if not source.active { fail WrongSource.retired(name) }
   var timing = Timing(@gap, @lateness, source.clock)
   is_accepted = timing.admit(time, now)
   source.clock = timing.clock
@@ -121,10 +125,27 @@ pub fn Sources.record_batch(edit self, name: Str, numbered: Batch?) {
   source.last_batch = numbered else source.last_batch
 }
 
-// Moves one source's clock forward, or else every source's.
+// Moves one source's clock forward, or else every active source's.
 pub fn Sources.advance_to(edit self, time: Moment, only: Str? = none) {
-  if only is some(name) { _ = @get(name) }
+  if only is some(name) and not @get(name).active { fail WrongSource.retired(name) }
   for name, edit source in @by_name {
-    if (only is none or only == name) and is_behind(source.clock, time) { source.clock = time }
+    is_chosen = source.active and (only is none or only == name)
+    if is_chosen and is_behind(source.clock, time) { source.clock = time }
   }
+}
+
+// Makes a source active. It joins no earlier than the store's clock, or it could reach final
+// visits.
+pub fn Sources.add(edit self, name: Str) {
+  clock = @timing().clock
+  edit source = @by_name.get_or_insert(name, Source {})
+  source.active = true
+  if is_behind(source.clock, clock) { source.clock = clock }
+}
+
+pub fn Sources.retire(edit self, name: Str) {
+  has_others = @by_name.any((other, it) => other != name and it.active)
+  edit source = @by_name.get(name) else fail WrongSource.unknown(name)
+  if not has_others { fail WrongSource.last_active(name) }
+  source.active = false
 }

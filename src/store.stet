@@ -12,7 +12,7 @@ import ./recredit
 import ./runs { OpenVisits }
 import ./sealed
 import ./snapshot
-import ./sources { Batch }
+import ./sources { Batch, Source }
 
 // How many accepted clicks are held in memory before they're sealed as a run.
 pub type RunSize = Int where it >= 1, "must be at least 1"
@@ -140,8 +140,11 @@ fn Draft.admit(edit self, source: Str, visitor: Str, take click: Click, now: Mom
 
 spec fn Draft.pending_of(self, visitor: Str) -> [Click] { @pending.get(visitor) else [] }
 
-// Returns the latest batch that a source stored with a number.
-pub fn Draft.last_batch(self, source: Str) -> Batch? { @manifest.sources.get(source).last_batch }
+pub fn Draft.source(self, name: Str) -> Source { @manifest.sources.get(name) }
+
+pub fn Draft.add_source(edit self, name: Str) { @manifest.sources.add(name) }
+
+pub fn Draft.retire_source(edit self, name: Str) { @manifest.sources.retire(name) }
 
 // Notes that a new batch has been added. `numbered` is none if its sender gave it no number.
 pub fn Draft.record_batch(edit self, source: Str, numbered: Batch?) {
@@ -149,7 +152,7 @@ pub fn Draft.record_batch(edit self, source: Str, numbered: Batch?) {
   @has_new_batch = true
 }
 
-// Moves one source's clock forward, or else every source's, as when no clicks have come for a
+// Moves one source's clock forward, or else every active one's, as when no clicks have come for a
 // while.
 pub fn Draft.advance_to(edit self, time: Moment, only: Str? = none) {
   @manifest.sources.advance_to(time, only)
