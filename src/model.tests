@@ -35,23 +35,64 @@ pub fn visits_by_sorting(clicks: [Click], gap: Duration) -> List<Visit> {
 
 pub type Visitor = ann | bo | cy
 
-// A store as the spec describes it, which never forgets a click. `advances` has every time that's
-// known to have passed.
+// `advances` has every time that a source knows to have passed.
+pub data Sender {
+  active: Bool = true,
+  advances: List<Moment> = [],
+  accepted: Int = 0,
+  late: Int = 0,
+}
+
+// A store as the spec describes it, which never forgets a click.
 pub data Model {
   gap: Duration,
   lateness: Duration,
+  senders: Map<Text, Sender> = Map.of_pairs([("default", Sender {})]),
   accepted: List<(Text, Click)> = [],
   late: Int = 0,
-  advances: List<Moment> = [],
+}
+
+fn Model.would_accept_from(self, sender: Sender, time: Moment) -> Bool {
+  sender.advances.all(clock => time >= clock - @lateness)
 }
 
 pub fn Model.would_accept(self, time: Moment) -> Bool {
-  @advances.all(clock => time >= clock - @lateness)
+  @senders.any((_, sender) => sender.active and @would_accept_from(sender, time))
 }
 
-pub fn Model.add_click(edit self, visitor: Str, arrived: Click, now: Moment) {
-  if @would_accept(arrived.time) { @accepted.push((visitor, arrived)) } else { @late += 1 }
-  if arrived.time <= now { @advances.push(arrived.time) }
+pub fn Model.clock(self) -> Moment? {
+  var clocks = List<Moment>()
+  for _, sender in @senders {
+    if sender.active { clocks.push(try sender.advances.max()) }
+  }
+
+  clocks.min()
+}
+
+pub fn Model.add_click(edit self, source: Str, visitor: Str, arrived: Click, now: Moment) {
+  if @would_accept_from(@senders[source], arrived.time) {
+    @accepted.push((visitor, arrived))
+    @senders[source].accepted += 1
+  } else {
+    @late += 1
+    @senders[source].late += 1
+  }
+
+  if arrived.time <= now { @senders[source].advances.push(arrived.time) }
+}
+
+pub fn Model.advance_all(edit self, time: Moment) {
+  for _, edit sender in @senders {
+    if sender.active { sender.advances.push(time) }
+  }
+}
+
+pub fn Model.add_source(edit self, name: Str) {
+  clock = @clock()
+  if not @senders.has(name) { @senders[name] = Sender { active: false } }
+  if @senders[name].active { return }
+  @senders[name].active = true
+  if clock is some(time) { @senders[name].advances.push(time) }
 }
 
 // Returns every visit, in order of visitor and time.

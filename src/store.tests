@@ -1,7 +1,7 @@
 import system { FakeDisk }
 import ./audit
 import ./grouping { Visit }
-import ./sources { Sources }
+import ./sources { Sources, WrongSource }
 import ./snapshot { Snapshot }
 import ./model { Drawn, Minutes, Model, Visitor, click, minute, visit }
 
@@ -197,17 +197,23 @@ type Steps = List<(Minutes, Step)> where it.size <= 20
 type SmallRun = Int where 1 <= it <= 9
 
 // Takes the step in both the store and the model. Its times count from the minute `base`.
-fn take_step(step: Step, base: Int, run_size: SmallRun, edit expected: Model) -> Manifest {
+fn take_step(
+  step: Step,
+  base: Int,
+  run_size: SmallRun,
+  edit expected: Model,
+  source: Str = "default",
+) -> Manifest {
   outcome = change("s", run_size, (edit draft) => match step {
     :ingest(batch, as_of) => for (visitor, drawn) in batch {
       arrived = click(base + drawn.at, drawn.campaign.name)
       collected = as_of.map(at => minute(base + at)) else now
-      draft.add_click("default", visitor.name, arrived, collected)
-      expected.add_click(visitor.name, arrived, collected)
+      draft.add_click(source, visitor.name, arrived, collected)
+      expected.add_click(source, visitor.name, arrived, collected)
     }
     :advance => {
       draft.advance_to(minute(base + 30))
-      expected.advances.push(minute(base + 30))
+      expected.advance_all(minute(base + 30))
     }
     :compact => draft.compact()
   })
@@ -215,10 +221,21 @@ fn take_step(step: Step, base: Int, run_size: SmallRun, edit expected: Model) ->
   outcome.after
 }
 
-// Takes the step, and then holds the feed, the files and the counts to the model.
 fn check_step(step: Step, base: Int, run_size: SmallRun, edit expected: Model) {
   earlier_entries = feed_after(0)
-  counts = take_step(step, base, run_size, edit expected).counts
+  _ = take_step(step, base, run_size, edit expected)
+  check_store(expected, earlier_entries, is_compacted: step is :compact)
+}
+
+// Holds the feed, the files, the clocks and the counts to the model.
+fn check_store(expected: Model, earlier_entries: [feed.Entry], is_compacted: Bool) {
+  Manifest { counts, sources: stored, .. } = manifest.load("s")
+  expect stored.timing().clock == expected.clock()
+  expect stored.by_name.map((name, it) => (name, it.active, it.clock, it.accepted, it.late))
+    == expected.senders.map(
+      (name, it) => (name, it.active, it.advances.max(), it.accepted, it.late)
+    )
+
   replayed = replay_feed()
   expect in_order(replayed.open + replayed.final) == expected.visits()
   check_files(replayed, expected)
@@ -226,7 +243,7 @@ fn check_step(step: Step, base: Int, run_size: SmallRun, edit expected: Model) {
   expect feed_after(0)[..earlier_entries.size] == earlier_entries
   expect not replayed.final.any(it => expected.could_touch(it.1))
   expect not replayed.open.any(it => expected.is_overdue(it.1))
-  if step is :compact { expect replayed.open.all(it => expected.could_touch(it.1)) }
+  if is_compacted { expect replayed.open.all(it => expected.could_touch(it.1)) }
   expect counts == manifest.Counts {
     accepted: expected.accepted.size,
     late: expected.late,
@@ -247,6 +264,87 @@ test "the feed and the files agree with sorting every accepted click" (
   for (pause, step) in steps {
     base += pause
     check_step(step, base, run_size, edit expected)
+  }
+}
+
+// Each source's clicks lag behind by its own number of minutes.
+table Origin | lag: Int {
+  web        | 0
+  app        | 10
+  till       | 40
+}
+
+type Turn = step(Step) | advance_alone | add | retire
+type Turns = List<(Minutes, Origin, Turn)> where it.size <= 20
+
+// Takes the turn in both the store and the model. Returns whether it has compacted the store.
+fn take_turn(source: Str, turn: Turn, base: Int, run_size: SmallRun, edit expected: Model) -> Bool {
+  match turn {
+    :step(step) => _ = take_step(step, base, run_size, edit expected, source)
+    :advance_alone => {
+      _ = change("s", work: (edit draft) => draft.advance_to(minute(base + 30), source))
+      expected.senders[source].advances.push(minute(base + 30))
+    }
+    :add => {
+      _ = change("s", work: (edit draft) => draft.add_source(source))
+      expected.add_source(source)
+    }
+    :retire => {
+      _ = change("s", work: (edit draft) => {
+        draft.retire_source(source)
+        draft.compact()
+      })
+
+      expected.senders[source].active = false
+    }
+  }
+
+  turn is :step(:compact) | :retire
+}
+
+fn refusal_of(source: Str, turn: Turn, expected: Model) -> WrongSource? {
+  needs_active = turn is :advance_alone or (turn is :step(:ingest(batch, _)) and batch.size > 0)
+  if not needs_active and turn is not :retire { return none }
+  sender = expected.senders.get(source) else return :unknown(source)
+  if needs_active {
+    return if sender.active { none } else { :retired(source) }
+  }
+
+  is_last = sender.active and expected.senders.count((_, it) => it.active) == 1
+  if is_last { :last_active(source) } else { none }
+}
+
+test "the store agrees with the model while sources lag, come and go" (
+  turns: Turns,
+  gap: Minutes,
+  lateness: model.Minute,
+  run_size: SmallRun,
+) {
+  manifest.create("s", Sources(1m * gap, 1m * lateness, ["web", "app"]))
+  senders = Map.of(["web", "app"], name => (Text(name), model.Sender {}))
+  var expected = Model { gap: 1m * gap, lateness: 1m * lateness, senders }, base = 0
+  for (pause, origin, turn) in turns {
+    base += pause
+    (earlier_entries, final) = (feed_after(0), replay_feed().final)
+    (was, refusal) = (copy expected, refusal_of(origin.name, turn, expected))
+    var refused: WrongSource? = none
+    is_compacted = take_turn(
+      origin.name,
+      turn,
+      base - origin.lag,
+      run_size,
+      edit expected,
+    ) catch WrongSource(wrong) {
+      refused = wrong
+      false
+    }
+
+    expect refused == refusal
+    check_store(expected, earlier_entries, is_compacted)
+    if was.clock() is some(clock) { expect expected.clock() is some(later) and clock <= later }
+    for (_, arrived) in expected.accepted[was.accepted.size..] {
+      expect final.all(it => arrived.time > it.1.end + expected.gap)
+    }
   }
 }
 
@@ -290,7 +388,7 @@ test "merging just the newest files keeps each visitor's visits" {
     "s",
     work: (edit draft) => for at in 0..150 {
       draft.add_click("default", Visitor.all[at % 3].name, click(at), now)
-      expected.add_click(Visitor.all[at % 3].name, click(at), now)
+      expected.add_click("default", Visitor.all[at % 3].name, click(at), now)
     },
   ).after
 
