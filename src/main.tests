@@ -1198,3 +1198,54 @@ test "a batch, its retry and another sender at once store each click once" with 
     expect values(output_of("check s")) == ["3 0 3 1 0"]
   })
 }
+
+// Retiring app, or a later click from it, lets Ann's visit be finalized.
+fn with_app_behind(scene: fn()) {
+  with_two_sources(() => {
+    _ = ingest_clicks("ann 09:00, bo 15:00", "--source web --batch 1")
+    _ = ingest_clicks("ann 09:10", "--source app --batch 1")
+    write_file("joining", clicks("ann 09:30"))
+    write_file("later", clicks("bo 14:40"))
+    scene()
+  })
+}
+
+table SourceChange | arguments: Str {
+  joining          | "ingest s joining --source app --batch 2"
+  later            | "ingest s later --source app --batch 3"
+  newcomer         | "ingest s joining --source till"
+  advance          | "compact s --advance-to 2026-01-01T12:00:00Z --source app"
+  add              | "add-source s till"
+  retire_app       | "retire-source s app"
+  retire_web       | "retire-source s web"
+}
+
+test "whatever fails, a change to a source happens whole or not at all" with scenarios {
+  change = each(SourceChange.later, :advance, :add, :retire_app)
+  with_app_behind(() => check_all_or_nothing(change.arguments, reads: reads))
+}
+
+test "two changes to sources at once act as if one ran after the other" (
+  first: SourceChange,
+  second: SourceChange,
+) with scenarios {
+  with_app_behind(() => check_concurrent(first.arguments, second.arguments, reads: reads))
+}
+
+test "two sources' batches and their retries at once store each click once" with scenarios {
+  with_two_sources(() => {
+    write_file("web", clicks("ann 09:00, bo 15:00"))
+    write_file("app", clicks("ann 09:30"))
+    senders = ["web", "app", "web", "app"]
+    outputs = simulate(
+      only: [],
+      () => tasks.map(senders, name => output_of("ingest s {name} --source {name} --batch 1")),
+    )
+
+    accepted = outputs.map(output => json.parse(output).at("accepted").int())
+    expect (accepted[0], accepted[2]) is (2, 0) | (0, 2)
+    expect (accepted[1], accepted[3]) is (1, 0) | (0, 1)
+    expect values(output_of("sources s")) == ["app true 09:30 1 0 1", "web true 15:00 2 0 1"]
+    expect values(output_of("list s ann")) == ["ann 09:00 09:30 2 direct false"]
+  })
+}
