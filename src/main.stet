@@ -7,7 +7,7 @@ import ./blocks { Damaged }
 import ./compaction
 import ./feed
 import ./grouping { Click, Gap }
-import ./lateness { Lateness, Timing }
+import ./lateness { Lateness }
 import ./lines
 import ./manifest { WrongFolder }
 import ./recredit
@@ -19,7 +19,7 @@ import ./traffic { Traffic }
 
 // No command moves a source's clock past the real time, whatever its options and its clicks say.
 claim before Sources.advance_to(_, time, _) { last Clock.now() returned now and time <= now }
-claim before Timing.admit(_, _, as_of) { last Clock.now() returned now and as_of <= now }
+claim before Sources.admit(_, _, _, as_of) { last Clock.now() returned now and as_of <= now }
 
 // A change is committed by one save of the manifest, once the command has waited its turn.
 claim before manifest.save(folder, _) inside store.change, manifest.create {
@@ -157,6 +157,24 @@ fn ingest(folder: Path, file: Path?, options: Ingest) {
       or (last store.Draft.source(_, options.source) returned sender
         and sender.last_batch is some(last)
         and options.batch == last.number)
+  }
+
+  // They're only added for an active source that hasn't had their number, and that then has.
+  claim before add_lines(_, source, _, _) {
+    source == options.source
+      and last store.Draft.source(_, source) returned sender
+      and sender.active
+      and if options.batch is some(number) and sender.last_batch is some(last) {
+        last.number < number
+      }
+  }
+
+  claim before manifest.save(_, _) {
+    if add_lines called {
+      last store.Draft.record_batch(_, source, numbered) returned _
+        and source == options.source
+        and numbered?.number == options.batch
+    }
   }
 
   // Part of a batch is never committed.

@@ -1,7 +1,7 @@
 // Each source of clicks has its own clock, counts and batch numbers. The store's clock isn't kept,
 // since it's always the earliest of the active sources'.
 import bytes { Bytes }
-import ./grouping { Gap }
+import ./grouping { Gap, Visit }
 import ./lateness { Lateness, Timing }
 
 // The source of a store that names none, and of a batch that names none.
@@ -50,7 +50,42 @@ pub type Sources {
   // The limits are fixed, and the store's clock never goes back.
   claim every method { lateness.follows(@timing(), (old self).timing()) }
 
+  // Only a click or an advance can take a clock past a time that none had passed.
+  claim every method except [admit, advance_to] {
+    every now: Moment {
+      if (old self).are_behind(now) { @are_behind(now) }
+    }
+  }
+
+  // No source's last batch is forgotten, even as it's retired and brought back.
+  claim every method except [record_batch] {
+    every name: Text { @state(name).last_batch == (old self).state(name).last_batch }
+  }
+
 pub Sources is Bytes
+
+// A source that the store doesn't have is like a retired one that never sent anything.
+pub spec fn Sources.state(self, name: Str) -> Source {
+  @by_name.get(name) else Source { active: false }
+}
+
+spec fn Sources.differ_only_in(self, earlier: Sources, name: Str) -> Bool {
+  every other: Text {
+    other == name or @by_name.get(other) == earlier.by_name.get(other)
+  }
+}
+
+spec fn Sources.are_behind(self, now: Moment) -> Bool {
+  every _, source in @by_name { has_reached(now, source.clock) }
+}
+
+spec fn has_reached(clock: Moment?, other: Moment?) -> Bool {
+  if other is some(time) { clock is some(own) and time <= own }
+}
+
+spec fn later_of(clock: Moment?, other: Moment?) -> Moment? {
+  if has_reached(clock, other) { clock } else { other }
+}
 
 pub type WrongSource = unknown(Text) | retired(Text) | last_active(Text)
 
@@ -86,6 +121,12 @@ fn is_behind(clock: Moment?, other: Moment?) -> Bool {
 
 // Returns the limits with the store's clock, by which visits are finalized.
 pub fn Sources.timing(self) -> Timing {
+  claim result.gap == @gap and result.lateness == @lateness
+  claim any _, source in @by_name { source.active and source.clock == result.clock }
+  claim every _, source in @by_name {
+    if source.active { has_reached(source.clock, result.clock) }
+  }
+
   var earliest: Moment? = none, is_first = true
   for _, source in @by_name {
     if source.active and (is_first or is_behind(source.clock, earliest)) {
@@ -102,11 +143,41 @@ pub fn Sources.get(self, name: Str) -> Source {
 }
 
 pub spec fn Sources.is_too_late(self, name: Str, time: Moment) -> Bool {
-  Timing(@gap, @lateness, @by_name.get(name)?.clock).is_too_late(time)
+  Timing(@gap, @lateness, @state(name).clock).is_too_late(time)
 }
 
 // Counts a source's click, and returns whether it's accepted. `now` is the real time.
 pub fn Sources.admit(edit self, name: Str, time: Moment, now: Moment) -> Bool {
+  spec was = (old self).state(name)
+
+  // The answer, and what becomes of the source, depend on no other source. Nor is another changed.
+  claim succeeds == was.active
+  claim @differ_only_in(old self, name)
+  claim if succeeds {
+    result == not (old self).is_too_late(name, time)
+      and @state(name).active
+      and @state(name).clock
+        == (if result and time <= now { later_of(was.clock, time) } else { was.clock })
+      and @state(name).accepted == was.accepted + (if result { 1 } else { 0 })
+      and @state(name).late == was.late + if result { 0 } else { 1 }
+  }
+
+  // No accepted click touches a visit that was ever final by the store's clock.
+  claim if succeeds and result {
+    every earlier: Timing {
+      every visit: Visit {
+        if lateness.follows((old self).timing(), earlier) and earlier.is_final(visit) {
+          not lateness.touches(time, visit, @gap)
+        }
+      }
+    }
+  }
+
+  // Whatever any source has sent, a click that's really within the limit isn't turned away.
+  claim if succeeds and (old self).are_behind(now) {
+    @are_behind(now) and (result or now - time > @lateness)
+  }
+
   edit source = @by_name.get(name) else fail WrongSource.unknown(name)
   if not source.active { fail WrongSource.retired(name) }
   var timing = Timing(@gap, @lateness, source.clock)
@@ -121,12 +192,25 @@ pub fn Sources.record_batch(edit self, name: Str, numbered: Batch?) {
     last.number < batch.number
   }
 
+  spec was = (old self).state(name)
+  claim @differ_only_in(old self, name)
+  claim if succeeds {
+    @state(name) == Source { ..was, last_batch: numbered else was.last_batch }
+  }
+
   edit source = @by_name.get(name) else fail WrongSource.unknown(name)
   source.last_batch = numbered else source.last_batch
 }
 
 // Moves one source's clock forward, or else every active source's.
 pub fn Sources.advance_to(edit self, time: Moment, only: Str? = none) {
+  claim fails == (only is some(name) and not (old self).state(name).active)
+  claim every name: Text {
+    was = (old self).state(name)
+    is_moved = succeeds and was.active and (only is none or only == name)
+    @state(name) == if is_moved { Source { ..was, clock: later_of(was.clock, time) } } else { was }
+  }
+
   if only is some(name) and not @get(name).active { fail WrongSource.retired(name) }
   for name, edit source in @by_name {
     is_chosen = source.active and (only is none or only == name)
@@ -137,6 +221,15 @@ pub fn Sources.advance_to(edit self, time: Moment, only: Str? = none) {
 // Makes a source active. It joins no earlier than the store's clock, or it could reach final
 // visits.
 pub fn Sources.add(edit self, name: Str) {
+  spec was = (old self).state(name)
+  claim @differ_only_in(old self, name)
+  claim @state(name)
+    == Source { ..was, active: true, clock: later_of(was.clock, (old self).timing().clock) }
+
+  // So the store's clock stays where it is, and an active source is left alone.
+  claim @timing() == (old self).timing()
+  claim if was.active { @state(name) == was }
+
   clock = @timing().clock
   edit source = @by_name.get_or_insert(name, Source {})
   source.active = true
@@ -144,6 +237,13 @@ pub fn Sources.add(edit self, name: Str) {
 }
 
 pub fn Sources.retire(edit self, name: Str) {
+  spec was = (old self).state(name)
+  claim succeeds
+    == ((old @by_name).has(name)
+      and any other, source in old @by_name { other != name and source.active })
+  claim @differ_only_in(old self, name)
+  claim @state(name) == if succeeds { Source { ..was, active: false } } else { was }
+
   has_others = @by_name.any((other, it) => other != name and it.active)
   edit source = @by_name.get(name) else fail WrongSource.unknown(name)
   if not has_others { fail WrongSource.last_active(name) }
