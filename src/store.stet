@@ -54,6 +54,8 @@ pub type Draft {
 
 pub spec fn Draft.received(self) -> Int { @manifest.counts.received() }
 
+pub spec fn Draft.is_active(self, source: Str) -> Bool { @manifest.sources.state(source).active }
+
 pub data Outcome { before: Manifest, after: Manifest }
 
 // Commits all that `work` does to the draft, or none of it.
@@ -104,7 +106,7 @@ pub fn change<E>(
 
 // Accepts a click, or counts it as too late. `now` is the real time.
 pub fn Draft.add_click(edit self, source: Str, visitor: Str, take click: Click, now: Moment) {
-  claim if succeeds {
+  claim if (old self).is_active(source) {
     Draft.admit(source: source, visitor: visitor, click: old click, now: now) returned _
       and @received() == (old self).received() + 1
   }
@@ -116,7 +118,8 @@ pub fn Draft.add_click(edit self, source: Str, visitor: Str, take click: Click, 
 fn Draft.admit(edit self, source: Str, visitor: Str, take click: Click, now: Moment) {
   spec is_late = (old @manifest.sources).is_too_late(source, (old click).time)
 
-  // The click is counted once, as late or as accepted.
+  // An active source's click is counted once, as late or as accepted.
+  claim succeeds == (old self).is_active(source)
   claim if succeeds {
     @manifest.counts.late == old @manifest.counts.late + (if is_late { 1 } else { 0 })
       and @manifest.counts.accepted == old @manifest.counts.accepted + if is_late { 0 } else { 1 }
