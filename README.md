@@ -44,33 +44,84 @@ For more to look at, make up some clicks:
 ./visits check big
 ```
 
+## Several sources
+
+If clicks come from several places, name them as the store's *sources*. Each has its own clock and
+its own batch numbers, so one that uploads first doesn't make the others late. A visit still groups
+a visitor's clicks from all of them. Here the app is six hours behind the web servers:
+
+```console
+$ ./visits init both --lateness 2h --sources web,app
+$ ./visits ingest both --source web --batch 7 <<END
+{"visitor":"ann","time":"2026-01-01T09:00:00Z","campaign":"email"}
+{"visitor":"bo","time":"2026-01-01T15:00:00Z","campaign":"ads"}
+END
+{"accepted":2,"late":0,"finalized":0,"feed_entries":2}
+$ ./visits ingest both --source app --batch 1 <<END
+{"visitor":"ann","time":"2026-01-01T09:05:00Z"}
+END
+{"accepted":1,"late":0,"finalized":0,"feed_entries":2}
+$ ./visits sources both
+{"source":"app","active":true,"clock":"2026-01-01T09:05:00.000Z","accepted":1,"late":0,"last_batch":1}
+{"source":"web","active":true,"clock":"2026-01-01T15:00:00.000Z","accepted":2,"late":0,"last_batch":7}
+$ ./visits compact both --source app --advance-to 2026-01-01T12:00:00Z
+{"accepted":0,"late":0,"finalized":1,"feed_entries":1}
+```
+
+A name is 1 to 64 ASCII letters, digits, dots, hyphens or underscores, and begins with a letter or a
+digit. Case matters. Without `--sources`, a store has the one source `default`, and so does a store
+from an earlier build. Without `--source`, a batch is `default`'s.
+
+**A silent source holds up finalizing for all of them.** Visits are finalized by the store's clock,
+which is the earliest of the active sources' clocks, and there's none until each of them has one.
+Meanwhile no click is lost, and the feed's additions and retractions go on. But the newer visits
+stay open, their raw clicks stay on disk, and `check` holds those visits in memory. With ten million
+clicks over 90 days and a limit of two hours, that was 344 MB of disk in place of 275 MB, and 285 MB
+of memory for `check` in place of 13 MB. The late source's own ten million then took 25 seconds in
+place of 5, since each round of finalizing rewrites all that's still open. That time grows with the
+square of the backlog, and a larger `--run-size` makes fewer rounds.
+
+`sources` shows who's behind. Then:
+- **If it's only delayed,** wait for its logs.
+- **If it had nothing to send,** run `compact --source NAME --advance-to TIME`. Its clicks that are
+  more than the lateness limit before TIME will then be late.
+- **If it's gone,** run `retire-source`. Its clicks and visits stay. It can't ingest or be advanced,
+  though it can still send its last numbered batch again. The last active source can't be retired.
+
+`add-source` adds a source at the store's clock. It brings a retired one back with its counts and
+its last batch, at the later of its own clock and the store's. Either way, clicks that are more than
+the lateness limit behind that are late, so add a source before the others pass its oldest logs.
+
 ## Commands
 
 | Command | What it does |
 |-|-|
-| `init STORE [--gap 30m] [--lateness 24h]` | Creates a store in an empty folder. Its limits can't be changed later |
-| `ingest STORE [FILE] [--batch N] [--as-of TIME] [--run-size N]` | Adds a batch of clicks, one JSON object to a line. It stores all of them or none, when the input ends |
-| `compact STORE [--advance-to TIME]` | Finalizes every visit that can be. `ingest` also does that from time to time |
+| `init STORE [--gap 30m] [--lateness 24h] [--sources A,B]` | Creates a store in an empty folder. Its limits can't be changed later |
+| `ingest STORE [FILE] [--source NAME] [--batch N] [--as-of TIME] [--run-size N]` | Adds a batch of clicks, one JSON object to a line. It stores all of them or none, when the input ends |
+| `compact STORE [--advance-to TIME [--source NAME]]` | Finalizes every visit that can be. `ingest` also does that from time to time. `--advance-to` first moves every active source's clock forward, or just that one's |
+| `add-source STORE NAME` | Makes a source active |
+| `retire-source STORE NAME` | Stops a source from holding the store's clock back, and does all that `compact` does |
 | `feed STORE [--after N]` | Prints the feed, or what has come since entry N |
 | `list STORE [VISITOR]` | Prints the visits, and whether each is final |
 | `clicks STORE VISITOR` | Prints the raw clicks of a visitor's open visits |
 | `campaigns STORE` | Adds up the visits that each campaign began |
-| `stats STORE` | Prints the limits, the clock and the counts, including the clicks that came too late |
-| `check STORE` | Reads everything, and compares the feed, the visits and the raw clicks |
+| `stats STORE` | Prints the limits, the store's clock and the counts, including the clicks that came too late |
+| `sources STORE` | Prints each source's clock, counts and last batch, and whether it's active |
+| `check STORE` | Reads everything, and compares the feed, the visits, the raw clicks and the counts |
 | `generate` | Prints made-up clicks, some of them late. `--help` lists its options |
 
 The exit code is 1 if the request is refused, 2 for a wrong command line, and 3 if a file is damaged
 or can't be read or written. It's 101 if the output can't be written, or 141 if that's a closed
-pipe. `ingest` and `compact` have already committed by then.
+pipe. `ingest`, `compact` and `retire-source` have already committed by then.
 
-**The store's clock** is the time of the newest accepted click, or a later one from `--advance-to`.
-A click that's more than the lateness limit behind it is counted and dropped. A click that's dated
-after the real time, or after `--as-of`, doesn't move the clock. So pass `--as-of` when you replay
-old clicks that may have wrong dates.
+**A source's clock** is the time of its newest accepted click, or a later one from `--advance-to` or
+`add-source`. A click that's more than the lateness limit behind its source's clock is counted and
+dropped. A click that's dated after the real time, or after `--as-of`, doesn't move the clock. So
+pass `--as-of` when you replay old clicks that may have wrong dates.
 
-**To retry safely,** give each batch a higher `--batch` number than the last. An `ingest` that's
-killed or that fails may already have committed, and sending the same lines with the same number
-again stores them just once.
+**To retry safely,** give each batch a higher `--batch` number than its source's last. An `ingest`
+that's killed or that fails may already have committed, and sending the same lines with the same
+number again stores them just once.
 
 ## How it's stored
 
@@ -79,7 +130,7 @@ again stores them just once.
 | `sealed-N.clicks`, `sealed-N.visits` | A sealed run: raw clicks sorted by visitor and time, and those visitors' open visits. A late click's neighbors are looked up in the newest run that has its visitor |
 | `sealed-N.final` | A sealed archive of final visits |
 | `feed` | The additions, retractions and finalizations. It only grows |
-| `manifest` | Which sealed files count, where the feed ends, the clock and the counts. Replacing it commits a change |
+| `manifest` | Which sealed files count, where the feed ends, the sources and the counts. Replacing it commits a change |
 | `.manifest.X.saving~` | A manifest that's being saved |
 
 **Those are all the names that the store keeps for itself,** where N is six or more digits, and X is
@@ -119,13 +170,26 @@ has millions makes `ingest` slow.
   could still be touched.
 - Compacting drops the clicks of final visits, and no others.
 
+**Proved,** for the sources in memory:
+- The store's clock is the earliest of the active sources' clocks. It never goes back, and adding a
+  source doesn't move it.
+- Whether an active source's click is accepted depends only on its time, the limit and that source's
+  clock. A source's clicks and batches change no other source, and nor does adding, retiring or
+  advancing just that one. A retired or unknown source's click is refused.
+- No source, whenever it joined, gets a click accepted that touches a visit which was final by the
+  store's clock, then or earlier.
+- A source's last batch only changes when another of its own is recorded.
+
 **Proved,** for the commands:
-- No click or option moves the store's clock past the machine's, and no change puts it back or
-  alters the limits. While it isn't ahead of the real time, a click that's within the lateness limit
-  of the real time is accepted.
-- `ingest` only skips a batch that has the number of the one that was stored last. In any other,
-  each click that it parses is counted once, as accepted or as late, and an accepted one is held for
-  its own visitor. A line that doesn't parse stops the batch from being committed.
+- No click or option moves a source's clock past the machine's, and no change puts the store's clock
+  back or alters the limits. While no clock is ahead of the real time, an active source's click
+  that's within the lateness limit of the real time is accepted.
+- `ingest` only skips a batch that has the number of its source's last one. It never adds a numbered
+  batch unless the number is higher, and it records that number for that source before it commits.
+  That a skipped batch also has the same lines is only tested.
+- In a batch that's added, each click that's parsed is counted once, as accepted or as late, and an
+  accepted one is held for its own visitor. A line that doesn't parse stops the batch from being
+  committed.
 - When a run is sealed, each visitor's held clicks are added once to the open visits that were
   looked up for them. If those were right, the run is given the right visits, and the feed is given
   just the retractions and then the additions.
@@ -152,18 +216,21 @@ has millions makes `ingest` slow.
 **Where the proofs stop.** They cover each of those steps, and don't follow data through the disk.
 So it's only tested that a file reads back as it was written, that a lookup or a scan finds the
 right rows, and that merging files loses nothing. The same goes for the whole path from the clicks
-to what a reader of the feed sees, and for the totals in `stats`. The order of the syncs is proved,
-but that it's enough, that the lock is the store's and is held to the end, and that only sealed
-files are removed are tested. So is the deadline by which `ingest` finalizes a visit, though its
-arithmetic is proved. The machine's clock is believed.
+to what a reader of the feed sees, and for the totals in `stats` and `sources`. The order of the
+syncs is proved, but that it's enough, that the lock is the store's and is held to the end, and that
+only sealed files are removed are tested. So is the deadline by which `ingest` finalizes a visit,
+though its arithmetic is proved. The machine's clock is believed.
 
 **Only tested,** in these ways:
 - Generated histories, with ties and clicks from the future, are compared after each step with a
   model that sorts every accepted click. So are a million clicks that are sent to the built program
-  while it's being killed.
+  while it's being killed. In some of the histories, sources lag, retire and come back.
+- Two sources' logs are sent to the built program in turn and at once. Each has to lose as many
+  clicks as it does alone.
 - A kill, a power cut and a failing disk are tried at each file operation. A change has to be whole
   or absent, and a power cut mustn't take back what a reader has seen.
-- Commands are run at once, including two `init`s, and a batch beside its own retry.
+- Commands are run at once, including two `init`s, two retirements, and two sources' batches beside
+  their own retries.
 - Files are altered, cut short, removed and mixed with another store's. A command then has to print
   the right answer or name the file, and `check` has to fail. `check` also has to notice wrong
   counts and visits. Under a manifest that doesn't fit the files, a change has to leave them alone.
@@ -171,8 +238,10 @@ arithmetic is proved. The machine's clock is believed.
   have to stay as they were, and change no command's answer.
 - Stores with the old rule for ties, both generated and written by an earlier build, have to pass
   `check`, and be corrected just once, even by an empty batch, and not by a retry.
+- A store from before sources has to keep its clock, its counts and its last batch as `default`'s.
 - The JSON and the command line have examples.
 
 **Checked at run time:** each block's checksum and digest as it's read, the order of visitors and
 clicks as they're sealed, and that an older store's visits fit its raw clicks before they're
-corrected. Nothing can confirm the count of late clicks, since they aren't kept.
+corrected. Late clicks aren't kept, so `check` can only confirm that the sources' counts of them add
+up to the store's.
