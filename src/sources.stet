@@ -9,7 +9,7 @@ pub const default_name = "default"
 
 pub type Name = Text
   where is_name(it),
-    "has to be 1 to 64 letters, digits, dots, hyphens or underscores, and begin with a letter or digit"
+    "has to be 1 to 64 letters, digits, dots, hyphens or underscores, with a letter or digit first"
 
 pub type NameList = Text
   where is_name_list(it), "has to be valid names with commas between them, and none of them twice"
@@ -101,6 +101,7 @@ pub WrongSource is Shown {
 
 pub fn Sources.new(gap: Gap, limit: Lateness, names: [Text] = [default_name]) -> Sources {
   require not names.is_empty()
+  claim every name: Text { result.state(name) == Source { active: names.has(name) } }
 
   var by_name = Map<Text, Source>()
   for name in names { by_name[name] = Source {} }

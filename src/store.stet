@@ -143,7 +143,11 @@ fn Draft.admit(edit self, source: Str, visitor: Str, take click: Click, now: Mom
 
 spec fn Draft.pending_of(self, visitor: Str) -> [Click] { @pending.get(visitor) else [] }
 
-pub fn Draft.source(self, name: Str) -> Source { @manifest.sources.get(name) }
+pub fn Draft.source(self, name: Str) -> Source {
+  claim if succeeds { result == @manifest.sources.state(name) }
+
+  @manifest.sources.get(name)
+}
 
 pub fn Draft.add_source(edit self, name: Str) { @manifest.sources.add(name) }
 
@@ -151,6 +155,10 @@ pub fn Draft.retire_source(edit self, name: Str) { @manifest.sources.retire(name
 
 // Notes that a new batch has been added. `numbered` is none if its sender gave it no number.
 pub fn Draft.record_batch(edit self, source: Str, numbered: Batch?) {
+  claim if succeeds and numbered is not none {
+    @manifest.sources.state(source).last_batch == numbered
+  }
+
   @manifest.sources.record_batch(source, numbered)
   @has_new_batch = true
 }
