@@ -1,11 +1,13 @@
 # Notes
 
 ## Open questions about the spec
-- Should waiting for another command count against a source? "The real time" is still when `ingest`
-  reads a click, which is after its turn has come. So a click that was dated in the future when it
-  was sent may be in the past by then, move its source's clock, and make a later line late. That's
-  the one way in which another source's timing can matter to rule 11. It only affects a click that's
-  by then beyond the lateness limit of the real time, and `--as-of` rules it out.
+- Is a click rightly counted as late if a longer limit lets it reach a final visit? The ticket for
+  `set-lateness` says that the new limit holds from then on, but accepting that click would break
+  rules 1, 3, 10 and 12. So it's late, and every other click within the limit is accepted. That
+  makes one exception to rule 4, and one to rule 11, since the other sources have a part in which
+  visits are final. Turning away all that the old limit did would keep rule 11 whole, but would lose
+  those same clicks and many more. Refusing a limit that reaches a final visit would keep both
+  rules, but a busy store could then hardly ever have a longer one.
 
 ## Rules that must always hold
 1. Applying the feed's additions and retractions gives exactly the visits that I'd get by sorting
@@ -14,7 +16,8 @@
    I've read is never rewritten.
 3. A visit is finalized only when no acceptable click could still touch it, so it never changes.
 4. Every click is either in one visit or counted as too late, and a click that comes within the
-   lateness limit is never turned away.
+   lateness limit is never turned away, unless it touches a visit that was finalized under a shorter
+   limit.
 5. A raw click is compacted away when its visit is finalized, and never before.
 6. A command that changes the store happens completely or not at all, even if the power fails or
    another command is running, and once it reports success the change is kept.
@@ -25,15 +28,22 @@
 9. A visit's credit doesn't depend on the order or the batches that its clicks came in.
 10. A final visit never changes, and an open one changes only through the feed.
 11. Once a source is active, which of its clicks are accepted doesn't depend on what the others
-    send, or when.
+    send, or when, apart from rule 4's exception.
 12. No source, even one that's added or brought back later, can get a click accepted that touches a
-    final visit. The store's clock never goes back.
+    final visit, however the limit has changed. The store's clock never goes back.
 13. A batch that's sent again is stored just once, whatever other sources have sent in between or at
     the same time.
+14. A new lateness limit and its compaction are stored together or not at all.
+15. Changing the limit never loses an accepted click, and never moves a clock.
 
 ## Other rules
 - Lateness is measured against the clock of the click's own source, so that old clicks can be
   replayed. Visits are finalized by the store's clock, which is the earliest of the active sources'.
+- "The real time" is when `ingest` reads a click, which is after any wait for another command. So a
+  click that was dated in the future when it was sent may move its source's clock. The owner has
+  settled that this stays, and that a sender who needs better passes `--as-of`.
+- A click touches a final visit if it's the same visitor's, and is in that visit or no more than the
+  gap before or after it.
 - The machine's clock is believed. If it and a click were both a year ahead, honest clicks are late
   for a year, since putting their source's clock back could reopen final visits.
 - Clicks from the far future are accepted, and their visits stay open. The time to ingest grows with
@@ -45,10 +55,10 @@
   ones the one that sorts first wins. Only that exact spelling is `direct`, so `Direct` is a named
   campaign. A direct click that's strictly earlier still begins the visit.
 - A store from before that rule keeps its credits, and passes `check`, until its next successful
-  `compact`, `retire-source`, or `ingest` of a new batch, even an empty one. That first corrects
-  each open visit that the rule credits differently, by a retraction and an addition, which count in
-  its `feed_entries`. Final visits keep their credit. Sending the last batch again corrects nothing,
-  and nor does `add-source`.
+  `compact`, `retire-source`, `set-lateness`, or `ingest` of a new batch, even an empty one. That
+  first corrects each open visit that the rule credits differently, by a retraction and an addition,
+  which count in its `feed_entries`. Final visits keep their credit. Sending the last batch again
+  corrects nothing, and nor does `add-source`.
 - A pause of exactly the gap stays in the visit, and a click exactly at the lateness limit is
   accepted. Times are kept to the microsecond.
 - Each click is judged as it's read, so an earlier line of a batch can make a later one too late.
