@@ -40,15 +40,18 @@ pub data Source {
   last_batch: Batch? = none,
 }
 
+// `old_cutoff` is the latest that the store's clock less its limit has been as the limit was
+// changed. Only a click from before it can touch a visit that was finalized under an earlier limit.
 pub type Sources {
   pub readonly gap: Gap,
   pub readonly lateness: Lateness,
   pub readonly by_name: Map<Text, Source>,
+  old_cutoff: Moment? = none,
 }
   claim any _, source in @by_name { source.active }
 
-  // The limits are fixed, and the store's clock never goes back.
-  claim every method { lateness.follows(@timing(), (old self).timing()) }
+  // The store's clock never goes back, and nothing else changes the limits.
+  claim every method except [set_lateness] { lateness.follows(@timing(), (old self).timing()) }
 
   // Only a click or an advance can take a clock past a time that none had passed.
   claim every method except [admit, advance_to] {
@@ -250,3 +253,14 @@ pub fn Sources.retire(edit self, name: Str) {
   if not has_others { fail WrongSource.last_active(name) }
   source.active = false
 }
+
+pub fn Sources.set_lateness(edit self, limit: Lateness) {
+  claim @lateness == limit and @gap == old @gap and identical(@by_name, old @by_name)
+
+  cutoff = @timing().clock.map(clock => clock - @lateness)
+  if is_behind(@old_cutoff, cutoff) { @old_cutoff = cutoff }
+  @lateness = limit
+}
+
+// Whether an earlier limit had ruled out this time, so that a final visit may be within its reach.
+pub fn Sources.was_ruled_out(self, time: Moment) -> Bool { is_behind(time, @old_cutoff) }

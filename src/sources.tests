@@ -1,3 +1,5 @@
+import ./model { minute }
+
 test is_name {
   "web"          => true
   "7"            => true
@@ -24,4 +26,19 @@ test is_name_list {
   "web,,app"    => false
   "web, app"    => false
   "web,app,web" => false
+}
+
+test "what any earlier limit ruled out is remembered" {
+  var all = Sources(30m, 60m)
+  all.set_lateness(40m)
+  expect not all.was_ruled_out(Moment.epoch())
+
+  all.advance_to(minute(100))
+  for limit in [2h, 24h, 90m, 0s] {
+    all.set_lateness(limit)
+    expect all.was_ruled_out(minute(60) - 1us) and not all.was_ruled_out(minute(60))
+  }
+
+  all.set_lateness(2h)
+  expect all.was_ruled_out(minute(100) - 1us) and not all.was_ruled_out(minute(100))
 }
