@@ -164,7 +164,7 @@ fn Finalizer.add(
   counts.final_visits += split.final.size
 }
 
-// A visitor's visits are finalized in order of time, so joining their rows keeps that order.
+// Each visitor's visits stay in the order that they were finalized in.
 fn merge_archives(folder: Path, edit manifest: Manifest) {
   first = first_to_merge(manifest.archives.map(seal => seal.size)) else return
   var merged = Stack(folder, manifest.archives.split_off(first))

@@ -29,6 +29,16 @@ pub spec fn touches(time: Moment, visit: Visit, gap: Duration) -> Bool {
   visit.start - time <= gap and time - visit.end <= gap
 }
 
+// The visits have to be one visitor's, in order of time.
+pub fn touches_any(time: Moment, visits: [Visit], gap: Gap) -> Bool {
+  claim if grouping.are_apart(visits, gap) {
+    result == any visit in visits { touches(time, visit, gap) }
+  }
+
+  nearest = visits.partition_point(visit => time - visit.end > gap)
+  visits.get(nearest) is some(visit) and visit.start - time <= gap
+}
+
 pub fn Timing.new(gap: Gap, lateness: Lateness, clock: Moment? = none) -> Timing {
   Timing { gap, lateness, clock }
 }

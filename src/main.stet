@@ -287,8 +287,9 @@ fn print_visits(folder: Path, only: Text?) {
 }
 
 fn print_history(visitor: Str, history: snapshot.History) {
-  for visit in history.final { Console.print(lines.visit(visitor, visit, final: true)) }
-  for visit in history.open { Console.print(lines.visit(visitor, visit, final: false)) }
+  var visits = history.final.map(it => (it, true)) + history.open.map(it => (it, false))
+  visits.sort_by(((visit, _)) => visit.start)
+  for (visit, is_final) in visits { Console.print(lines.visit(visitor, visit, is_final)) }
 }
 
 fn print_clicks(folder: Path, visitor: lines.Visitor) {

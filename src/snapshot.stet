@@ -4,17 +4,32 @@ import io
 import ./grouping { Click, Visit }
 import ./manifest { Manifest }
 import ./runs { OpenVisits, RawClicks }
-import ./sealed { Stack }
+import ./sealed { Seal, Stack }
 
 // Visitors have to be asked for in order.
 pub type Snapshot {
   pub readonly manifest: Manifest,
-  archives: Stack,
+  final: FinalVisits,
   open: OpenVisits,
   raw: RawClicks,
 }
 
-// One visitor's visits, in order of time. The final ones all come before the open ones.
+// Reads the final visits in some archives.
+pub type FinalVisits { stack: Stack }
+
+pub fn FinalVisits.new(folder: Path, archives: [Seal]) -> FinalVisits {
+  FinalVisits { stack: Stack(folder, archives) }
+}
+
+// Returns a visitor's visits in order of time, which needn't be the order they were finalized in.
+pub fn FinalVisits.of(edit self, visitor: Str) -> List<Visit> {
+  var visits = @stack.all_rows_of<Visit>(visitor)
+  visits.sort_by(visit => visit.start)
+  visits
+}
+
+// One visitor's visits. Each list is in order of time, but a longer lateness limit can let a visit
+// open before a final one.
 pub data History { final: List<Visit>, open: List<Visit> }
 
 pub fn Snapshot.new(folder: Path) -> Snapshot {
@@ -34,7 +49,7 @@ pub fn Snapshot.new(folder: Path) -> Snapshot {
 pub fn open_files(folder: Path, current: Manifest) -> Snapshot {
   Snapshot {
     manifest: current,
-    archives: Stack(folder, current.archives),
+    final: FinalVisits(folder, current.archives),
     open: OpenVisits(folder, current.runs),
     raw: RawClicks(folder, current.runs),
   }
@@ -42,11 +57,11 @@ pub fn open_files(folder: Path, current: Manifest) -> Snapshot {
 
 // Returns the first visitor whose history hasn't been read.
 pub fn Snapshot.next_visitor(edit self) -> Text? {
-  sealed.first_of(@archives.next_visitor(), @open.next_visitor())
+  sealed.first_of(@final.stack.next_visitor(), @open.next_visitor())
 }
 
 pub fn Snapshot.history_of(edit self, visitor: Str) -> History {
-  History { final: @archives.all_rows_of<Visit>(visitor), open: @open.of(visitor) }
+  History { final: @final.of(visitor), open: @open.of(visitor) }
 }
 
 pub fn Snapshot.raw_clicks_of(edit self, visitor: Str) -> List<Click> { @raw.of(visitor) }

@@ -191,6 +191,18 @@ pub fn Sources.admit(edit self, name: Str, time: Moment, now: Moment) -> Bool {
   is_accepted
 }
 
+// Counts a click that `admit` accepted as late after all.
+pub fn Sources.recount_as_late(edit self, name: Str) {
+  spec was = (old self).state(name)
+  claim @differ_only_in(old self, name)
+  claim @state(name).accepted == was.accepted - 1 and @state(name).late == was.late + 1
+  claim @state(name).active == was.active and @state(name).clock == was.clock
+
+  edit source = @by_name.get(name) else panic("the source has sent a click")
+  source.accepted -= 1
+  source.late += 1
+}
+
 pub fn Sources.record_batch(edit self, name: Str, numbered: Batch?) {
   require if numbered is some(batch) and @by_name.get(name)?.last_batch is some(last) {
     last.number < batch.number

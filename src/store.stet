@@ -6,18 +6,22 @@ import ./compaction
 import ./corrections
 import ./feed
 import ./grouping { Click, Gap, Visit }
-import ./lateness
+import ./lateness { Lateness }
 import ./manifest { Manifest, WrongFolder }
 import ./recredit
 import ./runs { OpenVisits }
 import ./sealed
-import ./snapshot
+import ./snapshot { FinalVisits }
 import ./sources { Batch, Source }
 
 // How many accepted clicks are held in memory before they're sealed as a run.
 pub type RunSize = Int where it >= 1, "must be at least 1"
 
 pub const default_run_size = 250_000
+
+// A click that's within the limit, but that an earlier limit had ruled out. It counts as accepted
+// until it's compared with the final visits, which can only be read in order of visitor.
+data Doubtful { source: Text, visitor: Text, click: Click }
 
 // A change in progress. `pending` has each visitor's clicks that aren't in a run yet.
 // `has_new_batch` tells a batch that had no acceptable clicks from a retry.
@@ -29,6 +33,7 @@ pub type Draft {
   run_size: RunSize,
   pending: Map<Text, List<Click>> = Map(),
   pending_count: Int = 0,
+  doubtful: List<Doubtful> = [],
   has_new_batch: Bool = false,
 }
   claim @pending_count == @pending.values().sum(clicks => clicks.size)
@@ -112,7 +117,7 @@ pub fn Draft.add_click(edit self, source: Str, visitor: Str, take click: Click, 
   }
 
   @admit(source, visitor, click, now)
-  if @pending_count >= @run_size { @flush() }
+  if @pending_count + @doubtful.size >= @run_size { @flush() }
 }
 
 fn Draft.admit(edit self, source: Str, visitor: Str, take click: Click, now: Moment) {
@@ -137,8 +142,39 @@ fn Draft.admit(edit self, source: Str, visitor: Str, take click: Click, now: Mom
   }
 
   @manifest.counts.accepted += 1
+  if @manifest.sources.was_ruled_out(click.time) {
+    @doubtful.push(Doubtful { source, visitor, click })
+  } else {
+    @add_pending(visitor, click)
+  }
+}
+
+fn Draft.add_pending(edit self, visitor: Str, take click: Click) {
   @pending.get_or_insert(visitor, []).push(click)
   @pending_count += 1
+}
+
+// Looks up the final visits of each visitor who has doubtful clicks, and settles those clicks.
+fn Draft.settle_doubtful(edit self) {
+  if @doubtful.is_empty() { return }
+  var archived = FinalVisits(@folder, @manifest.archives), final = List<Visit>()
+  var doubtful = replace(edit @doubtful, [])
+  doubtful.sort_by(it => it.visitor[..])
+  for at, it in doubtful {
+    if at == 0 or doubtful[at - 1].visitor != it.visitor { final = archived.of(it.visitor) }
+    @settle(it, final)
+  }
+}
+
+// A click that touches one of its visitor's final visits is late, whatever the limit says.
+fn Draft.settle(edit self, doubtful: Doubtful, final: [Visit]) {
+  if lateness.touches_any(doubtful.click.time, final, @manifest.sources.gap) {
+    @manifest.sources.recount_as_late(doubtful.source)
+    @manifest.counts.accepted -= 1
+    @manifest.counts.late += 1
+  } else {
+    @add_pending(doubtful.visitor, doubtful.click)
+  }
 }
 
 spec fn Draft.pending_of(self, visitor: Str) -> [Click] { @pending.get(visitor) else [] }
@@ -152,6 +188,8 @@ pub fn Draft.source(self, name: Str) -> Source {
 pub fn Draft.add_source(edit self, name: Str) { @manifest.sources.add(name) }
 
 pub fn Draft.retire_source(edit self, name: Str) { @manifest.sources.retire(name) }
+
+pub fn Draft.set_lateness(edit self, limit: Lateness) { @manifest.sources.set_lateness(limit) }
 
 // Notes that a new batch has been added. `numbered` is none if its sender gave it no number.
 pub fn Draft.record_batch(edit self, source: Str, numbered: Batch?) {
@@ -174,12 +212,14 @@ pub fn Draft.compact(edit self) {
   claim before compaction.finalize(_, _, _) { Draft.seal_pending returned _ }
   claim before compaction.finalize(_, current, _) { current.tie_rule is :named_first }
 
+  @settle_doubtful()
   @correct_credits()
   @seal_pending()  // These clicks may belong to a visit that looks final without them.
   compaction.finalize(@folder, edit @manifest, edit @feed)
 }
 
 fn Draft.flush(edit self) {
+  @settle_doubtful()
   if @pending_count > 0 or @has_new_batch { @correct_credits() }
   @seal_pending()
   if compaction.is_due(@manifest) {

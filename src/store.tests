@@ -144,6 +144,47 @@ test "many archives are merged, with each visitor's visits in order" {
   expect stack.all_rows_of<Visit>("ann") == List.filled_by(29, i => visit(200 * i, 200 * i, 1))
 }
 
+fn set_limit(limit: Lateness) {
+  _ = change("s", work: (edit draft) => {
+    draft.set_lateness(limit)
+    draft.compact()
+  })
+}
+
+test "under a longer limit, a click is only late if it touches a final visit" {
+  (time, is_late) = each(
+    (minute(70) - 1us, false),
+    (minute(70), true),
+    (minute(105), true),
+    (minute(140), true),
+    (minute(140) + 1us, false),
+    (minute(230), true),
+    (minute(230) + 1us, false),
+  )
+
+  manifest.create("s", Sources(30m, 70m - 1us))
+  _ = ingest([click(100), click(110), click(200), click(300)])
+  for limit in [70m - 1us, 2h, 24h] { set_limit(limit) }
+  alone = Visit { start: time, end: time, clicks: 1, campaign: "ads" }
+  entries = ingest([Click { time, campaign: "ads" }])
+  expect if is_late { entries.is_empty() } else { entries == [(:add, alone)] }
+  expect audit.check("s").late == if is_late { 1 } else { 0 }
+}
+
+test "doubtful clicks fill a run, and are in their visit before it's finalized" {
+  manifest.create("s", Sources(30m, 60m))
+  _ = ingest([click(300)])
+  set_limit(24h)
+  _ = change("s", 2, (edit draft) => {
+    for at in 0..3 { draft.add_click("default", "ann", click(at), now) }
+    expect draft.manifest.runs.size == 2
+    draft.advance_to(minute(1500))
+    draft.compact()
+  })
+
+  expect replay_feed().final == [("ann", visit(0, 2, 3))]
+}
+
 data Replayed { open: List<(Text, Visit)> = [], final: List<(Text, Visit)> = [] }
 
 fn in_order(visits: [(Text, Visit)]) -> List<(Text, Visit)> {
