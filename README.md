@@ -92,13 +92,37 @@ square of the backlog, and a larger `--run-size` makes fewer rounds.
 its last batch, at the later of its own clock and the store's. Either way, clicks that are more than
 the lateness limit behind that are late, so add a source before the others pass its oldest logs.
 
+## Changing the lateness limit
+
+`set-lateness STORE LIMIT` gives every source a new limit, which may be longer, shorter or zero. In
+the same change it compacts the store under that limit, so a shorter one may finalize visits at
+once. Clicks that have been counted stay as they were counted, and no clock or last batch changes.
+
+**A longer limit doesn't reopen final visits.** A click that's in one of its visitor's final visits,
+or within the gap of one, is still late. Every other click within the new limit is accepted. In the
+store `shop` above, Ann's visit from 09:00 to 09:50 is final, so her click is late and Bo's isn't:
+
+```console
+$ ./visits set-lateness shop 48h
+{"accepted":0,"late":0,"finalized":0,"feed_entries":0}
+$ ./visits ingest shop <<END
+{"visitor":"ann","time":"2026-01-01T10:00:00Z"}
+{"visitor":"bo","time":"2026-01-01T06:00:00Z"}
+END
+{"accepted":1,"late":1,"finalized":0,"feed_entries":1}
+```
+
+So after you lengthen the limit, a day whose visits were all final can gain new ones. Don't send a
+whole log again to recover its late clicks, since those in open visits would be stored twice.
+
 ## Commands
 
 | Command | What it does |
 |-|-|
-| `init STORE [--gap 30m] [--lateness 24h] [--sources A,B]` | Creates a store in an empty folder. Its limits can't be changed later |
+| `init STORE [--gap 30m] [--lateness 24h] [--sources A,B]` | Creates a store in an empty folder. Its gap can't be changed later |
 | `ingest STORE [FILE] [--source NAME] [--batch N] [--as-of TIME] [--run-size N]` | Adds a batch of clicks, one JSON object to a line. It stores all of them or none, when the input ends |
 | `compact STORE [--advance-to TIME [--source NAME]]` | Finalizes every visit that can be. `ingest` also does that from time to time. `--advance-to` first moves every active source's clock forward, or just that one's |
+| `set-lateness STORE LIMIT` | Changes the lateness limit, and does all that `compact` does |
 | `add-source STORE NAME` | Makes a source active |
 | `retire-source STORE NAME` | Stops a source from holding the store's clock back, and does all that `compact` does |
 | `feed STORE [--after N]` | Prints the feed, or what has come since entry N |
@@ -112,7 +136,7 @@ the lateness limit behind that are late, so add a source before the others pass 
 
 The exit code is 1 if the request is refused, 2 for a wrong command line, and 3 if a file is damaged
 or can't be read or written. It's 101 if the output can't be written, or 141 if that's a closed
-pipe. `ingest`, `compact` and `retire-source` have already committed by then.
+pipe. `ingest`, `compact`, `set-lateness` and `retire-source` have already committed by then.
 
 **A source's clock** is the time of its newest accepted click, or a later one from `--advance-to` or
 `add-source`. A click that's more than the lateness limit behind its source's clock is counted and

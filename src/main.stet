@@ -91,6 +91,7 @@ type Command =
   | init(store: cli.File, Init)  // create a store in an empty folder
   | ingest(store: cli.File, file: cli.File?, Ingest)  // add clicks from a file or standard input
   | compact(store: cli.File, Compact)  // finalize every visit that can't change any more
+  | set_lateness(store: cli.File, limit: Lateness)  // change the lateness limit, and compact
   | add_source(store: cli.File, name: sources.Name)  // add a source, or bring back a retired one
   | retire_source(store: cli.File, name: sources.Name)  // stop waiting for a source, and compact
   | feed(store: cli.File, Feed)  // print the feed of corrections
@@ -259,6 +260,15 @@ fn compact(folder: Path, options: Compact) {
   Console.print(lines.outcome(outcome))
 }
 
+fn set_lateness(folder: Path, limit: Lateness) {
+  outcome = store.change(folder, work: (edit draft) => {
+    draft.set_lateness(limit)
+    draft.compact()
+  })
+
+  Console.print(lines.outcome(outcome))
+}
+
 fn add_source(folder: Path, name: Str) {
   _ = store.change(folder, work: (edit draft) => draft.add_source(name))
 }
@@ -317,6 +327,7 @@ fn run(command: Command) {
     )
     :ingest(folder, file, options) => ingest(folder.path(), file?.path(), options)
     :compact(folder, options) => compact(folder.path(), options)
+    :set_lateness(folder, limit) => set_lateness(folder.path(), limit)
     :add_source(folder, name) => add_source(folder.path(), name)
     :retire_source(folder, name) => retire_source(folder.path(), name)
     :feed(folder, options) => print_feed(folder.path(), options.after)

@@ -32,7 +32,7 @@ test "a new store keeps its limits" with scenarios {
 
 test "a store is only created in an empty folder, and only by init" with scenarios {
   with_machine(() => {
-    for command in ["stats s", "ingest s"] {
+    for command in ["stats s", "ingest s", "set-lateness s 1h"] {
       expect run_command(command) == failure(1, "no store is there; init creates one")
     }
 
@@ -423,7 +423,8 @@ fn check_reads_after(name: Str, harm: fn()) {
 
 // The same, for each command that changes it.
 fn check_changes_after(name: Str, harm: fn()) {
-  (command, options) = each(("ingest", "in"), ("compact", "--advance-to 2026-01-01T13:00:00Z"))
+  (command, options) =
+    each(("ingest", "in"), ("compact", "--advance-to 2026-01-01T13:00:00Z"), ("set-lateness", "0s"))
   write_file("in", clicks("ann 10:20, bo 10:20"))
   _ = output_of("init t --lateness 2h")
   for folder in ["s", "t"] { fill_store(folder) }
@@ -757,7 +758,8 @@ const tie_corrections: List<Text> = [
 
 test "an old store's open ties are corrected once, by a compaction or any new batch"
     with scenarios {
-  command = each("compact s", "ingest s", "ingest s late", "ingest s --batch 8")
+  command =
+    each("compact s", "set-lateness s 6h", "ingest s", "ingest s late", "ingest s --batch 8")
   with_old_ties(() => {
     write_file("late", clicks("cy 01:00"))
     earlier_feed = output_of("feed s")
@@ -1247,5 +1249,138 @@ test "two sources' batches and their retries at once store each click once" with
     expect (accepted[1], accepted[3]) is (1, 0) | (0, 1)
     expect values(output_of("sources s")) == ["app true 09:30 1 0 1", "web true 15:00 2 0 1"]
     expect values(output_of("list s ann")) == ["ann 09:00 09:30 2 direct false"]
+  })
+}
+
+test "the limit is made longer and then shorter" with scenarios {
+  with_store(() => {
+    expect values(ingest_clicks("ann 09:00 email")) == ["1 0 0 1"]
+    expect values(output_of("set-lateness s 6h")) == ["0 0 0 0"]
+    cy = `{"visitor":"cy","time":"2026-01-01T09:19:59Z"}`
+    expect values(output_of("ingest s", clicks("bo 15:20 ads, ann 09:20") + cy)) == ["2 1 0 3"]
+    expect output_of("set-lateness s 1h").trim()
+      == `{"accepted":0,"late":0,"finalized":1,"feed_entries":1}`
+    expect run_command("set-lateness s soon").exit_code == 2
+    expect values(output_of("stats s")) == ["1800 3600 15:20 3 1 1 1 1 5 1 1"]
+    dee = `{"visitor":"dee","time":"2026-01-01T14:19:59Z"}`
+    expect values(output_of("ingest s", clicks("bo 14:20 search") + dee)) == ["1 1 0 1"]
+  })
+}
+
+test "set-lateness takes just the limits that init does" with scenarios {
+  (limit, exit_code) = each(
+    ("0s", 0),
+    ("1us", 0),
+    ("1.5h", 0),
+    ("300000000h", 0),
+    ("", 2),
+    ("-1h", 2),
+    ("48", 2),
+    ("soon", 2),
+  )
+
+  with_store(() => {
+    expect run_command("init t --lateness={limit}").exit_code == exit_code
+    if exit_code != 0 { _ = output_of("init t --lateness 2h") }
+    for folder in ["s", "t"] { _ = output_of("ingest {folder}", clicks("ann 09:00")) }
+    for _ in 0..2 {
+      outcome = run_command("set-lateness s {limit}")
+      expect (outcome.exit_code, outcome.stdout.is_empty()) == (exit_code, exit_code != 0)
+      expect output_of("stats s") == output_of("stats t")
+    }
+  })
+}
+
+test "setting the same limit only compacts, and a longer one keeps a visit open" with scenarios {
+  (limit, compacted, ingested) = each(("2h", "0 0 1 1", "0 1 0 0"), ("3h", "0 0 0 0", "1 0 0 2"))
+  with_store(() => {
+    _ = ingest_clicks("ann 09:00, bo 11:31")
+    expect values(output_of("set-lateness s {limit}")) == [compacted]
+    expect values(ingest_clicks("ann 09:10")) == [ingested]
+  })
+}
+
+test "a longer limit lets in all but the clicks that touch a final visit" with scenarios {
+  run_size = each(1, 2, 100)
+  with_store(() => {
+    _ = ingest_clicks("ann 09:00 email, bo 15:00")
+    _ = output_of("set-lateness s 12h")
+    batch = "cy 09:00, ann 09:30, ann 09:31, ann 08:29, ann 08:30, cy 02:59"
+    expect ingest_clicks(batch, "--batch 1 --run-size {run_size}")
+      == `{"accepted":3,"late":3,"finalized":0,"feed_entries":3}`
+    expect values(ingest_clicks(batch, "--batch 1")) == ["0 0 0 0"]
+    expect values(output_of("sources s")) == ["default true 15:00 5 3 1"]
+
+    // Ann's visits are listed by time, whichever was finalized first.
+    for is_final in [false, true] {
+      expect values(output_of("list s ann")) == [
+        "ann 08:29 08:29 1 direct {is_final}",
+        "ann 09:00 09:00 1 email true",
+        "ann 09:31 09:31 1 direct {is_final}",
+      ]
+      _ = output_of("check s")
+      _ = output_of("set-lateness s 0s")
+    }
+
+    _ = output_of("set-lateness s 12h")
+    expect values(ingest_clicks("ann 07:59, ann 07:58")) == ["1 1 0 1"]
+  })
+}
+
+test "a new limit is every source's, and leaves their clocks and batches alone" with scenarios {
+  source = each("web", "app", "till")
+  with_app_behind(() => {
+    _ = output_of("retire-source s app")
+    before = output_of("sources s")
+    _ = output_of("set-lateness s 7h")
+    expect output_of("sources s") == before
+
+    _ = output_of("add-source s {source}")
+    expect values(ingest_clicks("ann 09:40, cy 08:00, cy 07:59", "--source {source}"))
+      == ["1 2 0 1"]
+    expect values(output_of("list s ann")) == ["ann 09:00 09:10 2 direct true"]
+  })
+}
+
+// In base64, a store with Ann's clicks at 06:00 and 10:00, as it was written before the limit could
+// be changed.
+const store_with_fixed_limit: List<(Text, Text)> = [
+  (
+    "feed",
+    "iQAAAAAAAACD6qDk5KvtAOCjA0wKcbqb6oR2EyQf9GFjnQEeABiWTU1HBh4AGJZNTUcGRmRpcmVjdENhbm7ATSmE"
+      + "dhMkH/RhY50BHgCo5KdQRwYeAKjkp1BHBkZkaXJlY3RDYW5uwE0phHYTJB/0YWOdAR4AGJZNTUcGHgAYlk1NRwZG"
+      + "ZGlyZWN0Q2FubsAhMN7SPauJAAAAAAAAAA==",
+  ),
+  (
+    "manifest",
+    "8wAAAAAAAACJAAB/ELRAXVqmXR2geuIv6gn3AgKDI5ir7fz6H2qvwopi+fr4AxidoQPfMJ5y/PpTc2VhbGVkLTAw"
+      + "MDAwMi5maW5hbB92HxMFxsoSCxhlwLhZYIWAKo5HEk36z3rWAgEBAAGD2GkEsub6GwDSSWtiR2RlZmF1bHSF/RT5"
+      + "GoAqWkD6z+AeAKjkp1BHBgIBABwASCetAaED7gB2E/pwg98wnnL8+lRzZWFsZWQtMDAwMDAyLnZpc2l0cx+ExgsZ"
+      + "0Upk9Rhlg98wnnL8+lRzZWFsZWQtMDAwMDAyLmNsaWNrcx866YSQa8RAixhYHgCo5KdQRwYIteM98wAAAAAAAAA=",
+  ),
+  (
+    "sealed-000002.clicks",
+    "GgAAAAAAAAADYW5uFaECY53YxkZkaXJlY3QeAKjkp1BHBjiamSoaAAAAAAAAABYAAAAAAAAAoQP0Yfms6PoAH7nf"
+      + "inVQWPwdQ2FubsgdbvMWAAAAAAAAAA==",
+  ),
+  (
+    "sealed-000002.final",
+    "JwAAAAAAAAADYW5uIqEEdhMkH/RhY50BHgAYlk1NRwYeABiWTU1HBkZkaXJlY3QugMMLJwAAAAAAAAAWAAAAAAAA"
+      + "AKED9GH5rOj6AB+efIfhpxhrZkNhbm7cTHJaFgAAAAAAAAA=",
+  ),
+  (
+    "sealed-000002.visits",
+    "JwAAAAAAAAADYW5uIqEEdhMkH/RhY50BHgCo5KdQRwYeAKjkp1BHBkZkaXJlY3T0QPZmJwAAAAAAAAAWAAAAAAAA"
+      + "AKED9GH5rOj6AB+G00gDHGJFwENhbm5bRvXVFgAAAAAAAAA=",
+  ),
+]
+
+test "a visit that an earlier build finalized is safe from a longer limit" with scenarios {
+  files = each(store_without_digests, store_with_old_ties, store_with_fixed_limit)
+  with_machine(() => {
+    write_store("s", files)
+    _ = output_of("set-lateness s 6h")
+    expect values(ingest_clicks("ann 06:30, ann 06:31")) == ["1 1 0 1"]
+    _ = output_of("check s")
   })
 }
