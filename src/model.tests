@@ -43,13 +43,15 @@ pub data Sender {
   late: Int = 0,
 }
 
-// A store as the spec describes it, which never forgets a click.
+// A store as the spec describes it, which never forgets a click. `announced` has the visits that
+// the feed had finalized when the limit last changed.
 pub data Model {
   gap: Duration,
   lateness: Duration,
   senders: Map<Text, Sender> = Map.of_pairs([("default", Sender {})]),
   accepted: List<(Text, Click)> = [],
   late: Int = 0,
+  announced: List<(Text, Visit)> = [],
 }
 
 fn Model.would_accept_from(self, sender: Sender, time: Moment) -> Bool {
@@ -69,8 +71,14 @@ pub fn Model.clock(self) -> Moment? {
   clocks.min()
 }
 
+fn Model.would_change_announced(self, visitor: Str, arrived: Click) -> Bool {
+  clicks = @accepted.filter(it => it.0 == visitor).map(it => it.1) + [arrived]
+  @announced.any(it => it.0 == visitor and not visits_by_sorting(clicks, @gap).has(it.1))
+}
+
 pub fn Model.add_click(edit self, source: Str, visitor: Str, arrived: Click, now: Moment) {
-  if @would_accept_from(@senders[source], arrived.time) {
+  if @would_accept_from(@senders[source], arrived.time)
+      and not @would_change_announced(visitor, arrived) {
     @accepted.push((visitor, arrived))
     @senders[source].accepted += 1
   } else {

@@ -233,7 +233,12 @@ fn check_files(replayed: Replayed, expected: Model) {
 
 // Time moves on by up to eight minutes before each step, so that visits keep becoming final.
 // A batch may say when it was collected, and then some of its clicks are dated in the future.
-type Step = ingest(List<(Visitor, Drawn)>, as_of: model.Minute?) | advance | compact
+type Step =
+  | ingest(List<(Visitor, Drawn)>, as_of: model.Minute?)
+  | advance
+  | compact
+  | set_lateness(model.Minute)
+
 type Steps = List<(Minutes, Step)> where it.size <= 20
 type SmallRun = Int where 1 <= it <= 9
 
@@ -257,6 +262,12 @@ fn take_step(
       expected.advance_all(minute(base + 30))
     }
     :compact => draft.compact()
+    :set_lateness(limit) => {
+      expected.announced = replay_feed().final
+      expected.lateness = 1m * limit
+      draft.set_lateness(1m * limit)
+      draft.compact()
+    }
   })
 
   outcome.after
@@ -265,12 +276,13 @@ fn take_step(
 fn check_step(step: Step, base: Int, run_size: SmallRun, edit expected: Model) {
   earlier_entries = feed_after(0)
   _ = take_step(step, base, run_size, edit expected)
-  check_store(expected, earlier_entries, is_compacted: step is :compact)
+  check_store(expected, earlier_entries, is_compacted: step is :compact | :set_lateness(_))
 }
 
 // Holds the feed, the files, the clocks and the counts to the model.
 fn check_store(expected: Model, earlier_entries: [feed.Entry], is_compacted: Bool) {
   Manifest { counts, sources: stored, .. } = manifest.load("s")
+  expect (stored.gap, stored.lateness) == (expected.gap, expected.lateness)
   expect stored.timing().clock == expected.clock()
   expect stored.by_name.map((name, it) => (name, it.active, it.clock, it.accepted, it.late))
     == expected.senders.map(
@@ -282,7 +294,7 @@ fn check_store(expected: Model, earlier_entries: [feed.Entry], is_compacted: Boo
   check_files(replayed, expected)
   expect audit.check("s") == counts
   expect feed_after(0)[..earlier_entries.size] == earlier_entries
-  expect not replayed.final.any(it => expected.could_touch(it.1))
+  expect not replayed.final[expected.announced.size..].any(it => expected.could_touch(it.1))
   expect not replayed.open.any(it => expected.is_overdue(it.1))
   if is_compacted { expect replayed.open.all(it => expected.could_touch(it.1)) }
   expect counts == manifest.Counts {
@@ -305,6 +317,23 @@ test "the feed and the files agree with sorting every accepted click" (
   for (pause, step) in steps {
     base += pause
     check_step(step, base, run_size, edit expected)
+  }
+}
+
+type Rounds = List<(model.Minute, List<(Visitor, Drawn)>)> where it.size <= 8
+
+// Time stands still here, so that most clicks land among final visits.
+test "the store agrees with the model while the limit swings to zero and back" (
+  rounds: Rounds,
+  gap: Minutes,
+  run_size: SmallRun,
+) {
+  manifest.create("s", Sources(1m * gap, 0s))
+  var expected = Model { gap: 1m * gap, lateness: 0s }
+  for (limit, batch) in rounds {
+    for step in [Step.set_lateness(limit), :ingest(batch, none), :set_lateness(0)] {
+      check_step(step, 0, run_size, edit expected)
+    }
   }
 }
 
@@ -340,7 +369,7 @@ fn take_turn(source: Str, turn: Turn, base: Int, run_size: SmallRun, edit expect
     }
   }
 
-  turn is :step(:compact) | :retire
+  turn is :step(:compact | :set_lateness(_)) | :retire
 }
 
 fn refusal_of(source: Str, turn: Turn, expected: Model) -> WrongSource? {
