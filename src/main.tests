@@ -1384,3 +1384,42 @@ test "a visit that an earlier build finalized is safe from a longer limit" with 
     _ = output_of("check s")
   })
 }
+
+test "whatever fails, a new limit is stored with its compaction or not at all" with scenarios {
+  limit = each("0s", "121m")
+  with_store(() => {
+    _ = ingest_clicks("ann 09:00, ann 10:00, bo 11:40", "--run-size 2")
+    check_all_or_nothing("set-lateness s {limit}", reads: reads)
+  })
+}
+
+test "a damaged archive doesn't let a click reach a final visit" with scenarios {
+  damage = each(Damage.all)
+  with_store(() => {
+    fill_store("s")
+    _ = output_of("set-lateness s 6h")
+    before = output_of("stats s")
+    damage_file("sealed-000002.final", damage, 1)
+    outcome = run_command("ingest s", input: clicks("ann 06:10"))
+    expect outcome.exit_code == 3 and outcome.stderr.contains(`"s/sealed-000002.final"`)
+    expect output_of("stats s") == before
+  })
+}
+
+table LimitChange | arguments: Str {
+  shorter         | "set-lateness s 0s"
+  longer          | "set-lateness s 6h"
+  ingest          | "ingest s in"
+  list            | "list s"
+}
+
+test "a change of limit and another command act as if one ran after the other" (
+  first: LimitChange,
+  second: LimitChange,
+) with scenarios {
+  with_store(() => {
+    _ = ingest_clicks("ann 06:00, ann 09:00, ann 10:00")
+    write_file("in", clicks("ann 06:10, bo 06:10, ann 09:30"))
+    check_concurrent(first.arguments, second.arguments, reads: reads)
+  })
+}
