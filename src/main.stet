@@ -297,9 +297,17 @@ fn print_visits(folder: Path, only: Text?) {
 }
 
 fn print_history(visitor: Str, history: snapshot.History) {
-  var visits = history.final.map(it => (it, true)) + history.open.map(it => (it, false))
-  visits.sort_by(((visit, _)) => visit.start)
-  for (visit, is_final) in visits { Console.print(lines.visit(visitor, visit, is_final)) }
+  var next = 0
+  for visit in history.final {
+    while history.open.get(next) is some(earlier) and earlier.start < visit.start {
+      Console.print(lines.visit(visitor, earlier, final: false))
+      next += 1
+    }
+
+    Console.print(lines.visit(visitor, visit, final: true))
+  }
+
+  for visit in history.open[next..] { Console.print(lines.visit(visitor, visit, final: false)) }
 }
 
 fn print_clicks(folder: Path, visitor: lines.Visitor) {
