@@ -77,7 +77,7 @@ pub spec fn Timing.is_behind(self, now: Moment) -> Bool {
 pub fn Timing.advance_to(edit self, time: Moment) { @clock = max(@clock else time, time) }
 
 pub fn Timing.is_final(self, visit: Visit) -> Bool {
-  // No click that's accepted, now or at any later time, touches a final visit.
+  // No click that's within this limit, now or at any later time, touches a final visit.
   claim if result {
     every later: Timing {
       every time: Moment {
@@ -166,4 +166,41 @@ pub proof fn final_visits_stay_right(
   if final.is_empty() { return }
   later_visits_stand_alone(final + open, final.size, earlier, timing.gap)
   rejoining_keeps_grouping(final, open, updated, earlier, clicks, timing.gap)
+}
+
+// Nor does it under a longer limit, when clicks may come before and between the final visits. So
+// long as no kept click touches one of those, all the visits in order are right for all the clicks.
+pub proof fn untouched_visits_stay_right(
+  final: [Visit],
+  dropped: [Click],
+  open: [Visit],
+  kept: [Click],
+  all: [Visit],
+  gap: Gap,
+) {
+  require is_grouping(final, dropped, gap), is_grouping(open, kept, gap)
+  require every visit in final { is_untouched(visit, kept, gap) }
+  require every visit in all { final.has(visit) or open.has(visit) }
+  require every visit in final + open { all.has(visit) }
+  require every j in 0..all.size {
+    every i in 0..j { all[i].start < all[j].start }
+  }
+
+  claim is_grouping(all, dropped + kept, gap)
+
+  prove every closed in final {
+    every visit in open { are_far_apart(closed, visit, gap) }
+  } by {
+    untouched_visit_is_apart(closed, visit, kept, gap)
+  }
+
+  prove every visit in final { sums_up(visit, dropped + kept, gap) } by {
+    outside_clicks_are_ignored(visit, dropped, kept, gap)
+  }
+
+  prove every visit in open { sums_up(visit, dropped + kept, gap) } by {
+    outside_clicks_are_ignored(visit, kept, dropped, gap)
+  }
+
+  prove grouping.are_apart(all, gap)
 }

@@ -229,7 +229,11 @@ fn add_lines(edit draft: store.Draft, source: Str, file: Path?, as_of: Moment?) 
     lines.parse_click never failed and store.Draft.add_click never failed
   }
 
+  claim draft.follows(old draft)
+
   read_clicks(file, (visitor, click) => {
+    invariant draft.follows(old draft)
+
     now = Clock.now()
     draft.add_click(source, visitor, click, min(as_of else now, now))
   })
@@ -261,6 +265,20 @@ fn compact(folder: Path, options: Compact) {
 }
 
 fn set_lateness(folder: Path, limit: Lateness) {
+  // Visits are finalized under the new limit, and that's only saved once they have been.
+  claim before compaction.finalize(_, current, _) { current.sources.lateness == limit }
+  claim before manifest.save(_, saved) {
+    saved.sources.lateness == limit and compaction.finalize returned _
+  }
+
+  // The counts of clicks stay as they were, and so do each source's clock and last batch.
+  claim before manifest.save(_, saved) {
+    last manifest.load returned committed
+      and saved.sources.by_name == committed.sources.by_name
+      and saved.counts.accepted == committed.counts.accepted
+      and saved.counts.late == committed.counts.late
+  }
+
   outcome = store.change(folder, work: (edit draft) => {
     draft.set_lateness(limit)
     draft.compact()
@@ -328,6 +346,13 @@ fn print_sources(folder: Path) {
 }
 
 fn run(command: Command) {
+  // Only one command changes a store's lateness limit.
+  claim before manifest.save(_, saved) {
+    command is :init(_, _) | :set_lateness(_, _)
+      or (last manifest.load returned committed
+        and saved.sources.lateness == committed.sources.lateness)
+  }
+
   match command {
     :init(folder, options) => manifest.create(
       folder.path(),

@@ -50,7 +50,8 @@ pub type Sources {
 }
   claim any _, source in @by_name { source.active }
 
-  // The store's clock never goes back, and nothing else changes the limits.
+  // The store's clock never goes back, and only one method changes a limit.
+  claim every method { @follows(old self) }
   claim every method except [set_lateness] { lateness.follows(@timing(), (old self).timing()) }
 
   // Only a click or an advance can take a clock past a time that none had passed.
@@ -70,6 +71,19 @@ pub Sources is Bytes
 // A source that the store doesn't have is like a retired one that never sent anything.
 pub spec fn Sources.state(self, name: Str) -> Source {
   @by_name.get(name) else Source { active: false }
+}
+
+// The gap is the same, the store's clock is no earlier, and nothing that a limit has ruled out is
+// forgotten.
+pub spec fn Sources.follows(self, earlier: Sources) -> Bool {
+  @gap == earlier.gap
+    and has_reached(@timing().clock, earlier.timing().clock)
+    and has_reached(@latest_cutoff(), earlier.latest_cutoff())
+}
+
+spec fn Sources.latest_cutoff(self) -> Moment? {
+  clock = @timing().clock else return @old_cutoff
+  later_of(@old_cutoff, clock - @lateness)
 }
 
 spec fn Sources.differ_only_in(self, earlier: Sources, name: Str) -> Bool {
@@ -166,11 +180,22 @@ pub fn Sources.admit(edit self, name: Str, time: Moment, now: Moment) -> Bool {
       and @state(name).late == was.late + if result { 0 } else { 1 }
   }
 
-  // No accepted click touches a visit that was ever final by the store's clock.
+  // No accepted click touches a visit that was ever final by the store's clock and this limit.
   claim if succeeds and result {
     every earlier: Timing {
       every visit: Visit {
         if lateness.follows((old self).timing(), earlier) and earlier.is_final(visit) {
+          not lateness.touches(time, visit, @gap)
+        }
+      }
+    }
+  }
+
+  // If it touches one that was final under another limit, `was_ruled_out` tells the caller to look.
+  claim if succeeds and result and not @was_ruled_out(time) {
+    every earlier: Sources {
+      every visit: Visit {
+        if (old self).follows(earlier) and earlier.timing().is_final(visit) {
           not lateness.touches(time, visit, @gap)
         }
       }

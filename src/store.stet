@@ -38,8 +38,10 @@ pub type Draft {
 }
   claim @pending_count == @pending.values().sum(clicks => clicks.size)
 
-  // Nothing that's done to a draft changes the limits or puts the store's clock back.
-  claim every method {
+  // Nothing that's done to a draft puts the store's clock back, and only one method changes a
+  // limit.
+  claim every method { @manifest.sources.follows(old @manifest.sources) }
+  claim every method except [set_lateness] {
     lateness.follows(@manifest.sources.timing(), (old @manifest.sources).timing())
   }
 
@@ -51,13 +53,17 @@ pub type Draft {
     if old @manifest.tie_rule is :named_first { @manifest.tie_rule is :named_first }
   }
 
-  // Clicks are only counted as they're added.
-  claim every method except [add_click, admit] {
-    @manifest.counts.accepted == old @manifest.counts.accepted
-      and @manifest.counts.late == old @manifest.counts.late
+  // Clicks are only counted as they're added, and only a doubtful one is ever recounted.
+  claim every method except [add_click, admit] { @received() == (old self).received() }
+  claim every method except [add_click, admit, settle] {
+    0 <= @manifest.counts.late - old @manifest.counts.late <= (old @doubtful).size - @doubtful.size
   }
 
 pub spec fn Draft.received(self) -> Int { @manifest.counts.received() }
+
+pub spec fn Draft.follows(self, earlier: Draft) -> Bool {
+  @manifest.sources.follows(earlier.manifest.sources)
+}
 
 pub spec fn Draft.is_active(self, source: Str) -> Bool { @manifest.sources.state(source).active }
 
@@ -77,11 +83,9 @@ pub fn change<E>(
     last manifest.load returned committed and end == committed.feed_end
   }
 
-  // What's saved is the finished draft, and it has the old limits and a clock that's no earlier.
+  // What's saved is the finished draft, and it has the old gap and a clock that's no earlier.
   claim before manifest.save(_, saved) { last Draft.finish returned saved }
-  claim if succeeds {
-    lateness.follows(result.after.sources.timing(), result.before.sources.timing())
-  }
+  claim if succeeds { result.after.sources.follows(result.before.sources) }
 
   // Success is only reported once the manifest is saved.
   claim if succeeds { manifest.save(folder, result.after) returned _ }
@@ -122,6 +126,7 @@ pub fn Draft.add_click(edit self, source: Str, visitor: Str, take click: Click, 
 
 fn Draft.admit(edit self, source: Str, visitor: Str, take click: Click, now: Moment) {
   spec is_late = (old @manifest.sources).is_too_late(source, (old click).time)
+  spec is_doubtful = (old @manifest.sources).was_ruled_out((old click).time)
 
   // An active source's click is counted once, as late or as accepted.
   claim succeeds == (old self).is_active(source)
@@ -130,10 +135,18 @@ fn Draft.admit(edit self, source: Str, visitor: Str, take click: Click, now: Mom
       and @manifest.counts.accepted == old @manifest.counts.accepted + if is_late { 0 } else { 1 }
   }
 
-  // Unless it's late, it joins its visitor's pending clicks. No other click moves.
+  // Unless it's late, it joins its visitor's pending clicks, or else the doubtful ones. No other
+  // click moves.
   claim every name: Text {
-    added: [Click] = if succeeds and name == visitor and not is_late { [old click] } else { [] }
+    is_added = succeeds and name == visitor and not is_late and not is_doubtful
+    added: [Click] = if is_added { [old click] } else { [] }
     @pending_of(name) == (old self).pending_of(name) + added
+  }
+
+  claim if succeeds and not is_late and is_doubtful {
+    @doubtful == old @doubtful + [Doubtful { source, visitor, click: old click }]
+  } else {
+    @doubtful == old @doubtful
   }
 
   if not @manifest.sources.admit(source, click.time, now) {
@@ -156,11 +169,28 @@ fn Draft.add_pending(edit self, visitor: Str, take click: Click) {
 
 // Looks up the final visits of each visitor who has doubtful clicks, and settles those clicks.
 fn Draft.settle_doubtful(edit self) {
+  // Each of them is settled once, by what all the archives have for its own visitor.
+  claim before FinalVisits.new(_, searched) { searched == old @manifest.archives }
+  claim before Draft.settle(_, settled, final) {
+    last FinalVisits.of(_, settled.visitor) returned final
+  }
+
+  claim if succeeds {
+    @doubtful.is_empty()
+      and Draft.settle.calls.size == (old @doubtful).size
+      and every it in old @doubtful { Draft.settle(doubtful: it) returned _ }
+  }
+
   if @doubtful.is_empty() { return }
   var archived = FinalVisits(@folder, @manifest.archives), final = List<Visit>()
   var doubtful = replace(edit @doubtful, [])
   doubtful.sort_by(it => it.visitor[..])
+  prove every it in old @doubtful { doubtful.has(it) }
+
   for at, it in doubtful {
+    invariant @doubtful.is_empty() and Draft.settle.calls.size == at
+    invariant every i in 0..at { Draft.settle(doubtful: doubtful[i]) returned _ }
+
     if at == 0 or doubtful[at - 1].visitor != it.visitor { final = archived.of(it.visitor) }
     @settle(it, final)
   }
@@ -168,6 +198,23 @@ fn Draft.settle_doubtful(edit self) {
 
 // A click that touches one of its visitor's final visits is late, whatever the limit says.
 fn Draft.settle(edit self, doubtful: Doubtful, final: [Visit]) {
+  spec gap = old @manifest.sources.gap
+  spec is_late = any visit in final { lateness.touches(doubtful.click.time, visit, gap) }
+
+  // Any other click joins its visitor's pending ones.
+  claim if grouping.are_apart(final, gap) {
+    @manifest.counts.late == old @manifest.counts.late + (if is_late { 1 } else { 0 })
+      and every name: Text {
+        added: [Click] = if name == doubtful.visitor and not is_late {
+          [doubtful.click]
+        } else {
+          []
+        }
+
+        @pending_of(name) == (old self).pending_of(name) + added
+      }
+  }
+
   if lateness.touches_any(doubtful.click.time, final, @manifest.sources.gap) {
     @manifest.sources.recount_as_late(doubtful.source)
     @manifest.counts.accepted -= 1
@@ -243,6 +290,9 @@ fn Draft.correct_credits(edit self) {
 
 // Seals the pending clicks as a run, and corrects the feed for each visit that they change.
 fn Draft.seal_pending(edit self) {
+  // No click is left out because it's still doubtful.
+  proved require @doubtful.is_empty()
+
   // No click is added to visits that are still credited by an earlier build's rule.
   proved require @pending_count == 0 or @manifest.tie_rule is :named_first
 
@@ -338,6 +388,7 @@ fn Draft.finish(take self) -> Manifest {
   // No click is left in memory, and the counts, the clock and the feed's end are the draft's.
   claim if succeeds { Draft.seal_pending returned _ }
   claim if succeeds { result.counts.received() == (old self).received() }
+  claim if succeeds { result.sources.follows(old @manifest.sources) }
   claim if succeeds {
     lateness.follows(result.sources.timing(), (old @manifest.sources).timing())
   }

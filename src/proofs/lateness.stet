@@ -56,3 +56,24 @@ proof fn rejoining_keeps_grouping(
     earlier_clicks_are_ignored(visit, earlier + clicks, cut, gap)
   }
 }
+
+spec fn is_untouched(visit: Visit, clicks: [Click], gap: Gap) -> Bool {
+  every click in clicks { not touches(click.time, visit, gap) }
+}
+
+spec fn are_far_apart(a: Visit, b: Visit, gap: Gap) -> Bool {
+  b.start - a.end > gap or a.start - b.end > gap
+}
+
+proof fn untouched_visit_is_apart(closed: Visit, visit: Visit, clicks: [Click], gap: Gap) {
+  require is_untouched(closed, clicks, gap), sums_up(visit, clicks, gap)
+  claim are_far_apart(closed, visit, gap)
+
+  // A visit that spanned the closed one would have a click just after that one's start.
+  prove not grouping.is_followed(closed.start, clicks, gap)
+}
+
+proof fn outside_clicks_are_ignored(visit: Visit, clicks: [Click], others: [Click], gap: Gap) {
+  require sums_up(visit, clicks, gap), every click in others { not covers(visit, click) }
+  claim sums_up(visit, clicks + others, gap) and sums_up(visit, others + clicks, gap)
+}
