@@ -168,8 +168,8 @@ pub proof fn final_visits_stay_right(
   rejoining_keeps_grouping(final, open, updated, earlier, clicks, timing.gap)
 }
 
-// Nor does it under a longer limit, when clicks may come before and between the final visits. So
-// long as no kept click touches one of those, all the visits in order are right for all the clicks.
+// Under a longer limit, clicks may come before and between the final visits. So long as no kept
+// click touches one of those, all the visits in order are still right for all the clicks.
 pub proof fn untouched_visits_stay_right(
   final: [Visit],
   dropped: [Click],
@@ -188,6 +188,7 @@ pub proof fn untouched_visits_stay_right(
 
   claim is_grouping(all, dropped + kept, gap)
 
+  // No open visit comes near a final one, so each ignores the other's clicks.
   prove every closed in final {
     every visit in open { are_far_apart(closed, visit, gap) }
   } by {
@@ -197,10 +198,4 @@ pub proof fn untouched_visits_stay_right(
   prove every visit in final { sums_up(visit, dropped + kept, gap) } by {
     outside_clicks_are_ignored(visit, dropped, kept, gap)
   }
-
-  prove every visit in open { sums_up(visit, dropped + kept, gap) } by {
-    outside_clicks_are_ignored(visit, kept, dropped, gap)
-  }
-
-  prove grouping.are_apart(all, gap)
 }

@@ -40,8 +40,8 @@ pub data Source {
   last_batch: Batch? = none,
 }
 
-// `old_cutoff` is the latest that the store's clock less its limit has been as the limit was
-// changed. Only a click from before it can touch a visit that was finalized under an earlier limit.
+// The store's cutoff is its clock less the limit, and `old_cutoff` is the latest that it had under
+// an earlier limit. Only a click from before that can touch a visit that was finalized then.
 pub type Sources {
   pub readonly gap: Gap,
   pub readonly lateness: Lateness,

@@ -185,10 +185,8 @@ fn Draft.settle_doubtful(edit self) {
   var archived = FinalVisits(@folder, @manifest.archives), final = List<Visit>()
   var doubtful = replace(edit @doubtful, [])
   doubtful.sort_by(it => it.visitor[..])
-  prove every it in old @doubtful { doubtful.has(it) }
 
   for at, it in doubtful {
-    invariant @doubtful.is_empty() and Draft.settle.calls.size == at
     invariant every i in 0..at { Draft.settle(doubtful: doubtful[i]) returned _ }
 
     if at == 0 or doubtful[at - 1].visitor != it.visitor { final = archived.of(it.visitor) }

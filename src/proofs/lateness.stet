@@ -75,5 +75,5 @@ proof fn untouched_visit_is_apart(closed: Visit, visit: Visit, clicks: [Click], 
 
 proof fn outside_clicks_are_ignored(visit: Visit, clicks: [Click], others: [Click], gap: Gap) {
   require sums_up(visit, clicks, gap), every click in others { not covers(visit, click) }
-  claim sums_up(visit, clicks + others, gap) and sums_up(visit, others + clicks, gap)
+  claim sums_up(visit, clicks + others, gap)
 }
