@@ -184,30 +184,37 @@ has millions makes `ingest` slow.
 
 **Proved,** for one visitor's clicks and visits in memory:
 - In whatever order and batches the clicks come, the visits are exactly those that sorting them all
-  gives. That still holds once final visits have been set aside and their clicks dropped.
+  gives. That still holds once final visits have been set aside and their clicks dropped, so long as
+  no later click touches one.
 - A visit that has a named campaign's click only goes to `direct` if a direct click in it is
   strictly earlier.
 - Every click is in just one visit, and the visits' counts add up to the number of clicks.
 - The corrections retract just the visits that are gone and add just the new ones, so applying them
   to the old visits gives the new ones.
-- No click that's accepted, then or later, touches a visit that's judged final, and any other visit
-  could still be touched.
+- While the limit stays the same, no click that's within it touches a visit that's been judged
+  final, and any other visit is still within such a click's reach.
 - Compacting drops the clicks of final visits, and no others.
 
 **Proved,** for the sources in memory:
 - The store's clock is the earliest of the active sources' clocks. It never goes back, and adding a
   source doesn't move it.
-- Whether an active source's click is accepted depends only on its time, the limit and that source's
-  clock. A source's clicks and batches change no other source, and nor does adding, retiring or
-  advancing just that one. A retired or unknown source's click is refused.
+- Whether an active source's click is within the limit depends only on its time, the limit and that
+  source's clock. A source's clicks and batches change no other source, and nor does adding,
+  retiring or advancing just that one. A retired or unknown source's click is refused.
 - No source, whenever it joined, gets a click accepted that touches a visit which was final by the
-  store's clock, then or earlier.
+  store's clock, then or earlier, and the same limit. One that touches a visit which was final under
+  another limit, however many changes ago, is held to be compared with the final visits.
 - A source's last batch only changes when another of its own is recorded.
 
 **Proved,** for the commands:
 - No click or option moves a source's clock past the machine's, and no change puts the store's clock
-  back or alters the limits. While no clock is ahead of the real time, an active source's click
-  that's within the lateness limit of the real time is accepted.
+  back or alters the gap. While no clock is ahead of the real time, an active source's click that's
+  within the lateness limit of the real time is accepted, or is held for that comparison.
+- A click that's held for it is compared once, before its run is sealed, with the final visits that
+  were looked up for its visitor. If those are in order and apart, it's late just if it touches one.
+  That the lookup finds them all is only tested.
+- Only `set-lateness` changes a store's limit. It finalizes under the new limit before it saves
+  that, and leaves every source's clock, counts and last batch as they were.
 - `ingest` only skips a batch that has the number of its source's last one. It never adds a numbered
   batch unless the number is higher, and it records that number for that source before it commits.
   That a skipped batch also has the same lines is only tested.
@@ -248,13 +255,16 @@ though its arithmetic is proved. The machine's clock is believed.
 **Only tested,** in these ways:
 - Generated histories, with ties and clicks from the future, are compared after each step with a
   model that sorts every accepted click. So are a million clicks that are sent to the built program
-  while it's being killed. In some of the histories, sources lag, retire and come back.
+  while it's being killed. In some of the histories, sources lag, retire and come back, and the
+  limit changes.
+- The built program's limit is changed before each of ten batches. It has to lose just the clicks
+  that are beyond the limit or that touch a final visit.
 - Two sources' logs are sent to the built program in turn and at once. Each has to lose as many
   clicks as it does alone.
 - A kill, a power cut and a failing disk are tried at each file operation. A change has to be whole
   or absent, and a power cut mustn't take back what a reader has seen.
-- Commands are run at once, including two `init`s, two retirements, and two sources' batches beside
-  their own retries.
+- Commands are run at once, including two `init`s, two retirements, two changes of limit, and two
+  sources' batches beside their own retries.
 - Files are altered, cut short, removed and mixed with another store's. A command then has to print
   the right answer or name the file, and `check` has to fail. `check` also has to notice wrong
   counts and visits. Under a manifest that doesn't fit the files, a change has to leave them alone.
@@ -263,6 +273,7 @@ though its arithmetic is proved. The machine's clock is believed.
 - Stores with the old rule for ties, both generated and written by an earlier build, have to pass
   `check`, and be corrected just once, even by an empty batch, and not by a retry.
 - A store from before sources has to keep its clock, its counts and its last batch as `default`'s.
+- Visits that earlier builds finalized have to stay out of a longer limit's reach.
 - The JSON and the command line have examples.
 
 **Checked at run time:** each block's checksum and digest as it's read, the order of visitors and
