@@ -201,56 +201,62 @@ has millions makes `ingest` slow.
 - Whether an active source's click is within the limit depends only on its time, the limit and that
   source's clock. A source's clicks and batches change no other source, and nor does adding,
   retiring or advancing just that one. A retired or unknown source's click is refused.
-- No source, whenever it joined, gets a click accepted that touches a visit which was final by the
-  store's clock, then or earlier, and the same limit. One that touches a visit which was final under
-  another limit, however many changes ago, is held to be compared with the final visits.
+- No source, whenever it joined, gets a click accepted that touches a visit which became final under
+  the present limit. A click that's within the limit, but touches a visit which became final under
+  any earlier one, is always picked out to be compared with the final visits.
 - A source's last batch only changes when another of its own is recorded.
 
-**Proved,** for the commands:
+**Proved,** for each step of a command:
 - No click or option moves a source's clock past the machine's, and no change puts the store's clock
-  back or alters the gap. While no clock is ahead of the real time, an active source's click that's
-  within the lateness limit of the real time is accepted, or is held for that comparison.
-- A click that's held for it is compared once, before its run is sealed, with the final visits that
-  were looked up for its visitor. If those are in order and apart, it's late just if it touches one.
-  That the lookup finds them all is only tested.
+  back or alters the gap.
+- While no clock is ahead of the real time, an active source's click that's within the limit of the
+  real time is either accepted or picked out for that comparison.
+- A click that's picked out is compared once, before its run is sealed. It's late just if it touches
+  one of the final visits that were found for its visitor, provided those are in order and more than
+  the gap apart.
 - Only `set-lateness` changes a store's limit. It finalizes under the new limit before it saves
   that, and leaves every source's clock, counts and last batch as they were.
 - `ingest` only skips a batch that has the number of its source's last one. It never adds a numbered
-  batch unless the number is higher, and it records that number for that source before it commits.
+  batch unless the number is higher, and it notes that number for that source before it commits.
   That a skipped batch also has the same lines is only tested.
 - In a batch that's added, each click that's parsed is counted once, as accepted or as late, and an
-  accepted one is held for its own visitor. A line that doesn't parse stops the batch from being
-  committed.
-- When a run is sealed, each visitor's held clicks are added once to the open visits that were
-  looked up for them. If those were right, the run is given the right visits, and the feed is given
+  accepted one waits in memory under its own visitor. A line that doesn't parse stops the batch from
+  being committed. That every line is read, and read correctly, is only tested.
+- When a run is sealed, each visitor's waiting clicks are added once to the open visits that were
+  found for them. If those were right, the run is given the right visits, and the feed is given
   just the retractions and then the additions.
-- Visits are only finalized once the held clicks have been sealed. If the visits and clicks that
+- Visits are only finalized once the waiting clicks have been sealed. If the visits and clicks that
   were read for a visitor agree, just the final visits go to the feed and the archive, and the new
   run is given all the rest. That run replaces the old ones, and the archive joins the others.
 - An older store's credits are corrected before any click is added to its visits, or any is
   finalized. Each visitor's visits become those that their raw clicks make, and the feed is given
   just the retractions and then the additions. The archives stay. That only credits change is
   checked for each visitor as it runs.
-- The feed puts the entries that it's given in its pages, in order. It's opened at its committed
-  end, and nothing before that is cut off or written over.
+- The feed writes the entries that it's given, in order. It goes on from its committed end, and
+  nothing before that is cut off or written over.
 - A change takes an exclusive lock before it reads the manifest, saves the manifest at most once,
   and only succeeds if it has. The feed and the folder are synced before that, and a file is synced
   as it's sealed. A manifest that's read isn't used until its folder has been synced.
-- A change never removes a sealed file that the latest manifest it read or saved still names. Apart
-  from an unfinished manifest, it only removes a file whose name begins with `sealed-`, or one that
-  it has just matched to a seal. That the match is right, and the seal the manifest's, is only
-  tested.
-- A block is only returned if the file has it at that place, framed just as it would be written and
-  with the digest that was asked for. That the right digest is asked for, and that it and the
-  checksum catch damage, is only tested.
+- A change never removes a sealed file that's listed in the manifest which it last read or saved.
+- Apart from an unfinished manifest, a change only removes a file whose name begins with `sealed-`,
+  or one that it has just recognized as an earlier build's. Recognizing those is only tested.
+- Data is only read from a block whose checksum fits, and that has the digest that was asked for.
+  That the right digest is asked for, and that the two catch damage, is only tested.
 
-**Where the proofs stop.** They cover each of those steps, and don't follow data through the disk.
-So it's only tested that a file reads back as it was written, that a lookup or a scan finds the
-right rows, and that merging files loses nothing. The same goes for the whole path from the clicks
-to what a reader of the feed sees, and for the totals in `stats` and `sources`. The order of the
-syncs is proved, but that it's enough, that the lock is the store's and is held to the end, and that
-only sealed files are removed are tested. So is the deadline by which `ingest` finalizes a visit,
-though its arithmetic is proved. The machine's clock is believed.
+**Where the proofs stop.** They cover those steps one at a time, and not the whole path from the
+clicks to what a reader of the feed sees. So it's only tested that:
+- A valid command succeeds, and no waiting click is lost between one step and the next.
+- The manifest that's saved lists the files that the steps made, and has the batch's number.
+- A file reads back as it was written, a lookup finds all of a visitor's clicks and visits, and
+  merging files loses nothing.
+- The totals in `stats` and `sources` are right.
+- The syncs are enough to survive a power cut, the lock is held to the end, and only sealed files
+  are removed.
+- `ingest` finalizes a visit by its deadline.
+
+The proofs believe the machine's clock, and assume that STORE is the same folder throughout a
+command. Nothing checks that, so **let a change end before you replace its folder, or point a link
+to it elsewhere.** Otherwise it can destroy the store that's now there (see REVIEWS.md).
 
 **Only tested,** in these ways:
 - Generated histories, with ties and clicks from the future, are compared after each step with a
