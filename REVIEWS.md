@@ -96,3 +96,84 @@ I saw each of these. README.md or NOTES.md names all but the last two.
   program's output piped into it.
 - Twenty million clicks across a change of limit, and one visitor with six million visits. No
   command took over 12 s.
+
+## 2027-01-08, of commit 9c2c5a9
+
+A second review of the same code, which looked where the first didn't. Its two bugs are still open.
+Here are two more, of which one loses data. I too found none in the grouping or the feed.
+
+### Bug 3: another store's manifest passes `check`, and the next change erases the store
+
+```sh
+visits init shop; visits generate | visits ingest shop
+visits init fresh; cp fresh/manifest shop/
+visits check shop; visits compact shop; ls -l shop
+```
+
+Someone might do this to replace a lost or damaged manifest, since `init` refuses that folder.
+
+**Right:** both commands exit 3, and no file changes. By rule 7 a sound file in the wrong place is
+damaged, and README.md says that "a file from another store or backup is reported as damaged". Its
+one exception is an old manifest, which undoes the later changes. This manifest was never `shop`'s,
+though the first review's question about old ones is closely related.
+
+**Seen:** `check` prints `"accepted":0` and exits 0, and `list`, `campaigns` and `feed` print
+nothing. `compact` exits 0 with no warning, **deletes every sealed file and empties the feed**. All
+978 accepted clicks are gone, including 160 final visits.
+
+### Bug 4: a store that's named with a trailing `/.` can be read, but not changed
+
+```sh
+visits init shop; visits stats shop/.; visits compact shop/.
+```
+
+**Right:** it compacts, as it does for `shop`, `shop/`, `shop/./`, or `.` inside that folder. A
+script gets such a path by joining a folder to a setting of `.`. It's a small bug, and loses nothing.
+
+**Seen:** `stats` works, but `compact` exits 3, the code for a damaged or unwritable file, with
+`"(an invalid path, such as one with a name that's empty, . or .., or contains a slash)": the path
+or the operation is invalid`. So do `init`, `ingest`, `set-lateness`, `add-source` and
+`retire-source`.
+
+### For the owner to decide
+
+I saw each of these. README.md and NOTES.md warn of none of them.
+
+- **Should an `ingest` that's waiting for input hold up every other change?** One stalled sender
+  kept another waiting for all 330 s of its stall. And splitting one log between two sources hangs,
+  with nothing stored and one line about the lock. I stopped this after 150 s, with a log of 20,000
+  clicks:
+  ```sh
+  tee >(grep email | visits ingest both --source web) < log |
+    grep -v email | visits ingest both --source app
+  ```
+- **Should README.md say how to take a backup?** It only says how to restore one. I ran `cp -r` 46
+  times while batches came in. It reported an error 11 times, and 4 more copies were damaged though
+  it exited 0. `check` on the copy does notice.
+- **Is a visit that never ends fast enough?** A bot, or a shared name such as `anonymous`, may never
+  pause for the gap, and the time to ingest then grows with the square of its clicks. Ten million
+  clicks over 90 days took 3 s with no such visitor, 7 s if a fifth were its, and 17 s if all were.
+  Twenty million of its clicks took 57 s and 2.7 GB.
+- **Should a visitor's name have a longest length?** One junk click can slow the whole store. With
+  three million clicks stored, I added one whose visitor was ten million `z`s. `campaigns` and
+  `compact` then took 145 s each, in place of under a second, until that `compact` had ended. A
+  name of 1 MB made it 13 s, and one of 8 KB made no difference. I don't count it as a bug, since
+  no honest name is that long.
+- **Should an option that's given twice be refused?** `init shop --sources web --sources app` exits
+  0, and makes a store with only `app`.
+- **May a store's files be links to another disk?** With `feed` or a sealed file moved out and
+  linked back, `ingest` and `check` exit 3, and advise editing package.stet. Nothing is lost.
+
+### What else I tried, and found right
+
+- Input from a named pipe, `<(…)`, `/dev/stdin`, a non-blocking pipe, a partly read file, and a log
+  that's renamed as it's read. A log that's truncated, a reset socket, a terminal that hangs up, a
+  closed input and six fatal signals each stored nothing.
+- Closed, full and non-blocking output, and a limit on file size that's hit during a batch.
+- Kills that left an unfinished manifest. The next change cleared it, in a copy of the folder too.
+- Odd paths to the store, names that aren't UTF-8, and dangling links, a pipe and near misses of the
+  store's own names in its folder.
+- Half a surrogate pair, repeated names and deep nesting in ignored fields. Leap seconds, offsets
+  that cross years 0 and 9999, and the largest gap together with the largest limit.
+- Ten thousand sources, batch numbers past 2^53, and the extremes of `generate`.
+- A million clicks as 5,000 batches and as one, which gave the same visits.
