@@ -1,13 +1,7 @@
 # Notes
 
 ## Open questions about the spec
-- Is a click rightly counted as late if a longer limit lets it reach a final visit? The ticket for
-  `set-lateness` says that the new limit holds from then on, but accepting that click would break
-  rules 1, 3, 10 and 12. So it's late, and every other click within the limit is accepted. That
-  makes one exception to rule 4, and one to rule 11, since the other sources have a part in which
-  visits are final. Turning away all that the old limit did would keep rule 11 whole, but would lose
-  those same clicks and many more. Refusing a limit that reaches a final visit would keep both
-  rules, but a busy store could then hardly ever have a longer one.
+None.
 
 ## Rules that must always hold
 1. Applying the feed's additions and retractions gives exactly the visits that I'd get by sorting
@@ -43,7 +37,8 @@
   click that was dated in the future when it was sent may move its source's clock. The owner has
   settled that this stays, and that a sender who needs better passes `--as-of`.
 - A click touches a final visit if it's the same visitor's, and is in that visit or no more than the
-  gap before or after it.
+  gap before or after it. Such a click is late even if a longer limit reaches it. The owner has
+  settled that this stays, with the exceptions that it makes to rules 4 and 11.
 - The machine's clock is believed. If it and a click were both a year ahead, honest clicks are late
   for a year, since putting their source's clock back could reopen final visits.
 - Clicks from the far future are accepted, and their visits stay open. The time to ingest grows with
