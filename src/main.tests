@@ -1423,3 +1423,22 @@ test "a change of limit and another command act as if one ran after the other" (
     check_concurrent(first.arguments, second.arguments, reads: reads)
   })
 }
+
+test "each command does the same, however the store's folder is spelled" with scenarios {
+  spelling = each("s/.", "s/", "s/./", "./s/./.", "/here/s/.", "t/../s/.")
+  with_machine(() => {
+    write_file("in", clicks("ann 09:00 email, bo 12:00 ads, ann 09:20, cy 05:59"))
+    for folder in ["t", spelling] {
+      expect output_of("init {folder} --gap 30m --lateness 6h") == ""
+      expect values(output_of("ingest {folder} in")) == ["3 1 0 2"]
+      expect output_of("add-source {folder} app") == ""
+      expect values(output_of("set-lateness {folder} 1h")) == ["0 0 1 1"]
+      expect values(output_of("retire-source {folder} app")) == ["0 0 0 0"]
+      expect values(output_of("compact {folder}")) == ["0 0 0 0"]
+      expect run_command("init {folder}") == failure(1, "a new store needs an empty folder")
+    }
+
+    expect values(output_of("check s")) == ["3 1 1 1 1"]
+    expect run_command("compact u/.") == failure(1, "no store is there; init creates one")
+  })
+}
