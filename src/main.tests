@@ -1,6 +1,7 @@
 // These tests run the real main on a simulated machine.
 import bytes
 import codec
+import file_details
 import server/scenarios {
   CommandResult, check_all_or_nothing, check_concurrent, run_command, write_file,
 }
@@ -1440,5 +1441,71 @@ test "each command does the same, however the store's folder is spelled" with sc
 
     expect values(output_of("check s")) == ["3 1 1 1 1"]
     expect run_command("compact u/.") == failure(1, "no store is there; init creates one")
+  })
+}
+
+fn on_machine(f: fn()) { scenarios.main_host().run_function(f) }
+
+// Does what `cp -r` does.
+fn copy_folder(from: Path, to: Path) {
+  on_machine(() => {
+    io.make_folders(to)
+    for name in io.list_names(from) { io.copy_file("{from}/{name}", "{to}/{name}") }
+  })
+}
+
+fn point_link(link: Path, target: Path) {
+  on_machine(() => {
+    io.remove(link)
+    file_details.make_symlink(target, link)
+  })
+}
+
+// Starts a command, and lets it go on until it has to wait.
+fn start_slow(arguments: Str) -> scenarios.HostProcess {
+  command = scenarios.start_command(arguments)
+  scenarios.wait(1s)
+  command
+}
+
+// Sends the rest of a command's input, and returns its exit code.
+fn finish_slow(command: scenarios.HostProcess, input: Str) -> Int? {
+  command.type_text(input)
+  command.close_input()
+  command.wait_for_exit(1m)
+}
+
+// The store has to pass `check`.
+fn visitors_in(folder: Str) -> Text {
+  _ = output_of("check {folder}")
+  values(output_of("list {folder}")).map(visit => visit.cut(' ').0).join(" ")
+}
+
+test "a running change and a waiting one leave a restored backup alone" with scenarios {
+  (input, kept) = each((clicks("bo 09:00"), "ann bo dee"), ("", "ann dee"))
+  with_store(() => {
+    _ = ingest_clicks("ann 09:00")
+    copy_folder("s", "backup")
+    (running, waiting) = (start_slow("ingest s"), start_slow("ingest s"))
+    on_machine(() => io.rename("s", "old"))
+    copy_folder("backup", "s")
+    _ = ingest_clicks("cy 09:00")
+
+    expect finish_slow(running, input) == 0
+    expect finish_slow(waiting, clicks("dee 09:00")) == 0
+    expect (visitors_in("s"), visitors_in("old")) == ("ann cy", kept)
+  })
+}
+
+test "a running change leaves alone the store that its link is pointed to" with scenarios {
+  with_store(() => {
+    _ = ingest_clicks("ann 09:00")
+    _ = output_of("init old")
+    point_link("current", "old")
+    running = start_slow("ingest current")
+    point_link("current", "s")
+
+    expect finish_slow(running, clicks("bo 09:00")) == 0
+    expect (visitors_in("s"), visitors_in("old")) == ("ann", "bo")
   })
 }
