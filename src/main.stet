@@ -21,6 +21,15 @@ import ./traffic { Traffic }
 claim before Sources.advance_to(_, time, _) { last Clock.now() returned now and time <= now }
 claim before Sources.admit(_, _, _, as_of) { last Clock.now() returned now and as_of <= now }
 
+// Apart from the input, a file is only reached through an open folder, since a path may come to
+// lead to another store.
+claim never uses files except [
+  read_clicks, store.may_remove, io.Folder.open_to_read, io.Folder.open_to_edit,
+  io.Folder.open_or_create, io.Folder.lock, io.Folder.list, io.Folder.list_names, io.Folder.open,
+  io.Folder.open_to_write, io.Folder.create_new, io.Folder.save, io.Folder.remove, io.Folder.sync,
+  io.File.size, io.File.read_exact, io.File.write_at, io.File.resize, io.File.sync,
+]
+
 // A change is committed by one save of the manifest, once the command has waited its turn.
 claim before manifest.save(folder, _) inside store.change, manifest.create {
   manifest.lock(folder) returned _ and not manifest.save called
@@ -346,6 +355,11 @@ fn print_sources(folder: Path) {
 }
 
 fn run(command: Command) {
+  // A command opens just one folder, so all that it does is done to one store.
+  claim io.Folder.open_to_read.calls.size
+    + io.Folder.open_to_edit.calls.size
+    + io.Folder.open_or_create.calls.size <= 1
+
   // Only one command changes a store's lateness limit.
   claim before manifest.save(_, saved) {
     command is :init(_, _) | :set_lateness(_, _)

@@ -5,6 +5,7 @@ import file_details
 import server/scenarios {
   CommandResult, check_all_or_nothing, check_concurrent, run_command, write_file,
 }
+import sim
 import tasks
 import zone
 
@@ -1507,5 +1508,63 @@ test "a running change leaves alone the store that its link is pointed to" with 
 
     expect finish_slow(running, clicks("bo 09:00")) == 0
     expect (visitors_in("s"), visitors_in("old")) == ("ann", "bo")
+  })
+}
+
+table Change   | arguments: Str {
+  ingest       | "ingest STORE in"
+  empty_batch  | "ingest STORE --batch 1"
+  compact      | "compact STORE --advance-to 2026-01-01T13:00:00Z"
+  set_lateness | "set-lateness STORE 48h"
+  add          | "add-source STORE till"
+  retire       | "retire-source STORE app"
+}
+
+fn Change.on(self, folder: Str) -> Text { @arguments.replace("STORE", folder) }
+
+// Creates a store that takes each of those changes, with these batches in it.
+fn make_store(folder: Str, batches: [Text]) {
+  _ = output_of("init {folder} --lateness 2h --sources default,app")
+  for batch in batches { _ = output_of("ingest {folder}", clicks(batch)) }
+  write_file("in", clicks("bo 12:00"))
+}
+
+// All that a store shows of itself. It has to pass `check`.
+fn state_of(folder: Str) -> List<Text> {
+  ["check", "stats", "sources", "feed"].map(read => output_of("{read} {folder}"))
+}
+
+// Runs a command, and calls `meddle` just before its nth file operation. Returns none if it doesn't
+// make that many.
+fn run_meddled(arguments: Str, n: Int, meddle: concurrent fn()) -> CommandResult? {
+  (outcome, meddled) =
+    sim.pause_at_file_operation(n, 1m, () => run_command(arguments), _ => meddle())
+  if n == most_operations { expect meddled is none }
+  meddled.map(_ => outcome)
+}
+
+const most_operations = 120
+
+test "whenever a store takes another's place, a change is made to just one of them" with scenarios {
+  (change, is_link, n) = (each(Change.all), each(false, true), each(1..=most_operations))
+  with_machine(() => {
+    make_store("first", ["ann 09:00"])
+    make_store("second", ["cy 09:00", "dee 09:00"])
+    before = (state_of("first"), state_of("second"))
+    copy_folder("first", "first_twin")
+    copy_folder("second", "second_twin")
+    for twin in ["first_twin", "second_twin"] { _ = output_of(change.on(twin)) }
+
+    if is_link { point_link("s", "first") } else { on_machine(() => io.rename("first", "s")) }
+    outcome = run_meddled(change.on("s"), n, () => {
+      if is_link { return point_link("s", "second") }
+      on_machine(() => io.rename("s", "first"))
+      on_machine(() => io.rename("second", "s"))
+    }) else return
+
+    after = (state_of("first"), state_of("s"))
+    expect outcome.exit_code == 0
+    expect after == (state_of("first_twin"), before.1)
+      or after == (before.0, state_of("second_twin"))
   })
 }
