@@ -1,5 +1,6 @@
 // Reads a whole store, and checks that its feed, its visits and its raw clicks tell one story.
 import bytes
+import io
 import xxh
 import ./feed
 import ./grouping { Click, Gap, Visit }
@@ -28,7 +29,7 @@ fn hash_of(visitor: Str, visit: Visit) -> u64 {
   xxh.xxh64(bytes.encode(visit), seed: xxh.xxh64(visitor))
 }
 
-fn replay_feed(folder: Path, end: feed.End) -> Replay {
+fn replay_feed(folder: io.Folder, end: feed.End) -> Replay {
   var replay = Replay {}
   feed.read(folder, end, 0, (number, entry) => {
     item = (entry.visitor, entry.visit)
@@ -64,7 +65,7 @@ fn first_by_spelling(visit: Visit, clicks: [Click]) -> Text {
 }
 
 // Fails at the first mismatch, and otherwise returns the counts that it has confirmed.
-pub fn check(folder: Path) -> Counts {
+pub fn check(folder: io.Folder) -> Counts {
   var stored = Snapshot(folder)
   manifest.Manifest { sources, counts, feed_end, tie_rule, .. } = copy stored.manifest
   var replay = replay_feed(folder, feed_end), found = Counts { late: counts.late }

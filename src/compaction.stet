@@ -1,4 +1,5 @@
 // Rewrites a store's sealed files as fewer ones. The old files stay until the change is committed.
+import io
 import ./feed
 import ./grouping { Click, Visit }
 import ./lateness { Timing }
@@ -21,7 +22,7 @@ fn first_to_merge(sizes: [Size]) -> Size? {
 }
 
 // Merges the newest runs if there are too many, since a lookup has to try each of them.
-pub fn merge_runs(folder: Path, edit manifest: Manifest) {
+pub fn merge_runs(folder: io.Folder, edit manifest: Manifest) {
   sizes = manifest.runs.map(run => Size(run.clicks.size + run.visits.size))
   merged = manifest.runs.split_off(first_to_merge(sizes) else return)
   var open = OpenVisits(folder, merged), raw = RawClicks(folder, merged)
@@ -47,7 +48,7 @@ pub fn is_due(manifest: Manifest) -> Bool {
 
 // Moves every visit that can't change any more to a new archive, and drops its raw clicks. What's
 // left becomes one run. This has to take all the runs, or an older one would bring a visit back.
-pub fn finalize(folder: Path, edit manifest: Manifest, edit entries: feed.Writer) {
+pub fn finalize(folder: io.Folder, edit manifest: Manifest, edit entries: feed.Writer) {
   // Every visitor in the runs is looked at once, with the visits and the clicks that all of the
   // runs have for them, and is judged by the store's own clock.
   claim before OpenVisits.new(_, merged) { merged == old manifest.runs }
@@ -165,7 +166,7 @@ fn Finalizer.add(
 }
 
 // Each visitor's visits stay in the order that they were finalized in.
-fn merge_archives(folder: Path, edit manifest: Manifest) {
+fn merge_archives(folder: io.Folder, edit manifest: Manifest) {
   first = first_to_merge(manifest.archives.map(seal => seal.size)) else return
   var merged = Stack(folder, manifest.archives.split_off(first))
   var archive = sealed.Writer(folder, sealed.file_name(manifest.new_number(), :final))

@@ -2,6 +2,7 @@
 import bytes { Bytes }
 import io
 import ./blocks { BlockFile, Damaged }
+import ./folders { place_of }
 import ./grouping { Visit }
 
 const default_page_size = 1000
@@ -35,9 +36,9 @@ pub spec fn entries_for(action: Action, visitor: Text, visits: [Visit]) -> [Entr
   visits.map(visit => Entry { action, visitor, visit })
 }
 
-pub fn Writer.new(folder: Path, end: End, page_size: Size = default_page_size) -> Writer {
+pub fn Writer.new(folder: io.Folder, end: End, page_size: Size = default_page_size) -> Writer {
   // Only what was never committed is cut off, and new entries go after all that was.
-  claim never uses files except [files.read, io.open_to_write, io.File.resize]
+  claim never uses files except [files.read, io.Folder.open_to_write, io.File.resize]
   claim before io.File.resize(_, size) { size == end.size }
   claim if succeeds {
     result.file.size == end.size and result.page.earlier == end.entries
@@ -46,7 +47,7 @@ pub fn Writer.new(folder: Path, end: End, page_size: Size = default_page_size) -
   // Some other feed mustn't be cut short or added to.
   if end.size > 0 { _ = page_before(open(folder, end), end) }
 
-  file = io.open_to_write("{folder}/feed", create: end.size == 0, durable: false)
+  file = folder.open_to_write(place_of(folder, "feed"), create: end.size == 0, durable: false)
   if file.size() > end.size { file.resize(end.size) }
   Writer {
     file: BlockFile(file, end.size),
@@ -95,7 +96,7 @@ pub fn Writer.sync(edit self) -> End {
 
 // Calls `f` with the number and the contents of each entry after the first `after`.
 pub fn read<E>(
-  folder: Path,
+  folder: io.Folder,
   end: End,
   after: Size,
   f: fn(Int, Entry) fails E | io.Error | Damaged,
@@ -111,7 +112,9 @@ pub fn read<E>(
   }
 }
 
-fn open(folder: Path, end: End) -> BlockFile { BlockFile(io.open("{folder}/feed"), end.size) }
+fn open(folder: io.Folder, end: End) -> BlockFile {
+  BlockFile(folder.open(place_of(folder, "feed")), end.size)
+}
 
 // Goes from the last page back, since each has the digest of the one before. So a reader who keeps
 // up doesn't pay for the feed's length.

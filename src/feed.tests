@@ -1,5 +1,6 @@
 import system { FakeDisk }
 import ./model { visit }
+import ./testing { folder }
 
 with Fs, Disk, FileInfo, FileControl = FakeDisk.new()
 
@@ -7,7 +8,7 @@ type Few = Int where 0 <= it <= 7
 
 // Appends an entry for each count of clicks, in pages of three.
 fn append_entries(end: End, counts: [Int]) -> End {
-  var writer = Writer(".", end, page_size: 3)
+  var writer = Writer(folder(), end, page_size: 3)
   writer.append(:add, "ann", counts.map(count => visit(0, 0, count)))
   writer.sync()
 }
@@ -15,7 +16,7 @@ fn append_entries(end: End, counts: [Int]) -> End {
 // Returns each entry's number and count of clicks.
 fn entries_after(end: End, after: Size) -> List<(Int, Int)> {
   var found = List<(Int, Int)>()
-  read(".", end, after, (number, entry) => found.push((number, entry.visit.clicks)))
+  read(folder(), end, after, (number, entry) => found.push((number, entry.visit.clicks)))
   found
 }
 
@@ -37,11 +38,11 @@ test "entries that weren't committed aren't read, and are written over" {
 
   end = append_entries(committed, [30])
   expect entries_after(end, 0) == [(1, 10), (2, 30)]
-  expect io.read("feed").size == end.size
+  expect io.read("s/feed").size == end.size
 }
 
 test "a feed that has lost entries isn't added to" {
   end = append_entries(End {}, [10])
-  Fs.files["feed"].truncate(5)
+  Fs.files["s/feed"].truncate(5)
   expect append_entries(end, [20]) fails Damaged { .. }
 }

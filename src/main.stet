@@ -1,15 +1,17 @@
 import cli
 import crc
+import file_details
 import io
 import json
 import ./audit { Mismatch }
 import ./blocks { Damaged }
 import ./compaction
 import ./feed
+import ./folders { WrongFolder }
 import ./grouping { Click, Gap }
 import ./lateness { Lateness }
 import ./lines
-import ./manifest { WrongFolder }
+import ./manifest
 import ./recredit
 import ./sealed
 import ./snapshot { Snapshot }
@@ -24,10 +26,27 @@ claim before Sources.admit(_, _, _, as_of) { last Clock.now() returned now and a
 // Apart from the input, a file is only reached through an open folder, since a path may come to
 // lead to another store.
 claim never uses files except [
-  read_clicks, store.may_remove, io.Folder.open_to_read, io.Folder.open_to_edit,
-  io.Folder.open_or_create, io.Folder.lock, io.Folder.list, io.Folder.list_names, io.Folder.open,
-  io.Folder.open_to_write, io.Folder.create_new, io.Folder.save, io.Folder.remove, io.Folder.sync,
-  io.File.size, io.File.read_exact, io.File.write_at, io.File.resize, io.File.sync,
+  read_clicks,
+  folders.leads_to,
+  file_details.link_target_in,
+  io.Folder.open_to_read,
+  io.Folder.open_to_edit,
+  io.Folder.open_or_create,
+  io.Folder.lock,
+  io.Folder.stat,
+  io.Folder.list,
+  io.Folder.list_names,
+  io.Folder.open,
+  io.Folder.open_to_write,
+  io.Folder.create_new,
+  io.Folder.save,
+  io.Folder.remove,
+  io.Folder.sync,
+  io.File.size,
+  io.File.read_exact,
+  io.File.write_at,
+  io.File.resize,
+  io.File.sync,
 ]
 
 // A change is committed by one save of the manifest, once the command has waited its turn.
@@ -37,14 +56,15 @@ claim before manifest.save(folder, _) inside store.change, manifest.create {
 
 // By then, each new file's name has been synced, and the feed has been synced since its last entry.
 claim before manifest.save(folder, _) {
-  (after io.create_new returned _ { io.sync(folder) returned _ })
+  (after io.Folder.create_new returned _ { io.Folder.sync(folder, "") returned _ })
     and (after feed.Writer.append returned _ { feed.Writer.sync returned _ })
 }
 
 // There's no other way to change a file, since only `store.change` gives out a draft.
 claim never uses files except [
   files.read,
-  io.sync,
+  io.Folder.sync,
+  io.Folder.open_to_edit,
   manifest.create,
   store.change,
   store.Draft.add_click,
@@ -55,10 +75,11 @@ claim never uses files except [
 // opening the feed cuts one short.
 claim never uses files except [
   files.read,
-  io.sync,
-  io.make_folders,
-  io.create_new,
-  io.remove,
+  io.Folder.sync,
+  io.Folder.open_to_edit,
+  io.Folder.open_or_create,
+  io.Folder.create_new,
+  io.Folder.remove,
   manifest.lock,
   manifest.save,
   feed.Writer.new,
@@ -67,7 +88,7 @@ claim never uses files except [
 ]
 
 // No file is removed while the latest commit needs it.
-claim never uses io.remove except [store.remove_file, manifest.save]
+claim never uses io.Folder.remove except [store.remove_file, manifest.save]
 
 claim before store.remove_file(_, name) inside store.change {
   if manifest.save called {
@@ -159,7 +180,7 @@ Refusal is Shown {
   }
 }
 
-fn ingest(folder: Path, file: Path?, options: Ingest) {
+fn ingest(folder: io.Folder, file: Path?, options: Ingest) {
   // The lines are added once, unless their number is that of the source's last batch.
   claim add_lines.calls.size <= 1
   claim if succeeds {
@@ -262,7 +283,7 @@ fn read_clicks<E>(file: Path?, f: fn(Str, Click) fails E | io.Error | Refusal) -
   checksum
 }
 
-fn compact(folder: Path, options: Compact) {
+fn compact(folder: io.Folder, options: Compact) {
   // The clock can't be put back, so a slip in the year would make every click late for good.
   if options.advance_to is some(time) and time > Clock.now() { fail Refusal.future_clock }
   outcome = store.change(folder, work: (edit draft) => {
@@ -273,7 +294,7 @@ fn compact(folder: Path, options: Compact) {
   Console.print(lines.outcome(outcome))
 }
 
-fn set_lateness(folder: Path, limit: Lateness) {
+fn set_lateness(folder: io.Folder, limit: Lateness) {
   // Visits are finalized under the new limit, and that's only saved once they have been.
   claim before compaction.finalize(_, current, _) { current.sources.lateness == limit }
   claim before manifest.save(_, saved) {
@@ -296,11 +317,11 @@ fn set_lateness(folder: Path, limit: Lateness) {
   Console.print(lines.outcome(outcome))
 }
 
-fn add_source(folder: Path, name: Str) {
+fn add_source(folder: io.Folder, name: Str) {
   _ = store.change(folder, work: (edit draft) => draft.add_source(name))
 }
 
-fn retire_source(folder: Path, name: Str) {
+fn retire_source(folder: io.Folder, name: Str) {
   outcome = store.change(folder, work: (edit draft) => {
     draft.retire_source(name)
     draft.compact()
@@ -309,13 +330,13 @@ fn retire_source(folder: Path, name: Str) {
   Console.print(lines.outcome(outcome))
 }
 
-fn print_feed(folder: Path, after: Size) {
+fn print_feed(folder: io.Folder, after: Size) {
   end = manifest.load(folder).feed_end
   if after > end.entries { fail Refusal.past_the_feed(end.entries) }
   feed.read(folder, end, after, (number, entry) => Console.print(lines.feed_entry(number, entry)))
 }
 
-fn print_visits(folder: Path, only: Text?) {
+fn print_visits(folder: io.Folder, only: Text?) {
   var stored = Snapshot(folder)
   if only is some(visitor) { return print_history(visitor, stored.history_of(visitor)) }
   while stored.next_visitor() is some(visitor) {
@@ -337,28 +358,27 @@ fn print_history(visitor: Str, history: snapshot.History) {
   for visit in history.open[next..] { Console.print(lines.visit(visitor, visit, final: false)) }
 }
 
-fn print_clicks(folder: Path, visitor: lines.Visitor) {
+fn print_clicks(folder: io.Folder, visitor: lines.Visitor) {
   var stored = Snapshot(folder)
   for click in stored.raw_clicks_of(visitor) { Console.print(lines.click(visitor, click)) }
 }
 
-fn print_campaigns(folder: Path) {
+fn print_campaigns(folder: io.Folder) {
   credits = Snapshot(folder).credits()
   for campaign in credits.keys().sorted() {
     Console.print(lines.credit(campaign, credits[campaign]))
   }
 }
 
-fn print_sources(folder: Path) {
+fn print_sources(folder: io.Folder) {
   by_name = manifest.load(folder).sources.by_name
   for name in by_name.keys().sorted() { Console.print(lines.source(name, by_name[name])) }
 }
 
 fn run(command: Command) {
-  // A command opens just one folder, so all that it does is done to one store.
-  claim io.Folder.open_to_read.calls.size
-    + io.Folder.open_to_edit.calls.size
-    + io.Folder.open_or_create.calls.size <= 1
+  // A command opens just one folder, so all that it does is done to one store. Creating a folder
+  // opens it to edit.
+  claim io.Folder.open_to_read.calls.size + io.Folder.open_to_edit.calls.size <= 1
 
   // Only one command changes a store's lateness limit.
   claim before manifest.save(_, saved) {
@@ -372,18 +392,18 @@ fn run(command: Command) {
       folder.path(),
       Sources(options.gap, options.lateness, sources.names_in(options.sources)),
     )
-    :ingest(folder, file, options) => ingest(folder.path(), file?.path(), options)
-    :compact(folder, options) => compact(folder.path(), options)
-    :set_lateness(folder, limit) => set_lateness(folder.path(), limit)
-    :add_source(folder, name) => add_source(folder.path(), name)
-    :retire_source(folder, name) => retire_source(folder.path(), name)
-    :feed(folder, options) => print_feed(folder.path(), options.after)
-    :list(folder, visitor) => print_visits(folder.path(), visitor)
-    :clicks(folder, visitor) => print_clicks(folder.path(), visitor)
-    :campaigns(folder) => print_campaigns(folder.path())
-    :stats(folder) => Console.print(lines.stats(manifest.load(folder.path())))
-    :sources(folder) => print_sources(folder.path())
-    :check(folder) => Console.print(lines.counts(audit.check(folder.path())))
+    :ingest(folder, file, options) => ingest(folders.to_edit(folder.path()), file?.path(), options)
+    :compact(folder, options) => compact(folders.to_edit(folder.path()), options)
+    :set_lateness(folder, limit) => set_lateness(folders.to_edit(folder.path()), limit)
+    :add_source(folder, name) => add_source(folders.to_edit(folder.path()), name)
+    :retire_source(folder, name) => retire_source(folders.to_edit(folder.path()), name)
+    :feed(folder, options) => print_feed(folders.to_read(folder.path()), options.after)
+    :list(folder, visitor) => print_visits(folders.to_read(folder.path()), visitor)
+    :clicks(folder, visitor) => print_clicks(folders.to_read(folder.path()), visitor)
+    :campaigns(folder) => print_campaigns(folders.to_read(folder.path()))
+    :stats(folder) => Console.print(lines.stats(manifest.load(folders.to_read(folder.path()))))
+    :sources(folder) => print_sources(folders.to_read(folder.path()))
+    :check(folder) => Console.print(lines.counts(audit.check(folders.to_read(folder.path()))))
     :generate(shop) =>
       shop.each_click((visitor, click) => Console.print(lines.click(visitor, click)))
   }

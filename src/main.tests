@@ -6,6 +6,7 @@ import server/scenarios {
   CommandResult, check_all_or_nothing, check_concurrent, run_command, write_file,
 }
 import sim
+import system
 import tasks
 import zone
 
@@ -1447,18 +1448,19 @@ test "each command does the same, however the store's folder is spelled" with sc
 
 fn on_machine(f: fn()) { scenarios.main_host().run_function(f) }
 
-// Does what `cp -r` does.
+// Does what `cp -r` does, once anything at `to` has been removed.
 fn copy_folder(from: Path, to: Path) {
   on_machine(() => {
+    io.remove_tree(to)
     io.make_folders(to)
     for name in io.list_names(from) { io.copy_file("{from}/{name}", "{to}/{name}") }
   })
 }
 
-fn point_link(link: Path, target: Path) {
+fn point_link(link: Path, target: Str) {
   on_machine(() => {
     io.remove(link)
-    file_details.make_symlink(target, link)
+    file_details.make_symlink(system.any_path(target), link)
   })
 }
 
@@ -1534,37 +1536,58 @@ fn state_of(folder: Str) -> List<Text> {
   ["check", "stats", "sources", "feed"].map(read => output_of("{read} {folder}"))
 }
 
+// What the store would show after this change.
+fn state_after(change: Change, folder: Path) -> List<Text> {
+  copy_folder(folder, "twin")
+  _ = output_of(change.on("twin"))
+  state_of("twin")
+}
+
 // Runs a command, and calls `meddle` just before its nth file operation. Returns none if it doesn't
 // make that many.
 fn run_meddled(arguments: Str, n: Int, meddle: concurrent fn()) -> CommandResult? {
   (outcome, meddled) =
     sim.pause_at_file_operation(n, 1m, () => run_command(arguments), _ => meddle())
-  if n == most_operations { expect meddled is none }
+  if n == 1 { expect meddled is not none }
   meddled.map(_ => outcome)
 }
 
-const most_operations = 120
-
 test "whenever a store takes another's place, a change is made to just one of them" with scenarios {
-  (change, is_link, n) = (each(Change.all), each(false, true), each(1..=most_operations))
+  (change, is_link) = (each(Change.all), each(false, true))
   with_machine(() => {
-    make_store("first", ["ann 09:00"])
-    make_store("second", ["cy 09:00", "dee 09:00"])
-    before = (state_of("first"), state_of("second"))
-    copy_folder("first", "first_twin")
-    copy_folder("second", "second_twin")
-    for twin in ["first_twin", "second_twin"] { _ = output_of(change.on(twin)) }
+    make_store("a", ["ann 09:00"])
+    make_store("b", ["cy 09:00", "dee 09:00"])
+    only_a = (state_after(change, "a"), state_of("b"))
+    only_b = (state_of("a"), state_after(change, "b"))
+    for n in 1..Int.max_value() {
+      copy_folder("a", "first")
+      copy_folder("b", "second")
+      on_machine(() => io.remove_tree("s"))
+      if is_link { point_link("s", "first") } else { on_machine(() => io.rename("first", "s")) }
+      outcome = run_meddled(change.on("s"), n, () => {
+        if is_link { return point_link("s", "second") }
+        on_machine(() => io.rename("s", "first"))
+        on_machine(() => io.rename("second", "s"))
+      }) else break
 
-    if is_link { point_link("s", "first") } else { on_machine(() => io.rename("first", "s")) }
-    outcome = run_meddled(change.on("s"), n, () => {
-      if is_link { return point_link("s", "second") }
-      on_machine(() => io.rename("s", "first"))
-      on_machine(() => io.rename("second", "s"))
-    }) else return
+      expect outcome.exit_code == 0
+      expect [only_a, only_b].has((state_of("first"), state_of("s")))
+    }
+  })
+}
 
-    after = (state_of("first"), state_of("s"))
-    expect outcome.exit_code == 0
-    expect after == (state_of("first_twin"), before.1)
-      or after == (before.0, state_of("second_twin"))
+test "a file may be a link to a subfolder, but not to another store" with scenarios {
+  name = each(all_files)
+  with_store(() => {
+    fill_store("s")
+    copy_folder("s", "t")
+    copy_folder("t", "s/moved")
+    point_link("s/{name}", "../t/{name}")
+    expect run_command("compact s")
+      == failure(3, "\"s/{name}\": it's a symbolic link, which isn't followed")
+
+    point_link("s/{name}", "./moved/{name}")
+    _ = ingest_clicks("cy 10:00")
+    expect (visitors_in("s"), visitors_in("t")) == ("ann ann bo cy", "ann ann bo")
   })
 }

@@ -6,6 +6,7 @@ import io
 import json { Json }
 import ./blocks { BlockFile }
 import ./feed
+import ./folders { WrongFolder, place_of }
 import ./lateness { Timing }
 import ./runs { Run }
 import ./sealed { Seal }
@@ -83,8 +84,6 @@ data ManifestV1 {
 
 pub ManifestV1 is Bytes
 
-pub type WrongFolder = no_store | not_empty
-
 pub fn Manifest.new_number(edit self) -> Int {
   @last_number += 1
   @last_number
@@ -108,31 +107,31 @@ pub fn Manifest.seals(self) -> List<Seal> {
 }
 
 // Waits until no other command is changing the store.
-pub fn lock(folder: Path) -> io.Lock {
-  claim if succeeds { io.lock(shared: false) returned _ }
+pub fn lock(folder: io.Folder) -> io.Lock {
+  claim if succeeds { io.Folder.lock(shared: false) returned _ }
 
-  io.lock("{folder}/") catch io.Error { reason: :missing, .. } { fail WrongFolder.no_store }
+  folder.lock()
 }
 
-pub fn create(folder: Path, take first: Sources) {
-  io.make_folders(folder)
+pub fn create(path: Path, take first: Sources) {
+  folder = io.Folder.open_or_create(path)
   _lock = lock(folder)
-  if not io.list_names(folder).all(name => file_trees.is_unfinished(name)) {
+  if not folder.list_names().all(name => file_trees.is_unfinished(name)) {
     fail WrongFolder.not_empty
   }
 
   save(folder, Manifest { sources: first, tie_rule: :named_first })
 }
 
-pub fn load(folder: Path) -> Manifest {
+pub fn load(folder: io.Folder) -> Manifest {
   // The folder is synced once the manifest is open, so the one that's returned outlasts a power
   // cut.
   claim if succeeds {
-    after io.open(_) returned _ { io.sync(folder) returned _ }
+    after io.Folder.open returned _ { io.Folder.sync(folder, "") returned _ }
   }
 
-  opened = io.open("{folder}/manifest") catch io.Error { reason: :missing, .. } {
-    if is_lost(folder) { fail io.error("{folder}/manifest", :missing) }
+  opened = folder.open(place_of(folder, "manifest")) catch io.Error { reason: :missing, .. } {
+    if is_lost(folder) { fail folder.error("manifest", :missing) }
     fail WrongFolder.no_store
   }
 
@@ -142,20 +141,20 @@ pub fn load(folder: Path) -> Manifest {
 
   // Whoever saved it may not have synced it yet. Nothing may be built on it, or shown to a reader
   // of the feed, while a power cut could still take it back.
-  io.sync(folder)
+  folder.sync()
   manifest
 }
 
 // Whether the folder has sealed files, and no manifest to go with them. An earlier build's names
 // could be anyone's, so they only count beside a feed.
-fn is_lost(folder: Path) -> Bool {
-  names = io.list_names(folder) catch io.Error { reason: :missing, .. } { return false }
+fn is_lost(folder: io.Folder) -> Bool {
+  names = folder.list_names()
   has_old_files = names.has("feed") and names.any(name => sealed.is_numbered(name))
   (has_old_files or names.any(name => sealed.is_file_name(name))) and not names.has("manifest")
 }
 
-pub fn save(folder: Path, manifest: Manifest) {
-  claim if succeeds { io.save(durable: true) returned _ }
+pub fn save(folder: io.Folder, manifest: Manifest) {
+  claim if succeeds { io.Folder.save(durable: true) returned _ }
 
-  io.save("{folder}/manifest", blocks.framed(bytes.encode(manifest), 0))
+  folder.save(place_of(folder, "manifest"), blocks.framed(bytes.encode(manifest), 0))
 }

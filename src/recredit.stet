@@ -1,4 +1,5 @@
 // Brings a store whose ties went by spelling under today's rule. Final visits keep their credit.
+import io
 import ./audit { Mismatch }
 import ./corrections
 import ./feed
@@ -7,7 +8,7 @@ import ./manifest { Manifest }
 import ./runs { OpenVisits, RawClicks }
 
 // Rewrites all the runs as one, and corrects the feed for each visit whose credit changes.
-pub fn open_visits(folder: Path, edit manifest: Manifest, edit entries: feed.Writer) {
+pub fn open_visits(folder: io.Folder, edit manifest: Manifest, edit entries: feed.Writer) {
   // Every visitor in the runs is looked at once, with all their open visits and raw clicks.
   claim before OpenVisits.new(_, merged) { merged == old manifest.runs }
   claim before RawClicks.new(_, merged) { merged == old manifest.runs }

@@ -2,6 +2,7 @@ import system { FakeDisk }
 import ./sources { Source, Sources }
 import ./model { Drawn, Minutes, Visitor, visits_by_sorting }
 import ./store
+import ./testing { folder }
 
 with Fs, Disk, FileInfo, FileControl = FakeDisk.new()
 
@@ -25,9 +26,9 @@ fn old_visits(clicks: [Click], gap: Gap) -> List<Visit> {
 fn write_old_store(batches: [Batch], gap: Gap) {
   manifest.create("s", Sources(gap, 24h))
   var stored = Manifest { sources: Sources(gap, 24h) }
-  var entries = feed.Writer("s", feed.End {})
+  var entries = feed.Writer(folder(), feed.End {})
   for at in 0..batches.size {
-    var writer = runs.Writer("s", stored.new_number())
+    var writer = runs.Writer(folder(), stored.new_number())
     for visitor in Visitor.all {
       clicks = clicks_of(visitor, batches[at..at + 1])
       if clicks.is_empty() { continue }
@@ -50,7 +51,7 @@ fn write_old_store(batches: [Batch], gap: Gap) {
     open_visits: stored.feed_end.entries,
   }
 
-  manifest.save("s", stored)
+  manifest.save(folder(), stored)
 }
 
 test "just the visits that the rules credit differently are corrected" (
@@ -58,7 +59,7 @@ test "just the visits that the rules credit differently are corrected" (
   gap: Minutes,
 ) {
   write_old_store(batches, 1m * gap)
-  counts = audit.check("s")
+  counts = audit.check(folder())
   var expected = List<feed.Entry>(), found = List<feed.Entry>()
   for visitor in Visitor.all {
     clicks = clicks_of(visitor, batches)
@@ -73,8 +74,13 @@ test "just the visits that the rules credit differently are corrected" (
     }
   }
 
-  outcome = store.change("s", work: (edit draft) => draft.record_batch("default", none))
-  feed.read("s", outcome.after.feed_end, outcome.before.feed_end.entries, (_, it) => found.push(it))
+  outcome = store.change(folder(), work: (edit draft) => draft.record_batch("default", none))
+  feed.read(
+    folder(),
+    outcome.after.feed_end,
+    outcome.before.feed_end.entries,
+    (_, it) => found.push(it),
+  )
   expect found == expected
-  expect outcome.after.tie_rule == :named_first and audit.check("s") == counts
+  expect outcome.after.tie_rule == :named_first and audit.check(folder()) == counts
 }

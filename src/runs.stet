@@ -1,6 +1,7 @@
 // A run is a pair of sealed files. For each of its visitors, one has some raw clicks in order of
 // time, and the other has all the visits that were open when it was sealed. So a visitor's clicks
 // are spread over the runs, and their open visits are those in the newest run that has them.
+import io
 import ./grouping { Click, Visit }
 import ./sealed { Seal, Stack }
 
@@ -9,7 +10,7 @@ pub data Run { clicks: Seal, visits: Seal, earliest_end: Moment }
 
 pub type Writer { clicks: sealed.Writer, visits: sealed.Writer, earliest_end: Moment? = none }
 
-pub fn Writer.new(folder: Path, number: Int) -> Writer {
+pub fn Writer.new(folder: io.Folder, number: Int) -> Writer {
   Writer {
     clicks: sealed.Writer(folder, sealed.file_name(number, :clicks)),
     visits: sealed.Writer(folder, sealed.file_name(number, :visits)),
@@ -45,7 +46,7 @@ pub fn Writer.seal(take self) -> Run? {
 // Reads the open visits of some runs, without touching their clicks.
 pub type OpenVisits { stack: Stack }
 
-pub fn OpenVisits.new(folder: Path, runs: [Run]) -> OpenVisits {
+pub fn OpenVisits.new(folder: io.Folder, runs: [Run]) -> OpenVisits {
   OpenVisits { stack: Stack(folder, runs.map(run => run.visits)) }
 }
 
@@ -57,7 +58,7 @@ pub fn OpenVisits.of(edit self, visitor: Str) -> List<Visit> {
 
 pub type RawClicks { stack: Stack }
 
-pub fn RawClicks.new(folder: Path, runs: [Run]) -> RawClicks {
+pub fn RawClicks.new(folder: io.Folder, runs: [Run]) -> RawClicks {
   RawClicks { stack: Stack(folder, runs.map(run => run.clicks)) }
 }
 

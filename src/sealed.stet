@@ -4,6 +4,7 @@ import bytes { Bytes }
 import cursor
 import io
 import ./blocks { BlockFile }
+import ./folders { place_of }
 
 // A block ends with the visitor who takes it past this size.
 const default_block_size = 16_384
@@ -44,8 +45,8 @@ pub type Writer {
   last_visitor: Text? = none,
 }
 
-pub fn Writer.new(folder: Path, name: Str, block_size: Size = default_block_size) -> Writer {
-  Writer { name, file: BlockFile(io.create_new("{folder}/{name}", none), 0), block_size }
+pub fn Writer.new(folder: io.Folder, name: Str, block_size: Size = default_block_size) -> Writer {
+  Writer { name, file: BlockFile(folder.create_new(name, none), 0), block_size }
 }
 
 // Visitors have to be added in order. One who has no rows is left out.
@@ -99,15 +100,15 @@ fn first_entry(block: [u8]) -> Entry? {
   Entry { visitor, rows, size: input.position() }
 }
 
-pub fn Reader.new(folder: Path, seal: Seal) -> Reader {
-  file = BlockFile(io.open("{folder}/{seal.name}"), seal.size)
+pub fn Reader.new(folder: io.Folder, seal: Seal) -> Reader {
+  file = BlockFile(folder.open(place_of(folder, seal.name)), seal.size)
   index = file.decode<List<IndexEntry>>(file.block_before(seal.size, seal.index_digest).payload)
   Reader { file, index }
 }
 
 // Whether the folder has the very file that was sealed, and not just something with its name.
-pub fn is_present(folder: Path, seal: Seal) -> Bool {
-  found = io.list(folder).first_where(entry => entry.name == seal.name) else return false
+pub fn is_present(folder: io.Folder, seal: Seal) -> Bool {
+  found = folder.list().first_where(entry => entry.name == seal.name) else return false
   if found.stat.kind is not :file or found.stat.size != seal.size { return false }
   _ = Reader(folder, seal) catch blocks.Damaged(_) { return false }
   true
@@ -151,7 +152,7 @@ pub fn Reader.rows_of<Row: Bytes<bytes.Anywhere> + Owned>(edit self, visitor: St
 // Several sealed files that are read side by side, from the oldest to the newest.
 pub type Stack { readers: List<Reader> }
 
-pub fn Stack.new(folder: Path, seals: [Seal]) -> Stack {
+pub fn Stack.new(folder: io.Folder, seals: [Seal]) -> Stack {
   Stack { readers: seals.map(seal => Reader(folder, seal)) }
 }
 

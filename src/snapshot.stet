@@ -17,7 +17,7 @@ pub type Snapshot {
 // Reads the final visits in some archives.
 pub type FinalVisits { stack: Stack }
 
-pub fn FinalVisits.new(folder: Path, archives: [Seal]) -> FinalVisits {
+pub fn FinalVisits.new(folder: io.Folder, archives: [Seal]) -> FinalVisits {
   FinalVisits { stack: Stack(folder, archives) }
 }
 
@@ -32,7 +32,7 @@ pub fn FinalVisits.of(edit self, visitor: Str) -> List<Visit> {
 // open before a final one.
 pub data History { final: List<Visit>, open: List<Visit> }
 
-pub fn Snapshot.new(folder: Path) -> Snapshot {
+pub fn Snapshot.new(folder: io.Folder) -> Snapshot {
   var current = manifest.load(folder)
   loop {
     return open_files(folder, current) catch io.Error(failure) {
@@ -46,7 +46,7 @@ pub fn Snapshot.new(folder: Path) -> Snapshot {
 }
 
 // Fails unless the folder has each sealed file that this manifest names.
-pub fn open_files(folder: Path, current: Manifest) -> Snapshot {
+pub fn open_files(folder: io.Folder, current: Manifest) -> Snapshot {
   Snapshot {
     manifest: current,
     final: FinalVisits(folder, current.archives),

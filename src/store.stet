@@ -5,9 +5,10 @@ import ./blocks { Damaged }
 import ./compaction
 import ./corrections
 import ./feed
+import ./folders { WrongFolder }
 import ./grouping { Click, Gap, Visit }
 import ./lateness { Lateness }
-import ./manifest { Manifest, WrongFolder }
+import ./manifest { Manifest }
 import ./recredit
 import ./runs { OpenVisits }
 import ./sealed
@@ -26,7 +27,7 @@ data Doubtful { source: Text, visitor: Text, click: Click }
 // A change in progress. `pending` has each visitor's clicks that aren't in a run yet.
 // `has_new_batch` tells a batch that had no acceptable clicks from a retry.
 pub type Draft {
-  folder: Path,
+  folder: read io.Folder,
   committed: Manifest,
   manifest: Manifest,
   feed: feed.Writer,
@@ -71,7 +72,7 @@ pub data Outcome { before: Manifest, after: Manifest }
 
 // Commits all that `work` does to the draft, or none of it.
 pub fn change<E>(
-  folder: Path,
+  folder: io.Folder,
   run_size: RunSize = default_run_size,
   work: fn(edit Draft) fails E | io.Error | Damaged | WrongFolder,
 ) -> Outcome {
@@ -400,22 +401,22 @@ fn Draft.finish(take self) -> Manifest {
   @manifest.replaced = @committed.seals()
     .filter(seal => not sealed.is_file_name(seal.name) and not kept.has(seal.name))
   @manifest.feed_end = @feed.sync()
-  io.sync(@folder)
+  @folder.sync()
   @manifest
 }
 
 // A failure here mustn't be taken for the change's, and the next change tries again.
-fn tidy(folder: Path, current: Manifest) {
+fn tidy(folder: io.Folder, current: Manifest) {
   remove_unused(folder, current) catch e { Log.line("visits: couldn't remove unused files: {e}") }
 }
 
 // Whether a change would take this for a sealed file, and so remove it unless it's in use.
-pub fn may_remove(folder: Path, file: Path) -> Bool {
-  names = io.list_names(folder) catch io.Error { reason: :missing, .. } { return false }
-  names.any(name => sealed.is_file_name(name) and io.is_same_file("{folder}/{name}", file))
+pub fn may_remove(folder: io.Folder, file: Path) -> Bool {
+  folder.list_names()
+    .any(name => sealed.is_file_name(name) and folders.leads_to(file, folder, name))
 }
 
-fn remove_unused(folder: Path, current: Manifest) {
+fn remove_unused(folder: io.Folder, current: Manifest) {
   kept = current.sealed_files()
   remove_files_except(folder, kept)
 
@@ -427,12 +428,12 @@ fn remove_unused(folder: Path, current: Manifest) {
   }
 }
 
-fn remove_files_except(folder: Path, kept: [Text]) {
+fn remove_files_except(folder: io.Folder, kept: [Text]) {
   claim before remove_file(_, name) { not kept.has(name) }
 
-  for name in io.list_names(folder) {
+  for name in folder.list_names() {
     if sealed.is_file_name(name) and not kept.has(name) { remove_file(folder, name) }
   }
 }
 
-fn remove_file(folder: Path, name: Str) { io.remove("{folder}/{name}", durable: false) }
+fn remove_file(folder: io.Folder, name: Str) { folder.remove(name, durable: false) }

@@ -4,6 +4,7 @@ import ./grouping { Visit }
 import ./sources { Sources, WrongSource }
 import ./snapshot { Snapshot }
 import ./model { Drawn, Minutes, Model, Visitor, click, minute, visit }
+import ./testing { folder }
 
 with Fs, Disk, FileInfo, FileControl = FakeDisk.new()
 
@@ -11,14 +12,14 @@ const now = minute(100_000)
 
 fn feed_after(after: Size) -> List<feed.Entry> {
   var entries = List<feed.Entry>()
-  feed.read("s", manifest.load("s").feed_end, after, (_, entry) => entries.push(entry))
+  feed.read(folder(), manifest.load(folder()).feed_end, after, (_, entry) => entries.push(entry))
   entries
 }
 
 // Adds a batch of Ann's clicks, and returns what the feed says about it.
 fn ingest(clicks: [Click]) -> List<(feed.Action, Visit)> {
   outcome = change(
-    "s",
+    folder(),
     work: (edit draft) => for it in clicks { draft.add_click("default", "ann", it, now) },
   )
   feed_after(outcome.before.feed_end.entries).map(entry => (entry.action, entry.visit))
@@ -33,7 +34,7 @@ test "a late click joins two visits from different runs" {
     (:retract, visit(50, 50, 1)),
     (:add, visit(0, 50, 3, "email")),
   ]
-  expect manifest.load("s").runs.size == 3
+  expect manifest.load(folder()).runs.size == 3
 }
 
 test "many runs are merged into one, which keeps their clicks and their latest visits" {
@@ -41,7 +42,7 @@ test "many runs are merged into one, which keeps their clicks and their latest v
   for at in reverse 0..9 { _ = ingest([click(10 * at)]) }
   expect io.list_names("s") == ["feed", "manifest", "sealed-000010.clicks", "sealed-000010.visits"]
 
-  var raw = runs.RawClicks("s", manifest.load("s").runs)
+  var raw = runs.RawClicks(folder(), manifest.load(folder()).runs)
   expect raw.of("ann") == List.filled_by(9, at => click(10 * at))
   expect ingest([click(90)]) == [(:retract, visit(0, 80, 9)), (:add, visit(0, 90, 10))]
 }
@@ -49,7 +50,7 @@ test "many runs are merged into one, which keeps their clicks and their latest v
 test "a long change removes the files that it has replaced, and keeps the committed ones" {
   manifest.create("s", Sources(30m, 24h))
   _ = ingest([click(0)])
-  _ = change("s", 1, (edit draft) => {
+  _ = change(folder(), 1, (edit draft) => {
     for at in 1..9 { draft.add_click("default", "ann", click(at), now) }
     expect io.list_names("s").filter(name => name.ends_with(".clicks"))
       == ["sealed-000001.clicks", "sealed-000010.clicks"]
@@ -61,7 +62,7 @@ type Abandoned {}
 test "a change that fails leaves nothing, and other people's files are left alone" {
   manifest.create("s", Sources(30m, 24h))
   io.save("s/1.clicks", "not the store's")
-  expect change("s", 1, (edit draft) => {
+  expect change(folder(), 1, (edit draft) => {
     draft.add_click("default", "ann", click(0), now)
     fail Abandoned {}
   }) fails Abandoned {}
@@ -76,14 +77,14 @@ test "an old file that's named like a month is removed, but not what takes its n
   manifest.create("s", Sources(30m, 24h))
   _ = ingest([click(0)])
   _ = ingest([click(1)])
-  var earlier = manifest.load("s")
+  var earlier = manifest.load(folder())
   other_run = io.read("s/sealed-000002.clicks")
   io.rename("s/sealed-000001.clicks", "s/202601.clicks")
   earlier.runs[0].clicks.name = "202601.clicks"
-  manifest.save("s", earlier)
+  manifest.save(folder(), earlier)
   expect other_run.size == earlier.runs[0].clicks.size
 
-  _ = change("s", work: (edit draft) => draft.compact())
+  _ = change(folder(), work: (edit draft) => draft.compact())
   expect not io.exists("s/202601.clicks")
 
   match each(Successor.all) {
@@ -101,10 +102,10 @@ test "an old file that's named like a month is removed, but not what takes its n
 test "an overdue visit is finalized without being asked, and its raw clicks go" {
   manifest.create("s", Sources(30m, 90m))
   _ = ingest([click(0), click(10), click(160)])
-  expect manifest.load("s").counts.final_visits == 0
+  expect manifest.load(folder()).counts.final_visits == 0
 
   expect ingest([click(161)]).last() == (:finalize, visit(0, 10, 2))
-  var raw = runs.RawClicks("s", manifest.load("s").runs)
+  var raw = runs.RawClicks(folder(), manifest.load(folder()).runs)
   expect raw.of("ann") == [click(160), click(161)]
 }
 
@@ -112,7 +113,7 @@ test "an overdue visit is finalized, whichever visitor and run it's in" {
   (early, other) = each(("ann", "bo"), ("bo", "ann"))
   (is_first, run_size) = (each(true, false), each(1, 2))
   manifest.create("s", Sources(30m, 90m))
-  _ = change("s", run_size, (edit draft) => {
+  _ = change(folder(), run_size, (edit draft) => {
     if is_first { draft.add_click("default", early, click(0), now) }
     draft.add_click("default", other, click(80), now)
     if not is_first { draft.add_click("default", early, click(0), now) }
@@ -125,7 +126,7 @@ test "an overdue visit is finalized, whichever visitor and run it's in" {
 test "a click that's still in memory is in its visit before that's finalized" {
   manifest.create("s", Sources(30m, 90m))
   _ = ingest([click(0)])
-  _ = change("s", work: (edit draft) => {
+  _ = change(folder(), work: (edit draft) => {
     draft.add_click("default", "ann", click(10), now)
     draft.advance_to(minute(500))
     draft.compact()
@@ -138,14 +139,14 @@ test "a click that's still in memory is in its visit before that's finalized" {
 test "many archives are merged, with each visitor's visits in order" {
   manifest.create("s", Sources(30m, 90m))
   for i in 0..30 { _ = ingest([click(200 * i)]) }
-  archives = manifest.load("s").archives
-  var stack = sealed.Stack("s", archives)
+  archives = manifest.load(folder()).archives
+  var stack = sealed.Stack(folder(), archives)
   expect archives.size <= 8
   expect stack.all_rows_of<Visit>("ann") == List.filled_by(29, i => visit(200 * i, 200 * i, 1))
 }
 
 fn set_limit(limit: Lateness) {
-  _ = change("s", work: (edit draft) => {
+  _ = change(folder(), work: (edit draft) => {
     draft.set_lateness(limit)
     draft.compact()
   })
@@ -168,14 +169,14 @@ test "under a longer limit, a click is only late if it touches a final visit" {
   alone = Visit { start: time, end: time, clicks: 1, campaign: "ads" }
   entries = ingest([Click { time, campaign: "ads" }])
   expect if is_late { entries.is_empty() } else { entries == [(:add, alone)] }
-  expect audit.check("s").late == if is_late { 1 } else { 0 }
+  expect audit.check(folder()).late == if is_late { 1 } else { 0 }
 }
 
 test "doubtful clicks fill a run, and are in their visit before it's finalized" {
   manifest.create("s", Sources(30m, 60m))
   _ = ingest([click(300)])
   set_limit(24h)
-  _ = change("s", 2, (edit draft) => {
+  _ = change(folder(), 2, (edit draft) => {
     for at in 0..3 { draft.add_click("default", "ann", click(at), now) }
     expect draft.manifest.runs.size == 2
     draft.advance_to(minute(1500))
@@ -216,7 +217,7 @@ fn replay_feed() -> Replayed {
 
 // Checks the sealed files against the feed, and their raw clicks against the accepted ones.
 fn check_files(replayed: Replayed, expected: Model) {
-  var stored = Snapshot("s"), found = Replayed {}
+  var stored = Snapshot(folder()), found = Replayed {}
   while stored.next_visitor() is some(visitor) {
     history = stored.history_of(visitor)
     for it in history.final { found.final.push((visitor, it)) }
@@ -250,7 +251,7 @@ fn take_step(
   edit expected: Model,
   source: Str = "default",
 ) -> Manifest {
-  outcome = change("s", run_size, (edit draft) => match step {
+  outcome = change(folder(), run_size, (edit draft) => match step {
     :ingest(batch, as_of) => for (visitor, drawn) in batch {
       arrived = click(base + drawn.at, drawn.campaign.name)
       collected = as_of.map(at => minute(base + at)) else now
@@ -281,7 +282,7 @@ fn check_step(step: Step, base: Int, run_size: SmallRun, edit expected: Model) {
 
 // Holds the feed, the files, the clocks and the counts to the model.
 fn check_store(expected: Model, earlier_entries: [feed.Entry], is_compacted: Bool) {
-  Manifest { counts, sources: stored, .. } = manifest.load("s")
+  Manifest { counts, sources: stored, .. } = manifest.load(folder())
   expect (stored.gap, stored.lateness) == (expected.gap, expected.lateness)
   expect stored.timing().clock == expected.clock()
   expect stored.by_name.map((name, it) => (name, it.active, it.clock, it.accepted, it.late))
@@ -292,7 +293,7 @@ fn check_store(expected: Model, earlier_entries: [feed.Entry], is_compacted: Boo
   replayed = replay_feed()
   expect in_order(replayed.open + replayed.final) == expected.visits()
   check_files(replayed, expected)
-  expect audit.check("s") == counts
+  expect audit.check(folder()) == counts
   expect feed_after(0)[..earlier_entries.size] == earlier_entries
   expect not replayed.final[expected.announced.size..].any(it => expected.could_touch(it.1))
   expect not replayed.open.any(it => expected.is_overdue(it.1))
@@ -352,15 +353,15 @@ fn take_turn(source: Str, turn: Turn, base: Int, run_size: SmallRun, edit expect
   match turn {
     :step(step) => _ = take_step(step, base, run_size, edit expected, source)
     :advance_alone => {
-      _ = change("s", work: (edit draft) => draft.advance_to(minute(base + 30), source))
+      _ = change(folder(), work: (edit draft) => draft.advance_to(minute(base + 30), source))
       expected.senders[source].advances.push(minute(base + 30))
     }
     :add => {
-      _ = change("s", work: (edit draft) => draft.add_source(source))
+      _ = change(folder(), work: (edit draft) => draft.add_source(source))
       expected.add_source(source)
     }
     :retire => {
-      _ = change("s", work: (edit draft) => {
+      _ = change(folder(), work: (edit draft) => {
         draft.retire_source(source)
         draft.compact()
       })
@@ -436,11 +437,11 @@ test "under a manifest that doesn't fit the files, a change leaves them all as t
   foreign = commits_of(elsewhere)
   earlier = commits_of(here)
   for wrong in foreign + earlier {
-    manifest.save("s", wrong)
-    _ = audit.check("s") catch _ {
+    manifest.save(folder(), wrong)
+    _ = audit.check(folder()) catch _ {
       files = copy Fs.files
       _ = change(
-        "s",
+        folder(),
         work: (edit draft) => draft.add_click("default", "ann", click(500), now),
       ) catch _ {}
       expect Fs.files == files
@@ -455,7 +456,7 @@ test "merging just the newest files keeps each visitor's visits" {
   var expected = Model { gap, lateness }
   manifest.create("s", Sources(gap, lateness))
   oldest = change(
-    "s",
+    folder(),
     work: (edit draft) => for at in 0..150 {
       draft.add_click("default", Visitor.all[at % 3].name, click(at), now)
       expected.add_click("default", Visitor.all[at % 3].name, click(at), now)
@@ -467,7 +468,7 @@ test "merging just the newest files keeps each visitor's visits" {
     check_step(step, 150, 9, edit expected)
   }
 
-  newest = manifest.load("s")
+  newest = manifest.load(folder())
   expect newest.runs.size <= 8 and newest.archives.size <= 8
   expect newest.runs[0] == oldest.runs[0] or newest.archives[0] == oldest.archives[0]
 }
