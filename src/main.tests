@@ -1591,3 +1591,16 @@ test "a file may be a link to a subfolder, but not to another store" with scenar
     expect (visitors_in("s"), visitors_in("t")) == ("ann ann bo cy", "ann ann bo")
   })
 }
+
+const own_name = "the input is named like one of the store's files; move it out"
+
+test "a new store's first ingest keeps an input that's named feed" with scenarios {
+  with_store(() => {
+    write_file("s/feed", clicks("ann 09:00"))
+    check_refused("ingest s s/feed --batch 1", "", own_name)
+    check_refused("ingest s ./s/manifest", "", own_name)
+
+    on_machine(() => io.rename("s/feed", "log"))
+    expect values(output_of("ingest s log --batch 1")) == ["1 0 0 1"]
+  })
+}
