@@ -1604,3 +1604,43 @@ test "a new store's first ingest keeps an input that's named feed" with scenario
     expect values(output_of("ingest s log --batch 1")) == ["1 0 0 1"]
   })
 }
+
+fn files_on_disk() -> Map<Text, List<u8>> {
+  scenarios.main_host().edit_disk(disk => copy disk.files)
+}
+
+type Route = plain | roundabout | link | linked_folder | hard_link
+
+// Returns a path that leads to this file of the store's.
+fn path_to(name: Str, route: Route) -> Text {
+  match route {
+    :plain => return "s/{name}"
+    :roundabout => return "/here/s/../s//{name}"
+    :link => point_link("other", "s/{name}")
+    :linked_folder => point_link("other", "s")
+    :hard_link => on_machine(() => {
+      io.remove("other")
+      file_details.make_hard_link("s/{name}", "other")
+    })
+  }
+
+  if route is :linked_folder { "other/{name}" } else { "other" }
+}
+
+test "no file that a store has written is taken as input, by any path" with scenarios {
+  (route, is_old) = (each(Route.all), each(false, true))
+  with_store(() => {
+    if is_old { write_store("s", store_without_digests) }
+    simulate(only: [:crash], () => _ = run_command("ingest s", input: clicks("ann 14:00")))
+    for name in names_in_store() {
+      (path, files) = (path_to(name, route), files_on_disk())
+      expect run_command("ingest s {path} --batch 1") == failure(1, own_name)
+      expect files_on_disk() == files
+    }
+  })
+}
+
+test "the feed that a first ingest creates isn't taken as its input" with scenarios {
+  route = each(Route.plain, :roundabout, :link, :linked_folder)
+  with_store(() => check_refused("ingest s {path_to("feed", route)} --batch 1", "", own_name))
+}
