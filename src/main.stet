@@ -211,8 +211,13 @@ fn ingest(folder: io.Folder, file: Path?, options: Ingest) {
   // Part of a batch is never committed.
   claim before manifest.save(_, _) { add_lines never failed }
 
-  if file is some(input) and store.may_remove(folder, input) { fail Refusal.input_in_store }
+  if file is some(input) and store.owns(folder, input) { fail Refusal.input_in_store }
   outcome = store.change(folder, options.run_size, (edit draft) => {
+    // The feed may only just have been created.
+    if file is some(input) and folders.leads_to(input, folder, "feed") {
+      fail Refusal.input_in_store
+    }
+
     sender = draft.source(options.source)
     if not sender.active {
       if options.batch is some(number) and repeats(file, number, sender.last_batch) { return }

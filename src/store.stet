@@ -410,10 +410,31 @@ fn tidy(folder: io.Folder, current: Manifest) {
   remove_unused(folder, current) catch e { Log.line("visits: couldn't remove unused files: {e}") }
 }
 
-// Whether a change would take this for a sealed file, and so remove it unless it's in use.
-pub fn may_remove(folder: io.Folder, file: Path) -> Bool {
-  folder.list_names()
-    .any(name => sealed.is_file_name(name) and folders.leads_to(file, folder, name))
+// Whether the path leads to a file that a change may write or remove.
+pub fn owns(folder: io.Folder, file: Path) -> Bool {
+  folder.list_names().any(name => if is_own_name(name) {
+    folders.leads_to(file, folder, name)
+  } else {
+    sealed.is_numbered(name) and folders.leads_to(file, folder, name) and is_old_file(folder, name)
+  })
+}
+
+fn is_own_name(name: Str) -> Bool {
+  name is "feed" | "manifest" or sealed.is_file_name(name) or is_unfinished("manifest", name)
+}
+
+// Whether the file has this name while it's being saved.
+fn is_unfinished(file: Str, name: Str) -> Bool {
+  digits = name.strip_prefix(".{file}.")?.strip_suffix(".saving~") else return false
+  digits.size == 16 and digits.bytes.all(byte => byte.to_digit(16) is not none)
+}
+
+// Whether this is a file that an earlier build sealed, which its name can't show.
+fn is_old_file(folder: io.Folder, name: Str) -> Bool {
+  current = manifest.load(folder)
+  (current.seals() + current.replaced).any(
+    seal => seal.name == name and sealed.is_present(folder, seal)
+  )
 }
 
 fn remove_unused(folder: io.Folder, current: Manifest) {
