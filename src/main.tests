@@ -1448,12 +1448,18 @@ test "each command does the same, however the store's folder is spelled" with sc
 
 fn on_machine(f: fn()) { scenarios.main_host().run_function(f) }
 
-// Does what `cp -r` does, once anything at `to` has been removed.
-fn copy_folder(from: Path, to: Path) {
+// Does what `cp -r` or `cp -al` does, once anything at `to` has been removed.
+fn copy_folder(from: Path, to: Path, by_links: Bool = false) {
   on_machine(() => {
     io.remove_tree(to)
     io.make_folders(to)
-    for name in io.list_names(from) { io.copy_file("{from}/{name}", "{to}/{name}") }
+    for name in io.list_names(from) {
+      if by_links {
+        file_details.make_hard_link("{from}/{name}", "{to}/{name}")
+      } else {
+        io.copy_file("{from}/{name}", "{to}/{name}")
+      }
+    }
   })
 }
 
@@ -1643,4 +1649,14 @@ test "no file that a store has written is taken as input, by any path" with scen
 test "the feed that a first ingest creates isn't taken as its input" with scenarios {
   route = each(Route.plain, :roundabout, :link, :linked_folder)
   with_store(() => check_refused("ingest s {path_to("feed", route)} --batch 1", "", own_name))
+}
+
+test "changing a copy that's made by hard links leaves the original alone" with scenarios {
+  with_store(() => {
+    _ = ingest_clicks("ann 09:00")
+    copy_folder("s", "trial", by_links: true)
+    _ = ingest_clicks("bo 09:00")
+    _ = output_of("set-lateness trial 48h")
+    expect (visitors_in("s"), visitors_in("trial")) == ("ann bo", "ann")
+  })
 }
