@@ -9,6 +9,7 @@ import sim
 import system
 import tasks
 import zone
+import ./model
 
 fn with_machine(scene: fn()) { scenarios.run(main, autostart: false, scene) }
 
@@ -1658,5 +1659,102 @@ test "changing a copy that's made by hard links leaves the original alone" with 
     _ = ingest_clicks("bo 09:00")
     _ = output_of("set-lateness trial 48h")
     expect (visitors_in("s"), visitors_in("trial")) == ("ann bo", "ann")
+  })
+}
+
+type Shop = a | b | c
+type Act = change(Change) | add(model.Visitor) | bad_batch | copy_from(Shop)
+type Acts = List<(Shop, Act)> where it.size <= 8
+
+// Does the same to three copies of a new store, first with whole copies and then with hard links.
+fn check_copies(acts: [(Shop, Act)]) {
+  with_machine(() => {
+    for (top, by_links) in [("whole", false), ("linked", true)] {
+      make_store("{top}/a", [])
+      for name in ["b", "c"] { copy_folder("./{top}/a", "./{top}/{name}", by_links) }
+      for (shop, act) in acts {
+        folder = "{top}/{shop.name}"
+        match act {
+          :change(change) => _ = output_of(change.on(folder))
+          :add(visitor) => _ = output_of("ingest {folder}", clicks("{visitor.name} 12:00"))
+          :bad_batch => {
+            input = clicks("dee 12:00") + "not json"
+            expect run_command("ingest {folder} --run-size 1", input: input).exit_code == 1
+          }
+          :copy_from(other) => if other != shop {
+            copy_folder("./{top}/{other.name}", "./{top}/{shop.name}", by_links)
+          }
+        }
+      }
+    }
+
+    for shop in Shop.all {
+      expect state_of("linked/{shop.name}") == state_of("whole/{shop.name}")
+    }
+  })
+}
+
+test "copies that are made by hard links go on just as whole copies do" (acts: Acts)
+    with scenarios {
+  check_copies(acts)
+}
+
+test "copies that are made by hard links may be changed in either order" with scenarios {
+  acts = [Act.add(:ann), :bad_batch, :copy_from(:a)]
+  check_copies([
+    (:a, each(acts)),
+    (:b, each(acts)),
+    (each(Shop.a, :b), :add(:bo)),
+    (each(Shop.a, :b), each(acts)),
+  ])
+}
+
+test "a change never harms a copy that's made by hard links as it runs" with scenarios {
+  (change, is_removed) = (each(Change.ingest, :compact), each(false, true))
+  with_machine(() => {
+    make_store("a", ["ann 09:00"])
+    changed = state_after(change, "a")
+    for n in 1..Int.max_value() {
+      copy_folder("a", "s")
+      outcome = run_meddled(change.on("s"), n, () => {
+        copy_folder("s", "trial", by_links: true)
+        if is_removed { on_machine(() => io.remove_tree("s")) }
+        _ = output_of("ingest trial", clicks("cy 12:00"))
+        copy_folder("trial", "kept")
+      }) else break
+
+      expect state_of("trial") == state_of("kept")
+      if not is_removed { expect (outcome.exit_code, state_of("s")) == (0, changed) }
+    }
+  })
+}
+
+fn with_linked_copy(scene: fn()) {
+  with_machine(() => {
+    make_store("s", ["ann 09:00"])
+    copy_folder("s", "trial", by_links: true)
+    on_machine(() => io.sync("trial"))
+    scene()
+  })
+}
+
+const both_reads: List<Text> = reads + ["feed trial", "check trial"]
+
+test "a store and a copy that's made by hard links can be changed at once" with scenarios {
+  with_linked_copy(() => {
+    check_concurrent(Change.ingest.on("s"), Change.compact.on("trial"), reads: both_reads)
+  })
+}
+
+test "whatever fails, a store with hard links takes a batch whole or not at all" with scenarios {
+  with_linked_copy(() => check_all_or_nothing("ingest s in", reads: both_reads))
+}
+
+test "whatever fails in a store with hard links, a later change clears away what's left"
+    with scenarios {
+  with_linked_copy(() => {
+    simulate(() => _ = run_command("ingest s in"))
+    for folder in ["trial", "s"] { _ = output_of("ingest {folder}") }
+    expect names_in_store() == (manifest_of("s").sealed_files() + ["feed", "manifest"]).sorted()
   })
 }
