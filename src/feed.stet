@@ -1,5 +1,6 @@
 // The output feed: numbered entries, in a file that only grows.
 import bytes { Bytes }
+import file_details
 import io
 import ./blocks { BlockFile, Damaged }
 import ./folders { place_of }
@@ -36,24 +37,49 @@ pub spec fn entries_for(action: Action, visitor: Text, visits: [Visit]) -> [Entr
   visits.map(visit => Entry { action, visitor, visit })
 }
 
+spec fn has_one_name() -> Bool {
+  last file_details.metadata_in returned some(found) and found.links <= 1
+}
+
 pub fn Writer.new(folder: io.Folder, end: End, page_size: Size = default_page_size) -> Writer {
   // Only what was never committed is cut off, and new entries go after all that was.
-  claim never uses files except [files.read, io.Folder.open_to_write, io.File.resize]
+  claim never uses files except [files.read, open_unshared, io.File.resize]
   claim before io.File.resize(_, size) { size == end.size }
   claim if succeeds {
     result.file.size == end.size and result.page.earlier == end.entries
   }
 
+  // Neither happens until the file has been seen to have just one name.
+  claim before io.File.resize(_, _) { has_one_name() }
+  claim if succeeds { has_one_name() }
+
   // Some other feed mustn't be cut short or added to.
   if end.size > 0 { _ = page_before(open(folder, end), end) }
 
-  file = folder.open_to_write(place_of(folder, "feed"), create: end.size == 0, durable: false)
+  file = open_unshared(folder, end)
   if file.size() > end.size { file.resize(end.size) }
   Writer {
     file: BlockFile(file, end.size),
     page: Page { earlier: end.entries, entries: [], previous_page: end.last_page },
     page_size,
   }
+}
+
+// Opens the feed to write. If `cp -al` has left it shared with another store, this one first gets a
+// copy of its own. No other file needs that, since none is written again.
+fn open_unshared(folder: io.Folder, end: End) -> io.File {
+  place = place_of(folder, "feed")
+  loop {
+    file = folder.open_to_write(place, create: end.size == 0, durable: false)
+    if is_unshared(folder, place, file) { return file }
+    folder.save_with(place, fill: add => file.read_with(0, end.size, add))
+  }
+}
+
+// A change keeps its feed locked, since it may still write there after its own folder is removed.
+fn is_unshared(folder: io.Folder, place: Str, file: io.File) -> Bool {
+  file.lock(0s) catch io.Error { reason: :busy, .. } { return false }
+  file_details.metadata_in(folder, place) is some(found) and found.links <= 1
 }
 
 pub fn Writer.append(edit self, action: Action, visitor: Str, visits: [Visit]) {

@@ -29,6 +29,7 @@ claim never uses files except [
   read_clicks,
   folders.leads_to,
   file_details.link_target_in,
+  file_details.metadata_in,
   io.Folder.open_to_read,
   io.Folder.open_to_edit,
   io.Folder.open_or_create,
@@ -40,9 +41,12 @@ claim never uses files except [
   io.Folder.open_to_write,
   io.Folder.create_new,
   io.Folder.save,
+  io.Folder.save_with,
   io.Folder.remove,
   io.Folder.sync,
+  io.File.lock,
   io.File.size,
+  io.File.read_with,
   io.File.read_exact,
   io.File.write_at,
   io.File.resize,
@@ -98,9 +102,11 @@ claim before store.remove_file(_, name) inside store.change {
   }
 }
 
-// Nor is a user's file. One that's removed has the store's prefix, or was seen to match its seal.
+// Nor is a user's file. One that's removed has the store's prefix, is an unfinished feed, or was
+// seen to match its seal.
 claim before store.remove_file(folder, name) {
   name.starts_with("sealed-")
+    or (name.starts_with(".feed.") and name.ends_with(".saving~"))
     or (last sealed.is_present(folder, seal) returned true and seal.name == name)
 }
 

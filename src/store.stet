@@ -420,12 +420,17 @@ pub fn owns(folder: io.Folder, file: Path) -> Bool {
 }
 
 fn is_own_name(name: Str) -> Bool {
-  name is "feed" | "manifest" or sealed.is_file_name(name) or is_unfinished("manifest", name)
+  name is "feed" | "manifest" or is_unfinished(".manifest.", name) or is_removed_if_unused(name)
 }
 
-// Whether the file has this name while it's being saved.
-fn is_unfinished(file: Str, name: Str) -> Bool {
-  digits = name.strip_prefix(".{file}.")?.strip_suffix(".saving~") else return false
+// An unfinished manifest is removed by the next save, but the feed may never be saved again.
+fn is_removed_if_unused(name: Str) -> Bool {
+  sealed.is_file_name(name) or is_unfinished(".feed.", name)
+}
+
+// Whether this is the name that a file has while it's being saved.
+fn is_unfinished(prefix: Str, name: Str) -> Bool {
+  digits = name.strip_prefix(prefix)?.strip_suffix(".saving~") else return false
   digits.size == 16 and digits.bytes.all(byte => byte.to_digit(16) is not none)
 }
 
@@ -453,7 +458,7 @@ fn remove_files_except(folder: io.Folder, kept: [Text]) {
   claim before remove_file(_, name) { not kept.has(name) }
 
   for name in folder.list_names() {
-    if sealed.is_file_name(name) and not kept.has(name) { remove_file(folder, name) }
+    if is_removed_if_unused(name) and not kept.has(name) { remove_file(folder, name) }
   }
 }
 
