@@ -1758,3 +1758,16 @@ test "whatever fails in a store with hard links, a later change clears away what
     expect names_in_store() == (manifest_of("s").sealed_files() + ["feed", "manifest"]).sorted()
   })
 }
+
+test "a new store's manifest doesn't erase another store" with scenarios {
+  with_store(() => {
+    fill_store("s")
+    (own, state) = (contents_of("s/manifest"), state_of("s"))
+    _ = output_of("init fresh")
+    write_file("s/manifest", contents_of("fresh/manifest"))
+    for command in ["check s", "compact s"] { expect run_command(command).exit_code == 3 }
+
+    write_file("s/manifest", own)
+    expect state_of("s") == state
+  })
+}
