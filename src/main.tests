@@ -1771,3 +1771,99 @@ test "a new store's manifest doesn't erase another store" with scenarios {
     expect state_of("s") == state
   })
 }
+
+type Past = none_yet | empty_batch | first_batch | two_batches | all_final
+
+// Stores with the same past are given just the same commands.
+fn make_store_with(past: Past, folder: Str) {
+  make_store(folder, [])
+  match past {
+    :none_yet => {}
+    :empty_batch => _ = output_of(Change.empty_batch.on(folder))
+    :first_batch => _ = output_of("ingest {folder}", clicks("ann 06:00, ann 10:00, bo 10:00"))
+    :two_batches | :all_final => fill_store(folder)
+  }
+
+  if past is :all_final { _ = output_of(Change.compact.on(folder)) }
+}
+
+// Under this manifest, `check` and each change have to fail, and leave every file as it is.
+fn check_foreign(foreign: [u8]) {
+  write_file("s/manifest", foreign)
+  files = files_on_disk()
+  for command in Change.all.map(change => change.on("s")) + ["check s", "feed s"] {
+    expect run_command(command).exit_code == 3
+    expect files_on_disk() == files
+  }
+}
+
+test "another store's manifest is refused, whatever either store has in it" with scenarios {
+  (ours, theirs) = (each(Past.all[1..]), each(Past.all))
+  with_machine(() => {
+    make_store_with(ours, "s")
+    make_store_with(theirs, "t")
+    check_foreign(contents_of("t/manifest"))
+  })
+}
+
+test "a new manifest is refused in a store that an earlier build wrote" with scenarios {
+  files =
+    each(store_without_digests, store_with_old_ties, store_without_sources, store_with_fixed_limit)
+  theirs = each(Past.all)
+  with_machine(() => {
+    write_store("s", files)
+    make_store_with(theirs, "t")
+    check_foreign(contents_of("t/manifest"))
+  })
+}
+
+test "a new manifest is refused in a store whose feed is damaged too" with scenarios {
+  damage = each(Damage.all)
+  with_machine(() => {
+    make_store_with(:two_batches, "s")
+    make_store_with(:none_yet, "t")
+    damage_file("feed", damage, 0)
+    check_foreign(contents_of("t/manifest"))
+  })
+}
+
+// In base64, what `init --lateness 2h` wrote before stores were told apart.
+const store_without_mark: List<(Text, Text)> = [
+  (
+    "manifest",
+    "YwAAAAAAAACJAAB/ELRAXVqmXR2geuIv6gn3AgCDI5ir7fz64AAAYMC4WWCFgCqORxJN+s961gAAAAAAhNhpMX4E"
+      + "sub6GwDSSWvgYkdkZWZhdWx0hf0U+RqAKlpA+s/g4AABABwASCetAWBuGhmNYwAAAAAAAAA=",
+  ),
+]
+
+test "an earlier build's empty manifest is refused in a new store" with scenarios {
+  ours = each(Past.all[1..])
+  with_machine(() => {
+    make_store_with(ours, "s")
+    write_store("t", store_without_mark)
+    check_foreign(contents_of("t/manifest"))
+  })
+}
+
+test "whatever fails, a store's first batch is stored whole or not at all" with scenarios {
+  (is_old, has_feed) = (each(false, true), each(false, true))
+  with_store(() => {
+    if is_old { write_store("s", store_without_mark) }
+    if has_feed { _ = output_of("ingest s") }
+    write_file("s/20260101.clicks", clicks("ann 09:30, bo 14:00"))
+    check_all_or_nothing("ingest s s/20260101.clicks", reads: reads)
+  })
+}
+
+test "a store's own old manifest still undoes its later batches" with scenarios {
+  (is_old, has_clicks) = (each(false, true), each(false, true))
+  with_store(() => {
+    if is_old { write_store("s", store_without_mark) }
+    if has_clicks { _ = ingest_clicks("ann 09:00") }
+    earlier = contents_of("s/manifest")
+    _ = ingest_clicks("bo 09:00")
+    write_file("s/manifest", earlier)
+    _ = ingest_clicks("cy 09:00")
+    expect visitors_in("s") == if has_clicks { "ann cy" } else { "cy" }
+  })
+}
