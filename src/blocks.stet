@@ -11,6 +11,7 @@ import bytes { Bytes }
 import crc
 import io
 import xxh
+import ./folders { place_of }
 
 const header_size = 8
 const trailer_size = 12
@@ -42,6 +43,20 @@ pub fn framed(payload: [u8], start: Size) -> List<u8> {
 pub fn BlockFile.new(take file: io.File, size: Size) -> BlockFile {
   if file.size() < size { fail Damaged { file: file.name } }
   BlockFile { file, size }
+}
+
+// Returns none unless there's a file with this name that begins with a sound block.
+pub fn first_payload(folder: io.Folder, name: Str) -> List<u8>? {
+  opened = folder.open(place_of(folder, name)) catch io.Error {
+    reason: :missing | :is_folder | :not_file | :link,
+    ..,
+  } {
+    return none
+  }
+
+  size = opened.size()
+  block = BlockFile(opened, size).block_at(0, digest: none) catch Damaged(_) { return none }
+  block.payload
 }
 
 pub fn BlockFile.damaged(self) -> Damaged { Damaged { file: @file.name } }

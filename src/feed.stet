@@ -1,5 +1,10 @@
 // The output feed: numbered entries, in a file that only grows.
+//
+// Its first block is the store's mark, a random number that tells it from any other store. The
+// first page has that in place of a digest, so every page's digest depends on it. A store that an
+// earlier build created has no mark.
 import bytes { Bytes }
+import clock
 import file_details
 import io
 import ./blocks { BlockFile, Damaged }
@@ -11,10 +16,28 @@ const default_page_size = 1000
 pub type Action = add | retract | finalize
 pub data Entry { action: Action, visitor: Text, visit: Visit }
 
-// Where the feed ends. Anything after that in its file was never committed.
+// Where the feed ends. Anything after that in its file was never committed. Until there's an entry,
+// `last_page` is the mark, and the file needn't be there.
 pub data End { size: Size = 0, entries: Size = 0, last_page: u64? = none }
 
-// Each block is a page. `earlier` is the number of entries before it.
+pub fn End.of_new_store() -> End {
+  mark = u64(clock.random_id(Int.max_value()))
+  End { size: mark_block(mark).size, last_page: mark }
+}
+
+fn mark_block(mark: u64?) -> List<u8> { blocks.framed((mark else return []).le_bytes(), 0) }
+
+// A page is longer than a mark.
+fn mark_in(payload: [u8]) -> u64? {
+  if payload.size == 8 { payload.le64(0) } else { none }
+}
+
+// Whether the folder's feed has this mark, or none if it has no sound first block to tell by.
+pub fn has_mark(folder: io.Folder, mark: u64?) -> Bool? {
+  mark_in(try blocks.first_payload(folder, "feed")) == mark
+}
+
+// Every other block is a page. `earlier` is the number of entries before it.
 data Page is Bytes { earlier: Size, entries: List<Entry>, previous_page: u64? }
 
 // `appended` is all that this writer has been given, and `written` the part that's in its file.
@@ -43,7 +66,8 @@ spec fn has_one_name() -> Bool {
 
 pub fn Writer.new(folder: io.Folder, end: End, page_size: Size = default_page_size) -> Writer {
   // Only what was never committed is cut off, and new entries go after all that was.
-  claim never uses files except [files.read, open_unshared, io.File.resize]
+  claim never uses files except [files.read, io.Folder.save, open_unshared, io.File.resize]
+  claim before io.Folder.save(_, _, _, _, _) { end.entries == 0 }
   claim before io.File.resize(_, size) { size == end.size }
   claim if succeeds {
     result.file.size == end.size and result.page.earlier == end.entries
@@ -53,8 +77,11 @@ pub fn Writer.new(folder: io.Folder, end: End, page_size: Size = default_page_si
   claim before io.File.resize(_, _) { has_one_name() }
   claim if succeeds { has_one_name() }
 
-  // Some other feed mustn't be cut short or added to.
-  if end.size > 0 { _ = page_before(open(folder, end), end) }
+  if end.entries == 0 {
+    folder.save(place_of(folder, "feed"), mark_block(end.last_page))
+  } else {
+    _ = page_before(open(folder, end), end)  // Some other feed mustn't be cut short or added to.
+  }
 
   file = open_unshared(folder, end)
   if file.size() > end.size { file.resize(end.size) }
@@ -70,7 +97,7 @@ pub fn Writer.new(folder: io.Folder, end: End, page_size: Size = default_page_si
 fn open_unshared(folder: io.Folder, end: End) -> io.File {
   place = place_of(folder, "feed")
   loop {
-    file = folder.open_to_write(place, create: end.size == 0, durable: false)
+    file = folder.open_to_write(place, create: false)
     if is_unshared(folder, place, file) { return file }
     folder.save_with(place, fill: add => file.read_with(0, end.size, add))
   }
@@ -149,6 +176,10 @@ fn ends_of_pages_after(file: BlockFile, end: End, after: Size) -> List<End> {
   while next.entries > after {
     ends.push(next)
     next = page_before(file, next).1
+  }
+
+  if next.entries == 0 and mark_in(file.block_at(0, digest: none).payload) != next.last_page {
+    fail file.damaged()
   }
 
   ends

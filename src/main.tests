@@ -459,8 +459,8 @@ test "a change never turns a damaged file into sound ones with other visits" wit
   with_store(() => check_changes_after(name, () => damage_file(name, damage, 1)))
 }
 
-// Each of `store_files` has two blocks.
-type Part = whole | first_block | last_block
+// Each of `store_files` has two blocks, and the feed has its mark before those.
+type Part = whole | first_block | next_to_last_block | last_block
 
 // Replaces part of a file with the same part of `source`, in a store whose clicks have slightly
 // different times. Every block of the result is sound.
@@ -470,16 +470,23 @@ fn mix_up_file(name: Str, source: Str, part: Part) {
     _ = output_of("ingest twin", clicks(batch))
   }
 
-  (own, other) = (contents_of("s/{name}"), contents_of("twin/{source}"))
-  write_file("s/{name}", match part {
-    :whole => other
-    :first_block => other[..first_block_size(other)] + own[first_block_size(own)..]
-    :last_block => own[..first_block_size(own)] + other[first_block_size(other)..]
-  })
+  var own = blocks_in(contents_of("s/{name}"))
+  other = blocks_in(contents_of("twin/{source}"))
+  match part {
+    :whole => own = other
+    :first_block => own[0] = other[0]
+    :next_to_last_block => own[own.size - 2] = other[other.size - 2]
+    :last_block => own[own.size - 1] = other[other.size - 1]
+  }
+
+  write_file("s/{name}", own.join([]))
 }
 
-fn first_block_size(contents: [u8]) -> Int {
-  blocks.framed([], 0).size + Int(contents.le64(0) else panic("the file has a block"))
+fn blocks_in(contents: [u8]) -> List<List<u8>> {
+  size = blocks.framed([], 0).size + Int(contents.le64(0) else return [])
+  var found = blocks_in(contents[size..])
+  found.insert(0, contents[..size])
+  found
 }
 
 test "no command prints other visits from sound blocks in the wrong file" with scenarios {
@@ -1852,6 +1859,14 @@ test "whatever fails, a store's first batch is stored whole or not at all" with 
     if has_feed { _ = output_of("ingest s") }
     write_file("s/20260101.clicks", clicks("ann 09:30, bo 14:00"))
     check_all_or_nothing("ingest s s/20260101.clicks", reads: reads)
+  })
+}
+
+test "a reader doesn't take a first batch's files for another store's" with scenarios {
+  (first, second) = each(("check s", "ingest s in"), ("ingest s in", "check s"))
+  with_machine(() => {
+    make_store("s", [])
+    check_concurrent(first, second, reads: reads)
   })
 }
 

@@ -120,7 +120,11 @@ pub fn create(path: Path, take first: Sources) {
     fail WrongFolder.not_empty
   }
 
-  save(folder, Manifest { sources: first, tie_rule: :named_first })
+  save(folder, Manifest {
+    sources: first,
+    feed_end: feed.End.of_new_store(),
+    tie_rule: :named_first,
+  })
 }
 
 pub fn load(folder: io.Folder) -> Manifest {
@@ -139,18 +143,35 @@ pub fn load(folder: io.Folder) -> Manifest {
   file = BlockFile(opened, size)
   manifest = file.decode<Manifest>(file.block_at(0, digest: none).payload)
 
+  // Any other manifest is tied to its store by the digests in it.
+  if manifest.feed_end.entries == 0 and not is_home_of(folder, manifest.feed_end.last_page) {
+    fail file.damaged()
+  }
+
   // Whoever saved it may not have synced it yet. Nothing may be built on it, or shown to a reader
   // of the feed, while a power cut could still take it back.
   folder.sync()
   manifest
 }
 
-// Whether the folder has sealed files, and no manifest to go with them. An earlier build's names
-// could be anyone's, so they only count beside a feed.
+// Whether the folder's files could be what a crash left in the empty store that has this mark. A
+// change saves the mark before it seals anything, so a reader has to look in the other order.
+fn is_home_of(folder: io.Folder, mark: u64?) -> Bool {
+  names = sealed_among(folder.list_names())
+  if feed.has_mark(folder, mark) is some(answer) { return answer }
+  mark is none or names.all(name => blocks.first_payload(folder, name) is none)
+}
+
+// Whether the folder has sealed files, and no manifest to go with them.
 fn is_lost(folder: io.Folder) -> Bool {
   names = folder.list_names()
-  has_old_files = names.has("feed") and names.any(name => sealed.is_numbered(name))
-  (has_old_files or names.any(name => sealed.is_file_name(name))) and not names.has("manifest")
+  not sealed_among(names).is_empty() and not names.has("manifest")
+}
+
+// An earlier build's names could be anyone's, so they only count beside a feed.
+fn sealed_among(names: [Text]) -> List<Text> {
+  has_feed = names.has("feed")
+  names.filter(name => sealed.is_file_name(name) or (has_feed and sealed.is_numbered(name)))
 }
 
 pub fn save(folder: io.Folder, manifest: Manifest) {
