@@ -1,7 +1,9 @@
 # Notes
 
 ## Open questions about the spec
-None.
+- Should a change notice files that are copied into its own folder while it runs, as by
+  `cp backup/* shop/`? It doesn't, and the store can be damaged. The ticket only covers a folder
+  that takes another's place, and a check could make that rarer but not rule it out.
 
 ## Rules that must always hold
 1. Applying the feed's additions and retractions gives exactly the visits that I'd get by sorting
@@ -29,6 +31,11 @@ None.
     the same time.
 14. A new lateness limit and its compaction are stored together or not at all.
 15. Changing the limit never loses an accepted click, and never moves a clock.
+16. A change to one store never damages another, or takes anything from it, even one that takes its
+    folder's place or shares its files by hard links.
+17. After a kill or a power cut, even during a store's first batch, the next command works with no
+    repair by hand.
+18. Stores that are already written still open and go on, with the same visits and feed.
 
 ## Other rules
 - Lateness is measured against the clock of the click's own source, so that old clicks can be
@@ -76,6 +83,13 @@ None.
   damaged, even one that it doesn't need.
 - A folder with no manifest is a damaged store (exit 3) if it has a sealed file, and otherwise no
   store (exit 1). A name without `sealed-` only counts as one if there's a `feed` beside it.
+- Every command refuses another store's manifest that has no clicks, and calls it damaged.
+- Until a store has a click, a `feed` that doesn't begin with a sound block is replaced by the next
+  change. But if the store has a mark, and there's a real sealed file too, it's damaged.
+- An input that's one of the store's files by a hard link, or that an earlier build sealed, is
+  refused like one with a sealed file's name. So is `feed` before there is one.
+- One of the store's files may be a symbolic link straight to a file below its folder. A link that's
+  absolute, has `..` in it or goes through another link isn't followed (exit 3).
 - `feed` prints nothing if any of the entries that it would print are damaged.
 - `feed --after` refuses a number that the feed hasn't reached, since that reader has another store
   or this one was restored from a backup.

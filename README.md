@@ -153,14 +153,14 @@ number again stores them just once.
 |-|-|
 | `sealed-N.clicks`, `sealed-N.visits` | A sealed run: raw clicks sorted by visitor and time, and those visitors' open visits. A late click's neighbors are looked up in the newest run that has its visitor |
 | `sealed-N.final` | A sealed archive of final visits |
-| `feed` | The additions, retractions and finalizations. It only grows |
+| `feed` | The store's mark, and then the additions, retractions and finalizations. It only grows |
 | `manifest` | Which sealed files count, where the feed ends, the sources and the counts. Replacing it commits a change |
-| `.manifest.X.saving~` | A manifest that's being saved |
+| `.manifest.X.saving~`, `.feed.X.saving~` | A manifest or a feed that's being saved |
 
 **Those are all the names that the store keeps for itself,** where N is six or more digits, and X is
-sixteen hexadecimal ones. A change clears away the unused ones, so `ingest` refuses a FILE there
-that has a sealed file's name. Any other file in the folder is yours, such as `20260101.clicks` or
-`202601.final`, and no command removes or alters it.
+sixteen hexadecimal ones. A change may write over them or clear them away, so `ingest` refuses a
+FILE that has one of them there, by whatever path it's given. Any other file in the folder is yours,
+such as `20260101.clicks` or `202601.final`, and no command removes or alters it.
 
 The one exception is for earlier builds, which left out `sealed-`, so a name such as `000012.clicks`
 can't settle whose a file is. **It's only the store's if it's the very file that the manifest
@@ -173,12 +173,37 @@ Every block has a checksum, and is tied to the manifest by a chain of digests, s
 another store or backup is reported as damaged. An old manifest whose files are all still there
 isn't, and undoes the later changes. So **restore a whole folder,** and have the feed's readers
 start again. The first builds wrote no digests. What they wrote is still read, without that check,
-but no earlier build can read a store that this one has changed.
+but an earlier build may not be able to use a store that this one has created or changed.
 
 Ten million clicks from a million visitors took 12 seconds and 50 MB of memory to ingest. A
 visitor's visits and raw clicks have to fit in memory, at about 140 bytes a click, and `check` also
 holds all the open visits. Each run repeats all the open visits of its visitors, so a visitor who
 has millions makes `ingest` slow.
+
+## Copies and restores
+
+**A command stays in the folder that it started in,** even while it waits its turn. If you move that
+folder, or point a link elsewhere, the change is stored in the old folder, and the store that takes
+its place isn't touched. If you remove the folder, the change fails.
+
+That doesn't cover copying files *into* a folder while a change runs there, which can still damage
+it. So restore by putting a whole folder in its place. A copy that's taken *from* a folder during a
+change may be incomplete, which `check` shows.
+
+**A copy by hard links** (`cp -al`) is a store of its own. Whichever folder is changed first copies
+the feed that they share, so it needs room for that. A feed of 260 MB took 0.2 seconds.
+
+**Another store's manifest is refused.** `check` and every change exit 3 and alter no file, so
+putting the right one back recovers everything. Stores are told apart by a *mark*, a random number
+that `init` puts in the manifest, and that the first change puts in the feed. That has limits:
+- A copy of a store has the same mark. So its manifest is taken for an old one of the original's, if
+  the files that it lists are there, and undoes the later changes. Make each new store with `init`.
+- Stores that earlier builds created never get a mark, so they count as copies of one another.
+  **The manifest of such a store that has no clicks passes `check` in another such store, and the
+  next change erases that store,** since it looks just like a crash during a first batch. A marked
+  store's manifest is refused there, and an unmarked one is refused in a marked store.
+- A store with no clicks has nothing to tell by if it has never been changed, or has no mark. It
+  takes any other manifest with no clicks, and its next change makes it that store.
 
 ## What's proved and what's tested
 
@@ -233,13 +258,16 @@ has millions makes `ingest` slow.
   just the retractions and then the additions. The archives stay. That only credits change is
   checked for each visitor as it runs.
 - The feed writes the entries that it's given, in order. It goes on from its committed end, and
-  nothing before that is cut off or written over.
+  nothing before that is cut off or written over. It's only cut short or added to once its file has
+  been seen to have just one name. That a shared feed is copied correctly is only tested.
+- A command opens just one folder, and reaches every file but its input through that.
 - A change takes an exclusive lock before it reads the manifest, saves the manifest at most once,
   and only succeeds if it has. The feed and the folder are synced before that, and a file is synced
   as it's sealed. A manifest that's read isn't used until its folder has been synced.
 - A change never removes a sealed file that's listed in the manifest which it last read or saved.
-- Apart from an unfinished manifest, a change only removes a file whose name begins with `sealed-`,
-  or one that it has just recognized as an earlier build's. Recognizing those is only tested.
+- Apart from an unfinished manifest or feed, a change only removes a file whose name begins with
+  `sealed-`, or one that it has just recognized as an earlier build's. Recognizing those is only
+  tested.
 - Data is only read from a block whose checksum fits, and that has the digest that was asked for.
   That the right digest is asked for, and that the two catch damage, is only tested.
 
@@ -250,13 +278,13 @@ clicks to what a reader of the feed sees. So it's only tested that:
 - A file reads back as it was written, a lookup finds all of a visitor's clicks and visits, and
   merging files loses nothing.
 - The totals in `stats` and `sources` are right.
-- The syncs are enough to survive a power cut, the lock is held to the end, and only sealed files
-  are removed.
+- The syncs are enough to survive a power cut, the lock is held to the end, and only the store's own
+  files are removed.
+- Another store's manifest is refused, and so is an input that has one of the store's names.
 - `ingest` finalizes a visit by its deadline.
 
-The proofs believe the machine's clock, and assume that STORE is the same folder throughout a
-command. Nothing checks that, so **let a change end before you replace its folder, or point a link
-to it elsewhere.** Otherwise it can destroy the store that's now there (see REVIEWS.md).
+The proofs believe the machine's clock, and assume that nothing else writes the store's files during
+a change.
 
 **Only tested,** in these ways:
 - Generated histories, with ties and clicks from the future, are compared after each step with a
@@ -274,6 +302,13 @@ to it elsewhere.** Otherwise it can destroy the store that's now there (see REVI
 - Files are altered, cut short, removed and mixed with another store's. A command then has to print
   the right answer or name the file, and `check` has to fail. `check` also has to notice wrong
   counts and visits. Under a manifest that doesn't fit the files, a change has to leave them alone.
+- Two stores are swapped, by a move or a link, before each file operation of each change. Just one
+  has to take it, whole.
+- Manifests are swapped between stores at five stages, and with earlier builds' stores. `check` and
+  each change have to fail, and alter no file.
+- Copies by hard links are changed in generated orders, at once and under faults, and are taken at
+  each file operation of a change. They have to go on as whole copies do.
+- Each file that a whole or killed `ingest` leaves is given as input, by five kinds of path.
 - Files that are named by generated dates are put in a new store, an old one and a bare folder. They
   have to stay as they were, and change no command's answer.
 - Stores with the old rule for ties, both generated and written by an earlier build, have to pass

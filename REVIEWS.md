@@ -1,5 +1,8 @@
 # Reviews
 
+Bugs 1 to 4 below have since been fixed, and so has the damage from copies by hard links. The owner
+wants no change on the other questions.
+
 ## 2027-01-07, of commit a46ac97
 
 Two bugs, both of which lose data. I found none in the grouping, the feed or `set-lateness`. The
