@@ -317,6 +317,70 @@ test "a batch that differs in any line isn't taken for a retry" with scenarios {
   })
 }
 
+test "a batch is retried after a refused one, and the next comes under a longer limit"
+    with scenarios {
+  first = clicks("cy 23:00 ads, ann 09:00 email")
+    + `{"visitor":"ann","time":"2026-01-01T10:30:00+01:00"}`
+    + "\n"
+    + `{"visitor":"ann","time":"2026-01-01T10:00:00.000001Z","campaign":"social"}`
+    + "\n"
+    + clicks("bo 13:00 search")
+  second = clicks("ann 08:30")
+    + `{"visitor":"ann","time":"2026-01-01T08:29:59Z","campaign":"ads"}`
+    + "\n"
+    + clicks("bo 12:45 email")
+
+  with_store(() => {
+    send_first = "ingest s --batch 3 --as-of 2026-01-01T13:00:00Z"
+    expect values(output_of(send_first, first)) == ["5 0 2 6"]
+    bad = run_command("ingest s --batch 4", input: clicks("dee 12:00") + `{"visitor":"dee"}`)
+    expect (bad.exit_code, bad.stdout) == (1, "") and bad.stderr.contains("line 2")
+    expect values(output_of(send_first, first)) == ["0 0 0 0"]
+
+    expect values(output_of("set-lateness s 48h")) == ["0 0 0 0"]
+    expect values(output_of("ingest s --batch 4", second)) == ["2 1 0 3"]
+    expect values(output_of("feed s --after 6")) == [
+      "7 add ann 08:29:59.000Z 08:29:59.000Z 1 ads",
+      "8 retract bo 13:00 13:00 1 search",
+      "9 add bo 12:45 13:00 2 email",
+    ]
+    expect values(output_of("list s ann")) == [
+      "ann 08:29:59.000Z 08:29:59.000Z 1 ads false",
+      "ann 09:00 09:30 2 email true",
+      "ann 10:00:00.000001Z 10:00:00.000001Z 1 social true",
+    ]
+  })
+}
+
+test "under an old number, an active source is told what's wrong with its input" with scenarios {
+  number = each(6, 7)
+  with_store(() => {
+    _ = ingest_clicks("ann 09:00", "--batch 7")
+    bad = run_command("ingest s --batch {number}", input: "not json")
+    expect bad.exit_code == 1 and bad.stderr.contains("because of line 1")
+    expect run_command("ingest s missing --batch {number}").exit_code == 3
+  })
+}
+
+test "a retired source's input is only read if it has the last batch's number" with scenarios {
+  (number, exit_code) = each((6, 1), (7, 3), (8, 1))
+  with_two_sources(() => {
+    _ = ingest_clicks("ann 09:00", "--source app --batch 7")
+    _ = output_of("retire-source s app")
+    expect run_command("ingest s missing --source app --batch {number}").exit_code == exit_code
+  })
+}
+
+test "another program's unfinished save doesn't stop init, and isn't the store's" with scenarios {
+  path = each("s/.notes.0123456789abcdef.saving~", "s/.partial-tree-of-site")
+  with_machine(() => {
+    write_file(path, clicks("ann 09:00"))
+    _ = output_of("init s")
+    expect values(output_of("ingest s {path}")) == ["1 0 0 1"]
+    expect scenarios.read_file(path) == clicks("ann 09:00")
+  })
+}
+
 test "compacting finalizes just the visits that are out of reach" with scenarios {
   with_store(() => {
     _ = ingest_clicks("ann 09:00, bo 09:01")
