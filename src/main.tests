@@ -709,17 +709,7 @@ fn DatedFile.path(self) -> Text {
   "s/{zone.format(@style.pattern, date)}.{@ending.name}"
 }
 
-table Use | arguments: Str {
-  init    | "init STORE"
-  ingest  | "ingest STORE FILE --run-size 1"
-  batch   | "ingest STORE FILE --batch 1"
-  refused | "ingest STORE bad --run-size 1"
-  compact | "compact STORE --advance-to 2026-01-01T13:00:00Z"
-  list    | "list STORE"
-  check   | "check STORE"
-}
-
-type Uses = List<Use> where it.size <= 6
+type Uses = List<StoreCommand> where it.size <= 6
 type Beginning = new_store | old_store | no_store
 
 test "a file that's named by a date is kept, and makes no difference to any command" (
@@ -744,8 +734,7 @@ test "a file that's named by a date is kept, and makes no difference to any comm
     write_file("t/log", log)
     for path in paths { write_file(path, log) }
     for command in commands {
-      expect run_command(command.arguments.replace("STORE", "s").replace("FILE", input.path()))
-        == run_command(command.arguments.replace("STORE", "t").replace("FILE", "t/log"))
+      expect run_command(command.on("s", input.path())) == run_command(command.on("t", "t/log"))
       for path in paths { expect scenarios.read_file(path) == log }
     }
   })
@@ -907,14 +896,6 @@ test "whatever fails, old ties are corrected along with the batch or not at all"
   with_old_ties(() => {
     write_file("in", clicks("bo 10:10"))
     check_all_or_nothing("ingest s in", reads: reads)
-  })
-}
-
-test "a command that corrects old ties can run beside another" (other: Concurrent) with scenarios {
-  with_old_ties(() => {
-    write_file("joining", clicks("ann 09:30"))
-    write_file("later", clicks("bo 14:00"))
-    check_concurrent(other.arguments, "compact s", reads: reads)
   })
 }
 
@@ -1237,24 +1218,34 @@ test "whatever fails, merging archives happens whole or not at all" with scenari
   })
 }
 
-table Concurrent | arguments: Str {
-  joining        | "ingest s joining"
-  later          | "ingest s later"
-  compact        | "compact s --advance-to 2026-01-01T12:00:00Z"
-  list           | "list s"
-  feed           | "feed s"
+// Runs each of the first commands at the same time as each of the second, on the store "s".
+fn check_each_pair(firsts: [Text], seconds: [Text]) {
+  check_concurrent(each(firsts), each(seconds), reads: reads)
 }
 
-test "two commands at once act as if one ran after the other" (
-  first: Concurrent,
-  second: Concurrent,
-) with scenarios {
+// Returns the commands of an ordinary day, once it has written their input.
+fn everyday_commands() -> List<Text> {
+  write_file("joining", clicks("ann 09:30"))
+  write_file("later", clicks("bo 14:00"))
+  [
+    "ingest s joining",
+    "ingest s later",
+    "compact s --advance-to 2026-01-01T12:00:00Z",
+    "list s",
+    "feed s",
+  ]
+}
+
+test "two commands at once act as if one ran after the other" with scenarios {
   with_store(() => {
     _ = ingest_clicks("ann 09:00, ann 10:00")
-    write_file("joining", clicks("ann 09:30"))
-    write_file("later", clicks("bo 14:00"))
-    check_concurrent(first.arguments, second.arguments, reads: reads)
+    commands = everyday_commands()
+    check_each_pair(commands, commands)
   })
+}
+
+test "a command that corrects old ties can run beside another" with scenarios {
+  with_old_ties(() => check_each_pair(everyday_commands(), ["compact s"]))
 }
 
 test "a batch, its retry and another sender at once store each click once" with scenarios {
@@ -1287,26 +1278,28 @@ fn with_app_behind(scene: fn()) {
   })
 }
 
-table SourceChange | arguments: Str {
-  joining          | "ingest s joining --source app --batch 2"
-  later            | "ingest s later --source app --batch 3"
-  newcomer         | "ingest s joining --source till"
-  advance          | "compact s --advance-to 2026-01-01T12:00:00Z --source app"
-  add              | "add-source s till"
-  retire_app       | "retire-source s app"
-  retire_web       | "retire-source s web"
-}
+// Each of these succeeds in that store.
+const source_changes: List<Text> = [
+  "ingest s later --source app --batch 3",
+  "compact s --advance-to 2026-01-01T12:00:00Z --source app",
+  "add-source s till",
+  "retire-source s app",
+]
 
 test "whatever fails, a change to a source happens whole or not at all" with scenarios {
-  change = each(SourceChange.later, :advance, :add, :retire_app)
-  with_app_behind(() => check_all_or_nothing(change.arguments, reads: reads))
+  change = each(source_changes)
+  with_app_behind(() => check_all_or_nothing(change, reads: reads))
 }
 
-test "two changes to sources at once act as if one ran after the other" (
-  first: SourceChange,
-  second: SourceChange,
-) with scenarios {
-  with_app_behind(() => check_concurrent(first.arguments, second.arguments, reads: reads))
+test "two changes to sources at once act as if one ran after the other" with scenarios {
+  // Whether one of these is refused depends on which of those came before it.
+  rivals: List<Text> = [
+    "ingest s joining --source app --batch 2",
+    "ingest s joining --source till",
+    "retire-source s web",
+  ]
+
+  with_app_behind(() => check_each_pair(source_changes + rivals, source_changes + rivals))
 }
 
 test "two sources' batches and their retries at once store each click once" with scenarios {
@@ -1481,21 +1474,12 @@ test "a damaged archive doesn't let a click reach a final visit" with scenarios 
   })
 }
 
-table LimitChange | arguments: Str {
-  shorter         | "set-lateness s 0s"
-  longer          | "set-lateness s 6h"
-  ingest          | "ingest s in"
-  list            | "list s"
-}
-
-test "a change of limit and another command act as if one ran after the other" (
-  first: LimitChange,
-  second: LimitChange,
-) with scenarios {
+test "a change of limit and another command act as if one ran after the other" with scenarios {
+  commands: List<Text> = ["set-lateness s 0s", "set-lateness s 6h", "ingest s in", "list s"]
   with_store(() => {
     _ = ingest_clicks("ann 06:00, ann 09:00, ann 10:00")
     write_file("in", clicks("ann 06:10, bo 06:10, ann 09:30"))
-    check_concurrent(first.arguments, second.arguments, reads: reads)
+    check_each_pair(commands, commands)
   })
 }
 
@@ -1591,22 +1575,40 @@ test "a running change leaves alone the store that its link is pointed to" with 
   })
 }
 
-table Change   | arguments: Str {
-  ingest       | "ingest STORE in"
-  empty_batch  | "ingest STORE --batch 1"
-  compact      | "compact STORE --advance-to 2026-01-01T13:00:00Z"
-  set_lateness | "set-lateness STORE 48h"
-  add          | "add-source STORE till"
-  retire       | "retire-source STORE app"
+table StoreCommand | arguments: Str {
+  init             | "init STORE"
+  ingest           | "ingest STORE FILE"
+  small_runs       | "ingest STORE FILE --run-size 1"
+  numbered_batch   | "ingest STORE FILE --batch 1"
+  empty_batch      | "ingest STORE --batch 1"
+  bad_batch        | "ingest STORE bad --run-size 1"
+  compact          | "compact STORE --advance-to 2026-01-01T13:00:00Z"
+  set_lateness     | "set-lateness STORE 48h"
+  add_source       | "add-source STORE till"
+  retire_source    | "retire-source STORE app"
+  list             | "list STORE"
+  check            | "check STORE"
 }
 
-fn Change.on(self, folder: Str) -> Text { @arguments.replace("STORE", folder) }
+fn StoreCommand.on(self, folder: Str, file: Str = "sample") -> Text {
+  @arguments.replace("STORE", folder).replace("FILE", file)
+}
+
+// One of each kind of change.
+const changes: List<StoreCommand> = [
+  :ingest,
+  :empty_batch,
+  :compact,
+  :set_lateness,
+  :add_source,
+  :retire_source,
+]
 
 // Creates a store that takes each of those changes, with these batches in it.
 fn make_store(folder: Str, batches: [Text]) {
   _ = output_of("init {folder} --lateness 2h --sources default,app")
   for batch in batches { _ = output_of("ingest {folder}", clicks(batch)) }
-  write_file("in", clicks("bo 12:00"))
+  write_file("sample", clicks("bo 12:00"))
 }
 
 // All that a store shows of itself. It has to pass `check`.
@@ -1615,7 +1617,7 @@ fn state_of(folder: Str) -> List<Text> {
 }
 
 // What the store would show after this change.
-fn state_after(change: Change, folder: Path) -> List<Text> {
+fn state_after(change: StoreCommand, folder: Path) -> List<Text> {
   copy_folder(folder, "twin")
   _ = output_of(change.on("twin"))
   state_of("twin")
@@ -1631,7 +1633,7 @@ fn run_meddled(arguments: Str, n: Int, meddle: concurrent fn()) -> CommandResult
 }
 
 test "whenever a store takes another's place, a change is made to just one of them" with scenarios {
-  (change, is_link) = (each(Change.all), each(false, true))
+  (change, is_link) = (each(changes), each(false, true))
   with_machine(() => {
     make_store("a", ["ann 09:00"])
     make_store("b", ["cy 09:00", "dee 09:00"])
@@ -1734,6 +1736,7 @@ test "changing a copy that's made by hard links leaves the original alone" with 
 }
 
 type Shop = a | b | c
+type Change = StoreCommand where changes.has(it)
 type Act = change(Change) | add(model.Visitor) | bad_batch | copy_from(Shop)
 type Acts = List<(Shop, Act)> where it.size <= 8
 
@@ -1781,7 +1784,7 @@ test "copies that are made by hard links may be changed in either order" with sc
 }
 
 test "a change never harms a copy that's made by hard links as it runs" with scenarios {
-  (change, is_removed) = (each(Change.ingest, :compact), each(false, true))
+  (change, is_removed) = (each(StoreCommand.ingest, :compact), each(false, true))
   with_machine(() => {
     make_store("a", ["ann 09:00"])
     changed = state_after(change, "a")
@@ -1813,18 +1816,22 @@ const both_reads: List<Text> = reads + ["feed trial", "check trial"]
 
 test "a store and a copy that's made by hard links can be changed at once" with scenarios {
   with_linked_copy(() => {
-    check_concurrent(Change.ingest.on("s"), Change.compact.on("trial"), reads: both_reads)
+    check_concurrent(
+      StoreCommand.ingest.on("s"),
+      StoreCommand.compact.on("trial"),
+      reads: both_reads,
+    )
   })
 }
 
 test "whatever fails, a store with hard links takes a batch whole or not at all" with scenarios {
-  with_linked_copy(() => check_all_or_nothing("ingest s in", reads: both_reads))
+  with_linked_copy(() => check_all_or_nothing("ingest s sample", reads: both_reads))
 }
 
 test "whatever fails in a store with hard links, a later change clears away what's left"
     with scenarios {
   with_linked_copy(() => {
-    simulate(() => _ = run_command("ingest s in"))
+    simulate(() => _ = run_command("ingest s sample"))
     for folder in ["trial", "s"] { _ = output_of("ingest {folder}") }
     expect names_in_store() == (manifest_of("s").sealed_files() + ["feed", "manifest"]).sorted()
   })
@@ -1850,19 +1857,19 @@ fn make_store_with(past: Past, folder: Str) {
   make_store(folder, [])
   match past {
     :none_yet => {}
-    :empty_batch => _ = output_of(Change.empty_batch.on(folder))
+    :empty_batch => _ = output_of(StoreCommand.empty_batch.on(folder))
     :first_batch => _ = output_of("ingest {folder}", clicks("ann 06:00, ann 10:00, bo 10:00"))
     :two_batches | :all_final => fill_store(folder)
   }
 
-  if past is :all_final { _ = output_of(Change.compact.on(folder)) }
+  if past is :all_final { _ = output_of(StoreCommand.compact.on(folder)) }
 }
 
 // Under this manifest, `check` and each change have to fail, and leave every file as it is.
 fn check_foreign(foreign: [u8]) {
   write_file("s/manifest", foreign)
   files = files_on_disk()
-  for command in Change.all.map(change => change.on("s")) + ["check s", "feed s"] {
+  for command in changes.map(change => change.on("s")) + ["check s", "feed s"] {
     expect run_command(command).exit_code == 3
     expect files_on_disk() == files
   }
@@ -1927,7 +1934,7 @@ test "whatever fails, a store's first batch is stored whole or not at all" with 
 }
 
 test "a reader doesn't take a first batch's files for another store's" with scenarios {
-  (first, second) = each(("check s", "ingest s in"), ("ingest s in", "check s"))
+  (first, second) = each(("check s", "ingest s sample"), ("ingest s sample", "check s"))
   with_machine(() => {
     make_store("s", [])
     check_concurrent(first, second, reads: reads)
