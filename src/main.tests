@@ -82,10 +82,31 @@ fn clicks(list: Str) -> Text {
   text
 }
 
-// Creates the store "s", with a gap of 30 minutes and a lateness limit of two hours.
-fn with_store(scene: fn()) {
+// What's done to a new store: more `options` for `init`, a list of clicks for each of its
+// `batches`, and `then` one more command. Its gap is 30 minutes, and its lateness limit is two
+// hours.
+data Setup { options: Text = "", batches: List<Text> = [], then: StoreCommand? = none }
+
+const two_sources = Setup { options: "--sources web,app" }
+
+// This store takes each of the `changes`.
+const changeable = Setup { options: "--sources default,app" }
+
+// This one has an archive, and two runs of which the newer has a longer visit of Ann's.
+const filled = Setup { batches: ["ann 06:00, ann 10:00, bo 10:00", "ann 10:10"] }
+
+// Also writes the file "sample", which is a `StoreCommand`'s usual input.
+fn make_store(folder: Str, setup: Setup = Setup {}) {
+  write_file("sample", clicks("bo 12:00"))
+  _ = output_of("init {folder} --lateness 2h {setup.options}")
+  for batch in setup.batches { _ = output_of("ingest {folder}", clicks(batch)) }
+  if setup.then is some(command) { _ = output_of(command.on(folder)) }
+}
+
+// Runs the scene on a machine that has the store "s".
+fn with_store(setup: Setup = Setup {}, scene: fn()) {
   with_machine(() => {
-    _ = output_of("init s --lateness 2h")
+    make_store("s", setup)
     scene()
   })
 }
@@ -364,7 +385,7 @@ test "under an old number, an active source is told what's wrong with its input"
 
 test "a retired source's input is only read if it has the last batch's number" with scenarios {
   (number, exit_code) = each((6, 1), (7, 3), (8, 1))
-  with_two_sources(() => {
+  with_store(two_sources, () => {
     _ = ingest_clicks("ann 09:00", "--source app --batch 7")
     _ = output_of("retire-source s app")
     expect run_command("ingest s missing --source app --batch {number}").exit_code == exit_code
@@ -457,19 +478,13 @@ fn damage_file(name: Str, damage: Damage, quarter: Int) {
   write_file("s/{name}", contents)
 }
 
-// The store has an archive, and two runs of which the newer has a longer visit of Ann's.
+// The files of a `filled` store, apart from its manifest.
 const store_files: List<Text> = [
   "feed", "sealed-000002.final", "sealed-000002.clicks", "sealed-000002.visits",
   "sealed-000003.clicks", "sealed-000003.visits",
 ]
 
 const all_files: List<Text> = store_files + ["manifest"]
-
-fn fill_store(name: Str) {
-  for batch in ["ann 06:00, ann 10:00, bo 10:00", "ann 10:10"] {
-    _ = output_of("ingest {name}", clicks(batch))
-  }
-}
 
 // The command has to print what it would have, or else stop partway and name the file.
 fn check_right_or_reported(command: Str, expected: Str, damaged: Str) {
@@ -481,7 +496,6 @@ fn check_right_or_reported(command: Str, expected: Str, damaged: Str) {
 
 // Lets `harm` damage the named file, and then tries each command that reads the store.
 fn check_reads_after(name: Str, harm: fn()) {
-  fill_store("s")
   commands = ["feed s", "feed s --after 4", "list s", "list s ann", "clicks s ann", "campaigns s"]
   expected = commands.map(command => output_of(command))
   harm()
@@ -494,8 +508,7 @@ fn check_changes_after(name: Str, harm: fn()) {
   (command, options) =
     each(("ingest", "in"), ("compact", "--advance-to 2026-01-01T13:00:00Z"), ("set-lateness", "0s"))
   write_file("in", clicks("ann 10:20, bo 10:20"))
-  _ = output_of("init t --lateness 2h")
-  for folder in ["s", "t"] { fill_store(folder) }
+  make_store("t", filled)
   harm()
 
   // The sound store `t` only takes the change if the damaged one did.
@@ -515,12 +528,12 @@ fn check_changes_after(name: Str, harm: fn()) {
 
 test "no command prints other visits from a damaged file" with scenarios {
   (name, damage, quarter) = (each(all_files), each(Damage.all), each(0, 1, 3))
-  with_store(() => check_reads_after(name, () => damage_file(name, damage, quarter)))
+  with_store(filled, () => check_reads_after(name, () => damage_file(name, damage, quarter)))
 }
 
 test "a change never turns a damaged file into sound ones with other visits" with scenarios {
   (name, damage) = (each(all_files), each(Damage.all))
-  with_store(() => check_changes_after(name, () => damage_file(name, damage, 1)))
+  with_store(filled, () => check_changes_after(name, () => damage_file(name, damage, 1)))
 }
 
 // Each of `store_files` has two blocks, and the feed has its mark before those.
@@ -529,11 +542,7 @@ type Part = whole | first_block | next_to_last_block | last_block
 // Replaces part of a file with the same part of `source`, in a store whose clicks have slightly
 // different times. Every block of the result is sound.
 fn mix_up_file(name: Str, source: Str, part: Part) {
-  _ = output_of("init twin --lateness 2h")
-  for batch in ["ann 06:01, ann 10:01, bo 10:01", "ann 10:11"] {
-    _ = output_of("ingest twin", clicks(batch))
-  }
-
+  make_store("twin", Setup { batches: ["ann 06:01, ann 10:01, bo 10:01", "ann 10:11"] })
   var own = blocks_in(contents_of("s/{name}"))
   other = blocks_in(contents_of("twin/{source}"))
   match part {
@@ -555,12 +564,12 @@ fn blocks_in(contents: [u8]) -> List<List<u8>> {
 
 test "no command prints other visits from sound blocks in the wrong file" with scenarios {
   (name, source, part) = (each(store_files), each(store_files), each(Part.all))
-  with_store(() => check_reads_after(name, () => mix_up_file(name, source, part)))
+  with_store(filled, () => check_reads_after(name, () => mix_up_file(name, source, part)))
 }
 
 test "a change never builds on sound blocks in the wrong file" with scenarios {
   (name, part) = (each(store_files), each(Part.all))
-  with_store(() => check_changes_after(name, () => mix_up_file(name, name, part)))
+  with_store(filled, () => check_changes_after(name, () => mix_up_file(name, name, part)))
 }
 
 fn manifest_of(folder: Str) -> manifest.Manifest {
@@ -649,6 +658,14 @@ fn write_store(folder: Str, files: [(Text, Text)]) {
   }
 }
 
+// Runs the scene on a machine that has these files as the store "s".
+fn with_old_store(files: [(Text, Text)], scene: fn()) {
+  with_machine(() => {
+    write_store("s", files)
+    scene()
+  })
+}
+
 test "a store that has no digests is still read and changed" with scenarios {
   with_store(() => {
     write_store("s", store_without_digests)
@@ -664,8 +681,7 @@ test "a store that has no digests is still read and changed" with scenarios {
 }
 
 test "an old store that has lost its manifest isn't taken for no store" with scenarios {
-  with_machine(() => {
-    write_store("s", store_without_digests)
+  with_old_store(store_without_digests, () => {
     scenarios.remove_file("s/manifest")
     expect run_command("check s") == failure(3, `"s/manifest": no such file or folder`)
   })
@@ -677,8 +693,7 @@ fn names_in_store() -> List<Text> {
 }
 
 test "whatever fails, a later change clears away what's left, with old names too" with scenarios {
-  with_machine(() => {
-    write_store("s", store_without_digests)
+  with_old_store(store_without_digests, () => {
     write_file("s/260101.clicks", clicks("ann 10:10"))
     simulate(() => _ = run_command("compact s"))
     _ = output_of("ingest s s/260101.clicks")
@@ -724,7 +739,7 @@ test "a file that's named by a date is kept, and makes no difference to any comm
     // The folder `t` has none of those files.
     for folder in ["s", "t"] {
       match beginning {
-        :new_store => _ = output_of("init {folder} --lateness 2h")
+        :new_store => make_store(folder)
         :old_store => write_store(folder, store_without_digests)
         :no_store => {}
       }
@@ -795,15 +810,8 @@ const old_visits: List<Text> = [
   "bo 10:00 10:01 2 direct false",
 ]
 
-fn with_old_ties(scene: fn()) {
-  with_machine(() => {
-    write_store("s", store_with_old_ties)
-    scene()
-  })
-}
-
 test "a store whose ties went by spelling is read as it is, and passes check" with scenarios {
-  with_old_ties(() => {
+  with_old_store(store_with_old_ties, () => {
     expect values(output_of("list s")) == old_visits
     expect values(output_of("check s")) == ["7 0 5 2 1"]
 
@@ -824,7 +832,7 @@ test "an old store's open ties are corrected once, by a compaction or any new ba
     with scenarios {
   command =
     each("compact s", "set-lateness s 6h", "ingest s", "ingest s late", "ingest s --batch 8")
-  with_old_ties(() => {
+  with_old_store(store_with_old_ties, () => {
     write_file("late", clicks("cy 01:00"))
     earlier_feed = output_of("feed s")
     for entries in [2, 0] {
@@ -840,7 +848,7 @@ test "an old store's open ties are corrected once, by a compaction or any new ba
 
 test "an old tie is corrected before its visit is finalized" with scenarios {
   command = each("compact s --advance-to 2026-01-01T14:00:00Z", "ingest s in --run-size 1")
-  with_old_ties(() => {
+  with_old_store(store_with_old_ties, () => {
     write_file("in", clicks("cy 14:00"))
     _ = output_of(command)
     expect values(output_of("feed s --after 6"))[..2] == tie_corrections
@@ -850,7 +858,7 @@ test "an old tie is corrected before its visit is finalized" with scenarios {
 }
 
 test "a new click in an old tie doesn't beat a campaign that had lost to direct" with scenarios {
-  with_old_ties(() => {
+  with_old_store(store_with_old_ties, () => {
     _ = ingest_clicks("ann 10:00 social")
     expect values(output_of("list s ann")) == [old_visits[0], "ann 10:00 10:00 4 email false"]
   })
@@ -858,7 +866,7 @@ test "a new click in an old tie doesn't beat a campaign that had lost to direct"
 
 test "a retry or a refused batch leaves old ties for the next change" with scenarios {
   (options, extra, exit_code) = each(("--batch 7", "", 0), ("--batch 6", "", 1), ("", "bad", 1))
-  with_old_ties(() => {
+  with_old_store(store_with_old_ties, () => {
     before = reads.map(command => output_of(command))
     outcome = run_command("ingest s {options}", input: clicks("ann 10:00 email") + extra)
     expect outcome.exit_code == exit_code
@@ -869,7 +877,7 @@ test "a retry or a refused batch leaves old ties for the next change" with scena
 }
 
 test "retiring a source corrects old ties, and adding one doesn't" with scenarios {
-  with_old_ties(() => {
+  with_old_store(store_with_old_ties, () => {
     for name in ["default", "web"] { _ = output_of("add-source s {name}") }
     expect values(output_of("sources s")) == ["default true 10:01 7 0 7", "web true 10:01 0 0"]
     expect output_of("feed s --after 6") == ""
@@ -879,8 +887,7 @@ test "retiring a source corrects old ties, and adding one doesn't" with scenario
 }
 
 test "another store's clicks aren't taken for a correction" with scenarios {
-  with_machine(() => {
-    write_store("s", store_without_digests)
+  with_old_store(store_without_digests, () => {
     _ = output_of("init t")
     _ = output_of("ingest t", clicks("ann 10:00 social"))
     var vouching = manifest_of("s")
@@ -893,7 +900,7 @@ test "another store's clicks aren't taken for a correction" with scenarios {
 }
 
 test "whatever fails, old ties are corrected along with the batch or not at all" with scenarios {
-  with_old_ties(() => {
+  with_old_store(store_with_old_ties, () => {
     write_file("in", clicks("bo 10:10"))
     check_all_or_nothing("ingest s in", reads: reads)
   })
@@ -927,8 +934,7 @@ const store_without_sources: List<(Text, Text)> = [
 ]
 
 test "a store from before sources keeps its clock, its counts and its last batch" with scenarios {
-  with_machine(() => {
-    write_store("s", store_without_sources)
+  with_old_store(store_without_sources, () => {
     expect values(output_of("stats s")) == ["1800 7200 10:00 1 2 1 1 0 1 1 0"]
     expect values(output_of("sources s")) == ["default true 10:00 1 2 7"]
     expect values(ingest_clicks("ann 10:00, bo 07:00, cy 07:00", "--batch 7")) == ["0 0 0 0"]
@@ -946,14 +952,6 @@ test "sources leaves out a clock and a last batch until there is one" with scena
     expect output_of("sources s").trim()
       == `{"source":"default","active":true,"clock":"2026-01-01T09:00:00.000Z",`
         + `"accepted":1,"late":1,"last_batch":0}`
-  })
-}
-
-// Creates the same store as `with_store`, for the sources web and app.
-fn with_two_sources(scene: fn()) {
-  with_machine(() => {
-    _ = output_of("init s --lateness 2h --sources web,app")
-    scene()
   })
 }
 
@@ -979,7 +977,7 @@ test "a bad name, a bad list or a --source with nothing to move is a wrong comma
     "retire-source s web,app",
   )
 
-  with_two_sources(() => {
+  with_store(two_sources, () => {
     expect run_command(command).exit_code == 2
     expect run_command("stats t").exit_code == 1
   })
@@ -994,7 +992,7 @@ test "sources are told apart and sorted byte by byte" with scenarios {
 }
 
 test "a click is only late by its own source's clock" with scenarios {
-  with_two_sources(() => {
+  with_store(two_sources, () => {
     expect values(ingest_clicks("ann 09:00, bo 15:00, cy 12:59", "--source web")) == ["2 1 0 2"]
     expect not output_of("stats s").contains("clock")
     expect values(ingest_clicks("ann 09:25, cy 07:25, cy 07:24", "--source app")) == ["2 1 0 3"]
@@ -1010,7 +1008,7 @@ test "a click is only late by its own source's clock" with scenarios {
 }
 
 test "each source has its own batch numbers" with scenarios {
-  with_two_sources(() => {
+  with_store(two_sources, () => {
     expect values(ingest_clicks("ann 09:00", "--source web --batch 7")) == ["1 0 0 1"]
     for number in [1, 7, 8] {
       expect values(ingest_clicks("ann 09:00", "--source app --batch {number}")) == ["1 0 0 2"]
@@ -1026,7 +1024,7 @@ test "each source has its own batch numbers" with scenarios {
 }
 
 test "--advance-to moves the clocks that are unset or behind, or just one" with scenarios {
-  with_two_sources(() => {
+  with_store(two_sources, () => {
     _ = ingest_clicks("ann 09:00", "--source web")
     expect values(output_of("compact s --advance-to 2026-01-01T15:00:00Z --source web"))
       == ["0 0 0 0"]
@@ -1050,11 +1048,14 @@ test "an unknown source is refused, even for an empty batch" with scenarios {
   )
 
   input = each("", clicks("ann 09:00"), "not json")
-  with_two_sources(() => check_refused(command, input, "the store has no source named {name}"))
+  with_store(
+    two_sources,
+    () => check_refused(command, input, "the store has no source named {name}"),
+  )
 }
 
 test "a source is retired and brought back, and can't reach what was finalized" with scenarios {
-  with_two_sources(() => {
+  with_store(two_sources, () => {
     web = "ann 09:00 email, ann 09:50 search, bo 15:00 ads, cy 12:59"
     expect values(ingest_clicks(web, "--source web --batch 7")) == ["3 1 0 3"]
     expect values(ingest_clicks("ann 09:25", "--source app --batch 1")) == ["1 0 0 3"]
@@ -1073,7 +1074,7 @@ test "a source is retired and brought back, and can't reach what was finalized" 
 }
 
 test "a source joins at the store's clock, unless its own is later" with scenarios {
-  with_two_sources(() => {
+  with_store(two_sources, () => {
     _ = ingest_clicks("ann 15:00", "--source web")
     _ = output_of("add-source s early")
     expect values(output_of("sources s"))
@@ -1097,7 +1098,7 @@ test "a source joins at the store's clock, unless its own is later" with scenari
 
 test "adding an active source changes nothing, and retiring one again only compacts"
     with scenarios {
-  with_two_sources(() => {
+  with_store(two_sources, () => {
     _ = output_of("retire-source s app")
     _ = ingest_clicks("ann 09:00, bo 11:31", "--source web")
     before = reads.map(read => output_of(read))
@@ -1110,7 +1111,7 @@ test "adding an active source changes nothing, and retiring one again only compa
 }
 
 test "the last active source can't be retired" with scenarios {
-  with_two_sources(() => {
+  with_store(two_sources, () => {
     _ = output_of("retire-source s app")
     _ = ingest_clicks("ann 09:00, bo 11:31", "--source web")
     check_refused(
@@ -1132,7 +1133,7 @@ test "a retired source can only send its last batch again" with scenarios {
     ("compact s --advance-to 2026-01-01T08:00:00Z", ""),
   )
 
-  with_two_sources(() => {
+  with_store(two_sources, () => {
     _ = ingest_clicks("ann 09:00", "--source app --batch 7")
     _ = output_of("retire-source s app")
     message = "the source app is retired; add-source brings it back"
@@ -1145,7 +1146,7 @@ test "a retired source can only send its last batch again" with scenarios {
 test "made-up clicks give the same visits in runs of any size" with scenarios {
   with_store(() => {
     write_file("in", output_of("generate --clicks 200 --visitors 5 --span 12h --max-delay 4h"))
-    _ = output_of("init t --lateness 2h")
+    make_store("t")
     for arguments in ["ingest s in --run-size 7", "ingest t in", "compact s", "compact t"] {
       _ = output_of(arguments)
     }
@@ -1245,7 +1246,7 @@ test "two commands at once act as if one ran after the other" with scenarios {
 }
 
 test "a command that corrects old ties can run beside another" with scenarios {
-  with_old_ties(() => check_each_pair(everyday_commands(), ["compact s"]))
+  with_old_store(store_with_old_ties, () => check_each_pair(everyday_commands(), ["compact s"]))
 }
 
 test "a batch, its retry and another sender at once store each click once" with scenarios {
@@ -1269,7 +1270,7 @@ test "a batch, its retry and another sender at once store each click once" with 
 
 // Retiring app, or a later click from it, lets Ann's visit be finalized.
 fn with_app_behind(scene: fn()) {
-  with_two_sources(() => {
+  with_store(two_sources, () => {
     _ = ingest_clicks("ann 09:00, bo 15:00", "--source web --batch 1")
     _ = ingest_clicks("ann 09:10", "--source app --batch 1")
     write_file("joining", clicks("ann 09:30"))
@@ -1303,7 +1304,7 @@ test "two changes to sources at once act as if one ran after the other" with sce
 }
 
 test "two sources' batches and their retries at once store each click once" with scenarios {
-  with_two_sources(() => {
+  with_store(two_sources, () => {
     write_file("web", clicks("ann 09:00, bo 15:00"))
     write_file("app", clicks("ann 09:30"))
     senders = ["web", "app", "web", "app"]
@@ -1349,7 +1350,7 @@ test "set-lateness takes just the limits that init does" with scenarios {
 
   with_store(() => {
     expect run_command("init t --lateness={limit}").exit_code == exit_code
-    if exit_code != 0 { _ = output_of("init t --lateness 2h") }
+    if exit_code != 0 { make_store("t") }
     for folder in ["s", "t"] { _ = output_of("ingest {folder}", clicks("ann 09:00")) }
     for _ in 0..2 {
       outcome = run_command("set-lateness s {limit}")
@@ -1445,8 +1446,7 @@ const store_with_fixed_limit: List<(Text, Text)> = [
 
 test "a visit that an earlier build finalized is safe from a longer limit" with scenarios {
   files = each(store_without_digests, store_with_old_ties, store_with_fixed_limit)
-  with_machine(() => {
-    write_store("s", files)
+  with_old_store(files, () => {
     _ = output_of("set-lateness s 6h")
     expect values(ingest_clicks("ann 06:30, ann 06:31")) == ["1 1 0 1"]
     _ = output_of("check s")
@@ -1463,8 +1463,7 @@ test "whatever fails, a new limit is stored with its compaction or not at all" w
 
 test "a damaged archive doesn't let a click reach a final visit" with scenarios {
   damage = each(Damage.all)
-  with_store(() => {
-    fill_store("s")
+  with_store(filled, () => {
     _ = output_of("set-lateness s 6h")
     before = output_of("stats s")
     damage_file("sealed-000002.final", damage, 1)
@@ -1604,13 +1603,6 @@ const changes: List<StoreCommand> = [
   :retire_source,
 ]
 
-// Creates a store that takes each of those changes, with these batches in it.
-fn make_store(folder: Str, batches: [Text]) {
-  _ = output_of("init {folder} --lateness 2h --sources default,app")
-  for batch in batches { _ = output_of("ingest {folder}", clicks(batch)) }
-  write_file("sample", clicks("bo 12:00"))
-}
-
 // All that a store shows of itself. It has to pass `check`.
 fn state_of(folder: Str) -> List<Text> {
   ["check", "stats", "sources", "feed"].map(read => output_of("{read} {folder}"))
@@ -1635,8 +1627,8 @@ fn run_meddled(arguments: Str, n: Int, meddle: concurrent fn()) -> CommandResult
 test "whenever a store takes another's place, a change is made to just one of them" with scenarios {
   (change, is_link) = (each(changes), each(false, true))
   with_machine(() => {
-    make_store("a", ["ann 09:00"])
-    make_store("b", ["cy 09:00", "dee 09:00"])
+    make_store("a", Setup { ..changeable, batches: ["ann 09:00"] })
+    make_store("b", Setup { ..changeable, batches: ["cy 09:00", "dee 09:00"] })
     only_a = (state_after(change, "a"), state_of("b"))
     only_b = (state_of("a"), state_after(change, "b"))
     for n in 1..Int.max_value() {
@@ -1658,8 +1650,7 @@ test "whenever a store takes another's place, a change is made to just one of th
 
 test "a file may be a link to a subfolder, but not to another store" with scenarios {
   name = each(all_files)
-  with_store(() => {
-    fill_store("s")
+  with_store(filled, () => {
     copy_folder("s", "t")
     copy_folder("t", "s/moved")
     point_link("s/{name}", "../t/{name}")
@@ -1744,7 +1735,7 @@ type Acts = List<(Shop, Act)> where it.size <= 8
 fn check_copies(acts: [(Shop, Act)]) {
   with_machine(() => {
     for (top, by_links) in [("whole", false), ("linked", true)] {
-      make_store("{top}/a", [])
+      make_store("{top}/a", changeable)
       for name in ["b", "c"] { copy_folder("./{top}/a", "./{top}/{name}", by_links) }
       for (shop, act) in acts {
         folder = "{top}/{shop.name}"
@@ -1786,7 +1777,7 @@ test "copies that are made by hard links may be changed in either order" with sc
 test "a change never harms a copy that's made by hard links as it runs" with scenarios {
   (change, is_removed) = (each(StoreCommand.ingest, :compact), each(false, true))
   with_machine(() => {
-    make_store("a", ["ann 09:00"])
+    make_store("a", Setup { ..changeable, batches: ["ann 09:00"] })
     changed = state_after(change, "a")
     for n in 1..Int.max_value() {
       copy_folder("a", "s")
@@ -1805,7 +1796,7 @@ test "a change never harms a copy that's made by hard links as it runs" with sce
 
 fn with_linked_copy(scene: fn()) {
   with_machine(() => {
-    make_store("s", ["ann 09:00"])
+    make_store("s", Setup { ..changeable, batches: ["ann 09:00"] })
     copy_folder("s", "trial", by_links: true)
     on_machine(() => io.sync("trial"))
     scene()
@@ -1838,8 +1829,7 @@ test "whatever fails in a store with hard links, a later change clears away what
 }
 
 test "a new store's manifest doesn't erase another store" with scenarios {
-  with_store(() => {
-    fill_store("s")
+  with_store(filled, () => {
     (own, state) = (contents_of("s/manifest"), state_of("s"))
     _ = output_of("init fresh")
     write_file("s/manifest", contents_of("fresh/manifest"))
@@ -1850,20 +1840,14 @@ test "a new store's manifest doesn't erase another store" with scenarios {
   })
 }
 
-type Past = none_yet | empty_batch | first_batch | two_batches | all_final
-
-// Stores with the same past are given just the same commands.
-fn make_store_with(past: Past, folder: Str) {
-  make_store(folder, [])
-  match past {
-    :none_yet => {}
-    :empty_batch => _ = output_of(StoreCommand.empty_batch.on(folder))
-    :first_batch => _ = output_of("ingest {folder}", clicks("ann 06:00, ann 10:00, bo 10:00"))
-    :two_batches | :all_final => fill_store(folder)
-  }
-
-  if past is :all_final { _ = output_of(StoreCommand.compact.on(folder)) }
-}
+// From a store that has never been changed to one whose visits are all final.
+const stages: List<Setup> = [
+  changeable,
+  Setup { ..changeable, then: :empty_batch },
+  Setup { ..changeable, batches: filled.batches[..1] },
+  Setup { ..changeable, batches: filled.batches },
+  Setup { ..changeable, batches: filled.batches, then: :compact },
+]
 
 // Under this manifest, `check` and each change have to fail, and leave every file as it is.
 fn check_foreign(foreign: [u8]) {
@@ -1876,10 +1860,10 @@ fn check_foreign(foreign: [u8]) {
 }
 
 test "another store's manifest is refused, whatever either store has in it" with scenarios {
-  (ours, theirs) = (each(Past.all[1..]), each(Past.all))
+  (ours, theirs) = (each(stages[1..]), each(stages))
   with_machine(() => {
-    make_store_with(ours, "s")
-    make_store_with(theirs, "t")
+    make_store("s", ours)
+    make_store("t", theirs)
     check_foreign(contents_of("t/manifest"))
   })
 }
@@ -1887,10 +1871,9 @@ test "another store's manifest is refused, whatever either store has in it" with
 test "a new manifest is refused in a store that an earlier build wrote" with scenarios {
   files =
     each(store_without_digests, store_with_old_ties, store_without_sources, store_with_fixed_limit)
-  theirs = each(Past.all)
-  with_machine(() => {
-    write_store("s", files)
-    make_store_with(theirs, "t")
+  theirs = each(stages)
+  with_old_store(files, () => {
+    make_store("t", theirs)
     check_foreign(contents_of("t/manifest"))
   })
 }
@@ -1898,8 +1881,8 @@ test "a new manifest is refused in a store that an earlier build wrote" with sce
 test "a new manifest is refused in a store whose feed is damaged too" with scenarios {
   damage = each(Damage.all)
   with_machine(() => {
-    make_store_with(:two_batches, "s")
-    make_store_with(:none_yet, "t")
+    make_store("s", Setup { ..changeable, batches: filled.batches })
+    make_store("t", changeable)
     damage_file("feed", damage, 0)
     check_foreign(contents_of("t/manifest"))
   })
@@ -1915,9 +1898,9 @@ const store_without_mark: List<(Text, Text)> = [
 ]
 
 test "an earlier build's empty manifest is refused in a new store" with scenarios {
-  ours = each(Past.all[1..])
+  ours = each(stages[1..])
   with_machine(() => {
-    make_store_with(ours, "s")
+    make_store("s", ours)
     write_store("t", store_without_mark)
     check_foreign(contents_of("t/manifest"))
   })
@@ -1936,7 +1919,7 @@ test "whatever fails, a store's first batch is stored whole or not at all" with 
 test "a reader doesn't take a first batch's files for another store's" with scenarios {
   (first, second) = each(("check s", "ingest s sample"), ("ingest s sample", "check s"))
   with_machine(() => {
-    make_store("s", [])
+    make_store("s", changeable)
     check_concurrent(first, second, reads: reads)
   })
 }
