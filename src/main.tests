@@ -310,9 +310,7 @@ test "the input is kept, and is stored unless it has the place of a sealed file"
     expect scenarios.read_file(path) == clicks("ann 09:00")
     expect outcome.exit_code == if is_refused { 1 } else { 0 }
     expect output_of("list s").is_empty() == is_refused
-    if is_refused {
-      expect outcome == failure(1, "the input is named like one of the store's files; move it out")
-    }
+    if is_refused { expect outcome == failure(1, own_name) }
   })
 }
 
@@ -577,6 +575,13 @@ fn manifest_of(folder: Str) -> manifest.Manifest {
   bytes.try_decode<manifest.Manifest>(frame[8..frame.size - 12]) else panic("it's one sound block")
 }
 
+// Replaces the manifest of the store "s" with a sound one that has been altered.
+fn forge_manifest(alter: fn(edit manifest.Manifest)) {
+  var forged = manifest_of("s")
+  alter(edit forged)
+  write_file("s/manifest", blocks.framed(bytes.encode(forged), 0))
+}
+
 test "check notices a sound file that's from another store" with scenarios {
   with_store(() => {
     _ = ingest_clicks("ann 09:00")
@@ -586,9 +591,7 @@ test "check notices a sound file that's from another store" with scenarios {
     expect run_command("check s") == failure(3, `"s/sealed-000001.clicks" is damaged`)
 
     // It does so even if the manifest vouches for the file.
-    var vouching = manifest_of("s")
-    vouching.runs[0].clicks = manifest_of("t").runs[0].clicks
-    write_file("s/manifest", blocks.framed(bytes.encode(vouching), 0))
+    forge_manifest((edit forged) => { forged.runs[0].clicks = manifest_of("t").runs[0].clicks })
     expect run_command("check s")
       == failure(3, "the open visits of ann don't match the feed or the raw clicks")
   })
@@ -667,8 +670,7 @@ fn with_old_store(files: [(Text, Text)], scene: fn()) {
 }
 
 test "a store that has no digests is still read and changed" with scenarios {
-  with_store(() => {
-    write_store("s", store_without_digests)
+  with_old_store(store_without_digests, () => {
     expect values(output_of("check s")) == ["2 0 1 1 1"]
     earlier_feed = output_of("feed s")
     expect values(ingest_clicks("ann 10:10")) == ["1 0 0 2"]
@@ -816,8 +818,7 @@ test "a store whose ties went by spelling is read as it is, and passes check" wi
     expect values(output_of("check s")) == ["7 0 5 2 1"]
 
     // Those credits would be wrong in a newer store.
-    newer = manifest.Manifest { ..manifest_of("s"), tie_rule: :named_first }
-    write_file("s/manifest", blocks.framed(bytes.encode(newer), 0))
+    forge_manifest((edit forged) => { forged.tie_rule = :named_first })
     expect run_command("check s")
       == failure(3, "the open visits of ann don't match the feed or the raw clicks")
   })
@@ -867,10 +868,10 @@ test "a new click in an old tie doesn't beat a campaign that had lost to direct"
 test "a retry or a refused batch leaves old ties for the next change" with scenarios {
   (options, extra, exit_code) = each(("--batch 7", "", 0), ("--batch 6", "", 1), ("", "bad", 1))
   with_old_store(store_with_old_ties, () => {
-    before = reads.map(command => output_of(command))
+    before = state_of("s")
     outcome = run_command("ingest s {options}", input: clicks("ann 10:00 email") + extra)
     expect outcome.exit_code == exit_code
-    expect reads.map(command => output_of(command)) == before
+    expect state_of("s") == before
     _ = output_of("compact s")
     expect values(output_of("feed s --after 6")) == tie_corrections
   })
@@ -890,10 +891,8 @@ test "another store's clicks aren't taken for a correction" with scenarios {
   with_old_store(store_without_digests, () => {
     _ = output_of("init t")
     _ = output_of("ingest t", clicks("ann 10:00 social"))
-    var vouching = manifest_of("s")
-    vouching.runs[0].clicks = manifest_of("t").runs[0].clicks
     write_file("s/sealed-000001.clicks", contents_of("t/sealed-000001.clicks"))
-    write_file("s/manifest", blocks.framed(bytes.encode(vouching), 0))
+    forge_manifest((edit forged) => { forged.runs[0].clicks = manifest_of("t").runs[0].clicks })
     expect run_command("compact s")
       == failure(3, "the open visits of ann don't match the feed or the raw clicks")
   })
@@ -902,7 +901,7 @@ test "another store's clicks aren't taken for a correction" with scenarios {
 test "whatever fails, old ties are corrected along with the batch or not at all" with scenarios {
   with_old_store(store_with_old_ties, () => {
     write_file("in", clicks("bo 10:10"))
-    check_all_or_nothing("ingest s in", reads: reads)
+    check_all_or_nothing("ingest s in", reads: reads_of("s"))
   })
 }
 
@@ -957,9 +956,9 @@ test "sources leaves out a clock and a last batch until there is one" with scena
 
 // The command has to be refused, and to leave the store as it was.
 fn check_refused(command: Str, input: Str, message: Str) {
-  before = reads.map(read => output_of(read))
+  before = state_of("s")
   expect run_command(command, input: input) == failure(1, message)
-  expect reads.map(read => output_of(read)) == before
+  expect state_of("s") == before
 }
 
 test "a bad name, a bad list or a --source with nothing to move is a wrong command line"
@@ -1101,9 +1100,9 @@ test "adding an active source changes nothing, and retiring one again only compa
   with_store(two_sources, () => {
     _ = output_of("retire-source s app")
     _ = ingest_clicks("ann 09:00, bo 11:31", "--source web")
-    before = reads.map(read => output_of(read))
+    before = state_of("s")
     expect output_of("add-source s web") == ""
-    expect reads.map(read => output_of(read)) == before
+    expect state_of("s") == before
 
     expect values(output_of("retire-source s app")) == ["0 0 1 1"]
     expect values(output_of("sources s")) == ["app false 0 0", "web true 11:31 2 0"]
@@ -1157,13 +1156,20 @@ test "made-up clicks give the same visits in runs of any size" with scenarios {
   })
 }
 
-const reads: List<Text> = ["stats s", "sources s", "feed s", "list s", "clicks s ann", "check s"]
+// The commands that show what a store holds.
+fn reads_of(folder: Str) -> List<Text> {
+  ["stats", "sources", "feed", "list", "check"].map(read => "{read} {folder}")
+    + ["clicks {folder} ann"]
+}
+
+// Returns what they print. The store has to pass `check`.
+fn state_of(folder: Str) -> List<Text> { reads_of(folder).map(read => output_of(read)) }
 
 test "whatever fails, a batch is stored whole or not at all" with scenarios {
   with_store(() => {
     _ = ingest_clicks("ann 09:00, ann 10:00")
     write_file("in", clicks("ann 09:30, bo 10:00, bo 06:00, bo 10:10"))
-    check_all_or_nothing("ingest s in --run-size 2", reads: reads)
+    check_all_or_nothing("ingest s in --run-size 2", reads: reads_of("s"))
   })
 }
 
@@ -1171,7 +1177,7 @@ test "whatever fails, a batch that merges runs is stored whole or not at all" wi
   with_store(() => {
     for minute in 0..8 { _ = ingest_clicks("ann 09:0{minute}") }
     write_file("in", clicks("ann 08:50 ads"))
-    check_all_or_nothing("ingest s in", reads: reads)
+    check_all_or_nothing("ingest s in", reads: reads_of("s"))
   })
 }
 
@@ -1202,7 +1208,7 @@ test "whatever fails, a power cut doesn't take back what a reader has seen" with
 test "whatever fails, a compaction happens whole or not at all" with scenarios {
   with_store(() => {
     _ = ingest_clicks("ann 09:00, bo 09:10, ann 10:00", "--run-size 2")
-    check_all_or_nothing("compact s --advance-to 2026-01-01T12:00:00Z", reads: reads)
+    check_all_or_nothing("compact s --advance-to 2026-01-01T12:00:00Z", reads: reads_of("s"))
   })
 }
 
@@ -1215,13 +1221,13 @@ test "whatever fails, merging archives happens whole or not at all" with scenari
 
     _ = ingest_clicks("ann 20:00")
     expect output_of("stats s").contains(`"archives":8`)
-    check_all_or_nothing("compact s --advance-to 2026-01-02T00:00:00Z", reads: reads)
+    check_all_or_nothing("compact s --advance-to 2026-01-02T00:00:00Z", reads: reads_of("s"))
   })
 }
 
 // Runs each of the first commands at the same time as each of the second, on the store "s".
 fn check_each_pair(firsts: [Text], seconds: [Text]) {
-  check_concurrent(each(firsts), each(seconds), reads: reads)
+  check_concurrent(each(firsts), each(seconds), reads: reads_of("s"))
 }
 
 // Returns the commands of an ordinary day, once it has written their input.
@@ -1289,7 +1295,7 @@ const source_changes: List<Text> = [
 
 test "whatever fails, a change to a source happens whole or not at all" with scenarios {
   change = each(source_changes)
-  with_app_behind(() => check_all_or_nothing(change, reads: reads))
+  with_app_behind(() => check_all_or_nothing(change, reads: reads_of("s")))
 }
 
 test "two changes to sources at once act as if one ran after the other" with scenarios {
@@ -1457,7 +1463,7 @@ test "whatever fails, a new limit is stored with its compaction or not at all" w
   limit = each("0s", "121m")
   with_store(() => {
     _ = ingest_clicks("ann 09:00, ann 10:00, bo 11:40", "--run-size 2")
-    check_all_or_nothing("set-lateness s {limit}", reads: reads)
+    check_all_or_nothing("set-lateness s {limit}", reads: reads_of("s"))
   })
 }
 
@@ -1602,11 +1608,6 @@ const changes: List<StoreCommand> = [
   :add_source,
   :retire_source,
 ]
-
-// All that a store shows of itself. It has to pass `check`.
-fn state_of(folder: Str) -> List<Text> {
-  ["check", "stats", "sources", "feed"].map(read => output_of("{read} {folder}"))
-}
 
 // What the store would show after this change.
 fn state_after(change: StoreCommand, folder: Path) -> List<Text> {
@@ -1803,7 +1804,7 @@ fn with_linked_copy(scene: fn()) {
   })
 }
 
-const both_reads: List<Text> = reads + ["feed trial", "check trial"]
+const both_reads: List<Text> = reads_of("s") + ["feed trial", "check trial"]
 
 test "a store and a copy that's made by hard links can be changed at once" with scenarios {
   with_linked_copy(() => {
@@ -1912,7 +1913,7 @@ test "whatever fails, a store's first batch is stored whole or not at all" with 
     if is_old { write_store("s", store_without_mark) }
     if has_feed { _ = output_of("ingest s") }
     write_file("s/20260101.clicks", clicks("ann 09:30, bo 14:00"))
-    check_all_or_nothing("ingest s s/20260101.clicks", reads: reads)
+    check_all_or_nothing("ingest s s/20260101.clicks", reads: reads_of("s"))
   })
 }
 
@@ -1920,7 +1921,7 @@ test "a reader doesn't take a first batch's files for another store's" with scen
   (first, second) = each(("check s", "ingest s sample"), ("ingest s sample", "check s"))
   with_machine(() => {
     make_store("s", changeable)
-    check_concurrent(first, second, reads: reads)
+    check_concurrent(first, second, reads: reads_of("s"))
   })
 }
 
