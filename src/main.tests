@@ -1,26 +1,37 @@
-// These tests run the real main on a simulated machine.
-import bytes
-import codec
+// Runs the real main on a simulated machine. The tests that do so are in scenarios/, which has a
+// file for each topic.
 import file_details
+import sim
+import tasks
+import zone
 import server/scenarios {
   CommandResult, check_all_or_nothing, check_concurrent, run_command, write_file,
 }
-import sim
-import system
-import tasks
-import zone
 import ./model
+import ./scenarios/helpers/files {
+  Damage, all_files, contents_of, copy_folder, damage_file, files_on_disk, forge_manifest,
+  manifest_of, names_in_store, on_machine, point_link, store_files,
+}
+import ./scenarios/helpers/old_stores {
+  store_with_fixed_limit, store_with_old_ties, store_without_digests, store_without_mark,
+  store_without_sources, with_old_store, write_store,
+}
+import ./scenarios/helpers/stores {
+  Setup, StoreCommand, changeable, changes, check_each_pair, check_refused, clicks,
+  everyday_commands, filled, ingest_clicks, make_store, reads_of, state_of, two_sources, values,
+  visitors_in, with_app_behind, with_store,
+}
 
-fn with_machine(scene: fn()) { scenarios.run(main, autostart: false, scene) }
+pub fn with_machine(scene: fn()) { scenarios.run(main, autostart: false, scene) }
 
 // Runs a command that has to succeed, and returns what it prints.
-fn output_of(arguments: Str, input: Str = "") -> Text {
+pub fn output_of(arguments: Str, input: Str = "") -> Text {
   outcome = run_command(arguments, input: input)
   expect (outcome.exit_code, outcome.stderr) == (0, "")
   outcome.stdout
 }
 
-fn failure(exit_code: Int, message: Str) -> CommandResult {
+pub fn failure(exit_code: Int, message: Str) -> CommandResult {
   CommandResult { exit_code, stderr: "visits: {message}\n" }
 }
 
@@ -67,60 +78,6 @@ test "whatever fails, a store is created whole or not at all" with scenarios {
 
 test "of two commands that create the same store, just one succeeds" with scenarios {
   with_machine(() => check_concurrent("init s --gap 1m", "init s --gap 2m", reads: ["stats s"]))
-}
-
-// Turns "ann 09:00 email, bo 09:05" into lines of JSON, for clicks on 2026-01-01.
-fn clicks(list: Str) -> Text {
-  var text = ""
-  for item in list.split(',') {
-    words = item.words().list()
-    campaign = if words.get(2) is some(name) { `,"campaign":"` + name + `"` } else { "" }
-    text += `{"visitor":"` + words[0] + `","time":"2026-01-01T` + words[1] + `:00Z"`
-    text += "{campaign}}\n"
-  }
-
-  text
-}
-
-// What's done to a new store: more `options` for `init`, a list of clicks for each of its
-// `batches`, and `then` one more command. Its gap is 30 minutes, and its lateness limit is two
-// hours.
-data Setup { options: Text = "", batches: List<Text> = [], then: StoreCommand? = none }
-
-const two_sources = Setup { options: "--sources web,app" }
-
-// This store takes each of the `changes`.
-const changeable = Setup { options: "--sources default,app" }
-
-// This one has an archive, and two runs of which the newer has a longer visit of Ann's.
-const filled = Setup { batches: ["ann 06:00, ann 10:00, bo 10:00", "ann 10:10"] }
-
-// Also writes the file "sample", which is a `StoreCommand`'s usual input.
-fn make_store(folder: Str, setup: Setup = Setup {}) {
-  write_file("sample", clicks("bo 12:00"))
-  _ = output_of("init {folder} --lateness 2h {setup.options}")
-  for batch in setup.batches { _ = output_of("ingest {folder}", clicks(batch)) }
-  if setup.then is some(command) { _ = output_of(command.on(folder)) }
-}
-
-// Runs the scene on a machine that has the store "s".
-fn with_store(setup: Setup = Setup {}, scene: fn()) {
-  with_machine(() => {
-    make_store("s", setup)
-    scene()
-  })
-}
-
-fn ingest_clicks(list: Str, options: Str = "") -> Text {
-  output_of("ingest s {options}", clicks(list)).trim()
-}
-
-// Drops the punctuation, the fields' names and the date from lines of JSON.
-fn values(output: Str) -> List<Text> {
-  output.lines().map(line => {
-    short = line.replace("2026-01-01T", "").replace(":00.000Z", "").replace(`"`, "")
-    short[1..short.size - 1].split(',').map(member => member.cut(':').1 else "").join(" ")
-  })
 }
 
 test "late clicks extend and join visits, and the feed retracts the old ones" with scenarios {
@@ -440,10 +397,6 @@ test "visits, raw clicks and campaigns are read from the archives and the runs" 
   })
 }
 
-fn contents_of(path: Str) -> List<u8> {
-  scenarios.read_file_bytes(path) else panic("the store has that file")
-}
-
 test "check names a file that's damaged anywhere" with scenarios {
   name =
     each("manifest", "feed", "sealed-000002.clicks", "sealed-000002.visits", "sealed-000002.final")
@@ -459,30 +412,6 @@ test "check names a file that's damaged anywhere" with scenarios {
     expect run_command("check s") == failure(3, "\"s/{name}\" is damaged")
   })
 }
-
-type Damage = flipped_bit | zeroed | cut_short | removed
-
-// Damages a file of the store, at a place that's so many quarters of the way through it.
-fn damage_file(name: Str, damage: Damage, quarter: Int) {
-  var contents = contents_of("s/{name}")
-  at = (contents.size - 1) * quarter / 4
-  match damage {
-    :flipped_bit => contents[at] ^= 1
-    :zeroed => for edit byte in contents[at..] { byte = 0 }
-    :cut_short => contents.truncate(at)
-    :removed => return scenarios.remove_file("s/{name}")
-  }
-
-  write_file("s/{name}", contents)
-}
-
-// The files of a `filled` store, apart from its manifest.
-const store_files: List<Text> = [
-  "feed", "sealed-000002.final", "sealed-000002.clicks", "sealed-000002.visits",
-  "sealed-000003.clicks", "sealed-000003.visits",
-]
-
-const all_files: List<Text> = store_files + ["manifest"]
 
 // The command has to print what it would have, or else stop partway and name the file.
 fn check_right_or_reported(command: Str, expected: Str, damaged: Str) {
@@ -570,18 +499,6 @@ test "a change never builds on sound blocks in the wrong file" with scenarios {
   with_store(filled, () => check_changes_after(name, () => mix_up_file(name, name, part)))
 }
 
-fn manifest_of(folder: Str) -> manifest.Manifest {
-  frame = contents_of("{folder}/manifest")
-  bytes.try_decode<manifest.Manifest>(frame[8..frame.size - 12]) else panic("it's one sound block")
-}
-
-// Replaces the manifest of the store "s" with a sound one that has been altered.
-fn forge_manifest(alter: fn(edit manifest.Manifest)) {
-  var forged = manifest_of("s")
-  alter(edit forged)
-  write_file("s/manifest", blocks.framed(bytes.encode(forged), 0))
-}
-
 test "check notices a sound file that's from another store" with scenarios {
   with_store(() => {
     _ = ingest_clicks("ann 09:00")
@@ -623,52 +540,6 @@ test "an old manifest doesn't make a change delete the newer files" with scenari
   })
 }
 
-// In base64, a store with Ann's clicks at 06:00 and 10:00, as it was written before there were
-// digests.
-const store_without_digests: List<(Text, Text)> = [
-  (
-    "000002.clicks",
-    "GgAAAAAAAAADYW5uFaECY53YxkZkaXJlY3QeAKjkp1BHBjiamSoaAAAAAAAAAAsAAAAAAAAAoQL0Yej6AENhbm7P"
-      + "fHJQCwAAAAAAAAA=",
-  ),
-  (
-    "000002.final",
-    "JwAAAAAAAAADYW5uIqEEdhMkH/RhY50BHgAYlk1NRwYeABiWTU1HBkZkaXJlY3QugMMLJwAAAAAAAAALAAAAAAAA"
-      + "AKEC9GHo+gBDYW5uvQyftAsAAAAAAAAA",
-  ),
-  (
-    "000002.visits",
-    "JwAAAAAAAAADYW5uIqEEdhMkH/RhY50BHgCo5KdQRwYeAKjkp1BHBkZkaXJlY3T0QPZmJwAAAAAAAAALAAAAAAAA"
-      + "AKEC9GHo+gBDYW5uvQyftAsAAAAAAAAA",
-  ),
-  (
-    "feed",
-    "hgAAAAAAAACC6qCr7QCjA0wKcbqb6oR2EyQf9GFjnQEeABiWTU1HBh4AGJZNTUcGRmRpcmVjdENhbm7ATSmEdhMk"
-      + "H/RhY50BHgCo5KdQRwYeAKjkp1BHBkZkaXJlY3RDYW5uwE0phHYTJB/0YWOdAR4AGJZNTUcGHgAYlk1NRwZGZGly"
-      + "ZWN0Q2FubsAhMCmEweiGAAAAAAAAAA==",
-  ),
-  (
-    "manifest",
-    "kgAAAAAAAACHfxD9FLRAXVoYtHriCfcC4IKr7fz6AxiaoQLfMPz6TDAwMDAwMi5maW5hbBhag/ka2Gnm+h4AqOSn"
-      + "UEcGGwDSSWscAEgnrQGFgCqORxJN+s961gIBAQABoQPuAHYT+nCC3zD8+k0wMDAwMDIudmlzaXRzGFqC3zD8+k0w"
-      + "MDAwMDIuY2xpY2tzGE0eAKjkp1BHBiwCDaKSAAAAAAAAAA==",
-  ),
-]
-
-fn write_store(folder: Str, files: [(Text, Text)]) {
-  for (name, encoded) in files {
-    write_file("{folder}/{name}", codec.from_base64(encoded) else panic("that's base64"))
-  }
-}
-
-// Runs the scene on a machine that has these files as the store "s".
-fn with_old_store(files: [(Text, Text)], scene: fn()) {
-  with_machine(() => {
-    write_store("s", files)
-    scene()
-  })
-}
-
 test "a store that has no digests is still read and changed" with scenarios {
   with_old_store(store_without_digests, () => {
     expect values(output_of("check s")) == ["2 0 1 1 1"]
@@ -687,11 +558,6 @@ test "an old store that has lost its manifest isn't taken for no store" with sce
     scenarios.remove_file("s/manifest")
     expect run_command("check s") == failure(3, `"s/manifest": no such file or folder`)
   })
-}
-
-fn names_in_store() -> List<Text> {
-  paths = scenarios.main_host().edit_disk(disk => disk.files.keys())
-  paths.filter_map(path => Text(try path.strip_prefix("s/"))).sorted()
 }
 
 test "whatever fails, a later change clears away what's left, with old names too" with scenarios {
@@ -756,55 +622,6 @@ test "a file that's named by a date is kept, and makes no difference to any comm
     }
   })
 }
-
-// In base64, a store as it was written when ties went by spelling alone. Its first batch was
-// "ann 06:00, ann 06:00 email, ann 10:00, ann 10:00 search, bo 10:00, bo 10:01 email", and then
-// came "ann 10:00 email" as batch 7.
-const store_with_old_ties: List<(Text, Text)> = [
-  (
-    "000002.clicks",
-    "UAAAAAAAAAADYW5uJKICY53YxkZkaXJlY3QeAKjkp1BHBkZzZWFyY2geAKjkp1BHBgJibyOiAmOd2MZGZGlyZWN0"
-      + "HgCo5KdQRwZFZW1haWweAC94q1BHBnGQ1BxQAAAAAAAAABUAAAAAAAAAoQP0Yfms6PoAHzPg8mYgOv2PQmJvNGke"
-      + "nRUAAAAAAAAA",
-  ),
-  (
-    "000002.final",
-    "JwAAAAAAAAADYW5uIqEEdhMkH/RhY50CHgAYlk1NRwYeABiWTU1HBkZkaXJlY3RNsf/AJwAAAAAAAAAWAAAAAAAA"
-      + "AKED9GH5rOj6AB/DcCgkNC2jBkNhbm4vrkj6FgAAAAAAAAA=",
-  ),
-  (
-    "000002.visits",
-    "TQAAAAAAAAADYW5uIqEEdhMkH/RhY50CHgCo5KdQRwYeAKjkp1BHBkZkaXJlY3QCYm8ioQR2EyQf9GFjnQIeAC94"
-      + "q1BHBh4AqOSnUEcGRmRpcmVjdHaerStNAAAAAAAAABUAAAAAAAAAoQP0Yfms6PoAH0D/YCG5RMtIQmJvZkMzFRUA"
-      + "AAAAAAAA",
-  ),
-  (
-    "000003.clicks",
-    "GQAAAAAAAAADYW5uFKECY53YxkVlbWFpbB4AqOSnUEcGq4s3WhkAAAAAAAAAFgAAAAAAAAChA/Rh+azo+gAfPMdu"
-      + "u/G2xchDYW5uNtq3uhYAAAAAAAAA",
-  ),
-  (
-    "000003.visits",
-    "JwAAAAAAAAADYW5uIqEEdhMkH/RhY50DHgCo5KdQRwYeAKjkp1BHBkZkaXJlY3QZs4UXJwAAAAAAAAAWAAAAAAAA"
-      + "AKED9GH5rOj6AB8kaKrolnsDVUNhbm5J3o+rFgAAAAAAAAA=",
-  ),
-  (
-    "feed",
-    "sAAAAAAAAACD6qDk5KvtAOCkA0wKcbqb6oR2EyQf9GFjnQIeABiWTU1HBh4AGJZNTUcGRmRpcmVjdENhbm7ATSmE"
-      + "dhMkH/RhY50CHgCo5KdQRwYeAKjkp1BHBkZkaXJlY3RDYW5uwE0phHYTJB/0YWOdAh4AL3irUEcGHgCo5KdQRwZG"
-      + "ZGlyZWN0QmJvwE0phHYTJB/0YWOdAh4AGJZNTUcGHgAYlk1NRwZGZGlyZWN0Q2FubsAhMALwDuuwAAAAAAAAAGkA"
-      + "AAAAAAAAg+qg5OSr7QQfGbliayVdBTuiA0wKcbqb6oR2EyQf9GFjnQIeAKjkp1BHBh4AqOSnUEcGRmRpcmVjdENh"
-      + "bm7AcNqEdhMkH/RhY50DHgCo5KdQRwYeAKjkp1BHBkZkaXJlY3RDYW5uwE0p6gT4f2kAAAAAAAAA",
-  ),
-  (
-    "manifest",
-    "FQEAAAAAAACHfxD9FLRAXVoYtHriCfcDgnZrh6sHHz/pbs2qHMRugyOYq+38+h8NHxQ9FwTbZwYZQQGhA98wnnL8"
-      + "+kwwMDAwMDIuZmluYWwfp/shKk1feBIYZYP5Gthp5voeAC94q1BHBhsA0klrHABIJ60BhYAqjkcSTfrPetYHAQIA"
-      + "BaID7gB2E/pwg98wnnL8+k0wMDAwMDIudmlzaXRzH/9S6xsmZKx8GIqD3zCecvz6TTAwMDAwMi5jbGlja3MfO09w"
-      + "T2ZL6WgYjR4AqOSnUEcGg98wnnL8+k0wMDAwMDMudmlzaXRzHwojxJ3SdxOqGGWD3zCecvz6TTAwMDAwMy5jbGlj"
-      + "a3Mfp+hLWJxjOl0YVx4AqOSnUEcGjk1kLxUBAAAAAAAA",
-  ),
-]
 
 const old_visits: List<Text> = [
   "ann 06:00 06:00 2 direct true",
@@ -905,33 +722,6 @@ test "whatever fails, old ties are corrected along with the batch or not at all"
   })
 }
 
-// In base64, a store as it was written before there were sources. Its batch 7 was
-// "ann 10:00, bo 07:00, cy 07:00", of which the last two were late.
-const store_without_sources: List<(Text, Text)> = [
-  (
-    "feed",
-    "OQAAAAAAAACD6qDk5KvtAOChA0wKcbqb6oR2EyQf9GFjnQEeAKjkp1BHBh4AqOSnUEcGRmRpcmVjdENhbm7ATSky"
-      + "DABWOQAAAAAAAAA=",
-  ),
-  (
-    "manifest",
-    "wwAAAAAAAACJfxD9FLRAXVqmXR2gGLR64gn3AYJ2a4erBx+GrdirTWy2L4MjmKvt/PofifxJn1JtKpABGE1gwLhZ"
-      + "YIP5Gthp5voeAKjkp1BHBhsA0klrHABIJ60BhYAqjkcSTfrPetYBAAECAaED7gB2E/pwg98wnnL8+lRzZWFsZWQt"
-      + "MDAwMDAxLnZpc2l0cx+ExgsZ0Upk9Rhlg98wnnL8+lRzZWFsZWQtMDAwMDAxLmNsaWNrcx866YSQa8RAixhYHgCo"
-      + "5KdQRwYWuXySwwAAAAAAAAA=",
-  ),
-  (
-    "sealed-000001.clicks",
-    "GgAAAAAAAAADYW5uFaECY53YxkZkaXJlY3QeAKjkp1BHBjiamSoaAAAAAAAAABYAAAAAAAAAoQP0Yfms6PoAH7nf"
-      + "inVQWPwdQ2FubsgdbvMWAAAAAAAAAA==",
-  ),
-  (
-    "sealed-000001.visits",
-    "JwAAAAAAAAADYW5uIqEEdhMkH/RhY50BHgCo5KdQRwYeAKjkp1BHBkZkaXJlY3T0QPZmJwAAAAAAAAAWAAAAAAAA"
-      + "AKED9GH5rOj6AB+G00gDHGJFwENhbm5bRvXVFgAAAAAAAAA=",
-  ),
-]
-
 test "a store from before sources keeps its clock, its counts and its last batch" with scenarios {
   with_old_store(store_without_sources, () => {
     expect values(output_of("stats s")) == ["1800 7200 10:00 1 2 1 1 0 1 1 0"]
@@ -952,13 +742,6 @@ test "sources leaves out a clock and a last batch until there is one" with scena
       == `{"source":"default","active":true,"clock":"2026-01-01T09:00:00.000Z",`
         + `"accepted":1,"late":1,"last_batch":0}`
   })
-}
-
-// The command has to be refused, and to leave the store as it was.
-fn check_refused(command: Str, input: Str, message: Str) {
-  before = state_of("s")
-  expect run_command(command, input: input) == failure(1, message)
-  expect state_of("s") == before
 }
 
 test "a bad name, a bad list or a --source with nothing to move is a wrong command line"
@@ -1156,15 +939,6 @@ test "made-up clicks give the same visits in runs of any size" with scenarios {
   })
 }
 
-// The commands that show what a store holds.
-fn reads_of(folder: Str) -> List<Text> {
-  ["stats", "sources", "feed", "list", "check"].map(read => "{read} {folder}")
-    + ["clicks {folder} ann"]
-}
-
-// Returns what they print. The store has to pass `check`.
-fn state_of(folder: Str) -> List<Text> { reads_of(folder).map(read => output_of(read)) }
-
 test "whatever fails, a batch is stored whole or not at all" with scenarios {
   with_store(() => {
     _ = ingest_clicks("ann 09:00, ann 10:00")
@@ -1225,24 +999,6 @@ test "whatever fails, merging archives happens whole or not at all" with scenari
   })
 }
 
-// Runs each of the first commands at the same time as each of the second, on the store "s".
-fn check_each_pair(firsts: [Text], seconds: [Text]) {
-  check_concurrent(each(firsts), each(seconds), reads: reads_of("s"))
-}
-
-// Returns the commands of an ordinary day, once it has written their input.
-fn everyday_commands() -> List<Text> {
-  write_file("joining", clicks("ann 09:30"))
-  write_file("later", clicks("bo 14:00"))
-  [
-    "ingest s joining",
-    "ingest s later",
-    "compact s --advance-to 2026-01-01T12:00:00Z",
-    "list s",
-    "feed s",
-  ]
-}
-
 test "two commands at once act as if one ran after the other" with scenarios {
   with_store(() => {
     _ = ingest_clicks("ann 09:00, ann 10:00")
@@ -1271,17 +1027,6 @@ test "a batch, its retry and another sender at once store each click once" with 
     expect output_of("feed s").starts_with(outputs[3])
     expect values(output_of("list s")) == ["ann 09:00 10:00 3 direct false"]
     expect values(output_of("check s")) == ["3 0 3 1 0"]
-  })
-}
-
-// Retiring app, or a later click from it, lets Ann's visit be finalized.
-fn with_app_behind(scene: fn()) {
-  with_store(two_sources, () => {
-    _ = ingest_clicks("ann 09:00, bo 15:00", "--source web --batch 1")
-    _ = ingest_clicks("ann 09:10", "--source app --batch 1")
-    write_file("joining", clicks("ann 09:30"))
-    write_file("later", clicks("bo 14:40"))
-    scene()
   })
 }
 
@@ -1417,39 +1162,6 @@ test "a new limit is every source's, and leaves their clocks and batches alone" 
   })
 }
 
-// In base64, a store with Ann's clicks at 06:00 and 10:00, as it was written before the limit could
-// be changed.
-const store_with_fixed_limit: List<(Text, Text)> = [
-  (
-    "feed",
-    "iQAAAAAAAACD6qDk5KvtAOCjA0wKcbqb6oR2EyQf9GFjnQEeABiWTU1HBh4AGJZNTUcGRmRpcmVjdENhbm7ATSmE"
-      + "dhMkH/RhY50BHgCo5KdQRwYeAKjkp1BHBkZkaXJlY3RDYW5uwE0phHYTJB/0YWOdAR4AGJZNTUcGHgAYlk1NRwZG"
-      + "ZGlyZWN0Q2FubsAhMN7SPauJAAAAAAAAAA==",
-  ),
-  (
-    "manifest",
-    "8wAAAAAAAACJAAB/ELRAXVqmXR2geuIv6gn3AgKDI5ir7fz6H2qvwopi+fr4AxidoQPfMJ5y/PpTc2VhbGVkLTAw"
-      + "MDAwMi5maW5hbB92HxMFxsoSCxhlwLhZYIWAKo5HEk36z3rWAgEBAAGD2GkEsub6GwDSSWtiR2RlZmF1bHSF/RT5"
-      + "GoAqWkD6z+AeAKjkp1BHBgIBABwASCetAaED7gB2E/pwg98wnnL8+lRzZWFsZWQtMDAwMDAyLnZpc2l0cx+ExgsZ"
-      + "0Upk9Rhlg98wnnL8+lRzZWFsZWQtMDAwMDAyLmNsaWNrcx866YSQa8RAixhYHgCo5KdQRwYIteM98wAAAAAAAAA=",
-  ),
-  (
-    "sealed-000002.clicks",
-    "GgAAAAAAAAADYW5uFaECY53YxkZkaXJlY3QeAKjkp1BHBjiamSoaAAAAAAAAABYAAAAAAAAAoQP0Yfms6PoAH7nf"
-      + "inVQWPwdQ2FubsgdbvMWAAAAAAAAAA==",
-  ),
-  (
-    "sealed-000002.final",
-    "JwAAAAAAAAADYW5uIqEEdhMkH/RhY50BHgAYlk1NRwYeABiWTU1HBkZkaXJlY3QugMMLJwAAAAAAAAAWAAAAAAAA"
-      + "AKED9GH5rOj6AB+efIfhpxhrZkNhbm7cTHJaFgAAAAAAAAA=",
-  ),
-  (
-    "sealed-000002.visits",
-    "JwAAAAAAAAADYW5uIqEEdhMkH/RhY50BHgCo5KdQRwYeAKjkp1BHBkZkaXJlY3T0QPZmJwAAAAAAAAAWAAAAAAAA"
-      + "AKED9GH5rOj6AB+G00gDHGJFwENhbm5bRvXVFgAAAAAAAAA=",
-  ),
-]
-
 test "a visit that an earlier build finalized is safe from a longer limit" with scenarios {
   files = each(store_without_digests, store_with_old_ties, store_with_fixed_limit)
   with_old_store(files, () => {
@@ -1507,30 +1219,6 @@ test "each command does the same, however the store's folder is spelled" with sc
   })
 }
 
-fn on_machine(f: fn()) { scenarios.main_host().run_function(f) }
-
-// Does what `cp -r` or `cp -al` does, once anything at `to` has been removed.
-fn copy_folder(from: Path, to: Path, by_links: Bool = false) {
-  on_machine(() => {
-    io.remove_tree(to)
-    io.make_folders(to)
-    for name in io.list_names(from) {
-      if by_links {
-        file_details.make_hard_link("{from}/{name}", "{to}/{name}")
-      } else {
-        io.copy_file("{from}/{name}", "{to}/{name}")
-      }
-    }
-  })
-}
-
-fn point_link(link: Path, target: Str) {
-  on_machine(() => {
-    io.remove(link)
-    file_details.make_symlink(system.any_path(target), link)
-  })
-}
-
 // Starts a command, and lets it go on until it has to wait.
 fn start_slow(arguments: Str) -> scenarios.HostProcess {
   command = scenarios.start_command(arguments)
@@ -1543,12 +1231,6 @@ fn finish_slow(command: scenarios.HostProcess, input: Str) -> Int? {
   command.type_text(input)
   command.close_input()
   command.wait_for_exit(1m)
-}
-
-// The store has to pass `check`.
-fn visitors_in(folder: Str) -> Text {
-  _ = output_of("check {folder}")
-  values(output_of("list {folder}")).map(visit => visit.cut(' ').0).join(" ")
 }
 
 test "a running change and a waiting one leave a restored backup alone" with scenarios {
@@ -1579,35 +1261,6 @@ test "a running change leaves alone the store that its link is pointed to" with 
     expect (visitors_in("s"), visitors_in("old")) == ("ann", "bo")
   })
 }
-
-table StoreCommand | arguments: Str {
-  init             | "init STORE"
-  ingest           | "ingest STORE FILE"
-  small_runs       | "ingest STORE FILE --run-size 1"
-  numbered_batch   | "ingest STORE FILE --batch 1"
-  empty_batch      | "ingest STORE --batch 1"
-  bad_batch        | "ingest STORE bad --run-size 1"
-  compact          | "compact STORE --advance-to 2026-01-01T13:00:00Z"
-  set_lateness     | "set-lateness STORE 48h"
-  add_source       | "add-source STORE till"
-  retire_source    | "retire-source STORE app"
-  list             | "list STORE"
-  check            | "check STORE"
-}
-
-fn StoreCommand.on(self, folder: Str, file: Str = "sample") -> Text {
-  @arguments.replace("STORE", folder).replace("FILE", file)
-}
-
-// One of each kind of change.
-const changes: List<StoreCommand> = [
-  :ingest,
-  :empty_batch,
-  :compact,
-  :set_lateness,
-  :add_source,
-  :retire_source,
-]
 
 // What the store would show after this change.
 fn state_after(change: StoreCommand, folder: Path) -> List<Text> {
@@ -1675,10 +1328,6 @@ test "a new store's first ingest keeps an input that's named feed" with scenario
     on_machine(() => io.rename("s/feed", "log"))
     expect values(output_of("ingest s log --batch 1")) == ["1 0 0 1"]
   })
-}
-
-fn files_on_disk() -> Map<Text, List<u8>> {
-  scenarios.main_host().edit_disk(disk => copy disk.files)
 }
 
 type Route = plain | roundabout | link | linked_folder | hard_link
@@ -1888,15 +1537,6 @@ test "a new manifest is refused in a store whose feed is damaged too" with scena
     check_foreign(contents_of("t/manifest"))
   })
 }
-
-// In base64, what `init --lateness 2h` wrote before stores were told apart.
-const store_without_mark: List<(Text, Text)> = [
-  (
-    "manifest",
-    "YwAAAAAAAACJAAB/ELRAXVqmXR2geuIv6gn3AgCDI5ir7fz64AAAYMC4WWCFgCqORxJN+s961gAAAAAAhNhpMX4E"
-      + "sub6GwDSSWvgYkdkZWZhdWx0hf0U+RqAKlpA+s/g4AABABwASCetAWBuGhmNYwAAAAAAAAA=",
-  ),
-]
 
 test "an earlier build's empty manifest is refused in a new store" with scenarios {
   ours = each(stages[1..])
