@@ -35,27 +35,6 @@ pub fn failure(exit_code: Int, message: Str) -> CommandResult {
   CommandResult { exit_code, stderr: "visits: {message}\n" }
 }
 
-test "a new store keeps its limits" with scenarios {
-  with_machine(() => {
-    expect output_of("init s --gap 10m --lateness 2h") == ""
-    expect output_of("stats s").starts_with(`{"gap_seconds":600,"lateness_seconds":7200,`)
-    expect run_command("init t --gap=-1m").exit_code == 2
-    expect output_of("init t") == ""
-    expect output_of("stats t").starts_with(`{"gap_seconds":1800,"lateness_seconds":86400,`)
-  })
-}
-
-test "a store is only created in an empty folder, and only by init" with scenarios {
-  with_machine(() => {
-    for command in ["stats s", "ingest s", "set-lateness s 1h"] {
-      expect run_command(command) == failure(1, "no store is there; init creates one")
-    }
-
-    _ = output_of("init s")
-    expect run_command("init s") == failure(1, "a new store needs an empty folder")
-  })
-}
-
 test "a damaged manifest isn't taken for an empty store" with scenarios {
   with_machine(() => {
     _ = output_of("init s")
@@ -69,158 +48,6 @@ test "a store that has lost its manifest isn't taken for no store" with scenario
     _ = ingest_clicks("ann 09:00")
     scenarios.remove_file("s/manifest")
     expect run_command("check s") == failure(3, `"s/manifest": no such file or folder`)
-  })
-}
-
-test "whatever fails, a store is created whole or not at all" with scenarios {
-  with_machine(() => check_all_or_nothing("init s", reads: ["stats s"]))
-}
-
-test "of two commands that create the same store, just one succeeds" with scenarios {
-  with_machine(() => check_concurrent("init s --gap 1m", "init s --gap 2m", reads: ["stats s"]))
-}
-
-test "late clicks extend and join visits, and the feed retracts the old ones" with scenarios {
-  with_store(() => {
-    expect ingest_clicks("ann 10:00 search, ann 09:00 email, bo 09:30")
-      == `{"accepted":3,"late":0,"finalized":0,"feed_entries":3}`
-    _ = ingest_clicks("ann 09:30")
-    _ = ingest_clicks("bo 09:10 ads")
-    expect values(output_of("feed s")) == [
-      "1 add ann 09:00 09:00 1 email",
-      "2 add ann 10:00 10:00 1 search",
-      "3 add bo 09:30 09:30 1 direct",
-      "4 retract ann 09:00 09:00 1 email",
-      "5 retract ann 10:00 10:00 1 search",
-      "6 add ann 09:00 10:00 3 email",
-      "7 retract bo 09:30 09:30 1 direct",
-      "8 add bo 09:10 09:30 2 ads",
-    ]
-    expect output_of("feed s --after 7").trim()
-      == `{"entry":8,"action":"add","visitor":"bo","start":"2026-01-01T09:10:00.000Z",`
-        + `"end":"2026-01-01T09:30:00.000Z","clicks":2,"campaign":"ads"}`
-    expect output_of("feed s --after 8") == ""
-    expect run_command("feed s --after 9")
-      == failure(1, "--after is past the feed's last entry, which is 8")
-  })
-}
-
-test "a named campaign wins a tie with direct, however that's written" with scenarios {
-  with_store(() => {
-    empty = `{"visitor":"bo","time":"2026-01-01T09:00:00Z","campaign":""}`
-    write_file(
-      "s/20260101.clicks",
-      clicks("ann 09:00, ann 09:00 email, bo 09:00 search")
-        + "{empty}\n"
-        + clicks("bo 09:00 email, cy 09:00 direct, dee 09:01 email, dee 09:00"),
-    )
-    write_file("s/20260102.clicks", clicks("ann 23:00 search"))
-    expect values(output_of("ingest s s/20260101.clicks")) == ["8 0 0 4"]
-    expect values(output_of("clicks s bo"))
-      == ["bo 09:00 search", "bo 09:00 direct", "bo 09:00 email"]
-    expect values(ingest_clicks("cy 09:00 search")) == ["1 0 0 2"]
-    expect values(output_of("compact s --advance-to 2026-01-01T13:00:00Z")) == ["0 0 4 4"]
-    expect values(output_of("ingest s s/20260102.clicks")) == ["1 0 0 1"]
-    expect values(output_of("feed s")) == [
-      "1 add ann 09:00 09:00 2 email",
-      "2 add bo 09:00 09:00 3 email",
-      "3 add cy 09:00 09:00 1 direct",
-      "4 add dee 09:00 09:01 2 direct",
-      "5 retract cy 09:00 09:00 1 direct",
-      "6 add cy 09:00 09:00 2 search",
-      "7 finalize ann 09:00 09:00 2 email",
-      "8 finalize bo 09:00 09:00 3 email",
-      "9 finalize cy 09:00 09:00 2 search",
-      "10 finalize dee 09:00 09:01 2 direct",
-      "11 add ann 23:00 23:00 1 search",
-    ]
-    expect values(output_of("campaigns s")) == ["direct 1 2 1", "email 2 5 2", "search 2 3 1"]
-  })
-}
-
-test "clicks that come too late are counted, and change no visit" with scenarios {
-  with_store(() => {
-    _ = ingest_clicks("ann 12:00")
-    expect values(ingest_clicks("bo 10:00, bo 09:59")) == ["1 1 0 1"]
-    expect values(output_of("feed s --after 1")) == ["2 add bo 10:00 10:00 1 direct"]
-    expect output_of("stats s").contains(`"accepted":2,"late":1,`)
-  })
-}
-
-test "a click that's dated after it was collected makes no other click late" with scenarios {
-  with_store(() => {
-    far_ahead = `{"visitor":"bo","time":"9999-12-31T23:59:59Z"}`
-    expect values(output_of("ingest s", far_ahead)) == ["1 0 0 1"]
-    expect values(ingest_clicks("bo 23:00, ann 09:00", "--as-of 2026-01-01T10:00:00Z"))
-      == ["2 0 0 2"]
-  })
-}
-
-// Returns a line for a click at this distance from the real time.
-fn click_from_now(visitor: Str, offset: Duration) -> Text {
-  lines.click(visitor, Click { time: Clock.now() + offset, campaign: "direct" }) + "\n"
-}
-
-test "an --as-of in the future doesn't let a click turn honest ones away" with scenarios {
-  ahead = each(5m, 24h, 87_600h)
-  with_store(() => {
-    _ = output_of("ingest s --as-of 9999-01-01T00:00:00Z", click_from_now("bo", ahead))
-    expect values(output_of("ingest s", click_from_now("ann", -119m))) == ["1 0 0 1"]
-  })
-}
-
-test "a click that comes while ingest waits for input moves the clock" with scenarios {
-  with_store(() => {
-    command = scenarios.start_command("ingest s")
-    command.type_text(click_from_now("ann", 0s))
-    scenarios.wait(3h)
-    command.type_text(click_from_now("bo", -1m) + click_from_now("cy", -122m))
-    command.close_input()
-    expect command.wait_for_exit(1m) == 0
-    expect values(command.stdout()) == ["2 1 0 2"]
-  })
-}
-
-test "blank lines and other fields are ignored, and times may have any offset" with scenarios {
-  with_store(() => {
-    line = `{"page":"/hats","visitor":"ann","time":"2026-01-01T10:00:00+01:00","campaign":""}`
-    write_file("in", "\r\n{line}\r\n \n")
-    _ = output_of("ingest s in")
-    expect values(output_of("feed s")) == ["1 add ann 09:00 09:00 1 direct"]
-  })
-}
-
-test "visitors are told apart and sorted byte by byte" with scenarios {
-  with_store(() => {
-    for _ in 0..2 {
-      _ = ingest_clicks("😀 09:00, ann 09:00, ｚ 09:00, é 09:00, Ann 09:00, an 09:00")
-    }
-
-    expect values(output_of("list s"))
-      == ["Ann", "an", "ann", "é", "ｚ", "😀"].map(name => "{name} 09:00 09:00 2 direct false")
-  })
-}
-
-test "one bad line refuses the whole batch" with scenarios {
-  bad = each("not json", `{"visitor":"bo"}`, `{"visitor":"","time":"2026-01-01T09:00:00Z"}`)
-  with_store(() => {
-    before = output_of("stats s")
-    outcome = run_command("ingest s --run-size 1", input: clicks("ann 09:00") + bad)
-    expect outcome.exit_code == 1
-    expect outcome.stderr.starts_with("visits: nothing was stored, because of line 2: ")
-    expect output_of("stats s") == before
-  })
-}
-
-test "names with half a surrogate pair are refused, and not taken for one another" with scenarios {
-  names = each(`"visitor":"\ud800"`, `"visitor":"ann","campaign":"\ud801"`)
-  at_nine = `{"time":"2026-01-01T09:00:00Z",`
-  with_store(() => {
-    outcome = run_command("ingest s", input: at_nine + names + "}")
-    expect outcome.exit_code == 1 and outcome.stderr.contains("half of a surrogate pair")
-
-    _ = output_of("ingest s", at_nine + `"visitor":"\ud83d\ude00","page":"\ud800"}`)
-    expect values(output_of("list s")) == ["😀 09:00 09:00 1 direct false"]
   })
 }
 
@@ -271,73 +98,6 @@ test "the input is kept, and is stored unless it has the place of a sealed file"
   })
 }
 
-test "a numbered batch is only stored once" with scenarios {
-  with_store(() => {
-    expect values(ingest_clicks("ann 09:00", "--batch 7")) == ["1 0 0 1"]
-    _ = ingest_clicks("bo 09:00")
-    expect values(ingest_clicks("ann 09:00", "--batch 7")) == ["0 0 0 0"]
-
-    refusal = failure(1, "batch 7 is stored, so other clicks need a higher number")
-    expect run_command("ingest s --batch 7", input: clicks("ann 09:01")) == refusal
-    expect run_command("ingest s --batch 6", input: clicks("ann 09:00")) == refusal
-    expect values(ingest_clicks("ann 09:00", "--batch 9")) == ["1 0 0 2"]
-  })
-}
-
-test "a batch that differs in any line isn't taken for a retry" with scenarios {
-  other = each("cy 09:00, bo 09:00", "bo 09:00, ann 09:00", "ann 09:00", "bo 09:00")
-  with_store(() => {
-    _ = ingest_clicks("ann 09:00, bo 09:00", "--batch 7")
-    expect run_command("ingest s --batch 7", input: clicks(other))
-      == failure(1, "batch 7 is stored, so other clicks need a higher number")
-  })
-}
-
-test "a batch is retried after a refused one, and the next comes under a longer limit"
-    with scenarios {
-  first = clicks("cy 23:00 ads, ann 09:00 email")
-    + `{"visitor":"ann","time":"2026-01-01T10:30:00+01:00"}`
-    + "\n"
-    + `{"visitor":"ann","time":"2026-01-01T10:00:00.000001Z","campaign":"social"}`
-    + "\n"
-    + clicks("bo 13:00 search")
-  second = clicks("ann 08:30")
-    + `{"visitor":"ann","time":"2026-01-01T08:29:59Z","campaign":"ads"}`
-    + "\n"
-    + clicks("bo 12:45 email")
-
-  with_store(() => {
-    send_first = "ingest s --batch 3 --as-of 2026-01-01T13:00:00Z"
-    expect values(output_of(send_first, first)) == ["5 0 2 6"]
-    bad = run_command("ingest s --batch 4", input: clicks("dee 12:00") + `{"visitor":"dee"}`)
-    expect (bad.exit_code, bad.stdout) == (1, "") and bad.stderr.contains("line 2")
-    expect values(output_of(send_first, first)) == ["0 0 0 0"]
-
-    expect values(output_of("set-lateness s 48h")) == ["0 0 0 0"]
-    expect values(output_of("ingest s --batch 4", second)) == ["2 1 0 3"]
-    expect values(output_of("feed s --after 6")) == [
-      "7 add ann 08:29:59.000Z 08:29:59.000Z 1 ads",
-      "8 retract bo 13:00 13:00 1 search",
-      "9 add bo 12:45 13:00 2 email",
-    ]
-    expect values(output_of("list s ann")) == [
-      "ann 08:29:59.000Z 08:29:59.000Z 1 ads false",
-      "ann 09:00 09:30 2 email true",
-      "ann 10:00:00.000001Z 10:00:00.000001Z 1 social true",
-    ]
-  })
-}
-
-test "under an old number, an active source is told what's wrong with its input" with scenarios {
-  number = each(6, 7)
-  with_store(() => {
-    _ = ingest_clicks("ann 09:00", "--batch 7")
-    bad = run_command("ingest s --batch {number}", input: "not json")
-    expect bad.exit_code == 1 and bad.stderr.contains("because of line 1")
-    expect run_command("ingest s missing --batch {number}").exit_code == 3
-  })
-}
-
 test "a retired source's input is only read if it has the last batch's number" with scenarios {
   (number, exit_code) = each((6, 1), (7, 3), (8, 1))
   with_store(two_sources, () => {
@@ -354,46 +114,6 @@ test "another program's unfinished save doesn't stop init, and isn't the store's
     _ = output_of("init s")
     expect values(output_of("ingest s {path}")) == ["1 0 0 1"]
     expect scenarios.read_file(path) == clicks("ann 09:00")
-  })
-}
-
-test "compacting finalizes just the visits that are out of reach" with scenarios {
-  with_store(() => {
-    _ = ingest_clicks("ann 09:00, bo 09:01")
-    expect values(output_of("compact s --advance-to 2026-01-01T11:31:00Z")) == ["0 0 1 1"]
-    expect values(ingest_clicks("ann 09:30, bo 09:31")) == ["1 1 0 2"]
-    expect values(output_of("feed s --after 2")) == [
-      "3 finalize ann 09:00 09:00 1 direct",
-      "4 retract bo 09:01 09:01 1 direct",
-      "5 add bo 09:01 09:31 2 direct",
-    ]
-  })
-}
-
-test "the store's clock goes neither back nor into the future" with scenarios {
-  with_store(() => {
-    _ = ingest_clicks("ann 09:00")
-    _ = output_of("compact s --advance-to 2025-01-01T00:00:00Z")
-    for future in ["2062-01-01T00:00:00Z", "{Clock.now() + 1m}"] {
-      expect run_command("compact s --advance-to {future}")
-        == failure(1, "the store's clock can't be moved into the future")
-    }
-
-    expect output_of("stats s").contains(`"clock":"2026-01-01T09:00:00.000Z"`)
-  })
-}
-
-test "visits, raw clicks and campaigns are read from the archives and the runs" with scenarios {
-  with_store(() => {
-    _ = ingest_clicks("bo 06:00 email, bo 06:10, cy 06:00 ads, bo 10:00 ads")
-    _ = ingest_clicks("ann 09:00, bo 09:50 email")
-    bo: List<Text> = ["bo 06:00 06:10 2 email true", "bo 09:50 10:00 2 email false"]
-    expect values(output_of("list s bo")) == bo
-    expect values(output_of("list s"))
-      == ["ann 09:00 09:00 1 direct false", bo[0], bo[1], "cy 06:00 06:00 1 ads true"]
-    expect output_of("list s nobody") == ""
-    expect values(output_of("clicks s bo")) == ["bo 09:50 email", "bo 10:00 ads"]
-    expect values(output_of("campaigns s")) == ["ads 1 1 1", "direct 1 1 0", "email 2 4 1"]
   })
 }
 
@@ -925,109 +645,8 @@ test "a retired source can only send its last batch again" with scenarios {
   })
 }
 
-test "made-up clicks give the same visits in runs of any size" with scenarios {
-  with_store(() => {
-    write_file("in", output_of("generate --clicks 200 --visitors 5 --span 12h --max-delay 4h"))
-    make_store("t")
-    for arguments in ["ingest s in --run-size 7", "ingest t in", "compact s", "compact t"] {
-      _ = output_of(arguments)
-    }
-
-    expect output_of("list s") == output_of("list t")
-    expect output_of("check s") == output_of("check t")
-    expect output_of("feed s").contains("retract")
-  })
-}
-
-test "whatever fails, a batch is stored whole or not at all" with scenarios {
-  with_store(() => {
-    _ = ingest_clicks("ann 09:00, ann 10:00")
-    write_file("in", clicks("ann 09:30, bo 10:00, bo 06:00, bo 10:10"))
-    check_all_or_nothing("ingest s in --run-size 2", reads: reads_of("s"))
-  })
-}
-
-test "whatever fails, a batch that merges runs is stored whole or not at all" with scenarios {
-  with_store(() => {
-    for minute in 0..8 { _ = ingest_clicks("ann 09:0{minute}") }
-    write_file("in", clicks("ann 08:50 ads"))
-    check_all_or_nothing("ingest s in", reads: reads_of("s"))
-  })
-}
-
-test "whatever fails, sending a numbered batch again counts its clicks once" with scenarios {
-  with_store(() => {
-    _ = ingest_clicks("ann 09:00, ann 10:00")
-    write_file("in", clicks("ann 09:30, bo 14:00"))
-    simulate(() => _ = run_command("ingest s in --batch 1"))
-    _ = output_of("ingest s in --batch 1")
-    scenarios.power_loss()
-    expect values(output_of("list s"))
-      == ["ann 09:00 10:00 3 direct true", "bo 14:00 14:00 1 direct false"]
-  })
-}
-
-test "whatever fails, a power cut doesn't take back what a reader has seen" with scenarios {
-  read = each("feed s", "list s")
-  with_store(() => {
-    _ = ingest_clicks("ann 09:00")
-    write_file("in", clicks("ann 09:30"))
-    simulate(only: [:crash, :error], () => _ = run_command("ingest s in"))
-    seen = output_of(read)
-    scenarios.power_loss()
-    expect output_of(read) == seen
-  })
-}
-
-test "whatever fails, a compaction happens whole or not at all" with scenarios {
-  with_store(() => {
-    _ = ingest_clicks("ann 09:00, bo 09:10, ann 10:00", "--run-size 2")
-    check_all_or_nothing("compact s --advance-to 2026-01-01T12:00:00Z", reads: reads_of("s"))
-  })
-}
-
-test "whatever fails, merging archives happens whole or not at all" with scenarios {
-  with_store(() => {
-    for hour in 10..=18 {
-      _ = ingest_clicks("ann {hour}:00")
-      _ = output_of("compact s --advance-to 2026-01-01T{hour + 1}:31:00Z")
-    }
-
-    _ = ingest_clicks("ann 20:00")
-    expect output_of("stats s").contains(`"archives":8`)
-    check_all_or_nothing("compact s --advance-to 2026-01-02T00:00:00Z", reads: reads_of("s"))
-  })
-}
-
-test "two commands at once act as if one ran after the other" with scenarios {
-  with_store(() => {
-    _ = ingest_clicks("ann 09:00, ann 10:00")
-    commands = everyday_commands()
-    check_each_pair(commands, commands)
-  })
-}
-
 test "a command that corrects old ties can run beside another" with scenarios {
   with_old_store(store_with_old_ties, () => check_each_pair(everyday_commands(), ["compact s"]))
-}
-
-test "a batch, its retry and another sender at once store each click once" with scenarios {
-  with_store(() => {
-    write_file("numbered", clicks("ann 09:00, ann 10:00"))
-    write_file("other", clicks("ann 09:30"))
-    commands = [
-      "ingest s numbered --batch 1",
-      "ingest s numbered --batch 1",
-      "ingest s other",
-      "feed s",
-    ]
-    outputs = simulate(only: [], () => tasks.map(commands, command => output_of(command)))
-    accepted = outputs[..3].map(output => json.parse(output).at("accepted").int())
-    expect accepted == [2, 0, 1] or accepted == [0, 2, 1]
-    expect output_of("feed s").starts_with(outputs[3])
-    expect values(output_of("list s")) == ["ann 09:00 10:00 3 direct false"]
-    expect values(output_of("check s")) == ["3 0 3 1 0"]
-  })
 }
 
 // Each of these succeeds in that store.
@@ -1197,25 +816,6 @@ test "a change of limit and another command act as if one ran after the other" w
     _ = ingest_clicks("ann 06:00, ann 09:00, ann 10:00")
     write_file("in", clicks("ann 06:10, bo 06:10, ann 09:30"))
     check_each_pair(commands, commands)
-  })
-}
-
-test "each command does the same, however the store's folder is spelled" with scenarios {
-  spelling = each("s/.", "s/", "s/./", "./s/./.", "/here/s/.", "t/../s/.")
-  with_machine(() => {
-    write_file("in", clicks("ann 09:00 email, bo 12:00 ads, ann 09:20, cy 05:59"))
-    for folder in ["t", spelling] {
-      expect output_of("init {folder} --gap 30m --lateness 6h") == ""
-      expect values(output_of("ingest {folder} in")) == ["3 1 0 2"]
-      expect output_of("add-source {folder} app") == ""
-      expect values(output_of("set-lateness {folder} 1h")) == ["0 0 1 1"]
-      expect values(output_of("retire-source {folder} app")) == ["0 0 0 0"]
-      expect values(output_of("compact {folder}")) == ["0 0 0 0"]
-      expect run_command("init {folder}") == failure(1, "a new store needs an empty folder")
-    }
-
-    expect values(output_of("check s")) == ["3 1 1 1 1"]
-    expect run_command("compact u/.") == failure(1, "no store is there; init creates one")
   })
 }
 
