@@ -1,24 +1,21 @@
 // Runs the real main on a simulated machine. The tests that do so are in scenarios/, which has a
 // file for each topic.
-import file_details
 import sim
-import zone
 import server/scenarios {
   CommandResult, check_all_or_nothing, check_concurrent, run_command, write_file,
 }
 import ./model
 import ./scenarios/helpers/files {
   Damage, all_files, contents_of, copy_folder, damage_file, files_on_disk, forge_manifest,
-  manifest_of, names_in_store, on_machine, point_link, store_files,
+  manifest_of, names_in_store, on_machine, point_link,
 }
 import ./scenarios/helpers/old_stores {
   store_with_fixed_limit, store_with_old_ties, store_without_digests, store_without_mark,
   store_without_sources, with_old_store, write_store,
 }
 import ./scenarios/helpers/stores {
-  Setup, StoreCommand, changeable, changes, check_each_pair, check_refused, clicks,
-  everyday_commands, filled, ingest_clicks, make_store, reads_of, state_of, values, visitors_in,
-  with_store,
+  Setup, StoreCommand, changeable, changes, check_each_pair, clicks, everyday_commands, filled,
+  ingest_clicks, make_store, reads_of, state_of, values, visitors_in, with_store,
 }
 
 pub fn with_machine(scene: fn()) { scenarios.run(main, autostart: false, scene) }
@@ -32,207 +29,6 @@ pub fn output_of(arguments: Str, input: Str = "") -> Text {
 
 pub fn failure(exit_code: Int, message: Str) -> CommandResult {
   CommandResult { exit_code, stderr: "visits: {message}\n" }
-}
-
-test "a damaged manifest isn't taken for an empty store" with scenarios {
-  with_machine(() => {
-    _ = output_of("init s")
-    write_file("s/manifest", "")
-    expect run_command("stats s") == failure(3, `"s/manifest" is damaged`)
-  })
-}
-
-test "a store that has lost its manifest isn't taken for no store" with scenarios {
-  with_store(() => {
-    _ = ingest_clicks("ann 09:00")
-    scenarios.remove_file("s/manifest")
-    expect run_command("check s") == failure(3, `"s/manifest": no such file or folder`)
-  })
-}
-
-test "logs and a report that are named by their dates stay in the store's folder" with scenarios {
-  files: List<(Text, Text)> = [
-    ("s/20260101.clicks", clicks("ann 09:00")),
-    ("s/20260102.clicks", clicks("bo 09:00")),
-    ("s/202601.final", "a report"),
-  ]
-
-  with_store(() => {
-    for (path, contents) in files { write_file(path, contents) }
-    expect values(ingest_clicks("ann 09:00")) == ["1 0 0 1"]
-    for (path, contents) in files { expect scenarios.read_file(path) == contents }
-  })
-}
-
-test "a folder that only has a day's clicks is no store" with scenarios {
-  with_machine(() => {
-    write_file("logs/20260101.clicks", clicks("ann 09:00 search"))
-    expect run_command("list logs") == failure(1, "no store is there; init creates one")
-  })
-}
-
-test "ingest doesn't delete a day's clicks that are in the store's folder" with scenarios {
-  with_store(() => {
-    write_file("s/20260101.clicks", clicks("ann 09:00"))
-    outcome = run_command("ingest s s/20260101.clicks")
-    expect scenarios.read_file("s/20260101.clicks") == clicks("ann 09:00")
-    expect (outcome.exit_code, values(outcome.stdout)) == (0, ["1 0 0 1"])
-  })
-}
-
-test "the input is kept, and is stored unless it has the place of a sealed file" with scenarios {
-  (folder, is_inside) = each(("s", true), ("./s/../s", true), (".", false))
-  stem =
-    each("sealed-000001", "sealed-1", "sealed--00001", "000001", "-00001", "20260101", "monday")
-  extension = each("clicks", "final", "x")
-  path = "{folder}/{stem}.{extension}"
-  is_refused = is_inside and stem == "sealed-000001" and extension != "x"
-  with_store(() => {
-    write_file(path, clicks("ann 09:00"))
-    outcome = run_command("ingest s {path}")
-    expect scenarios.read_file(path) == clicks("ann 09:00")
-    expect outcome.exit_code == if is_refused { 1 } else { 0 }
-    expect output_of("list s").is_empty() == is_refused
-    if is_refused { expect outcome == failure(1, own_name) }
-  })
-}
-
-test "another program's unfinished save doesn't stop init, and isn't the store's" with scenarios {
-  path = each("s/.notes.0123456789abcdef.saving~", "s/.partial-tree-of-site")
-  with_machine(() => {
-    write_file(path, clicks("ann 09:00"))
-    _ = output_of("init s")
-    expect values(output_of("ingest s {path}")) == ["1 0 0 1"]
-    expect scenarios.read_file(path) == clicks("ann 09:00")
-  })
-}
-
-test "check names a file that's damaged anywhere" with scenarios {
-  name =
-    each("manifest", "feed", "sealed-000002.clicks", "sealed-000002.visits", "sealed-000002.final")
-  quarter = each(0..=4)
-  with_store(() => {
-    _ = ingest_clicks("ann 06:00, ann 10:00")
-    expect values(output_of("check s")) == ["2 0 1 1 1"]
-
-    var contents = contents_of("s/{name}")
-    at = (contents.size - 1) * quarter / 4
-    contents[at] ^= 1
-    write_file("s/{name}", contents)
-    expect run_command("check s") == failure(3, "\"s/{name}\" is damaged")
-  })
-}
-
-// The command has to print what it would have, or else stop partway and name the file.
-fn check_right_or_reported(command: Str, expected: Str, damaged: Str) {
-  outcome = run_command(command)
-  if outcome == CommandResult { stdout: expected } { return }
-  expect outcome.exit_code == 3 and outcome.stderr.contains("\"s/{damaged}\"")
-  expect expected.starts_with(outcome.stdout)
-}
-
-// Lets `harm` damage the named file, and then tries each command that reads the store.
-fn check_reads_after(name: Str, harm: fn()) {
-  commands = ["feed s", "feed s --after 4", "list s", "list s ann", "clicks s ann", "campaigns s"]
-  expected = commands.map(command => output_of(command))
-  harm()
-  for i, command in commands { check_right_or_reported(command, expected[i], name) }
-  expect run_command("check s").exit_code == 3
-}
-
-// The same, for each command that changes it.
-fn check_changes_after(name: Str, harm: fn()) {
-  (command, options) =
-    each(("ingest", "in"), ("compact", "--advance-to 2026-01-01T13:00:00Z"), ("set-lateness", "0s"))
-  write_file("in", clicks("ann 10:20, bo 10:20"))
-  make_store("t", filled)
-  harm()
-
-  // The sound store `t` only takes the change if the damaged one did.
-  outcome = run_command("{command} s {options}")
-  if outcome.exit_code == 0 {
-    expect outcome.stdout == output_of("{command} t {options}")
-  } else {
-    expect outcome.exit_code == 3 and outcome.stderr.contains("\"s/{name}\"")
-  }
-
-  for read in ["stats", "feed", "list"] {
-    check_right_or_reported("{read} s", output_of("{read} t"), name)
-  }
-
-  expect run_command("check s").exit_code == 3
-}
-
-test "no command prints other visits from a damaged file" with scenarios {
-  (name, damage, quarter) = (each(all_files), each(Damage.all), each(0, 1, 3))
-  with_store(filled, () => check_reads_after(name, () => damage_file(name, damage, quarter)))
-}
-
-test "a change never turns a damaged file into sound ones with other visits" with scenarios {
-  (name, damage) = (each(all_files), each(Damage.all))
-  with_store(filled, () => check_changes_after(name, () => damage_file(name, damage, 1)))
-}
-
-// Each of `store_files` has two blocks, and the feed has its mark before those.
-type Part = whole | first_block | next_to_last_block | last_block
-
-// Replaces part of a file with the same part of `source`, in a store whose clicks have slightly
-// different times. Every block of the result is sound.
-fn mix_up_file(name: Str, source: Str, part: Part) {
-  make_store("twin", Setup { batches: ["ann 06:01, ann 10:01, bo 10:01", "ann 10:11"] })
-  var own = blocks_in(contents_of("s/{name}"))
-  other = blocks_in(contents_of("twin/{source}"))
-  match part {
-    :whole => own = other
-    :first_block => own[0] = other[0]
-    :next_to_last_block => own[own.size - 2] = other[other.size - 2]
-    :last_block => own[own.size - 1] = other[other.size - 1]
-  }
-
-  write_file("s/{name}", own.join([]))
-}
-
-fn blocks_in(contents: [u8]) -> List<List<u8>> {
-  size = blocks.framed([], 0).size + Int(contents.le64(0) else return [])
-  var found = blocks_in(contents[size..])
-  found.insert(0, contents[..size])
-  found
-}
-
-test "no command prints other visits from sound blocks in the wrong file" with scenarios {
-  (name, source, part) = (each(store_files), each(store_files), each(Part.all))
-  with_store(filled, () => check_reads_after(name, () => mix_up_file(name, source, part)))
-}
-
-test "a change never builds on sound blocks in the wrong file" with scenarios {
-  (name, part) = (each(store_files), each(Part.all))
-  with_store(filled, () => check_changes_after(name, () => mix_up_file(name, name, part)))
-}
-
-test "check notices a sound file that's from another store" with scenarios {
-  with_store(() => {
-    _ = ingest_clicks("ann 09:00")
-    _ = output_of("init t")
-    _ = output_of("ingest t", clicks("ann 09:01"))
-    write_file("s/sealed-000001.clicks", contents_of("t/sealed-000001.clicks"))
-    expect run_command("check s") == failure(3, `"s/sealed-000001.clicks" is damaged`)
-
-    // It does so even if the manifest vouches for the file.
-    forge_manifest((edit forged) => { forged.runs[0].clicks = manifest_of("t").runs[0].clicks })
-    expect run_command("check s")
-      == failure(3, "the open visits of ann don't match the feed or the raw clicks")
-  })
-}
-
-test "a visit from another store's file is neither listed nor finalized" with scenarios {
-  command = each("list s", "compact s", "compact s --advance-to 2026-01-01T13:00:00Z")
-  with_store(() => {
-    _ = ingest_clicks("ann 09:00")
-    _ = output_of("init t")
-    _ = output_of("ingest t", clicks("bob 09:00"))
-    write_file("s/sealed-000001.visits", contents_of("t/sealed-000001.visits"))
-    expect run_command(command) == failure(3, `"s/sealed-000001.visits" is damaged`)
-  })
 }
 
 test "an old manifest doesn't make a change delete the newer files" with scenarios {
@@ -281,55 +77,6 @@ test "whatever fails, a later change clears away what's left, with old names too
     _ = output_of("ingest s")
     expect names_in_store()
       == (manifest_of("s").sealed_files() + ["260101.clicks", "feed", "manifest"]).sorted()
-  })
-}
-
-table DateStyle | pattern: Str {
-  day           | "%Y%m%d"
-  short_day     | "%y%m%d"
-  day_first     | "%d%m%y"
-  dashed_day    | "%Y-%m-%d"
-  month         | "%Y%m"
-  month_first   | "%m%Y"
-}
-
-type Day = Int where 0 <= it < 36_525  // from 2000-01-01
-type Ending = clicks | visits | final | jsonl
-data DatedFile { day: Day, style: DateStyle, ending: Ending }
-
-fn DatedFile.path(self) -> Text {
-  date = Moment.from_seconds(946_684_800) + 24h * @day
-  "s/{zone.format(@style.pattern, date)}.{@ending.name}"
-}
-
-type Uses = List<StoreCommand> where it.size <= 6
-type Beginning = new_store | old_store | no_store
-
-test "a file that's named by a date is kept, and makes no difference to any command" (
-  input: DatedFile,
-  others: List<DatedFile>,
-  beginning: Beginning,
-  commands: Uses,
-) with scenarios {
-  log = clicks("ann 10:10, bo 12:00")
-  paths = others.map(file => file.path()) + [input.path()]
-  with_machine(() => {
-    // The folder `t` has none of those files.
-    for folder in ["s", "t"] {
-      match beginning {
-        :new_store => make_store(folder)
-        :old_store => write_store(folder, store_without_digests)
-        :no_store => {}
-      }
-    }
-
-    write_file("bad", log + "not json")
-    write_file("t/log", log)
-    for path in paths { write_file(path, log) }
-    for command in commands {
-      expect run_command(command.on("s", input.path())) == run_command(command.on("t", "t/log"))
-      for path in paths { expect scenarios.read_file(path) == log }
-    }
   })
 }
 
@@ -456,18 +203,6 @@ test "a visit that an earlier build finalized is safe from a longer limit" with 
   })
 }
 
-test "a damaged archive doesn't let a click reach a final visit" with scenarios {
-  damage = each(Damage.all)
-  with_store(filled, () => {
-    _ = output_of("set-lateness s 6h")
-    before = output_of("stats s")
-    damage_file("sealed-000002.final", damage, 1)
-    outcome = run_command("ingest s", input: clicks("ann 06:10"))
-    expect outcome.exit_code == 3 and outcome.stderr.contains(`"s/sealed-000002.final"`)
-    expect output_of("stats s") == before
-  })
-}
-
 // Starts a command, and lets it go on until it has to wait.
 fn start_slow(arguments: Str) -> scenarios.HostProcess {
   command = scenarios.start_command(arguments)
@@ -564,55 +299,6 @@ test "a file may be a link to a subfolder, but not to another store" with scenar
     _ = ingest_clicks("cy 10:00")
     expect (visitors_in("s"), visitors_in("t")) == ("ann ann bo cy", "ann ann bo")
   })
-}
-
-const own_name = "the input is named like one of the store's files; move it out"
-
-test "a new store's first ingest keeps an input that's named feed" with scenarios {
-  with_store(() => {
-    write_file("s/feed", clicks("ann 09:00"))
-    check_refused("ingest s s/feed --batch 1", "", own_name)
-    check_refused("ingest s ./s/manifest", "", own_name)
-
-    on_machine(() => io.rename("s/feed", "log"))
-    expect values(output_of("ingest s log --batch 1")) == ["1 0 0 1"]
-  })
-}
-
-type Route = plain | roundabout | link | linked_folder | hard_link
-
-// Returns a path that leads to this file of the store's.
-fn path_to(name: Str, route: Route) -> Text {
-  match route {
-    :plain => return "s/{name}"
-    :roundabout => return "/here/s/../s//{name}"
-    :link => point_link("other", "s/{name}")
-    :linked_folder => point_link("other", "s")
-    :hard_link => on_machine(() => {
-      io.remove("other")
-      file_details.make_hard_link("s/{name}", "other")
-    })
-  }
-
-  if route is :linked_folder { "other/{name}" } else { "other" }
-}
-
-test "no file that a store has written is taken as input, by any path" with scenarios {
-  (route, is_old) = (each(Route.all), each(false, true))
-  with_store(() => {
-    if is_old { write_store("s", store_without_digests) }
-    simulate(only: [:crash], () => _ = run_command("ingest s", input: clicks("ann 14:00")))
-    for name in names_in_store() {
-      (path, files) = (path_to(name, route), files_on_disk())
-      expect run_command("ingest s {path} --batch 1") == failure(1, own_name)
-      expect files_on_disk() == files
-    }
-  })
-}
-
-test "the feed that a first ingest creates isn't taken as its input" with scenarios {
-  route = each(Route.plain, :roundabout, :link, :linked_folder)
-  with_store(() => check_refused("ingest s {path_to("feed", route)} --batch 1", "", own_name))
 }
 
 test "changing a copy that's made by hard links leaves the original alone" with scenarios {
