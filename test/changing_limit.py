@@ -2,23 +2,12 @@
 """Sends made-up clicks to the built program, and changes the limit before each batch. A click may
 only be lost if it's beyond that limit, or touches a visit that was final by then."""
 import json
-import os
-import subprocess
 from collections import Counter, defaultdict
-from datetime import datetime
 
-PROGRAM = os.environ["PROGRAM"]
+from helpers import run, seconds
+
 GAP, BATCH = 30 * 60, 25_000
 HOURS = [24, 1, 6, 48, 0, 48, 48, 2, 12, 0]
-
-
-def run(*arguments, lines=()):
-    done = subprocess.run([PROGRAM, *arguments], input=b"".join(lines), check=True, capture_output=True)
-    return done.stdout.splitlines(keepends=True)
-
-
-def seconds(text):
-    return datetime.fromisoformat(text.replace("Z", "+00:00")).timestamp()
 
 
 def visits(store):

@@ -7,19 +7,11 @@ import subprocess
 import threading
 import time
 from collections import defaultdict
-from datetime import datetime
 
-PROGRAM = os.environ["PROGRAM"]
+from helpers import PROGRAM, run, seconds
+
 GAP, LATENESS = 30 * 60, 6 * 60 * 60
 CLICKS, BATCH = 1_000_000, 50_000
-
-
-def run(*arguments):
-    return subprocess.run([PROGRAM, *arguments], check=True, capture_output=True).stdout.splitlines()
-
-
-def seconds(text):
-    return datetime.fromisoformat(text.replace("Z", "+00:00")).timestamp()
 
 
 def visit_of(row):
@@ -72,7 +64,7 @@ def send(lines, sent):
     """Kills each batch's first try a little later than the last one's, and then sends it again."""
     for number, at in enumerate(range(0, len(lines), BATCH)):
         with open("batch", "wb") as batch:
-            batch.write(b"\n".join(lines[at : at + BATCH]))
+            batch.write(b"".join(lines[at : at + BATCH]).rstrip())
         arguments = ["ingest", "shop", "batch", "--batch", str(number), "--run-size", "2000"]
         first_try = subprocess.Popen([PROGRAM, *arguments], stdout=subprocess.DEVNULL)
         time.sleep(0.01 * number)

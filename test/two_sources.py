@@ -2,18 +2,12 @@
 """Sends two sources' three-day logs to the built program, one after the other and then at once.
 Each source has to lose just the clicks that it would alone, and the visits have to be the same."""
 import json
-import os
-import subprocess
 from concurrent.futures import ThreadPoolExecutor
 
-PROGRAM = os.environ["PROGRAM"]
+from helpers import run
+
 SOURCES = ["app", "web"]
 CLICKS, BATCH = 100_000, 10_000
-
-
-def run(*arguments, lines=()):
-    done = subprocess.run([PROGRAM, *arguments], input=b"".join(lines), check=True, capture_output=True)
-    return done.stdout.splitlines(keepends=True)
 
 
 def states(store):
