@@ -8,7 +8,7 @@ import ./helpers/stores {
   with_app_behind, with_store,
 }
 
-// Each of these succeeds in that store.
+// Each of these succeeds in the store that `with_app_behind` makes.
 const source_changes: List<Text> = [
   "ingest s later --source app --batch 3",
   "compact s --advance-to 2026-01-01T12:00:00Z --source app",
@@ -223,7 +223,7 @@ test "whatever fails, a change to a source happens whole or not at all" with sce
 }
 
 test "two changes to sources at once act as if one ran after the other" with scenarios {
-  // Whether one of these is refused depends on which of those came before it.
+  // Whether one of these is refused depends on what ran before it.
   rivals: List<Text> = [
     "ingest s joining --source app --batch 2",
     "ingest s joining --source till",

@@ -23,6 +23,7 @@ pub fn values(output: Str) -> List<Text> {
   })
 }
 
+// Commands that a test can draw, and run on any folder. For `bad_batch`, it writes the file "bad".
 pub table StoreCommand | arguments: Str {
   init                 | "init STORE"
   ingest               | "ingest STORE FILE"
