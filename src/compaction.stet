@@ -4,6 +4,7 @@ import ./feed
 import ./grouping { Click, Visit }
 import ./lateness { Timing }
 import ./manifest { Counts, Manifest }
+import ./ownership
 import ./runs { OpenVisits, RawClicks }
 import ./sealed { Stack }
 
@@ -89,7 +90,7 @@ pub fn finalize(folder: io.Folder, edit manifest: Manifest, edit entries: feed.W
   timing = manifest.sources.timing()
   var finalizer = Finalizer {
     run: runs.Writer(folder, number),
-    archive: sealed.Writer(folder, sealed.file_name(number, :final)),
+    archive: sealed.Writer(folder, ownership.sealed_name(number, :final)),
   }
 
   while open.next_visitor() is some(visitor) {
@@ -169,7 +170,7 @@ fn Finalizer.add(
 fn merge_archives(folder: io.Folder, edit manifest: Manifest) {
   first = first_to_merge(manifest.archives.map(seal => seal.size)) else return
   var merged = Stack(folder, manifest.archives.split_off(first))
-  var archive = sealed.Writer(folder, sealed.file_name(manifest.new_number(), :final))
+  var archive = sealed.Writer(folder, ownership.sealed_name(manifest.new_number(), :final))
   while merged.next_visitor() is some(visitor) {
     archive.add(visitor, merged.all_rows_of<Visit>(visitor))
   }

@@ -10,6 +10,7 @@ import io
 import ./blocks { BlockFile, Damaged }
 import ./folders { place_of }
 import ./grouping { Visit }
+import ./ownership { feed_name }
 
 const default_page_size = 1000
 
@@ -34,7 +35,7 @@ fn mark_in(payload: [u8]) -> u64? {
 
 // Whether the folder's feed has this mark, or none if it has no sound first block to tell by.
 pub fn has_mark(folder: io.Folder, mark: u64?) -> Bool? {
-  mark_in(try blocks.first_payload(folder, "feed")) == mark
+  mark_in(try blocks.first_payload(folder, feed_name)) == mark
 }
 
 // Every other block is a page. `earlier` is the number of entries before it.
@@ -78,7 +79,7 @@ pub fn Writer.new(folder: io.Folder, end: End, page_size: Size = default_page_si
   claim if succeeds { has_one_name() }
 
   if end.entries == 0 {
-    folder.save(place_of(folder, "feed"), mark_block(end.last_page))
+    folder.save(place_of(folder, feed_name), mark_block(end.last_page))
   } else {
     _ = page_before(open(folder, end), end)  // Some other feed mustn't be cut short or added to.
   }
@@ -95,7 +96,7 @@ pub fn Writer.new(folder: io.Folder, end: End, page_size: Size = default_page_si
 // Opens the feed to write. If `cp -al` has left it shared with another store, this one first gets a
 // copy of its own. No other file needs that, since none is written again.
 fn open_unshared(folder: io.Folder, end: End) -> io.File {
-  place = place_of(folder, "feed")
+  place = place_of(folder, feed_name)
   loop {
     file = folder.open_to_write(place, create: false)
     if is_unshared(folder, place, file) { return file }
@@ -166,7 +167,7 @@ pub fn read<E>(
 }
 
 fn open(folder: io.Folder, end: End) -> BlockFile {
-  BlockFile(folder.open(place_of(folder, "feed")), end.size)
+  BlockFile(folder.open(place_of(folder, feed_name)), end.size)
 }
 
 // Goes from the last page back, since each has the digest of the one before. So a reader who keeps

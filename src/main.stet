@@ -12,6 +12,7 @@ import ./grouping { Click, Gap }
 import ./lateness { Lateness }
 import ./lines
 import ./manifest
+import ./ownership
 import ./recredit
 import ./sealed
 import ./snapshot { Snapshot }
@@ -217,10 +218,10 @@ fn ingest(folder: io.Folder, file: Path?, options: Ingest) {
   // Part of a batch is never committed.
   claim before manifest.save(_, _) { add_lines never failed }
 
-  if file is some(input) and store.owns(folder, input) { fail Refusal.input_in_store }
+  if file is some(input) and ownership.owns(folder, input) { fail Refusal.input_in_store }
   outcome = store.change(folder, options.run_size, (edit draft) => {
     // The feed may only just have been created.
-    if file is some(input) and folders.leads_to(input, folder, "feed") {
+    if file is some(input) and folders.leads_to(input, folder, ownership.feed_name) {
       fail Refusal.input_in_store
     }
 

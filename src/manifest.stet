@@ -1,13 +1,13 @@
 // The manifest says what's in a store. It's the only file that's ever replaced, and replacing it is
 // what commits a change.
 import bytes { Bytes }
-import file_trees
 import io
 import json { Json }
 import ./blocks { BlockFile }
 import ./feed
 import ./folders { WrongFolder, place_of }
 import ./lateness { Timing }
+import ./ownership { manifest_name }
 import ./runs { Run }
 import ./sealed { Seal }
 import ./sources { Batch, Source, Sources }
@@ -116,10 +116,7 @@ pub fn lock(folder: io.Folder) -> io.Lock {
 pub fn create(path: Path, take first: Sources) {
   folder = io.Folder.open_or_create(path)
   _lock = lock(folder)
-  if not folder.list_names().all(name => file_trees.is_unfinished(name)) {
-    fail WrongFolder.not_empty
-  }
-
+  if not ownership.counts_as_empty(folder) { fail WrongFolder.not_empty }
   save(folder, Manifest {
     sources: first,
     feed_end: feed.End.of_new_store(),
@@ -134,8 +131,8 @@ pub fn load(folder: io.Folder) -> Manifest {
     after io.Folder.open returned _ { io.Folder.sync(folder, "") returned _ }
   }
 
-  opened = folder.open(place_of(folder, "manifest")) catch io.Error { reason: :missing, .. } {
-    if is_lost(folder) { fail folder.error("manifest", :missing) }
+  opened = folder.open(place_of(folder, manifest_name)) catch io.Error { reason: :missing, .. } {
+    if is_lost(folder) { fail folder.error(manifest_name, :missing) }
     fail WrongFolder.no_store
   }
 
@@ -157,7 +154,7 @@ pub fn load(folder: io.Folder) -> Manifest {
 // Whether the folder's files could be what a crash left in the empty store that has this mark. A
 // change saves the mark before it seals anything, so a reader has to look in the other order.
 fn is_home_of(folder: io.Folder, mark: u64?) -> Bool {
-  names = sealed_among(folder.list_names())
+  names = ownership.sealed_among(folder.list_names())
   if feed.has_mark(folder, mark) is some(answer) { return answer }
   mark is none or names.all(name => blocks.first_payload(folder, name) is none)
 }
@@ -165,17 +162,11 @@ fn is_home_of(folder: io.Folder, mark: u64?) -> Bool {
 // Whether the folder has sealed files, and no manifest to go with them.
 fn is_lost(folder: io.Folder) -> Bool {
   names = folder.list_names()
-  not sealed_among(names).is_empty() and not names.has("manifest")
-}
-
-// An earlier build's names could be anyone's, so they only count beside a feed.
-fn sealed_among(names: [Text]) -> List<Text> {
-  has_feed = names.has("feed")
-  names.filter(name => sealed.is_file_name(name) or (has_feed and sealed.is_numbered(name)))
+  not ownership.sealed_among(names).is_empty() and not names.has(manifest_name)
 }
 
 pub fn save(folder: io.Folder, manifest: Manifest) {
   claim if succeeds { io.Folder.save(durable: true) returned _ }
 
-  folder.save(place_of(folder, "manifest"), blocks.framed(bytes.encode(manifest), 0))
+  folder.save(place_of(folder, manifest_name), blocks.framed(bytes.encode(manifest), 0))
 }

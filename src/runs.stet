@@ -3,6 +3,7 @@
 // are spread over the runs, and their open visits are those in the newest run that has them.
 import io
 import ./grouping { Click, Visit }
+import ./ownership
 import ./sealed { Seal, Stack }
 
 // No visit in the run ended before `earliest_end`.
@@ -12,8 +13,8 @@ pub type Writer { clicks: sealed.Writer, visits: sealed.Writer, earliest_end: Mo
 
 pub fn Writer.new(folder: io.Folder, number: Int) -> Writer {
   Writer {
-    clicks: sealed.Writer(folder, sealed.file_name(number, :clicks)),
-    visits: sealed.Writer(folder, sealed.file_name(number, :visits)),
+    clicks: sealed.Writer(folder, ownership.sealed_name(number, :clicks)),
+    visits: sealed.Writer(folder, ownership.sealed_name(number, :visits)),
   }
 }
 

@@ -12,28 +12,6 @@ const default_block_size = 16_384
 // What's needed to open a sealed file.
 pub data Seal is Bytes { name: Text, size: Size, index_digest: u64? }
 
-// What a sealed file holds.
-pub type Kind = clicks | visits | final
-
-// Earlier builds left this out, and so their names look like a user's `20260101.clicks`.
-const prefix = "sealed-"
-
-pub fn file_name(number: Int, kind: Kind) -> Text { "{prefix}{number.zero_pad(6)}.{kind.name}" }
-
-// Whether this is one of the names that a store keeps for its sealed files.
-pub fn is_file_name(name: Str) -> Bool {
-  numbered = name.strip_prefix(prefix) else return false
-  is_numbered(numbered)
-}
-
-// Whether this is such a name without its prefix. That doesn't say whose the file is.
-pub fn is_numbered(name: Str) -> Bool {
-  (digits, some(extension)) = name.cut('.') else return false
-  digits.size >= 6
-    and digits.bytes.all(byte => byte.is_digit())
-    and Kind.from_name(extension) is not none
-}
-
 data IndexEntry is Bytes { last_visitor: Text, start: Size, digest: u64? }
 
 pub type Writer {

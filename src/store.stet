@@ -9,6 +9,7 @@ import ./folders { WrongFolder }
 import ./grouping { Click, Gap, Visit }
 import ./lateness { Lateness }
 import ./manifest { Manifest }
+import ./ownership
 import ./recredit
 import ./runs { OpenVisits }
 import ./sealed
@@ -399,7 +400,7 @@ fn Draft.finish(take self) -> Manifest {
   @flush()
   kept = @manifest.sealed_files()
   @manifest.replaced = @committed.seals()
-    .filter(seal => not sealed.is_file_name(seal.name) and not kept.has(seal.name))
+    .filter(seal => not ownership.is_sealed_name(seal.name) and not kept.has(seal.name))
   @manifest.feed_end = @feed.sync()
   @folder.sync()
   @manifest
@@ -408,38 +409,6 @@ fn Draft.finish(take self) -> Manifest {
 // A failure here mustn't be taken for the change's, and the next change tries again.
 fn tidy(folder: io.Folder, current: Manifest) {
   remove_unused(folder, current) catch e { Log.line("visits: couldn't remove unused files: {e}") }
-}
-
-// Whether the path leads to a file that a change may write or remove.
-pub fn owns(folder: io.Folder, file: Path) -> Bool {
-  folder.list_names().any(name => if is_own_name(name) {
-    folders.leads_to(file, folder, name)
-  } else {
-    sealed.is_numbered(name) and folders.leads_to(file, folder, name) and is_old_file(folder, name)
-  })
-}
-
-fn is_own_name(name: Str) -> Bool {
-  name is "feed" | "manifest" or is_unfinished(".manifest.", name) or is_removed_if_unused(name)
-}
-
-// An unfinished manifest is removed by the next save, but the feed may never be saved again.
-fn is_removed_if_unused(name: Str) -> Bool {
-  sealed.is_file_name(name) or is_unfinished(".feed.", name)
-}
-
-// Whether this is the name that a file has while it's being saved.
-fn is_unfinished(prefix: Str, name: Str) -> Bool {
-  digits = name.strip_prefix(prefix)?.strip_suffix(".saving~") else return false
-  digits.size == 16 and digits.bytes.all(byte => byte.to_digit(16) is not none)
-}
-
-// Whether this is a file that an earlier build sealed, which its name can't show.
-fn is_old_file(folder: io.Folder, name: Str) -> Bool {
-  current = manifest.load(folder)
-  (current.seals() + current.replaced).any(
-    seal => seal.name == name and sealed.is_present(folder, seal)
-  )
 }
 
 fn remove_unused(folder: io.Folder, current: Manifest) {
@@ -458,7 +427,7 @@ fn remove_files_except(folder: io.Folder, kept: [Text]) {
   claim before remove_file(_, name) { not kept.has(name) }
 
   for name in folder.list_names() {
-    if is_removed_if_unused(name) and not kept.has(name) { remove_file(folder, name) }
+    if ownership.is_removed_if_unused(name) and not kept.has(name) { remove_file(folder, name) }
   }
 }
 
