@@ -5,6 +5,7 @@ import io
 import json
 import ./audit { Mismatch }
 import ./blocks { Damaged }
+import ./cleanup
 import ./compaction
 import ./feed
 import ./folders { WrongFolder }
@@ -93,9 +94,9 @@ claim never uses files except [
 ]
 
 // No file is removed while the latest commit needs it.
-claim never uses io.Folder.remove except [store.remove_file, manifest.save]
+claim never uses io.Folder.remove except [cleanup.remove_file, manifest.save]
 
-claim before store.remove_file(_, name) inside store.change {
+claim before cleanup.remove_file(_, name) inside store.change {
   if manifest.save called {
     last manifest.save(_, saved) returned _ and not saved.needs(name)
   } else {
@@ -105,7 +106,7 @@ claim before store.remove_file(_, name) inside store.change {
 
 // Nor is a user's file. One that's removed has the store's prefix, is an unfinished feed, or was
 // seen to match its seal.
-claim before store.remove_file(folder, name) {
+claim before cleanup.remove_file(folder, name) {
   name.starts_with("sealed-")
     or (name.starts_with(".feed.") and name.ends_with(".saving~"))
     or (last sealed.is_present(folder, seal) returned true and seal.name == name)

@@ -2,6 +2,7 @@
 // until it has saved the manifest.
 import io
 import ./blocks { Damaged }
+import ./cleanup
 import ./compaction
 import ./corrections
 import ./feed
@@ -12,7 +13,6 @@ import ./manifest { Manifest }
 import ./ownership
 import ./recredit
 import ./runs { OpenVisits }
-import ./sealed
 import ./snapshot { FinalVisits }
 import ./sources { Batch, Source }
 
@@ -98,7 +98,7 @@ pub fn change<E>(
   // These fail if the manifest is from another backup, which would make the real files look unused.
   _ = snapshot.open_files(folder, before)
   entries = feed.Writer(folder, before.feed_end)
-  remove_unused(folder, before)  // A crash may have left some.
+  cleanup.remove_unused(folder, before)  // A crash may have left some.
 
   after = {
     var draft = Draft { folder, committed: before, manifest: before, feed: entries, run_size }
@@ -106,12 +106,12 @@ pub fn change<E>(
     work(edit draft)
     draft.finish()
   } catch e {
-    tidy(folder, before)
+    cleanup.tidy(folder, before)
     fail e
   }
 
   manifest.save(folder, after)
-  tidy(folder, after)
+  cleanup.tidy(folder, after)
   Outcome { before, after }
 }
 
@@ -276,7 +276,7 @@ fn Draft.flush(edit self) {
   }
 
   // A long change shouldn't fill the disk with files that it has both written and replaced.
-  remove_files_except(@folder, @committed.sealed_files() + @manifest.sealed_files())
+  cleanup.remove_files_except(@folder, @committed.sealed_files() + @manifest.sealed_files())
 }
 
 // Corrects the open visits, if an earlier build credited them by another rule.
@@ -405,30 +405,3 @@ fn Draft.finish(take self) -> Manifest {
   @folder.sync()
   @manifest
 }
-
-// A failure here mustn't be taken for the change's, and the next change tries again.
-fn tidy(folder: io.Folder, current: Manifest) {
-  remove_unused(folder, current) catch e { Log.line("visits: couldn't remove unused files: {e}") }
-}
-
-fn remove_unused(folder: io.Folder, current: Manifest) {
-  kept = current.sealed_files()
-  remove_files_except(folder, kept)
-
-  // One of these may have been removed already, and the user may have taken its name since.
-  for seal in current.replaced {
-    if not kept.has(seal.name) and sealed.is_present(folder, seal) {
-      remove_file(folder, seal.name)
-    }
-  }
-}
-
-fn remove_files_except(folder: io.Folder, kept: [Text]) {
-  claim before remove_file(_, name) { not kept.has(name) }
-
-  for name in folder.list_names() {
-    if ownership.is_removed_if_unused(name) and not kept.has(name) { remove_file(folder, name) }
-  }
-}
-
-fn remove_file(folder: io.Folder, name: Str) { folder.remove(name, durable: false) }

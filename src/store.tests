@@ -5,6 +5,7 @@ import ./sources { Sources, WrongSource }
 import ./snapshot { Snapshot }
 import ./model { Drawn, Minutes, Model, Visitor, click, minute, visit }
 import ./testing { folder }
+import ./sealed
 
 with Fs, Disk, FileInfo, FileControl = FakeDisk.new()
 
