@@ -1,24 +1,22 @@
 import cli
-import crc
 import file_details
 import io
-import json
 import ./audit { Mismatch }
+import ./batches { Ingest, WrongBatch }
 import ./blocks { Damaged }
 import ./cleanup
 import ./compaction
 import ./feed
 import ./folders { WrongFolder }
-import ./grouping { Click, Gap }
+import ./grouping { Gap }
 import ./lateness { Lateness }
 import ./lines
 import ./manifest
-import ./ownership
 import ./recredit
 import ./sealed
 import ./snapshot { Snapshot }
-import ./sources { Batch, Sources, WrongSource }
-import ./store { RunSize }
+import ./sources { Sources, WrongSource }
+import ./store
 import ./traffic { Traffic }
 
 // No command moves a source's clock past the real time, whatever its options and its clicks say.
@@ -28,7 +26,7 @@ claim before Sources.admit(_, _, _, as_of) { last Clock.now() returned now and a
 // Apart from the input, a file is only reached through an open folder, since a path may come to
 // lead to another store.
 claim never uses files except [
-  read_clicks,
+  batches.read_clicks,
   folders.leads_to,
   file_details.link_target_in,
   file_details.metadata_in,
@@ -147,13 +145,6 @@ data Init {
   sources: sources.NameList = sources.default_name,  // who sends clicks, such as web,app
 }
 
-data Ingest {
-  source: sources.Name = sources.default_name,  // whose batch it is
-  batch: Size?,  // a rising number that makes the command safe to repeat
-  as_of: Moment?,  // when the clicks were collected, if not just now
-  run_size: RunSize = store.default_run_size,  // how many clicks to seal in each run
-}
-
 data Compact {
   advance_to: Moment?,    // first move the active sources' clocks forward to this time
   source: sources.Name?,  // move only this source's clock
@@ -169,19 +160,11 @@ const refused: u8 = 1
 const file_failure: u8 = 3
 
 // Something that the user asked for and that can't be done. The store is unchanged.
-type Refusal =
-  | bad_line(number: Int, reason: json.Error)
-  | batch_out_of_order(last: Int)
-  | input_in_store
-  | past_the_feed(entries: Int)
-  | future_clock
+type Refusal = past_the_feed(entries: Int) | future_clock
 
 Refusal is Shown {
   fn text(self) -> LogLine {
     match self {
-      :bad_line(number, reason) => "nothing was stored, because of line {number}: {reason}"
-      :batch_out_of_order(last) => "batch {last} is stored, so other clicks need a higher number"
-      :input_in_store => "the input is named like one of the store's files; move it out"
       :past_the_feed(entries) => "--after is past the feed's last entry, which is {entries}"
       :future_clock => "the store's clock can't be moved into the future"
     }
@@ -189,111 +172,7 @@ Refusal is Shown {
 }
 
 fn ingest(folder: io.Folder, file: Path?, options: Ingest) {
-  // The lines are added once, unless their number is that of the source's last batch.
-  claim add_lines.calls.size <= 1
-  claim if succeeds {
-    add_lines returned _
-      or (last store.Draft.source(_, options.source) returned sender
-        and sender.last_batch is some(last)
-        and options.batch == last.number)
-  }
-
-  // They're only added for an active source that hasn't had their number, and that then has.
-  claim before add_lines(_, source, _, _) {
-    source == options.source
-      and last store.Draft.source(_, source) returned sender
-      and sender.active
-      and if options.batch is some(number) and sender.last_batch is some(last) {
-        last.number < number
-      }
-  }
-
-  claim before manifest.save(_, _) {
-    if add_lines called {
-      last store.Draft.record_batch(_, source, numbered) returned _
-        and source == options.source
-        and numbered?.number == options.batch
-    }
-  }
-
-  // Part of a batch is never committed.
-  claim before manifest.save(_, _) { add_lines never failed }
-
-  if file is some(input) and ownership.owns(folder, input) { fail Refusal.input_in_store }
-  outcome = store.change(folder, options.run_size, (edit draft) => {
-    // The feed may only just have been created.
-    if file is some(input) and folders.leads_to(input, folder, ownership.feed_name) {
-      fail Refusal.input_in_store
-    }
-
-    sender = draft.source(options.source)
-    if not sender.active {
-      if options.batch is some(number) and repeats(file, number, sender.last_batch) { return }
-      fail WrongSource.retired(options.source)
-    }
-
-    if options.batch is some(number) and sender.last_batch is some(last) and number <= last.number {
-      // This may be a retry by a sender who never heard that the batch was stored.
-      checksum = read_clicks(file, (_, _) => {})
-      if last != Batch { number, checksum } { fail Refusal.batch_out_of_order(last.number) }
-      return
-    }
-
-    checksum = add_lines(edit draft, options.source, file, options.as_of)
-    draft.record_batch(options.source, options.batch.map(number => Batch { number, checksum }))
-  })
-
-  Console.print(lines.outcome(outcome))
-}
-
-// Whether these lines, with this number, are a batch that has been stored. No such batch has a bad
-// line.
-fn repeats(file: Path?, number: Size, stored: Batch?) -> Bool {
-  if stored?.number != number { return false }
-  checksum = read_clicks(file, (_, _) => {}) catch Refusal(_) { return false }
-  stored == Batch { number, checksum }
-}
-
-// Adds each line's click to the draft, and returns a checksum of the lines.
-fn add_lines(edit draft: store.Draft, source: Str, file: Path?, as_of: Moment?) -> u64 {
-  // Each click that's read is added as it is, and is counted once. A bad line isn't skipped.
-  claim before store.Draft.add_click(_, sender, visitor, click, _) {
-    sender == source
-      and last lines.parse_click returned (named, parsed)
-      and named == visitor
-      and parsed == click
-  }
-
-  claim if succeeds {
-    draft.received() == (old draft).received() + lines.parse_click.calls.size
-  }
-
-  claim if succeeds {
-    lines.parse_click never failed and store.Draft.add_click never failed
-  }
-
-  claim draft.follows(old draft)
-
-  read_clicks(file, (visitor, click) => {
-    invariant draft.follows(old draft)
-
-    now = Clock.now()
-    draft.add_click(source, visitor, click, min(as_of else now, now))
-  })
-}
-
-// Calls `f` with each click and its visitor, and returns a checksum of their lines.
-fn read_clicks<E>(file: Path?, f: fn(Str, Click) fails E | io.Error | Refusal) -> u64 {
-  var line_number = 0, checksum: u64 = 0
-  io.reader_or_stdin(file).each_line(line => {
-    line_number += 1
-    if line.trim().is_empty() { return }
-    (visitor, click) = lines.parse_click(line) catch e { fail Refusal.bad_line(line_number, e) }
-    checksum = crc.crc64(checksum, line)
-    f(visitor, click)
-  })
-
-  checksum
+  Console.print(lines.outcome(batches.ingest(folder, file, options)))
 }
 
 fn compact(folder: io.Folder, options: Compact) {
@@ -429,6 +308,7 @@ fn main() -> u8 {
       Refusal(refusal) => io.report(refused, "visits: {refusal}")
       WrongFolder(:no_store) => io.report(refused, "visits: no store is there; init creates one")
       WrongFolder(:not_empty) => io.report(refused, "visits: a new store needs an empty folder")
+      WrongBatch(wrong) => io.report(refused, "visits: {wrong}")
       WrongSource(wrong) => io.report(refused, "visits: {wrong}")
       Damaged(damage) => io.report(file_failure, "visits: {damage}")
       Mismatch(mismatch) => io.report(file_failure, "visits: {mismatch}")
