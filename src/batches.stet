@@ -2,12 +2,11 @@
 import crc
 import io
 import json
-import ./folders
 import ./grouping { Click }
 import ./lines
 import ./manifest
 import ./ownership
-import ./sources { Batch, WrongSource }
+import ./sources { Batch, Source, WrongSource }
 import ./store { Outcome, RunSize }
 
 pub data Ingest {
@@ -63,24 +62,17 @@ pub fn ingest(folder: io.Folder, file: Path?, options: Ingest) -> Outcome {
   // Part of a batch is never committed.
   claim before manifest.save(_, _) { add_lines never failed }
 
-  if file is some(input) and ownership.owns(folder, input) { fail WrongBatch.input_in_store }
+  // The input is looked at first, since a change may write over the store's files as it begins.
+  refuse_input(file, input => ownership.owns(folder, input))
   store.change(folder, options.run_size, (edit draft) => {
-    // The feed may only just have been created.
-    if file is some(input) and folders.leads_to(input, folder, ownership.feed_name) {
-      fail WrongBatch.input_in_store
-    }
+    // A path that led nowhere then may lead to the feed now, which a store's first change creates.
+    refuse_input(file, input => ownership.is_feed(folder, input))
 
     sender = draft.source(options.source)
-    if not sender.active {
-      if options.batch is some(number) and repeats(file, number, sender.last_batch) { return }
-      fail WrongSource.retired(options.source)
-    }
-
+    if is_retry(sender, file, options.batch) { return }
+    if not sender.active { fail WrongSource.retired(options.source) }
     if options.batch is some(number) and sender.last_batch is some(last) and number <= last.number {
-      // This may be a retry by a sender who never heard that the batch was stored.
-      checksum = read_clicks(file, (_, _) => {})
-      if last != Batch { number, checksum } { fail WrongBatch.out_of_order(last.number) }
-      return
+      fail WrongBatch.out_of_order(last.number)
     }
 
     checksum = add_lines(edit draft, options.source, file, options.as_of)
@@ -88,12 +80,25 @@ pub fn ingest(folder: io.Folder, file: Path?, options: Ingest) -> Outcome {
   })
 }
 
-// Whether these lines, with this number, are a batch that has been stored. No such batch has a bad
-// line.
-fn repeats(file: Path?, number: Size, stored: Batch?) -> Bool {
-  if stored?.number != number { return false }
-  checksum = read_clicks(file, (_, _) => {}) catch WrongBatch(_) { return false }
-  stored == Batch { number, checksum }
+fn refuse_input<E>(file: Path?, is_in_store: fn(Path) -> Bool fails E | WrongBatch) {
+  if file is some(input) and is_in_store(input) { fail WrongBatch.input_in_store }
+}
+
+// Whether this number and these lines are the source's last batch, sent again by someone who never
+// heard that it was stored.
+fn is_retry(sender: Source, file: Path?, batch: Size?) -> Bool {
+  (some(number), some(last)) = (batch, sender.last_batch) else return false
+
+  // An active source is told of a bad line even if its number is too low. A retired one is only
+  // told that it's retired.
+  must_read = if sender.active { number <= last.number } else { number == last.number }
+  if not must_read { return false }
+  checksum = read_clicks(file, (_, _) => {}) catch WrongBatch(wrong) {
+    if sender.active { fail wrong }
+    return false
+  }
+
+  last == Batch { number, checksum }
 }
 
 // Adds each line's click to the draft, and returns a checksum of the lines.

@@ -58,6 +58,8 @@ pub fn owns(folder: io.Folder, file: Path) -> Bool {
   })
 }
 
+pub fn is_feed(folder: io.Folder, file: Path) -> Bool { folders.leads_to(file, folder, feed_name) }
+
 // Whether this is a file that an earlier build sealed, which its name can't show.
 fn is_old_file(folder: io.Folder, name: Str) -> Bool {
   current = manifest.load(folder)
