@@ -1,4 +1,5 @@
 // Adds a batch of lines to a store: all of them or none, and just once if the batch has a number.
+import cli
 import crc
 import io
 import json
@@ -15,6 +16,8 @@ pub data Ingest {
   as_of: Moment?,  // when the clicks were collected, if not just now
   run_size: RunSize = store.default_run_size,  // how many clicks to seal in each run
 }
+
+pub Ingest is cli.Cli
 
 pub type WrongBatch =
   | bad_line(number: Int, reason: json.Error)
