@@ -1,8 +1,7 @@
-// The output feed: numbered entries, in a file that only grows.
+// The output feed: numbered entries, which are only ever added to.
 //
-// Its first block is the store's mark, a random number that tells it from any other store. The
-// first page has that in place of a digest, so every page's digest depends on it. A store that an
-// earlier build created has no mark.
+// Its file has the store's mark, and then pages of entries. The first page holds the mark, and each
+// later one holds the digest of the page before, so every page's digest depends on the mark.
 import bytes { Bytes }
 import clock
 import file_details
@@ -17,29 +16,54 @@ const default_page_size = 1000
 pub type Action = add | retract | finalize
 pub data Entry { action: Action, visitor: Text, visit: Visit }
 
-// Where the feed ends. Anything after that in its file was never committed. Until there's an entry,
-// `last_page` is the mark, and the file needn't be there.
+// A random number that tells a store from any other. One that an earlier build created has none.
+pub type Mark = u64
+
+const mark_size = 8  // bytes
+
+// Where the feed ends. Anything after that in its file was never committed, and until there's an
+// entry the file needn't be there.
+//
+// `last_page` is how a `LastBlock` is saved, under a name from before there were marks. Read it by
+// calling `last_block`.
 pub data End { size: Size = 0, entries: Size = 0, last_page: u64? = none }
 
+// A feed ends in its mark until it has a page.
+pub type LastBlock = mark(Mark?) | page(digest: u64?)
+
+pub fn End.last_block(self) -> LastBlock {
+  if @entries == 0 { :mark(@last_page) } else { :page(@last_page) }
+}
+
 pub fn End.of_new_store() -> End {
-  mark = u64(clock.random_id(Int.max_value()))
+  mark = Mark(clock.random_id(Int.max_value()))
   End { size: mark_block(mark).size, last_page: mark }
 }
 
-fn mark_block(mark: u64?) -> List<u8> { blocks.framed((mark else return []).le_bytes(), 0) }
+fn mark_block(mark: Mark?) -> List<u8> { blocks.framed((mark else return []).le_bytes(), 0) }
 
-// A page is longer than a mark.
-fn mark_in(payload: [u8]) -> u64? {
-  if payload.size == 8 { payload.le64(0) } else { none }
+// A feed that has no mark begins with a page, which is always longer.
+fn mark_in(first_payload: [u8]) -> Mark? {
+  if first_payload.size == mark_size { first_payload.le64(0) } else { none }
 }
 
 // Whether the folder's feed has this mark, or none if it has no sound first block to tell by.
-pub fn has_mark(folder: io.Folder, mark: u64?) -> Bool? {
+pub fn has_mark(folder: io.Folder, mark: Mark?) -> Bool? {
   mark_in(try blocks.first_payload(folder, feed_name)) == mark
 }
 
-// Every other block is a page. `earlier` is the number of entries before it.
+// Beside its entries, a page saves the `End` that came before it. `earlier` is that one's number of
+// entries, and `previous_page` is its `LastBlock`.
 data Page is Bytes { earlier: Size, entries: List<Entry>, previous_page: u64? }
+
+fn Page.after(end: End) -> Page {
+  Page { earlier: end.entries, entries: [], previous_page: end.last_page }
+}
+
+// `start` is where the page begins in the file.
+fn Page.end_before(self, start: Size) -> End {
+  End { size: start, entries: @earlier, last_page: @previous_page }
+}
 
 // `appended` is all that this writer has been given, and `written` the part that's in its file.
 pub type Writer {
@@ -78,19 +102,15 @@ pub fn Writer.new(folder: io.Folder, end: End, page_size: Size = default_page_si
   claim before io.File.resize(_, _) { has_one_name() }
   claim if succeeds { has_one_name() }
 
-  if end.entries == 0 {
-    folder.save(place_of(folder, feed_name), mark_block(end.last_page))
-  } else {
-    _ = page_before(open(folder, end), end)  // Some other feed mustn't be cut short or added to.
+  match end.last_block() {
+    :mark(mark) => folder.save(place_of(folder, feed_name), mark_block(mark))
+    // Some other feed mustn't be cut short or added to.
+    :page(_) => _ = page_before(open(folder, end), end)
   }
 
   file = open_unshared(folder, end)
   if file.size() > end.size { file.resize(end.size) }
-  Writer {
-    file: BlockFile(file, end.size),
-    page: Page { earlier: end.entries, entries: [], previous_page: end.last_page },
-    page_size,
-  }
+  Writer { file: BlockFile(file, end.size), page: Page.after(end), page_size }
 }
 
 // Opens the feed to write. If `cp -al` has left it shared with another store, this one first gets a
@@ -145,7 +165,7 @@ pub fn Writer.sync(edit self) -> End {
 
   if not @page.entries.is_empty() { @end_page() }
   @file.sync()
-  End { size: @file.size, entries: @page.earlier, last_page: @page.previous_page }
+  @page.end_before(@file.size)
 }
 
 // Calls `f` with the number and the contents of each entry after the first `after`.
@@ -179,7 +199,7 @@ fn ends_of_pages_after(file: BlockFile, end: End, after: Size) -> List<End> {
     next = page_before(file, next).1
   }
 
-  if next.entries == 0 and mark_in(file.block_at(0, digest: none).payload) != next.last_page {
+  if next.last_block() is :mark(mark) and mark_in(file.block_at(0, digest: none).payload) != mark {
     fail file.damaged()
   }
 
@@ -188,8 +208,9 @@ fn ends_of_pages_after(file: BlockFile, end: End, after: Size) -> List<End> {
 
 // Returns the page that ends there, and where the feed ended before it.
 fn page_before(file: BlockFile, end: End) -> (Page, End) {
-  block = file.block_before(end.size, end.last_page)
+  :page(digest) = end.last_block() else panic("there are entries before that end")
+  block = file.block_before(end.size, digest)
   page = file.decode<Page>(block.payload)
-  start = End { size: block.start, entries: page.earlier, last_page: page.previous_page }
-  (page, start)
+  earlier_end = page.end_before(block.start)
+  (page, earlier_end)
 }

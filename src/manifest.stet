@@ -140,8 +140,8 @@ pub fn load(folder: io.Folder) -> Manifest {
   file = BlockFile(opened, size)
   manifest = file.decode<Manifest>(file.block_at(0, digest: none).payload)
 
-  // Any other manifest is tied to its store by the digests in it.
-  if manifest.feed_end.entries == 0 and not is_home_of(folder, manifest.feed_end.last_page) {
+  // Once there's a page, the digests tie a manifest to its store. Until then only the mark does.
+  if manifest.feed_end.last_block() is :mark(mark) and not is_home_of(folder, mark) {
     fail file.damaged()
   }
 
@@ -151,12 +151,21 @@ pub fn load(folder: io.Folder) -> Manifest {
   manifest
 }
 
-// Whether the folder's files could be what a crash left in the empty store that has this mark. A
-// change saves the mark before it seals anything, so a reader has to look in the other order.
-fn is_home_of(folder: io.Folder, mark: u64?) -> Bool {
-  names = ownership.sealed_among(folder.list_names())
+// Whether the folder's files could be what a crash left in the empty store that has this mark.
+fn is_home_of(folder: io.Folder, mark: feed.Mark?) -> Bool {
+  // A change saves the mark before it seals anything, so a reader has to look in the other order.
+  sealed_names = ownership.sealed_among(folder.list_names())
+
+  // A feed that begins with a sound block shows whose folder this is.
   if feed.has_mark(folder, mark) is some(answer) { return answer }
-  mark is none or names.all(name => blocks.first_payload(folder, name) is none)
+
+  // A store with no mark may seal files before its feed has a block, so a crash could leave any.
+  if mark is none { return true }
+
+  // With no mark in the feed, no crash of this store's could have left a sealed file. So a real one
+  // means that the feed is damaged, and the next change mustn't erase what may be another store. A
+  // file with no sound first block only has such a name, and shows nothing.
+  sealed_names.all(name => blocks.first_payload(folder, name) is none)
 }
 
 // Whether the folder has sealed files, and no manifest to go with them.
