@@ -122,10 +122,10 @@ fn add_lines(edit draft: store.Draft, source: Str, file: Path?, as_of: Moment?) 
     lines.parse_click never failed and store.Draft.add_click never failed
   }
 
-  claim draft.follows(old draft)
+  claim draft.follows_with_any_limit(old draft)
 
   read_clicks(file, (visitor, click) => {
-    invariant draft.follows(old draft)
+    invariant draft.follows_with_any_limit(old draft)
 
     now = Clock.now()
     draft.add_click(source, visitor, click, min(as_of else now, now))

@@ -14,11 +14,12 @@ pub type Timing {
   pub readonly clock: Moment?,
 }
   // The limits are fixed, and the clock never goes back.
-  claim every method { follows(self, old self) }
+  claim every method { follows_with_same_limit(self, old self) }
 
 pub Timing is Bytes
 
-pub spec fn follows(later: Timing, earlier: Timing) -> Bool {
+// The gap and the lateness limit are the same, and the clock is no earlier.
+pub spec fn follows_with_same_limit(later: Timing, earlier: Timing) -> Bool {
   later.gap == earlier.gap
     and later.lateness == earlier.lateness
     and if earlier.clock is some(was) { later.clock is some(now) and was <= now }
@@ -81,7 +82,9 @@ pub fn Timing.is_final(self, visit: Visit) -> Bool {
   claim if result {
     every later: Timing {
       every time: Moment {
-        if follows(later, self) and not later.is_too_late(time) { not touches(time, visit, @gap) }
+        if follows_with_same_limit(later, self) and not later.is_too_late(time) {
+          not touches(time, visit, @gap)
+        }
       }
     }
   }

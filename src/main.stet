@@ -75,8 +75,8 @@ claim never uses files except [
   store.Draft.compact,
 ]
 
-// Within those, a file is only written by appending blocks to it, apart from the manifest. Only
-// opening the feed cuts one short.
+// Within those, a file is only written by appending blocks to it, with two exceptions. Saving the
+// manifest replaces it, and opening the feed may replace it or cut it short.
 claim never uses files except [
   files.read,
   io.Folder.sync,

@@ -1,5 +1,4 @@
-// The manifest says what's in a store. It's the only file that's ever replaced, and replacing it is
-// what commits a change.
+// The manifest says what's in a store, and replacing it is what commits a change.
 import bytes { Bytes }
 import io
 import json { Json }

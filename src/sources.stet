@@ -52,7 +52,9 @@ pub type Sources {
 
   // The store's clock never goes back, and only one method changes a limit.
   claim every method { @follows(old self) }
-  claim every method except [set_lateness] { lateness.follows(@timing(), (old self).timing()) }
+  claim every method except [set_lateness] {
+    lateness.follows_with_same_limit(@timing(), (old self).timing())
+  }
 
   // Only a click or an advance can take a clock past a time that none had passed.
   claim every method except [admit, advance_to] {
@@ -132,8 +134,8 @@ pub fn Sources.only_default(gap: Gap, limit: Lateness, source: Source) -> Source
   Sources { gap, lateness: limit, by_name }
 }
 
-// A clock that isn't set is behind any that is.
-fn is_behind(clock: Moment?, other: Moment?) -> Bool {
+// A clock that isn't set is earlier than any that is.
+fn is_earlier(clock: Moment?, other: Moment?) -> Bool {
   other is some(time) and (if clock is some(own) { own < time } else { true })
 }
 
@@ -147,7 +149,7 @@ pub fn Sources.timing(self) -> Timing {
 
   var earliest: Moment? = none, is_first = true
   for _, source in @by_name {
-    if source.active and (is_first or is_behind(source.clock, earliest)) {
+    if source.active and (is_first or is_earlier(source.clock, earliest)) {
       earliest = source.clock
       is_first = false
     }
@@ -184,7 +186,8 @@ pub fn Sources.admit(edit self, name: Str, time: Moment, now: Moment) -> Bool {
   claim if succeeds and result {
     every earlier: Timing {
       every visit: Visit {
-        if lateness.follows((old self).timing(), earlier) and earlier.is_final(visit) {
+        if lateness.follows_with_same_limit((old self).timing(), earlier)
+            and earlier.is_final(visit) {
           not lateness.touches(time, visit, @gap)
         }
       }
@@ -255,7 +258,7 @@ pub fn Sources.advance_to(edit self, time: Moment, only: Str? = none) {
   if only is some(name) and not @get(name).active { fail WrongSource.retired(name) }
   for name, edit source in @by_name {
     is_chosen = source.active and (only is none or only == name)
-    if is_chosen and is_behind(source.clock, time) { source.clock = time }
+    if is_chosen and is_earlier(source.clock, time) { source.clock = time }
   }
 }
 
@@ -274,7 +277,7 @@ pub fn Sources.add(edit self, name: Str) {
   clock = @timing().clock
   edit source = @by_name.get_or_insert(name, Source {})
   source.active = true
-  if is_behind(source.clock, clock) { source.clock = clock }
+  if is_earlier(source.clock, clock) { source.clock = clock }
 }
 
 pub fn Sources.retire(edit self, name: Str) {
@@ -295,9 +298,9 @@ pub fn Sources.set_lateness(edit self, limit: Lateness) {
   claim @lateness == limit and @gap == old @gap and identical(@by_name, old @by_name)
 
   cutoff = @timing().clock.map(clock => clock - @lateness)
-  if is_behind(@old_cutoff, cutoff) { @old_cutoff = cutoff }
+  if is_earlier(@old_cutoff, cutoff) { @old_cutoff = cutoff }
   @lateness = limit
 }
 
 // Whether an earlier limit had ruled out this time, so that a final visit may be within its reach.
-pub fn Sources.was_ruled_out(self, time: Moment) -> Bool { is_behind(time, @old_cutoff) }
+pub fn Sources.was_ruled_out(self, time: Moment) -> Bool { is_earlier(time, @old_cutoff) }

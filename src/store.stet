@@ -44,7 +44,7 @@ pub type Draft {
   // limit.
   claim every method { @manifest.sources.follows(old @manifest.sources) }
   claim every method except [set_lateness] {
-    lateness.follows(@manifest.sources.timing(), (old @manifest.sources).timing())
+    lateness.follows_with_same_limit(@manifest.sources.timing(), (old @manifest.sources).timing())
   }
 
   // It keeps the latest commit, whose files it mustn't remove.
@@ -63,7 +63,7 @@ pub type Draft {
 
 pub spec fn Draft.received(self) -> Int { @manifest.counts.received() }
 
-pub spec fn Draft.follows(self, earlier: Draft) -> Bool {
+pub spec fn Draft.follows_with_any_limit(self, earlier: Draft) -> Bool {
   @manifest.sources.follows(earlier.manifest.sources)
 }
 
@@ -390,7 +390,7 @@ fn Draft.finish(take self) -> Manifest {
   claim if succeeds { result.counts.received() == (old self).received() }
   claim if succeeds { result.sources.follows(old @manifest.sources) }
   claim if succeeds {
-    lateness.follows(result.sources.timing(), (old @manifest.sources).timing())
+    lateness.follows_with_same_limit(result.sources.timing(), (old @manifest.sources).timing())
   }
 
   claim if succeeds {
