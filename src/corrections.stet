@@ -1,5 +1,7 @@
-// Works out what the feed has to say when a visitor's visits change.
+// Works out what the feed has to say when a visitor's visits change, and records that.
+import ./feed
 import ./grouping { Click, Gap, Visit }
+import ./runs
 
 pub data Corrections { retracted: List<Visit>, added: List<Visit> }
 
@@ -41,4 +43,22 @@ fn is_among(visit: Visit, visits: [Visit]) -> Bool {
 
   at = visits.partition_point(it => it.start < visit.start)
   at < visits.size and visits[at] == visit
+}
+
+// Gives the run a visitor's clicks and the visits that are now open, and corrects the feed to
+// match.
+pub fn record(
+  visitor: Str,
+  clicks: [Click],
+  before: [Visit],
+  after: [Visit],
+  edit run: runs.Writer,
+  edit entries: feed.Writer,
+) {
+  run.add(visitor, clicks, after)
+
+  // Retractions go first, so that a reader never holds two visits that overlap.
+  changes = between(before, after)
+  entries.append(:retract, visitor, changes.retracted)
+  entries.append(:add, visitor, changes.added)
 }

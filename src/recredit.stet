@@ -93,9 +93,6 @@ fn regroup(
   proof grouping.agrees_with_sorting(after, clicks, clicks, gap)
   prove corrections.starts_rise(after)
 
-  run.add(visitor, clicks, after)
-  changes = corrections.between(before, after)
-  entries.append(:retract, visitor, changes.retracted)
-  entries.append(:add, visitor, changes.added)
+  corrections.record(visitor, clicks, before, after, edit run, edit entries)
   after
 }

@@ -374,12 +374,7 @@ fn add_to_run(
   }
 
   after = grouping.add_clicks(before, clicks, gap)
-  run.add(visitor, clicks, after)
-
-  // Retractions go first, so that a reader never holds two visits that overlap.
-  changes = corrections.between(before, after)
-  entries.append(:retract, visitor, changes.retracted)
-  entries.append(:add, visitor, changes.added)
+  corrections.record(visitor, clicks, before, after, edit run, edit entries)
   after
 }
 
