@@ -49,7 +49,7 @@ pub fn Timing.is_too_late(self, time: Moment) -> Bool {
   // the limit of the real time is never too late, and one that's further behind the clock always
   // is.
   claim every now: Moment {
-    if @is_behind(now) and now - time <= @lateness { not result }
+    if @is_no_later_than(now) and now - time <= @lateness { not result }
   }
 
   claim if @clock is some(clock) and time.micros() + @lateness.micros() < clock.micros() { result }
@@ -64,14 +64,16 @@ pub fn Timing.admit(edit self, time: Moment, now: Moment) -> Bool {
   claim @clock == if result and time <= now { max(old @clock else time, time) } else { old @clock }
 
   // Whatever clicks came before, one that's really within the limit isn't turned away.
-  claim if (old self).is_behind(now) { @is_behind(now) and (result or now - time > @lateness) }
+  claim if (old self).is_no_later_than(now) {
+    @is_no_later_than(now) and (result or now - time > @lateness)
+  }
 
   if @is_too_late(time) { return false }
   if time <= now { @advance_to(time) }
   true
 }
 
-pub spec fn Timing.is_behind(self, now: Moment) -> Bool {
+pub spec fn Timing.is_no_later_than(self, now: Moment) -> Bool {
   if @clock is some(clock) { clock <= now }
 }
 

@@ -51,7 +51,7 @@ pub type Sources {
   claim any _, source in @by_name { source.active }
 
   // The store's clock never goes back, and only one method changes a limit.
-  claim every method { @follows(old self) }
+  claim every method { @follows_with_any_limit(old self) }
   claim every method except [set_lateness] {
     lateness.follows_with_same_limit(@timing(), (old self).timing())
   }
@@ -59,7 +59,7 @@ pub type Sources {
   // Only a click or an advance can take a clock past a time that none had passed.
   claim every method except [admit, advance_to] {
     every now: Moment {
-      if (old self).are_behind(now) { @are_behind(now) }
+      if (old self).are_no_later_than(now) { @are_no_later_than(now) }
     }
   }
 
@@ -77,7 +77,7 @@ pub spec fn Sources.state(self, name: Str) -> Source {
 
 // The gap is the same, the store's clock is no earlier, and nothing that a limit has ruled out is
 // forgotten.
-pub spec fn Sources.follows(self, earlier: Sources) -> Bool {
+pub spec fn Sources.follows_with_any_limit(self, earlier: Sources) -> Bool {
   @gap == earlier.gap
     and has_reached(@timing().clock, earlier.timing().clock)
     and has_reached(@latest_cutoff(), earlier.latest_cutoff())
@@ -94,7 +94,7 @@ spec fn Sources.differ_only_in(self, earlier: Sources, name: Str) -> Bool {
   }
 }
 
-spec fn Sources.are_behind(self, now: Moment) -> Bool {
+spec fn Sources.are_no_later_than(self, now: Moment) -> Bool {
   every _, source in @by_name { has_reached(now, source.clock) }
 }
 
@@ -198,7 +198,7 @@ pub fn Sources.admit(edit self, name: Str, time: Moment, now: Moment) -> Bool {
   claim if succeeds and result and not @was_ruled_out(time) {
     every earlier: Sources {
       every visit: Visit {
-        if (old self).follows(earlier) and earlier.timing().is_final(visit) {
+        if (old self).follows_with_any_limit(earlier) and earlier.timing().is_final(visit) {
           not lateness.touches(time, visit, @gap)
         }
       }
@@ -206,8 +206,8 @@ pub fn Sources.admit(edit self, name: Str, time: Moment, now: Moment) -> Bool {
   }
 
   // Whatever any source has sent, a click that's really within the limit isn't turned away.
-  claim if succeeds and (old self).are_behind(now) {
-    @are_behind(now) and (result or now - time > @lateness)
+  claim if succeeds and (old self).are_no_later_than(now) {
+    @are_no_later_than(now) and (result or now - time > @lateness)
   }
 
   edit source = @by_name.get(name) else fail WrongSource.unknown(name)

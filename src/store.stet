@@ -42,7 +42,9 @@ pub type Draft {
 
   // Nothing that's done to a draft puts the store's clock back, and only one method changes a
   // limit.
-  claim every method { @manifest.sources.follows(old @manifest.sources) }
+  claim every method {
+    @manifest.sources.follows_with_any_limit(old @manifest.sources)
+  }
   claim every method except [set_lateness] {
     lateness.follows_with_same_limit(@manifest.sources.timing(), (old @manifest.sources).timing())
   }
@@ -64,7 +66,7 @@ pub type Draft {
 pub spec fn Draft.received(self) -> Int { @manifest.counts.received() }
 
 pub spec fn Draft.follows_with_any_limit(self, earlier: Draft) -> Bool {
-  @manifest.sources.follows(earlier.manifest.sources)
+  @manifest.sources.follows_with_any_limit(earlier.manifest.sources)
 }
 
 pub spec fn Draft.is_active(self, source: Str) -> Bool { @manifest.sources.state(source).active }
@@ -87,7 +89,9 @@ pub fn change<E>(
 
   // What's saved is the finished draft, and it has the old gap and a clock that's no earlier.
   claim before manifest.save(_, saved) { last Draft.finish returned saved }
-  claim if succeeds { result.after.sources.follows(result.before.sources) }
+  claim if succeeds {
+    result.after.sources.follows_with_any_limit(result.before.sources)
+  }
 
   // Success is only reported once the manifest is saved.
   claim if succeeds { manifest.save(folder, result.after) returned _ }
@@ -383,7 +387,7 @@ fn Draft.finish(take self) -> Manifest {
   // No click is left in memory, and the counts, the clock and the feed's end are the draft's.
   claim if succeeds { Draft.seal_pending returned _ }
   claim if succeeds { result.counts.received() == (old self).received() }
-  claim if succeeds { result.sources.follows(old @manifest.sources) }
+  claim if succeeds { result.sources.follows_with_any_limit(old @manifest.sources) }
   claim if succeeds {
     lateness.follows_with_same_limit(result.sources.timing(), (old @manifest.sources).timing())
   }
