@@ -31,8 +31,7 @@ Clicks and clocks:
 - A pause of exactly the gap stays in the visit, and a click exactly at the lateness limit is
   accepted. Times are kept to the microsecond.
 - The same click twice is two clicks.
-- A click with no campaign, or an empty one, counts as `direct`. Other fields and blank lines are
-  ignored.
+- Blank lines are ignored, and so are any other fields of a click.
 - Visitors and campaigns are compared and sorted byte by byte, so `Direct` is a named campaign.
 - A visitor or a campaign with half a surrogate pair, such as `"\ud800"`, is a bad line, as invalid
   UTF-8 is.
