@@ -107,7 +107,7 @@ These rules are **proved** for every input:
 - **A visit is only finalized once no click within the limit could touch it,** and just its own raw
   clicks are dropped. If a longer limit brings it back within reach, a click that touches it is
   late.
-- **The store's clock never goes back,** and no source's clock passes the machine's.
+- **The store's clock never goes back,** and no command moves a source's clock past the machine's.
 - **A numbered batch is only added if its number is higher** than its source's last.
 - **A change waits its turn, and is committed by one save,** after its files are synced. It never
   removes a file that the store still lists.
